@@ -1,0 +1,53 @@
+// These tests break each rule on purpose. The mutations never do, so nothing else would notice if
+// one were weakened.
+
+// Lea leads the plan "p", and Ann and Bo are on its team.
+fn sample_state() -> State {
+  var db = State {}
+  put_team(edit db, "lea", ["lea", "ann", "bo"])
+  put_plan(edit db, sample_plan)
+  db
+}
+
+const sample_plan = Plan { heading: Heading { title: "Odd order", theorem: "G is solvable." } }
+
+fn put_team(edit db: State, lead_id: Str, member_ids: List<Text>) {
+  db.teams.put("p", Team { lead_id, member_ids })
+}
+
+fn put_plan(edit db: State, row: Plan) { db.plans.put("p", Private("p", row)) }
+
+// Returns whether the rules let `user_id` make this edit to the sample.
+fn is_allowed(user_id: Str, role: Int = 0, make_edit: fn(edit State)) -> Bool {
+  before = sample_state()
+  var after = copy before, tx = saved_state.fake_tx(user_id, Moment.epoch(), role)
+  make_edit(edit after)
+  saved_state.run_rules(before, after, edit tx)
+  tx.broken_rule is none
+}
+
+test "only staff can set someone else's name" {
+  expect is_allowed("ann", db => db.names.put("ann", "Ann"))
+  expect not is_allowed("bo", db => db.names.put("ann", "Ann"))
+  expect is_allowed("bo", Role.staff.rank(), db => db.names.put("ann", "Ann"))
+}
+
+test "a new team has only the person who starts it" {
+  alone = Team { lead_id: "ann", member_ids: ["ann"] }
+  expect is_allowed("ann", db => db.teams.put("q", alone))
+  expect not is_allowed("bo", db => db.teams.put("q", alone))
+  expect not is_allowed("ann", db => db.teams.put("q", Team { ..alone, member_ids: ["ann", "bo"] }))
+}
+
+test "only the lead can remove someone else, or hand on the lead" {
+  user = each("lea", "ann", "mal")
+  expect is_allowed(user, db => put_team(edit db, "lea", ["lea", "ann"])) == (user == "lea")
+  expect is_allowed(user, db => put_team(edit db, "ann", ["lea", "ann", "bo"])) == (user == "lea")
+}
+
+test "only the lead can change the plan" {
+  user = each("lea", "ann", "mal")
+  var renamed = sample_plan
+  renamed.heading.title = "Even order"
+  expect is_allowed(user, db => put_plan(edit db, renamed)) == (user == "lea")
+}
