@@ -1,0 +1,66 @@
+// Combinations of yes-or-no properties, and the patterns that pick out sets of them.
+
+pub const max_properties = 6
+
+// A property keeps one slot for life, so adding, moving or removing it never rewrites a case.
+pub type Slot = Int where 0 <= it < max_properties
+
+// One answer for every slot. Bit n is set if the property in slot n is true.
+pub type Combination = Int where 0 <= it < 64
+
+pub const all_slots: List<Slot> = [0, 1, 2, 3, 4, 5]
+
+pub fn is_true(combination: Combination, slot: Slot) -> Bool { (combination >> slot) & 1 == 1 }
+
+pub table Mark | label: Str {
+  yes          | "True"
+  no           | "False"
+  either       | "Either"
+}
+
+pub fn mark_for(answer: Bool) -> Mark {
+  if answer { :yes } else { :no }
+}
+
+table Mark.allows(self, answer: Bool) -> Bool {
+  :yes | false => false
+  :no  | true  => false
+  _    | _     => true
+}
+
+// A mark for each slot.
+pub data Pattern { marks: [Mark; 6] }
+
+pub const everything = Pattern { marks: [Mark.either; 6] }
+
+pub fn Pattern.covers(self, combination: Combination) -> Bool {
+  claim result == every slot: Slot {
+    @marks[slot] == :either or (@marks[slot] == :yes) == is_true(combination, slot)
+  }
+
+  for slot in 0..max_properties {
+    if not @marks[slot].allows(is_true(combination, slot)) { return false }
+  }
+
+  true
+}
+
+pub fn Pattern.mentions(self, slot: Slot) -> Bool { @marks[slot] != :either }
+
+// Whether this takes in a combination that `previous` didn't, whatever else it gives up.
+pub fn Pattern.widens(self, previous: Pattern) -> Bool {
+  claim result
+    == any combination: Combination { @covers(combination) and not previous.covers(combination) }
+
+  for combination in 0..64 {
+    if @covers(combination) and not previous.covers(combination) { return true }
+  }
+
+  false
+}
+
+pub fn Pattern.marking(self, slot: Slot, mark: Mark) -> Pattern {
+  var marks = @marks
+  marks[slot] = mark
+  Pattern { marks }
+}
