@@ -1,28 +1,41 @@
-// The rules of NOTES.md that are about saved data. Each is checked on every change, and a
-// `proved require` also has `stet prove` show that no mutation can break it.
+// The rules of NOTES.md that are about saved data. Each compares the State before a change with the
+// State after it, and `user_id` is whoever made the change.
 part of state
 
-fn name_rules(before: State, after: State, edit tx: saved_state.Tx) {
-  only_own_name = after.names.all_changes(before.names, (id, _, _) => id == tx.user_id)
-  tx.guard_rule(
-    "only staff can set someone else's name",
-    only_own_name or tx.role >= Role.staff.rank(),
-  )
+pub State is saved_state.Stored {
+  keeps_members = true
+  keeps_jobs = true
+  staff_role = Role.staff.rank()  // The lowest rank for an export that takes `Staff`.
+
+  // This runs after every change, and nothing is saved if a rule is broken. Each `proved require`
+  // also has `stet prove` show that no mutation can break that rule.
+  fn rules(before: State, after: State, edit tx: saved_state.Tx) {
+    // A new table won't compile until it's listed here, as a reminder to give it a rule.
+    State { names, teams: _, plans } = after
+    user_id = copy tx.user_id
+
+    only_own_name = names.all_changes(before.names, (id, _, _) => id == user_id)
+    tx.guard_rule(
+      "only staff can set someone else's name",
+      only_own_name or tx.role >= Role.staff.rank(),
+    )
+
+    kept_team = tx.keeps_rule(
+      "the lead decides who is on the team",
+      lead_decides_team(before, after, user_id),
+    )
+    proved require kept_team
+
+    by_lead = plans.all_changes(before.plans, (id, _, _) => after.is_lead(id, user_id))
+    kept_plan = tx.keeps_rule("only the lead can change the plan", by_lead)
+    proved require kept_plan
+  }
 }
 
-fn team_rules(before: State, after: State, edit tx: saved_state.Tx) {
-  by_lead = after.teams.all_changes(before.teams, (_, old_team, new_team) => {
+fn lead_decides_team(before: State, after: State, user_id: Str) -> Bool {
+  after.teams.all_changes(before.teams, (_, old_team, new_team) => {
     team = new_team else return false
-    previous = old_team else return team.member_ids.all(id => id == tx.user_id)
-    previous.lead_id == tx.user_id
+    previous = old_team else return team.member_ids.all(id => id == user_id)
+    previous.lead_id == user_id
   })
-
-  kept_by_lead = tx.keeps_rule("only the lead can change the team", by_lead)
-  proved require kept_by_lead
-}
-
-fn plan_rules(before: State, after: State, edit tx: saved_state.Tx) {
-  by_lead = after.plans.all_changes(before.plans, (id, _, _) => after.is_lead(id, tx.user_id))
-  kept_by_lead = tx.keeps_rule("only the lead can change the plan", by_lead)
-  proved require kept_by_lead
 }

@@ -50,23 +50,6 @@ pub const store_options: saved_state.Options = saved_state.Options {
   },
 }
 
-pub State is saved_state.Stored {
-  keeps_members = true
-  keeps_jobs = true
-  staff_role = Role.staff.rank()  // The lowest rank for an export that takes `Staff`.
-
-  // This runs after every change, whichever mutation made it. If a rule is broken, nothing is
-  // saved.
-  fn rules(before: State, after: State, edit tx: saved_state.Tx) {
-    // A new table won't compile until it's listed here, as a reminder to give it a rule.
-    State { names: _, teams: _, plans: _ } = after
-
-    name_rules(before, after, edit tx)
-    team_rules(before, after, edit tx)
-    plan_rules(before, after, edit tx)
-  }
-}
-
 pub fn State.is_on_team(self, plan_id: Str, user_id: Str) -> Bool {
   @teams.get(plan_id) is some(team) and team.member_ids.has(user_id)
 }
