@@ -1,4 +1,5 @@
 // What a plan's lead writes down. A form shows the message that follows each `where`.
+import ./patterns { Slot }
 
 pub type Title = Text
   where not it.is_blank() and it.char_count() <= 120, "Enter a title of up to 120 characters."
@@ -6,3 +7,12 @@ pub type Title = Text
 pub type Theorem = Text where it.char_count() <= 2_000, "Keep the theorem to 2,000 characters."
 
 pub data Heading { title: Title, theorem: Theorem }
+
+// A name heads a column of the grid, so it's short. The definition says the rest.
+pub type PropertyName = Text
+  where not it.is_blank() and it.char_count() <= 20, "Enter a name of up to 20 characters."
+
+pub type Definition = Text where it.char_count() <= 500, "Keep the definition to 500 characters."
+
+pub data Meaning { name: PropertyName, definition: Definition }
+pub data Property { key slot: Slot, meaning: Meaning }

@@ -3,7 +3,7 @@
 import calls
 import server/backend { User }
 import server/private_rows { Private, Reader }
-import ./state { Plan, State }
+import ./state { Plan, State, Team }
 
 // Someone who is on a plan's team. Only this module can make one, and nothing else opens the plan's
 // rows.
@@ -23,6 +23,14 @@ pub fn member(db: State, user: User, plan_id: Str) -> Member {
   Member { id: user.id, plan_id, reader: private_rows.read_as(plan_id) }
 }
 
+pub fn lead(db: State, user: User, plan_id: Str) -> Member {
+  found = member(db, user, plan_id)
+  if not found.is_lead(db) { fail calls.forbidden("Only the plan's lead can do that.") }
+  found
+}
+
+pub fn Member.is_lead(self, db: State) -> Bool { db.is_lead(@plan_id, @id) }
+
 // The plans whose teams the user is on, newest first.
 pub fn plan_ids(db: State, user: User) -> List<Text> {
   db.teams.all_with_key(it => it.member, user.id).reversed().keys()
@@ -34,4 +42,8 @@ fn Member.open<T: Copy + Owned>(self, row: Private<T>) -> T {
 
 pub fn Member.plan(self, db: State) -> Plan {
   @open(db.plans.get(@plan_id) else panic("a team is saved with its plan"))
+}
+
+pub fn Member.team(self, db: State) -> Team {
+  db.teams.get(@plan_id) else panic("a team is never removed")
 }

@@ -5,7 +5,7 @@
 fn sample_state() -> State {
   var db = State {}
   put_team(edit db, "lea", ["lea", "ann", "bo"])
-  put_plan(edit db, sample_plan)
+  db.put_plan("p", sample_plan)
   db
 }
 
@@ -14,8 +14,6 @@ const sample_plan = Plan { heading: Heading { title: "Odd order", theorem: "G is
 fn put_team(edit db: State, lead_id: Str, member_ids: List<Text>) {
   db.teams.put("p", Team { lead_id, member_ids })
 }
-
-fn put_plan(edit db: State, row: Plan) { db.plans.put("p", Private("p", row)) }
 
 // Returns whether the rules let `user_id` make this edit to the sample.
 fn is_allowed(user_id: Str, role: Int = 0, make_edit: fn(edit State)) -> Bool {
@@ -49,5 +47,5 @@ test "only the lead can change the plan" {
   user = each("lea", "ann", "mal")
   var renamed = sample_plan
   renamed.heading.title = "Even order"
-  expect is_allowed(user, db => put_plan(edit db, renamed)) == (user == "lea")
+  expect is_allowed(user, db => db.put_plan("p", renamed)) == (user == "lea")
 }

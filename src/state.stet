@@ -5,7 +5,8 @@ import server/members
 import server/private_rows { Private }
 import server/saved_state
 import server/store
-import ../share/plan { Heading }
+import ../share/patterns { max_properties }
+import ../share/plan { Heading, Property }
 import ./roles { Role }
 
 pub type UserName = Text
@@ -22,7 +23,8 @@ pub TeamIndexes is store.Indexes<Text, Team> {
   }
 }
 
-pub data Plan { heading: Heading }
+pub data Plan { heading: Heading, properties: List<Property> = [], is_archived: Bool = false }
+  where properties.size <= max_properties
 
 // Unpublished mathematics is private. Such a row's owner is its plan's id, and access.stet only
 // opens it for that plan's team.
@@ -56,4 +58,8 @@ pub fn State.is_on_team(self, plan_id: Str, user_id: Str) -> Bool {
 
 pub fn State.is_lead(self, plan_id: Str, user_id: Str) -> Bool {
   @teams.get(plan_id) is some(team) and team.lead_id == user_id
+}
+
+pub fn State.put_plan(edit self, plan_id: Str, take row: Plan) {
+  @plans.put(plan_id, Private(plan_id, row))
 }

@@ -1,11 +1,12 @@
 // The first screen lists the plans that someone is working on.
 import icons { Icon }
 import widgets/dialog
+import ../../src/boards
 import ../../src/plans
 import ./layout { Field, LongField, Shell }
 
 view PlansScreen() at "/" in Shell {
-  live mine = await Server.plans.mine()
+  live mine = await Server.boards.mine()
   var is_starting = false
 
   <title>"Your plans"</title>

@@ -1,0 +1,30 @@
+// What the page reads. A plan is small, so it's sent whole, and the page works out the rest.
+import server/backend { User }
+import ../share/board { Board, Person }
+import ./access { Member }
+import ./account
+import ./state { State }
+
+export query one(user: User, db: State, plan_id: Text) -> Board {
+  board_for(db, access.member(db, user, plan_id))
+}
+
+export query mine(user: User, db: State) -> List<Board> {
+  access.plan_ids(db, user).map(id => board_for(db, access.member(db, user, id)))
+}
+
+pub fn board_for(db: State, member: Member) -> Board {
+  (plan, team) = (member.plan(db), member.team(db))
+  Board {
+    id: member.plan_id,
+    heading: plan.heading,
+    properties: plan.properties,
+    is_archived: plan.is_archived,
+    team: team.member_ids.map(id => person(db, id)),
+    lead: person(db, team.lead_id),
+    me: person(db, member.id),
+    is_led_by_me: member.is_lead(db),
+  }
+}
+
+fn person(db: State, id: Str) -> Person { Person { id, name: account.name_of(db, id) } }

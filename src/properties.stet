@@ -1,0 +1,68 @@
+// The lead names the yes-or-no properties by which a proof is divided.
+import calls { Edit, Seen }
+import unicode
+import server/backend { User }
+import ../share/patterns { Slot, all_slots, max_properties }
+import ../share/plan { Meaning, Property }
+import ./access
+import ./state { Plan, State }
+
+export mutation add(user: User, edit db: State, plan_id: Text, meaning: Meaning) {
+  lead = access.lead(db, user, plan_id)
+  saved = lead.plan(db)
+  slot = all_slots.first_where(it => saved.properties.all(taken => taken.slot != it))
+    else fail calls.invalid("A plan can have at most {max_properties} properties.")
+  added = Property { slot, meaning }
+  check_name_is_free(saved, added)
+  db.put_plan(plan_id, Plan { ..saved, properties: saved.properties + [added] })
+}
+
+export mutation reword(
+  user: User,
+  edit db: State,
+  plan_id: Text,
+  slot: Slot,
+  change: Edit<Meaning>,
+) -> Meaning {
+  lead = access.lead(db, user, plan_id)
+  var saved = lead.plan(db)
+  at = position(saved, slot)
+  previous = copy saved.properties[at]
+  meaning = change.over(previous.meaning)
+  if meaning == previous.meaning { return meaning }
+
+  check_name_is_free(saved, Property { slot, meaning })
+  saved.properties[at].meaning = meaning
+  db.put_plan(plan_id, saved)
+  meaning
+}
+
+export mutation remove(user: User, edit db: State, plan_id: Text, seen: Seen<Property>) {
+  lead = access.lead(db, user, plan_id)
+  var saved = lead.plan(db)
+  removed = saved.properties.remove(position(saved, seen.value.slot))
+  seen.check_unchanged(removed)
+  db.put_plan(plan_id, saved)
+}
+
+// The order only decides how the grid is laid out. With no `before`, the property goes last.
+export mutation move(user: User, edit db: State, plan_id: Text, slot: Slot, before: Slot?) {
+  saved = access.lead(db, user, plan_id).plan(db)
+  var properties = copy saved.properties
+  moved = properties.remove(position(saved, slot))
+  properties.insert(properties.find_where(it => it.slot == before) else properties.size, moved)
+  db.put_plan(plan_id, Plan { ..saved, properties })
+}
+
+fn position(saved: Plan, slot: Slot) -> Size {
+  saved.properties.find_where(it => it.slot == slot)
+    else fail calls.not_found("That property has been removed.")
+}
+
+// Capitals count, since "p-group" and "P-group" are different things.
+fn check_name_is_free(saved: Plan, wanted: Property) {
+  name = unicode.trim(wanted.meaning.name)
+  if saved.properties.any(it => it.slot != wanted.slot and unicode.trim(it.meaning.name) == name) {
+    fail calls.invalid("Another property has that name.", field: "name")
+  }
+}

@@ -1,0 +1,38 @@
+import server/scenarios
+import ./lab { Colleague, lead_of }
+import ./main { play }
+
+with scenarios
+
+fn names(lea: Colleague) -> List<Text> { lea.board().properties.map(it => Text(it.meaning.name)) }
+
+test "a plan has at most six properties, and removing one makes room" {
+  play(() => {
+    lea = lead_of(["a", "b", "c", "d", "e", "f"])
+    expect lea.add_property("g") fails e and e.message == "A plan can have at most 6 properties."
+    lea.remove_property(1)
+    lea.add_property("g")
+    expect names(lea) == ["a", "c", "d", "e", "f", "g"]
+    expect lea.board().properties.map(it => it.slot) == [0, 2, 3, 4, 5, 1]
+  })
+}
+
+test "two properties can't have the same name" {
+  play(() => {
+    lea = lead_of()
+    expect lea.add_property(" simple ") fails e and e.message == "Another property has that name."
+    expect lea.rename_property(0, "odd") fails e and e.message == "Another property has that name."
+    lea.rename_property(0, "cyclic")
+    expect names(lea) == ["cyclic", "simple", "odd"]
+  })
+}
+
+test "the lead puts the properties in order" {
+  play(() => {
+    lea = lead_of()
+    lea.client.send(Server.properties.move(lea.plan_id, 2, 0))
+    expect names(lea) == ["odd", "abelian", "simple"]
+    lea.client.send(Server.properties.move(lea.plan_id, 0, none))
+    expect names(lea) == ["odd", "simple", "abelian"]
+  })
+}
