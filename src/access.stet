@@ -47,3 +47,17 @@ pub fn Member.plan(self, db: State) -> Plan {
 pub fn Member.team(self, db: State) -> Team {
   db.teams.get(@plan_id) else panic("a team is never removed")
 }
+
+pub fn Member.team_to_remove_from(self, db: State, person_id: Str) -> Team {
+  if person_id != @id and not @is_lead(db) {
+    fail calls.forbidden("Only the plan's lead can remove someone else.")
+  }
+
+  @team(db)
+}
+
+// The id and the email address of everyone who is asking to join. Only the lead sees any.
+pub fn Member.requests(self, db: State) -> List<(Text, Text)> {
+  if not @is_lead(db) { return [] }
+  db.requests.all().under(@plan_id).map(row => (row.key().1, @open(row.value())))
+}

@@ -2,8 +2,11 @@ import server/access_test { Customer }
 import server/scenarios { anonymous }
 import server/two_worlds
 import ./account { joined, signed_in }
+import ./lab { Colleague, lead_of }
 import ./main { play }
 import ./people { invited }
+import ./teams
+import ./properties
 
 // This fails if a user can see or change what's another's, or use what's only for staff. It finds
 // each export by itself. If the app is meant to share something, list that here.
@@ -12,6 +15,10 @@ test "each route keeps users apart" with scenarios {
   access_test.run(play, set_up_users, [
     :shared("/_calls/account/join"),
     :shared("/_calls/reset/*"),
+
+    // A plan's link is meant to show who leads it, and to let anyone ask to join.
+    :shared("/_calls/teams/door"),
+    :shared("/_calls/teams/ask_to_join"),
   ])
 }
 
@@ -40,15 +47,34 @@ const only_for_admins = """
 // This is called for each of two users, on one server. If the test can't make an export work, it
 // prints a line to add here, and a release waits for that.
 fn set_up_users(name: Str) -> Customer {
-  (user, signed_out, admin) = (joined(name), joined("old-{name}"), signed_in("admin"))
+  lead = lead_of(["{name}-a", "{name}-b", "{name}-c", "{name}-d"], called: name)
+  (researcher, removed) = (lead.let_in("peer-{name}"), lead.let_in("gone-{name}"))
+  use_every_route(lead, researcher, name)
+
+  (signed_out, admin) = (joined("old-{name}"), signed_in("admin"))
   expect signed_out.post("/_calls/sign_out", "").status() == 204
   ((clerk, _), (leaver, leaver_id)) =
     (invited("clerk-{name}", :staff), invited("left-{name}", :staff))
   Customer {
-    people: [user],
+    people: [lead.client, researcher.client],
     staff: [copy admin, copy clerk],  // They may see every user's data.
     staff_only: ["/_calls/people/*"],
     refused: [(signed_out, "/_calls/account/my_name"), (clerk, only_for_admins)],
-    leavers: [(leaver, admin.new_call(Server.people.set_disabled(leaver_id, true)))],
+    leavers: [
+      (leaver, admin.new_call(Server.people.set_disabled(leaver_id, true))),
+      (removed.client, lead.client.new_call(Server.teams.remove(lead.plan_id, removed.id()))),
+    ],
   }
+}
+
+// The test copies these requests, which it couldn't make up by itself.
+fn use_every_route(lead: Colleague, researcher: Colleague, name: Str) {
+  plan_id = lead.plan_id
+  lead.client.send(Server.properties.move(plan_id, 1, 2))
+  lead.rename_property(2, "{name}-e")
+  lead.remove_property(3)
+
+  lead.outsider("asks-{name}").client.send(Server.teams.ask_to_join(plan_id))
+  lead.client.send(Server.teams.hand_on_lead(plan_id, researcher.id()))
+  researcher.client.send(Server.teams.hand_on_lead(plan_id, lead.id()))
 }

@@ -7,19 +7,36 @@ import ./account { joined }
 import ./boards
 import ./plans
 import ./properties
+import ./teams
 
 // Someone who is signed in, and the plan that a scene is about.
 pub data Colleague { client: TestClient, plan_id: Text }
 
-// Lea starts a plan that has these properties.
-pub fn lead_of(names: [Str] = ["abelian", "simple", "odd"]) -> Colleague {
-  client = joined("Lea")
+// Someone new starts a plan that has these properties.
+pub fn lead_of(names: [Str] = ["abelian", "simple", "odd"], called: Str = "Lea") -> Colleague {
+  client = joined(called)
   plan_id =
     client.send(Server.plans.start(Heading { title: "Odd order", theorem: "G is solvable." }))
   lea = Colleague { client, plan_id }
   for name in names { lea.add_property(name) }
   lea
 }
+
+// Someone new who has been sent the plan's link.
+pub fn Colleague.outsider(self, name: Str) -> Colleague {
+  Colleague { client: joined(name), plan_id: @plan_id }
+}
+
+// Someone new asks to join, and this lead lets them in.
+pub fn Colleague.let_in(self, name: Str) -> Colleague {
+  newcomer = @outsider(name)
+  newcomer.client.send(Server.teams.ask_to_join(@plan_id))
+  asking = @client.send(Server.teams.applicants(@plan_id))
+  @client.send(Server.teams.let_in(@plan_id, asking[0].id))
+  newcomer
+}
+
+pub fn Colleague.id(self) -> Text { @board().me.id }
 
 pub fn Colleague.board(self) -> Board { @client.send(Server.boards.one(@plan_id)) }
 

@@ -1,11 +1,12 @@
 // These tests break each rule on purpose. The mutations never do, so nothing else would notice if
 // one were weakened.
 
-// Lea leads the plan "p", and Ann and Bo are on its team.
+// Lea leads the plan "p", and Ann and Bo are on its team. Cy has asked to join.
 fn sample_state() -> State {
   var db = State {}
   put_team(edit db, "lea", ["lea", "ann", "bo"])
   db.put_plan("p", sample_plan)
+  db.requests.put(("p", "cy"), Private("p", "cy@example.com"))
   db
 }
 
@@ -41,6 +42,23 @@ test "only the lead can remove someone else, or hand on the lead" {
   user = each("lea", "ann", "mal")
   expect is_allowed(user, db => put_team(edit db, "lea", ["lea", "ann"])) == (user == "lea")
   expect is_allowed(user, db => put_team(edit db, "ann", ["lea", "ann", "bo"])) == (user == "lea")
+}
+
+test "only the lead can let someone in, and only if they've asked" {
+  (user, newcomer) = (each("lea", "ann", "cy"), each("cy", "di"))
+  expect is_allowed(user, db => put_team(edit db, "lea", ["lea", "ann", "bo", newcomer]))
+    == (user == "lea" and newcomer == "cy")
+}
+
+test "a researcher can leave" {
+  expect is_allowed("bo", db => put_team(edit db, "lea", ["lea", "ann"]))
+}
+
+test "people ask to join for themselves, and the lead answers" {
+  user = each("lea", "ann", "di")
+  expect is_allowed(user, db => db.requests.put(("p", "di"), Private("p", "di@example.com")))
+    == (user == "di")
+  expect is_allowed(user, db => db.requests.remove(("p", "cy"))) == (user == "lea")
 }
 
 test "only the lead can change the plan" {

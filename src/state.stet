@@ -35,6 +35,9 @@ pub type State {
   // By plan id.
   pub teams: store.Table<Text, Team, store.InMemory, TeamIndexes> = store.Table(),
   pub plans: store.Table<Text, Private<Plan>> = store.Table(),
+
+  // The email address of each person who is asking to join, by plan id and user id.
+  pub requests: store.Table<(Text, Text), Private<Text>> = store.Table(),
 }
 
 pub State is store.Tables

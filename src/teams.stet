@@ -1,0 +1,73 @@
+// Who is on a plan's team. Someone who has its link asks to join, and the lead answers.
+import calls
+import server/backend { Tx, User }
+import server/private_rows { Private }
+import ./access
+import ./account
+import ./state { State, Team }
+
+pub type Admission = not_asked | waiting | admitted
+
+// All that a plan's link tells someone who isn't on its team.
+pub data Door { lead_name: Text, admission: Admission }
+
+pub data Applicant { key id: Text, name: Text, email: Text }
+
+export query door(user: User, db: State, plan_id: Text) -> Door {
+  team = find_team(db, plan_id)
+  Door { lead_name: account.name_of(db, team.lead_id), admission: admission(db, plan_id, user.id) }
+}
+
+export mutation ask_to_join(user: User, edit db: State, edit tx: Tx, plan_id: Text) {
+  _ = find_team(db, plan_id)
+  if admission(db, plan_id, user.id) is not :not_asked { return }
+  email = tx.members.get(user.id)?.name else panic("whoever is signed in has an account")
+  db.requests.put((plan_id, user.id), Private(plan_id, email))
+}
+
+export query applicants(user: User, db: State, plan_id: Text) -> List<Applicant> {
+  access.member(db, user, plan_id)
+    .requests(db)
+    .map(((id, email)) => { Applicant { id, name: account.name_of(db, id), email } })
+}
+
+export mutation let_in(user: User, edit db: State, plan_id: Text, person_id: Text) {
+  team = access.lead(db, user, plan_id).team(db)
+  if team.member_ids.has(person_id) { return }
+  close_request(edit db, plan_id, person_id)
+  db.teams.put(plan_id, Team { ..team, member_ids: team.member_ids + [person_id] })
+}
+
+export mutation turn_away(user: User, edit db: State, plan_id: Text, person_id: Text) {
+  _ = access.lead(db, user, plan_id)
+  close_request(edit db, plan_id, person_id)
+}
+
+// The lead may remove anyone else, and anyone else may leave.
+export mutation remove(user: User, edit db: State, plan_id: Text, person_id: Text) {
+  member = access.member(db, user, plan_id)
+  team = member.team_to_remove_from(db, person_id)
+  if not team.member_ids.has(person_id) { return }
+  if person_id == team.lead_id { fail calls.invalid("Hand on the lead before you leave.") }
+  db.teams.put(plan_id, Team { ..team, member_ids: team.member_ids.filter(id => id != person_id) })
+}
+
+export mutation hand_on_lead(user: User, edit db: State, plan_id: Text, person_id: Text) {
+  team = access.lead(db, user, plan_id).team(db)
+  if not team.member_ids.has(person_id) { fail calls.invalid("They aren't on the team.") }
+  db.teams.put(plan_id, Team { ..team, lead_id: person_id })
+}
+
+fn find_team(db: State, plan_id: Str) -> Team {
+  db.teams.get(plan_id) else fail calls.not_found("There's no such plan. Check the link.")
+}
+
+fn admission(db: State, plan_id: Str, person_id: Str) -> Admission {
+  if db.is_on_team(plan_id, person_id) { return :admitted }
+  if db.requests.has((plan_id, person_id)) { :waiting } else { :not_asked }
+}
+
+fn close_request(edit db: State, plan_id: Str, person_id: Str) {
+  if not db.requests.has((plan_id, person_id)) { fail calls.invalid("They aren't asking to join.") }
+  db.requests.remove((plan_id, person_id))
+}

@@ -1,0 +1,75 @@
+import server/scenarios
+import ./lab { lead_of }
+import ./main { play }
+import ./plans
+import ./properties
+import ./boards
+
+with scenarios
+
+test "an outsider sees only who leads a plan, until the lead lets them in" {
+  play(() => {
+    lea = lead_of()
+    (ann, cy, plan_id) = (lea.let_in("Ann"), lea.outsider("Cy"), lea.plan_id)
+    expect cy.client.send(Server.teams.door(plan_id))
+      == Door { lead_name: "Lea", admission: :not_asked }
+    cy.client.send(Server.teams.ask_to_join(plan_id))
+    expect cy.client.send(Server.teams.door(plan_id)).admission is :waiting
+    expect cy.board() fails e and e.message == "You aren't on this plan's team."
+
+    expect ann.client.send(Server.teams.applicants(plan_id)).is_empty()
+    letting_in =
+      Server.teams.let_in(plan_id, lea.client.send(Server.teams.applicants(plan_id))[0].id)
+    expect cy.client.send(letting_in) fails e and e.kind is :not_found
+    expect ann.client.send(letting_in) fails e and e.kind is :forbidden
+    lea.client.send(letting_in)
+    expect cy.board().team.map(it => it.name) == ["Lea", "Ann", "Cy"]
+  })
+}
+
+test "someone who has been turned away isn't let in from a screen that's out of date" {
+  play(() => {
+    lea = lead_of()
+    lea.outsider("Cy").client.send(Server.teams.ask_to_join(lea.plan_id))
+    id = copy lea.client.send(Server.teams.applicants(lea.plan_id))[0].id
+    lea.client.send(Server.teams.turn_away(lea.plan_id, id))
+    expect lea.client.send(Server.teams.let_in(lea.plan_id, id)) fails e
+      and e.message == "They aren't asking to join."
+  })
+}
+
+test "a researcher can't do the lead's jobs" {
+  play(() => {
+    lea = lead_of()
+    (ann, bo, plan_id) = (lea.let_in("Ann"), lea.let_in("Bo"), lea.plan_id)
+    heading = ann.board().heading
+    expect ann.add_property("cyclic") fails e and e.message == "Only the plan's lead can do that."
+    expect ann.rename_property(0, "cyclic") fails e and e.kind is :forbidden
+    expect ann.remove_property(0) fails e and e.kind is :forbidden
+    expect ann.client.send(Server.plans.reword(plan_id, calls.Edit.of(heading, heading))) fails e
+      and e.kind is :forbidden
+    for call in [
+      Server.properties.move(plan_id, 0, none),
+      Server.plans.set_archived(plan_id, true),
+      Server.teams.turn_away(plan_id, bo.id()),
+      Server.teams.remove(plan_id, bo.id()),
+      Server.teams.hand_on_lead(plan_id, ann.id()),
+    ] {
+      expect ann.client.send(call) fails e and e.kind is :forbidden
+    }
+  })
+}
+
+test "the lead can leave once they've handed on the lead" {
+  play(() => {
+    lea = lead_of()
+    (ann, leaving) = (lea.let_in("Ann"), Server.teams.remove(lea.plan_id, lea.id()))
+    expect lea.client.send(leaving) fails e and e.message == "Hand on the lead before you leave."
+    lea.client.send(Server.teams.hand_on_lead(lea.plan_id, ann.id()))
+    expect lea.add_property("cyclic") fails e and e.kind is :forbidden
+    ann.add_property("cyclic")
+    lea.client.send(leaving)
+    expect lea.board() fails e and e.kind is :not_found
+    expect lea.client.send(Server.boards.mine()).is_empty()
+  })
+}
