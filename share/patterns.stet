@@ -9,6 +9,7 @@ pub type Slot = Int where 0 <= it < max_properties
 pub type Combination = Int where 0 <= it < 64
 
 pub const all_slots: List<Slot> = [0, 1, 2, 3, 4, 5]
+pub const all_combinations: List<Combination> = List.filled_by(64, n => Combination(n))
 
 pub fn is_true(combination: Combination, slot: Slot) -> Bool { (combination >> slot) & 1 == 1 }
 

@@ -1,0 +1,92 @@
+// Which combinations a plan's cases and impossibilities cover, and which they miss.
+import ./board { Board, Case }
+import ./entries { Verdict }
+import ./patterns { Combination, Pattern, all_combinations, all_slots, is_true }
+import ./plan { Property }
+
+// How far a combination has got. A doubted one has been called impossible, but the lead hasn't
+// decided, so it's still a gap.
+pub type Standing = unclaimed | doubted | claimed | proved | impossible
+
+// One for each cell of the grid. A slot that has no property is left false.
+pub fn combinations(properties: [Property]) -> List<Combination> {
+  claim every combination: Combination {
+    result.has(combination) == every slot in all_slots {
+      if is_true(combination, slot) {
+        any property in properties { property.slot == slot }
+      }
+    }
+  }
+
+  all_combinations.filter(combination => {
+    all_slots.all(slot => not is_true(combination, slot) or properties.any(it => it.slot == slot))
+  })
+}
+
+pub fn combinations_in(properties: [Property], pattern: Pattern) -> List<Combination> {
+  combinations(properties).filter(it => pattern.covers(it))
+}
+
+pub fn takes(case: Case, combination: Combination) -> Bool {
+  case.progress != :abandoned and case.scope.pattern.covers(combination)
+}
+
+pub fn has_verdict(board: Board, combination: Combination, verdict: Verdict) -> Bool {
+  board.impossibilities.any(it => it.verdict == verdict and it.argument.pattern.covers(combination))
+}
+
+// The brief's words: a combination "falls under a claimed case or an impossibility that the lead
+// has accepted".
+pub spec fn is_accounted_for(board: Board, combination: Combination) -> Bool {
+  is_ruled_out(board, combination) or any case in board.cases {
+    case.progress is :working | :proved and case.scope.pattern.covers(combination)
+  }
+}
+
+pub spec fn is_ruled_out(board: Board, combination: Combination) -> Bool {
+  any entry in board.impossibilities {
+    entry.verdict is :accepted and entry.argument.pattern.covers(combination)
+  }
+}
+
+pub fn standing(board: Board, combination: Combination) -> Standing {
+  claim (result is :unclaimed | :doubted) != is_accounted_for(board, combination)
+  claim (result is :impossible) == is_ruled_out(board, combination)
+
+  if has_verdict(board, combination, :accepted) { return :impossible }
+  if board.cases.any(it => it.progress == :proved and takes(it, combination)) { return :proved }
+  if board.cases.any(it => takes(it, combination)) { return :claimed }
+  if has_verdict(board, combination, :pending) { :doubted } else { :unclaimed }
+}
+
+pub fn is_gap(board: Board, combination: Combination) -> Bool {
+  standing(board, combination) is :unclaimed | :doubted
+}
+
+pub fn gaps(board: Board) -> List<Combination> {
+  claim every combination: Combination {
+    result.has(combination)
+      == (combinations(board.properties).has(combination)
+        and not is_accounted_for(board, combination))
+  }
+
+  combinations(board.properties).filter(it => is_gap(board, it))
+}
+
+// This tries every answer to all six slots, so it doesn't depend on which cells the grid draws.
+pub fn is_complete(board: Board) -> Bool {
+  claim result == every combination: Combination { is_accounted_for(board, combination) }
+
+  all_combinations.all(it => not is_gap(board, it))
+}
+
+pub fn is_all_proved(board: Board) -> Bool {
+  // Nobody is told that the theorem is proved while some group has escaped every finished argument.
+  claim result == every combination: Combination {
+    is_ruled_out(board, combination) or any case in board.cases {
+      case.progress is :proved and case.scope.pattern.covers(combination)
+    }
+  }
+
+  all_combinations.all(it => standing(board, it) is :proved | :impossible)
+}
