@@ -18,6 +18,7 @@ pub fn combinations(properties: [Property]) -> List<Combination> {
     }
   }
 
+  prove every combination: Combination { all_combinations.has(combination) }
   all_combinations.filter(combination => {
     all_slots.all(slot => not is_true(combination, slot) or properties.any(it => it.slot == slot))
   })

@@ -1,0 +1,82 @@
+// What would be uncovered if someone narrowed their case, or gave it up.
+import ./board { Board, Case }
+import ./coverage { combinations, has_verdict, is_accounted_for, is_gap, is_ruled_out, takes }
+import ./patterns { Combination, Mark, Pattern, everything }
+
+// The new gaps if the case with this number kept only `kept`, which is none if it's withdrawn.
+pub fn uncovered_by(board: Board, number: Int, kept: Pattern?) -> List<Combination> {
+  claim every combination: Combination {
+    result.has(combination)
+      == (combinations(board.properties).has(combination)
+        and is_accounted_for(board, combination)
+        and not would_be_accounted_for(board, number, kept, combination))
+  }
+
+  combinations(board.properties).filter(combination => {
+    not is_gap(board, combination)
+      and not has_verdict(board, combination, :accepted)
+      and not (kept is some(pattern) and pattern.covers(combination))
+      and not board.cases.any(other => other.number != number and takes(other, combination))
+  })
+}
+
+spec fn would_be_accounted_for(
+  board: Board,
+  number: Int,
+  kept: Pattern?,
+  combination: Combination,
+) -> Bool {
+  is_ruled_out(board, combination)
+    or kept?.covers(combination) == true
+    or any other in board.cases {
+      other.number != number
+        and other.progress is :working | :proved
+        and other.scope.pattern.covers(combination)
+    }
+}
+
+// No gap takes anyone by surprise: once a case has really been changed, each gap was either there
+// already or in the report.
+pub proof fn warns_of_every_new_gap(
+  before: Board,
+  after: Board,
+  at: Size,
+  combination: Combination,
+) {
+  require at < before.cases.size and after.cases.size == before.cases.size
+  require identical(after.properties, before.properties)
+    and identical(after.impossibilities, before.impossibilities)
+  require every i in 0..before.cases.size {
+    i == at
+      or (identical(after.cases[i], before.cases[i])
+        and before.cases[i].number != before.cases[at].number)
+  }
+
+  require after.cases[at].progress != :abandoned
+  claim if coverage.gaps(after).has(combination) {
+    coverage.gaps(before).has(combination)
+      or uncovered_by(before, before.cases[at].number, after.cases[at].scope.pattern)
+        .has(combination)
+  }
+}
+
+// One more assumption that a case could make, and what that would cost the plan.
+pub data Narrowing { assumption: Pattern, narrowed: Pattern, uncovered: List<Combination> }
+
+// Both ways of deciding each property that the case leaves as "either".
+pub fn narrowings(board: Board, case: Case) -> List<Narrowing> {
+  var found = List<Narrowing>()
+  for property in board.properties {
+    if case.scope.pattern.mentions(property.slot) { continue }
+    for mark in [Mark.yes, Mark.no] {
+      narrowed = case.scope.pattern.marking(property.slot, mark)
+      found.push(Narrowing {
+        assumption: everything.marking(property.slot, mark),
+        narrowed,
+        uncovered: uncovered_by(board, case.number, narrowed),
+      })
+    }
+  }
+
+  found
+}
