@@ -1,6 +1,6 @@
 // A whole plan, as one member of its team is shown it.
 import ./entries { Argument, Scope, Verdict }
-import ./plan { Heading, Property }
+import ./plan { Heading, Property, Terms }
 
 pub data Person { key id: Text, name: Text }
 
@@ -33,3 +33,5 @@ pub data Board {
   cases: List<Case> = [],
   impossibilities: List<Impossibility> = [],
 }
+
+pub fn Board.terms(self) -> Terms { Terms { theorem: @heading.theorem, properties: @properties } }

@@ -1,5 +1,5 @@
 // What a plan's lead writes down. A form shows the message that follows each `where`.
-import ./patterns { Slot }
+import ./patterns { Pattern, Slot, all_slots }
 
 pub type Title = Text
   where not it.is_blank() and it.char_count() <= 120, "Enter a title of up to 120 characters."
@@ -16,3 +16,10 @@ pub type Definition = Text where it.char_count() <= 500, "Keep the definition to
 
 pub data Meaning { name: PropertyName, definition: Definition }
 pub data Property { key slot: Slot, meaning: Meaning }
+
+// What the meaning of every case and impossibility depends on.
+pub data Terms { theorem: Theorem, properties: List<Property> }
+
+pub fn marks_only(pattern: Pattern, properties: [Property]) -> Bool {
+  all_slots.all(slot => not pattern.mentions(slot) or properties.any(it => it.slot == slot))
+}

@@ -3,7 +3,7 @@
 import calls
 import server/backend { User }
 import server/private_rows { Private, Reader }
-import ./state { Plan, State, Team }
+import ./state { Case, Plan, State, Team }
 
 // Someone who is on a plan's team. Only this module can make one, and nothing else opens the plan's
 // rows.
@@ -60,4 +60,18 @@ pub fn Member.team_to_remove_from(self, db: State, person_id: Str) -> Team {
 pub fn Member.requests(self, db: State) -> List<(Text, Text)> {
   if not @is_lead(db) { return [] }
   db.requests.all().under(@plan_id).map(row => (row.key().1, @open(row.value())))
+}
+
+// Each comes with its number.
+pub fn Member.cases(self, db: State) -> List<(Int, Case)> {
+  db.cases.all().under(@plan_id).to_list().map(((key, row)) => (key.1, @open(row)))
+}
+
+pub fn Member.owns(self, case: Case) -> Bool { case.owner_id == @id }
+
+pub fn Member.own_case(self, db: State, number: Int) -> Case {
+  row = db.cases.get((@plan_id, number)) else fail calls.not_found("That case has been withdrawn.")
+  case = @open(row)
+  if not @owns(case) { fail calls.forbidden("Only its owner can alter a case.") }
+  case
 }

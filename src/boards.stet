@@ -1,6 +1,6 @@
 // What the page reads. A plan is small, so it's sent whole, and the page works out the rest.
 import server/backend { User }
-import ../share/board { Board, Person }
+import ../share/board { Board, Case, Person, Progress }
 import ./access { Member }
 import ./account
 import ./state { State }
@@ -24,7 +24,24 @@ pub fn board_for(db: State, member: Member) -> Board {
     lead: person(db, team.lead_id),
     me: person(db, member.id),
     is_led_by_me: member.is_lead(db),
+    cases: member.cases(db).map(((number, saved)) => shown_case(db, member, number, saved)),
   }
+}
+
+pub fn shown_case(db: State, member: Member, number: Int, saved: state.Case) -> Case {
+  Case {
+    number,
+    owner: person(db, saved.owner_id),
+    scope: saved.scope,
+    progress: progress(saved.is_proved, db.is_on_team(member.plan_id, saved.owner_id)),
+    is_mine: member.owns(saved),
+  }
+}
+
+table progress(is_proved: Bool, is_owner_on_team: Bool) -> Progress {
+  true  | _     => :proved
+  false | true  => :working
+  false | false => :abandoned
 }
 
 fn person(db: State, id: Str) -> Person { Person { id, name: account.name_of(db, id) } }

@@ -1,10 +1,14 @@
 // The people and the plan that the scenes share.
-import calls { Edit, Seen }
+import calls { Edit, ExportCall, Seen }
 import server/scenarios { TestClient }
-import ../share/board { Board }
+import ../share/board { Board, Case }
+import ../share/entries { Scope }
+import ../share/narrowing
+import ../share/patterns { spelled }
 import ../share/plan { Heading, Meaning }
 import ./account { joined }
 import ./boards
+import ./cases
 import ./plans
 import ./properties
 import ./teams
@@ -53,3 +57,45 @@ pub fn Colleague.rename_property(self, at: Size, name: Str) {
 pub fn Colleague.remove_property(self, at: Size) {
   @client.send(Server.properties.remove(@plan_id, Seen.of(@board().properties[at])))
 }
+
+// ## Cases
+
+pub fn Colleague.case(self, number: Int) -> Case {
+  copy (@board().cases.first_where(it => it.number == number) else panic("no such case"))
+}
+
+pub fn Colleague.add_case(self, letters: Str, note: Str = "") {
+  _ = @client.send(Server.cases.add(@plan_id, Seen.of(@board().terms()), Scope {
+    pattern: spelled(letters),
+    note,
+  }))
+}
+
+// The call that their page would make if it were drawn now.
+pub fn Colleague.revising(self, number: Int, letters: Str) -> ExportCall<Scope> {
+  (shown, seen, pattern) = (@board(), @case(number).scope, spelled(letters))
+  warned_of = narrowing.uncovered_by(shown, number, pattern)
+  Server.cases.revise(@plan_id, number, Seen.of(shown.terms()), warned_of, Edit.of(seen, Scope {
+    ..seen,
+    pattern,
+  }))
+}
+
+pub fn Colleague.proving(self, number: Int, is_proved: Bool = true) -> ExportCall<()> {
+  Server.cases.set_proved(@plan_id, Seen.of(@board().terms()), Seen.of(@case(number)), is_proved)
+}
+
+pub fn Colleague.withdrawing(self, number: Int) -> ExportCall<()> {
+  Server.cases.withdraw(
+    @plan_id,
+    Seen.of(@case(number)),
+    narrowing.uncovered_by(@board(), number, none),
+  )
+}
+
+pub fn Colleague.revise_case(self, number: Int, letters: Str) {
+  _ = @client.send(@revising(number, letters))
+}
+
+pub fn Colleague.prove_case(self, number: Int) { @client.send(@proving(number)) }
+pub fn Colleague.withdraw_case(self, number: Int) { @client.send(@withdrawing(number)) }

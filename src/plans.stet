@@ -1,7 +1,8 @@
 // Starting a plan, and what its lead does to it as a whole.
-import calls { Edit }
+import calls { Edit, Seen }
 import server/backend { Tx, User }
-import ../share/plan { Heading }
+import ../share/patterns { Pattern }
+import ../share/plan { Heading, Terms, marks_only }
 import ./access
 import ./state { Plan, State, Team }
 
@@ -29,4 +30,15 @@ export mutation reword(
 export mutation set_archived(user: User, edit db: State, plan_id: Text, is_archived: Bool) {
   saved = access.lead(db, user, plan_id).plan(db)
   db.put_plan(plan_id, Plan { ..saved, is_archived })
+}
+
+// Refuses a pattern that was chosen under another theorem, or for other properties.
+pub fn check_terms(saved: Plan, terms: Seen<Terms>, pattern: Pattern) {
+  terms.check_unchanged(
+    Terms { theorem: saved.heading.theorem, properties: saved.properties },
+    message: "The lead has just changed the theorem or its properties. Look again before you go on.",
+  )
+  if not marks_only(pattern, saved.properties) {
+    fail calls.invalid("That marks a property which this plan doesn't have.")
+  }
 }

@@ -4,6 +4,7 @@ import server/http
 import ./account
 import ./account_mail
 import ./boards
+import ./cases
 import ./people
 import ./plans
 import ./properties
@@ -22,6 +23,7 @@ pub fn config() -> http.Config {
 pub fn add(edit router: backend.Router) {
   account.add_routes(edit router)
   boards.add_routes(edit router)
+  cases.add_routes(edit router)
   people.add_routes(edit router)
   plans.add_routes(edit router)
   properties.add_routes(edit router)

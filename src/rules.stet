@@ -11,7 +11,7 @@ pub State is saved_state.Stored {
   // also has `stet prove` show that no mutation can break that rule.
   fn rules(before: State, after: State, edit tx: saved_state.Tx) {
     // A new table won't compile until it's listed here, as a reminder to give it a rule.
-    State { names, teams: _, plans, requests } = after
+    State { names, teams: _, plans, numbers: _, cases: _, requests } = after
     user_id = copy tx.user_id
 
     only_own_name = names.all_changes(before.names, (id, _, _) => id == user_id)
@@ -37,6 +37,18 @@ pub State is saved_state.Stored {
     by_lead = plans.all_changes(before.plans, (id, _, _) => after.is_lead(id, user_id))
     kept_plan = tx.keeps_rule("only the lead can change the plan", by_lead)
     proved require kept_plan
+
+    kept_owner =
+      tx.keeps_rule("only its owner can alter a case", owners_alter_cases(before, after, user_id))
+    proved require kept_owner
+
+    kept_proved_marks =
+      tx.keeps_rule("widening a case clears its proved mark", widening_clears_proved(before, after))
+    proved require kept_proved_marks
+
+    kept_marks =
+      tx.keeps_rule("only the plan's own properties are marked", marks_fit_plans(before, after))
+    proved require kept_marks
   }
 }
 
@@ -51,4 +63,36 @@ fn lead_decides_team(before: State, after: State, user_id: Str) -> Bool {
         and team.member_ids == previous.member_ids.filter(id => id != user_id)
     }
   })
+}
+
+fn owners_alter_cases(before: State, after: State, user_id: Str) -> Bool {
+  after.cases.all_changes(before.cases, (key, old_row, new_row) => {
+    if old_row is some(row) and opened(row).owner_id != user_id { return false }
+    if new_row is some(row) and opened(row).owner_id != user_id { return false }
+    before.is_on_team(key.0, user_id)
+  })
+}
+
+// A new case is wider than none, so it starts unproved.
+fn widening_clears_proved(before: State, after: State) -> Bool {
+  after.cases.all_changes(before.cases, (_, old_row, new_row) => {
+    case = opened(new_row else return true)
+    previous = opened(old_row else return not case.is_proved)
+    not (case.is_proved and case.scope.pattern.widens(previous.scope.pattern))
+  })
+}
+
+fn marks_fit_plans(before: State, after: State) -> Bool {
+  after.cases.all_changes(before.cases, (key, _, row) => {
+    after.has_properties_for(key.0, opened(row else return true).scope.pattern)
+  })
+}
+
+fn State.has_properties_for(self, plan_id: Str, pattern: Pattern) -> Bool {
+  @plans.get(plan_id) is some(row) and marks_only(pattern, opened(row).properties)
+}
+
+// The rules look inside every plan's rows. main.stet claims that nothing else gets here.
+fn opened<T: Copy + Owned>(row: Private<T>) -> T {
+  row.read(private_rows.read_as(row.owner)) else never
 }

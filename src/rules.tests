@@ -1,16 +1,34 @@
 // These tests break each rule on purpose. The mutations never do, so nothing else would notice if
 // one were weakened.
 
-// Lea leads the plan "p", and Ann and Bo are on its team. Cy has asked to join.
+import ../share/patterns { spelled }
+import ../share/plan { Meaning }
+
+// Lea leads the plan "p", and Ann and Bo are on its team. Cy has asked to join. Ann has proved
+// Case 1.
 fn sample_state() -> State {
   var db = State {}
   put_team(edit db, "lea", ["lea", "ann", "bo"])
   db.put_plan("p", sample_plan)
+  db.put_case("p", 1, case_of("ann", "TF", is_proved: true))
   db.requests.put(("p", "cy"), Private("p", "cy@example.com"))
   db
 }
 
-const sample_plan = Plan { heading: Heading { title: "Odd order", theorem: "G is solvable." } }
+const sample_plan = Plan {
+  heading: Heading { title: "Odd order", theorem: "G is solvable." },
+  properties: [
+    property(0, "abelian"), property(1, "simple"), property(2, "odd"), property(3, "perfect"),
+  ],
+}
+
+fn property(slot: Int, name: Str) -> Property {
+  Property { slot, meaning: Meaning { name, definition: "" } }
+}
+
+fn case_of(owner_id: Str, letters: Str, is_proved: Bool = false) -> Case {
+  Case { owner_id, scope: Scope { pattern: spelled(letters), note: "" }, is_proved }
+}
 
 fn put_team(edit db: State, lead_id: Str, member_ids: List<Text>) {
   db.teams.put("p", Team { lead_id, member_ids })
@@ -66,4 +84,29 @@ test "only the lead can change the plan" {
   var renamed = sample_plan
   renamed.heading.title = "Even order"
   expect is_allowed(user, db => db.put_plan("p", renamed)) == (user == "lea")
+}
+
+test "only its owner can alter a case" {
+  user = each("ann", "bo", "lea", "")
+  expect is_allowed(user, db => db.put_case("p", 1, case_of("ann", "TFT"))) == (user == "ann")
+  expect is_allowed(user, db => db.put_case("p", 1, case_of(user, "TF"))) == (user == "ann")
+  expect is_allowed(user, db => db.put_case("p", 2, case_of("ann", "F"))) == (user == "ann")
+  expect is_allowed(user, Role.admin.rank(), db => db.cases.remove(("p", 1))) == (user == "ann")
+}
+
+test "a case can't be given away, or claimed from outside the team" {
+  expect not is_allowed("ann", db => db.put_case("p", 1, case_of("bo", "TF")))
+  expect not is_allowed("cy", db => db.put_case("p", 2, case_of("cy", "F")))
+}
+
+test "widening a case clears its proved mark" {
+  wider = each("T", "TT", "FFT")
+  expect not is_allowed("ann", db => db.put_case("p", 1, case_of("ann", wider, is_proved: true)))
+  expect is_allowed("ann", db => db.put_case("p", 1, case_of("ann", wider)))
+  expect is_allowed("ann", db => db.put_case("p", 1, case_of("ann", "TFT", is_proved: true)))
+  expect not is_allowed("ann", db => db.put_case("p", 2, case_of("ann", "F", is_proved: true)))
+}
+
+test "only the plan's own properties are marked" {
+  expect not is_allowed("ann", db => db.put_case("p", 2, case_of("ann", "----T")))
 }

@@ -5,8 +5,9 @@ import server/members
 import server/private_rows { Private }
 import server/saved_state
 import server/store
-import ../share/patterns { max_properties }
-import ../share/plan { Heading, Property }
+import ../share/entries { Scope }
+import ../share/patterns { Pattern, max_properties }
+import ../share/plan { Heading, Property, marks_only }
 import ./roles { Role }
 
 pub type UserName = Text
@@ -26,6 +27,11 @@ pub TeamIndexes is store.Indexes<Text, Team> {
 pub data Plan { heading: Heading, properties: List<Property> = [], is_archived: Bool = false }
   where properties.size <= max_properties
 
+pub data Case { owner_id: Text, scope: Scope, is_proved: Bool = false }
+
+// The last numbers that a plan has given out. People cite these, so none is used twice.
+pub data Numbers { case: Int = 0 }
+
 // Unpublished mathematics is private. Such a row's owner is its plan's id, and access.stet only
 // opens it for that plan's team.
 pub type State {
@@ -35,6 +41,10 @@ pub type State {
   // By plan id.
   pub teams: store.Table<Text, Team, store.InMemory, TeamIndexes> = store.Table(),
   pub plans: store.Table<Text, Private<Plan>> = store.Table(),
+  numbers: store.Table<Text, Numbers> = store.Table(),
+
+  // By plan id and number.
+  pub cases: store.Table<(Text, Int), Private<Case>> = store.Table(),
 
   // The email address of each person who is asking to join, by plan id and user id.
   pub requests: store.Table<(Text, Text), Private<Text>> = store.Table(),
@@ -65,4 +75,19 @@ pub fn State.is_lead(self, plan_id: Str, user_id: Str) -> Bool {
 
 pub fn State.put_plan(edit self, plan_id: Str, take row: Plan) {
   @plans.put(plan_id, Private(plan_id, row))
+}
+
+pub fn State.next_case_number(edit self, plan_id: Str) -> Int {
+  var last = @numbers.get(plan_id) else Numbers {}
+  last.case += 1
+  @numbers.put(plan_id, last)
+  last.case
+}
+
+pub fn State.add_case(edit self, plan_id: Str, number: Int, take row: Case) {
+  @cases.insert((plan_id, number), Private(plan_id, row))
+}
+
+pub fn State.put_case(edit self, plan_id: Str, number: Int, take row: Case) {
+  @cases.put((plan_id, number), Private(plan_id, row))
 }

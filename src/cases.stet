@@ -1,0 +1,104 @@
+// Claiming a case, and what its owner does with it.
+import calls { Edit, Seen }
+import server/backend { User }
+import ../share/board { Board }
+import ../share/entries { Scope }
+import ../share/narrowing
+import ../share/patterns { Combination, Pattern }
+import ../share/plan { Terms }
+import ./access
+import ./boards
+import ./plans
+import ./state { Case, State }
+
+// Returns the new case's number.
+export mutation add(
+  user: User,
+  edit db: State,
+  plan_id: Text,
+  terms: Seen<Terms>,
+  scope: Scope,
+) -> Int {
+  member = access.member(db, user, plan_id)
+  plans.check_terms(member.plan(db), terms, scope.pattern)
+  number = db.next_case_number(plan_id)
+  db.add_case(plan_id, number, Case { owner_id: user.id, scope })
+  number
+}
+
+// `warned_of` has the combinations that the owner was told this would uncover.
+export mutation revise(
+  user: User,
+  edit db: State,
+  plan_id: Text,
+  number: Int,
+  terms: Seen<Terms>,
+  warned_of: List<Combination>,
+  change: Edit<Scope>,
+) -> Scope {
+  member = access.member(db, user, plan_id)
+  saved = member.own_case(db, number)
+  scope = change.over(saved.scope)
+  if scope == saved.scope { return scope }
+
+  plans.check_terms(member.plan(db), terms, scope.pattern)
+  check_warned(boards.board_for(db, member), number, scope.pattern, warned_of)
+  db.put_case(plan_id, number, with_scope(saved, scope))
+  scope
+}
+
+// This takes the case as it was seen, so that an old screen can't mark a wider one as proved.
+export mutation set_proved(
+  user: User,
+  edit db: State,
+  plan_id: Text,
+  terms: Seen<Terms>,
+  seen: Seen<board.Case>,
+  is_proved: Bool,
+) {
+  member = access.member(db, user, plan_id)
+  number = seen.value.number
+  saved = member.own_case(db, number)
+  seen.check_unchanged(boards.shown_case(db, member, number, saved))
+  plans.check_terms(member.plan(db), terms, saved.scope.pattern)
+  if is_proved == saved.is_proved { return }
+  db.put_case(plan_id, number, Case { ..saved, is_proved })
+}
+
+export mutation withdraw(
+  user: User,
+  edit db: State,
+  plan_id: Text,
+  seen: Seen<board.Case>,
+  warned_of: List<Combination>,
+) {
+  member = access.member(db, user, plan_id)
+  number = seen.value.number
+  saved = member.own_case(db, number)
+  seen.check_unchanged(boards.shown_case(db, member, number, saved))
+  check_warned(boards.board_for(db, member), number, none, warned_of)
+  db.cases.remove((plan_id, number))
+}
+
+fn with_scope(saved: Case, scope: Scope) -> Case {
+  // A proof of a case is also a proof of any part of it, and of nothing more.
+  claim result.is_proved
+    == (saved.is_proved and every combination: Combination {
+      if scope.pattern.covers(combination) { saved.scope.pattern.covers(combination) }
+    })
+
+  Case {
+    ..saved,
+    scope,
+    is_proved: saved.is_proved and not scope.pattern.widens(saved.scope.pattern),
+  }
+}
+
+// Without this, two people could step back from an overlap at once, each leaving it to the other.
+fn check_warned(current: Board, number: Int, kept: Pattern?, warned_of: [Combination]) {
+  if narrowing.uncovered_by(current, number, kept).any(it => not warned_of.has(it)) {
+    fail calls.invalid(
+      "The plan has just changed, and this would now uncover more than you were shown. Look again before you go on."
+    )
+  }
+}
