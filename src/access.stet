@@ -3,7 +3,7 @@
 import calls
 import server/backend { User }
 import server/private_rows { Private, Reader }
-import ./state { Case, Plan, State, Team }
+import ./state { Case, Impossibility, Plan, State, Team }
 
 // Someone who is on a plan's team. Only this module can make one, and nothing else opens the plan's
 // rows.
@@ -74,4 +74,26 @@ pub fn Member.own_case(self, db: State, number: Int) -> Case {
   case = @open(row)
   if not @owns(case) { fail calls.forbidden("Only its owner can alter a case.") }
   case
+}
+
+// Each comes with its number.
+pub fn Member.impossibilities(self, db: State) -> List<(Int, Impossibility)> {
+  db.impossibilities.all().under(@plan_id).to_list().map(((key, row)) => (key.1, @open(row)))
+}
+
+pub fn Member.impossibility(self, db: State, number: Int) -> Impossibility {
+  row = db.impossibilities.get((@plan_id, number))
+    else fail calls.not_found("That impossibility has been withdrawn.")
+  @open(row)
+}
+
+pub fn Member.wrote(self, entry: Impossibility) -> Bool { entry.author_id == @id }
+
+pub fn Member.own_impossibility(self, db: State, number: Int) -> Impossibility {
+  entry = @impossibility(db, number)
+  if not @wrote(entry) {
+    fail calls.forbidden("Only its author can alter an impossibility.")
+  }
+
+  entry
 }

@@ -1,6 +1,6 @@
 // What the page reads. A plan is small, so it's sent whole, and the page works out the rest.
 import server/backend { User }
-import ../share/board { Board, Case, Person, Progress }
+import ../share/board { Board, Case, Impossibility, Person, Progress }
 import ./access { Member }
 import ./account
 import ./state { State }
@@ -25,6 +25,8 @@ pub fn board_for(db: State, member: Member) -> Board {
     me: person(db, member.id),
     is_led_by_me: member.is_lead(db),
     cases: member.cases(db).map(((number, saved)) => shown_case(db, member, number, saved)),
+    impossibilities: member.impossibilities(db)
+      .map(((number, saved)) => shown_impossibility(db, member, number, saved)),
   }
 }
 
@@ -42,6 +44,21 @@ table progress(is_proved: Bool, is_owner_on_team: Bool) -> Progress {
   true  | _     => :proved
   false | true  => :working
   false | false => :abandoned
+}
+
+pub fn shown_impossibility(
+  db: State,
+  member: Member,
+  number: Int,
+  saved: state.Impossibility,
+) -> Impossibility {
+  Impossibility {
+    number,
+    author: person(db, saved.author_id),
+    argument: saved.argument,
+    verdict: saved.verdict,
+    is_mine: member.wrote(saved),
+  }
 }
 
 fn person(db: State, id: Str) -> Person { Person { id, name: account.name_of(db, id) } }

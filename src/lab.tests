@@ -1,14 +1,15 @@
 // The people and the plan that the scenes share.
 import calls { Edit, ExportCall, Seen }
 import server/scenarios { TestClient }
-import ../share/board { Board, Case }
-import ../share/entries { Scope }
+import ../share/board { Board, Case, Impossibility }
+import ../share/entries { Argument, Scope }
 import ../share/narrowing
 import ../share/patterns { spelled }
 import ../share/plan { Heading, Meaning }
 import ./account { joined }
 import ./boards
 import ./cases
+import ./impossibilities
 import ./plans
 import ./properties
 import ./teams
@@ -99,3 +100,40 @@ pub fn Colleague.revise_case(self, number: Int, letters: Str) {
 
 pub fn Colleague.prove_case(self, number: Int) { @client.send(@proving(number)) }
 pub fn Colleague.withdraw_case(self, number: Int) { @client.send(@withdrawing(number)) }
+
+// ## Impossibilities
+
+pub fn Colleague.impossibility(self, number: Int) -> Impossibility {
+  copy (@board().impossibilities.first_where(it => it.number == number) else panic("no such entry"))
+}
+
+pub fn Colleague.add_impossibility(self, letters: Str, reason: Str = "By Sylow.") {
+  argument = Argument { pattern: spelled(letters), reason }
+  _ = @client.send(Server.impossibilities.add(@plan_id, Seen.of(@board().terms()), argument))
+}
+
+pub fn Colleague.revise_impossibility(self, number: Int, letters: Str, reason: Str = "By Sylow.") {
+  change = Edit.of(@impossibility(number).argument, Argument { pattern: spelled(letters), reason })
+  _ = @client.send(
+    Server.impossibilities.revise(@plan_id, number, Seen.of(@board().terms()), change)
+  )
+}
+
+pub fn Colleague.withdraw_impossibility(self, number: Int) {
+  @client.send(Server.impossibilities.withdraw(@plan_id, Seen.of(@impossibility(number))))
+}
+
+pub fn Colleague.accepting(self, number: Int) -> ExportCall<()> {
+  Server.impossibilities.accept(
+    @plan_id,
+    Seen.of(@board().terms()),
+    Seen.of(@impossibility(number)),
+  )
+}
+
+pub fn Colleague.accept(self, number: Int) { @client.send(@accepting(number)) }
+
+pub fn Colleague.reject(self, number: Int, objection: Str = "Consider A5.") {
+  (terms, seen) = (Seen.of(@board().terms()), Seen.of(@impossibility(number)))
+  @client.send(Server.impossibilities.reject(@plan_id, terms, seen, objection))
+}

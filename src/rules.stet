@@ -11,7 +11,7 @@ pub State is saved_state.Stored {
   // also has `stet prove` show that no mutation can break that rule.
   fn rules(before: State, after: State, edit tx: saved_state.Tx) {
     // A new table won't compile until it's listed here, as a reminder to give it a rule.
-    State { names, teams: _, plans, numbers: _, cases: _, requests } = after
+    State { names, teams: _, plans, numbers: _, cases: _, impossibilities: _, requests } = after
     user_id = copy tx.user_id
 
     only_own_name = names.all_changes(before.names, (id, _, _) => id == user_id)
@@ -45,6 +45,18 @@ pub State is saved_state.Stored {
     kept_proved_marks =
       tx.keeps_rule("widening a case clears its proved mark", widening_clears_proved(before, after))
     proved require kept_proved_marks
+
+    kept_author = tx.keeps_rule(
+      "only its author can alter an impossibility",
+      authors_alter_arguments(before, after, user_id),
+    )
+    proved require kept_author
+
+    kept_verdicts = tx.keeps_rule(
+      "each verdict is the lead's, on the argument as it stands",
+      lead_gives_verdicts(before, after, user_id),
+    )
+    proved require kept_verdicts
 
     kept_marks =
       tx.keeps_rule("only the plan's own properties are marked", marks_fit_plans(before, after))
@@ -82,9 +94,34 @@ fn widening_clears_proved(before: State, after: State) -> Bool {
   })
 }
 
+fn authors_alter_arguments(before: State, after: State, user_id: Str) -> Bool {
+  after.impossibilities.all_changes(before.impossibilities, (key, old_row, new_row) => {
+    (previous, next) = (old_row.map(row => opened(row)), new_row.map(row => opened(row)))
+    is_only_a_verdict =
+      previous?.author_id == next?.author_id and previous?.argument == next?.argument
+    if is_only_a_verdict { return true }
+    if previous is some(entry) and entry.author_id != user_id { return false }
+    if next is some(entry) and entry.author_id != user_id { return false }
+    before.is_on_team(key.0, user_id)
+  })
+}
+
+fn lead_gives_verdicts(before: State, after: State, user_id: Str) -> Bool {
+  after.impossibilities.all_changes(before.impossibilities, (key, old_row, new_row) => {
+    entry = opened(new_row else return true)
+    previous = opened(old_row else return entry.verdict is :pending)
+    if entry.argument != previous.argument { return entry.verdict is :pending }
+    entry.verdict == previous.verdict or before.is_lead(key.0, user_id)
+  })
+}
+
 fn marks_fit_plans(before: State, after: State) -> Bool {
-  after.cases.all_changes(before.cases, (key, _, row) => {
+  cases_fit = after.cases.all_changes(before.cases, (key, _, row) => {
     after.has_properties_for(key.0, opened(row else return true).scope.pattern)
+  })
+
+  cases_fit and after.impossibilities.all_changes(before.impossibilities, (key, _, row) => {
+    after.has_properties_for(key.0, opened(row else return true).argument.pattern)
   })
 }
 

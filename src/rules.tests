@@ -11,6 +11,8 @@ fn sample_state() -> State {
   put_team(edit db, "lea", ["lea", "ann", "bo"])
   db.put_plan("p", sample_plan)
   db.put_case("p", 1, case_of("ann", "TF", is_proved: true))
+  db.put_impossibility("p", 1, entry_of("bo", "F-T", :accepted))
+  db.put_impossibility("p", 2, entry_of("bo", "FF", :pending))
   db.requests.put(("p", "cy"), Private("p", "cy@example.com"))
   db
 }
@@ -28,6 +30,14 @@ fn property(slot: Int, name: Str) -> Property {
 
 fn case_of(owner_id: Str, letters: Str, is_proved: Bool = false) -> Case {
   Case { owner_id, scope: Scope { pattern: spelled(letters), note: "" }, is_proved }
+}
+
+fn entry_of(author_id: Str, letters: Str, verdict: Verdict) -> Impossibility {
+  Impossibility {
+    author_id,
+    argument: Argument { pattern: spelled(letters), reason: "By Sylow." },
+    verdict,
+  }
 }
 
 fn put_team(edit db: State, lead_id: Str, member_ids: List<Text>) {
@@ -109,4 +119,31 @@ test "widening a case clears its proved mark" {
 
 test "only the plan's own properties are marked" {
   expect not is_allowed("ann", db => db.put_case("p", 2, case_of("ann", "----T")))
+  expect not is_allowed("bo", db => db.put_impossibility("p", 3, entry_of("bo", "----T", :pending)))
+}
+
+test "only its author can alter an impossibility" {
+  (user, number) = (each("ann", "bo", "lea"), each(1, 2, 3))
+  expect is_allowed(user, db => db.put_impossibility("p", number, entry_of("bo", "F", :pending)))
+    == (user == "bo")
+  expect is_allowed(user, db => db.put_impossibility("p", 2, entry_of(user, "FF", :pending)))
+    == (user == "bo")
+  expect is_allowed(user, db => db.impossibilities.remove(("p", 1))) == (user == "bo")
+}
+
+test "only the lead gives a verdict" {
+  user = each("ann", "bo", "lea")
+  expect is_allowed(user, db => db.put_impossibility("p", 2, entry_of("bo", "FF", :accepted)))
+    == (user == "lea")
+  expect is_allowed(
+    user,
+    db => db.put_impossibility("p", 1, entry_of("bo", "F-T", :rejected("No."))),
+  ) == (user == "lea")
+}
+
+test "a new or edited impossibility isn't accepted" {
+  expect not is_allowed(
+    "bo",
+    db => db.put_impossibility("p", each(1, 3), entry_of("bo", "F", :accepted)),
+  )
 }

@@ -5,7 +5,7 @@ import server/members
 import server/private_rows { Private }
 import server/saved_state
 import server/store
-import ../share/entries { Scope }
+import ../share/entries { Argument, Scope, Verdict }
 import ../share/patterns { Pattern, max_properties }
 import ../share/plan { Heading, Property, marks_only }
 import ./roles { Role }
@@ -29,8 +29,10 @@ pub data Plan { heading: Heading, properties: List<Property> = [], is_archived: 
 
 pub data Case { owner_id: Text, scope: Scope, is_proved: Bool = false }
 
+pub data Impossibility { author_id: Text, argument: Argument, verdict: Verdict = :pending }
+
 // The last numbers that a plan has given out. People cite these, so none is used twice.
-pub data Numbers { case: Int = 0 }
+pub data Numbers { case: Int = 0, impossibility: Int = 0 }
 
 // Unpublished mathematics is private. Such a row's owner is its plan's id, and access.stet only
 // opens it for that plan's team.
@@ -45,6 +47,7 @@ pub type State {
 
   // By plan id and number.
   pub cases: store.Table<(Text, Int), Private<Case>> = store.Table(),
+  pub impossibilities: store.Table<(Text, Int), Private<Impossibility>> = store.Table(),
 
   // The email address of each person who is asking to join, by plan id and user id.
   pub requests: store.Table<(Text, Text), Private<Text>> = store.Table(),
@@ -90,4 +93,19 @@ pub fn State.add_case(edit self, plan_id: Str, number: Int, take row: Case) {
 
 pub fn State.put_case(edit self, plan_id: Str, number: Int, take row: Case) {
   @cases.put((plan_id, number), Private(plan_id, row))
+}
+
+pub fn State.next_impossibility_number(edit self, plan_id: Str) -> Int {
+  var last = @numbers.get(plan_id) else Numbers {}
+  last.impossibility += 1
+  @numbers.put(plan_id, last)
+  last.impossibility
+}
+
+pub fn State.add_impossibility(edit self, plan_id: Str, number: Int, take row: Impossibility) {
+  @impossibilities.insert((plan_id, number), Private(plan_id, row))
+}
+
+pub fn State.put_impossibility(edit self, plan_id: Str, number: Int, take row: Impossibility) {
+  @impossibilities.put((plan_id, number), Private(plan_id, row))
 }

@@ -1,0 +1,95 @@
+// Researchers argue that some combinations can't occur, and the lead accepts or rejects that.
+import calls { Edit, Seen }
+import server/backend { User }
+import ../share/board
+import ../share/entries { Argument, Reason, Verdict }
+import ../share/plan { Terms }
+import ./access { Member }
+import ./boards
+import ./plans
+import ./state { Impossibility, State }
+
+// Returns the new impossibility's number.
+export mutation add(
+  user: User,
+  edit db: State,
+  plan_id: Text,
+  terms: Seen<Terms>,
+  argument: Argument,
+) -> Int {
+  member = access.member(db, user, plan_id)
+  plans.check_terms(member.plan(db), terms, argument.pattern)
+  number = db.next_impossibility_number(plan_id)
+  db.add_impossibility(plan_id, number, Impossibility { author_id: user.id, argument })
+  number
+}
+
+// The lead's verdict was on the old argument, so any edit sends it back to them.
+export mutation revise(
+  user: User,
+  edit db: State,
+  plan_id: Text,
+  number: Int,
+  terms: Seen<Terms>,
+  change: Edit<Argument>,
+) -> Argument {
+  member = access.member(db, user, plan_id)
+  saved = member.own_impossibility(db, number)
+  argument = change.over(saved.argument)
+  if argument == saved.argument { return argument }
+
+  plans.check_terms(member.plan(db), terms, argument.pattern)
+  db.put_impossibility(plan_id, number, Impossibility { ..saved, argument, verdict: :pending })
+  argument
+}
+
+export mutation withdraw(
+  user: User,
+  edit db: State,
+  plan_id: Text,
+  seen: Seen<board.Impossibility>,
+) {
+  member = access.member(db, user, plan_id)
+  number = seen.value.number
+  saved = member.own_impossibility(db, number)
+  seen.check_unchanged(boards.shown_impossibility(db, member, number, saved))
+  db.impossibilities.remove((plan_id, number))
+}
+
+export mutation accept(
+  user: User,
+  edit db: State,
+  plan_id: Text,
+  terms: Seen<Terms>,
+  seen: Seen<board.Impossibility>,
+) {
+  lead = access.lead(db, user, plan_id)
+  decide(edit db, lead, terms, seen, :accepted)
+}
+
+export mutation reject(
+  user: User,
+  edit db: State,
+  plan_id: Text,
+  terms: Seen<Terms>,
+  seen: Seen<board.Impossibility>,
+  objection: Reason,
+) {
+  lead = access.lead(db, user, plan_id)
+  decide(edit db, lead, terms, seen, :rejected(objection))
+}
+
+// The lead only decides on an argument that they've been shown.
+fn decide(
+  edit db: State,
+  lead: Member,
+  terms: Seen<Terms>,
+  seen: Seen<board.Impossibility>,
+  verdict: Verdict,
+) {
+  number = seen.value.number
+  saved = lead.impossibility(db, number)
+  seen.check_unchanged(boards.shown_impossibility(db, lead, number, saved))
+  plans.check_terms(lead.plan(db), terms, saved.argument.pattern)
+  db.put_impossibility(lead.plan_id, number, Impossibility { ..saved, verdict })
+}
