@@ -1,5 +1,6 @@
 // A whole plan, as one member of its team is shown it.
 import ./entries { Argument, Scope, Verdict }
+import ./patterns { Slot }
 import ./plan { Heading, Property, Terms }
 
 pub data Person { key id: Text, name: Text }
@@ -35,3 +36,14 @@ pub data Board {
 }
 
 pub fn Board.terms(self) -> Terms { Terms { theorem: @heading.theorem, properties: @properties } }
+
+// Whether any case or impossibility marks this property as true or false.
+pub fn Board.is_in_use(self, slot: Slot) -> Bool {
+  @cases.any(it => it.scope.pattern.mentions(slot))
+    or @impossibilities.any(it => it.argument.pattern.mentions(slot))
+}
+
+// Whether anything has been proved or accepted under the theorem as it's worded now.
+pub fn Board.has_results(self) -> Bool {
+  @cases.any(it => it.progress is :proved) or @impossibilities.any(it => it.verdict is :accepted)
+}

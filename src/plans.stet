@@ -4,6 +4,7 @@ import server/backend { Tx, User }
 import ../share/patterns { Pattern }
 import ../share/plan { Heading, Terms, marks_only }
 import ./access
+import ./boards
 import ./state { Plan, State, Team }
 
 // Whoever starts a plan leads it. Returns its id.
@@ -23,6 +24,12 @@ export mutation reword(
   lead = access.lead(db, user, plan_id)
   saved = lead.plan(db)
   heading = change.over(saved.heading)
+  if heading.theorem != saved.heading.theorem and boards.board_for(db, lead).has_results() {
+    fail calls.invalid(
+      "The theorem can't be reworded while a case is marked proved or an impossibility is accepted."
+    )
+  }
+
   db.put_plan(plan_id, Plan { ..saved, heading })
   heading
 }

@@ -1,6 +1,7 @@
 import test_tabs { css, open_tab }
 import server/scenarios
 import ./account { join_by_form, joined }
+import ./lab { Colleague, lead_of }
 import ./main { play }
 
 test "a newcomer starts two plans, which only they see, newest first" with scenarios, test_tabs {
@@ -17,5 +18,26 @@ test "a newcomer starts two plans, which only they see, newest first" with scena
 
     expect tab.texts(css(".plan-card h2")) == ["Burnside", "Odd order"]
     expect joined("mal").open_tab("/").is_visible("You have no plans yet")
+  })
+}
+
+fn set_heading(lea: Colleague, title: Str, theorem: Str) {
+  _ = lea.client.send(Server.plans.reword(lea.plan_id, Edit.of(lea.board().heading, Heading {
+    title,
+    theorem,
+  })))
+}
+
+test "the theorem is fixed once something is proved or accepted, but the title isn't"
+    with scenarios {
+  play(() => {
+    lea = lead_of()
+    lea.add_case("T--")
+    lea.add_impossibility("F--")
+    set_heading(lea, "Odd order", "G is nilpotent.")
+    if each(true, false) { lea.prove_case(1) } else { lea.accept(1) }
+    expect set_heading(lea, "Odd order", "G is cyclic.") fails e
+      and e.message.starts_with("The theorem can't be reworded")
+    set_heading(lea, "Nilpotence", "G is nilpotent.")
   })
 }

@@ -4,7 +4,8 @@ import unicode
 import server/backend { User }
 import ../share/patterns { Slot, all_slots, max_properties }
 import ../share/plan { Meaning, Property }
-import ./access
+import ./access { Member }
+import ./boards
 import ./state { Plan, State }
 
 export mutation add(user: User, edit db: State, plan_id: Text, meaning: Meaning) {
@@ -31,6 +32,7 @@ export mutation reword(
   meaning = change.over(previous.meaning)
   if meaning == previous.meaning { return meaning }
 
+  check_unused(db, lead, previous)
   check_name_is_free(saved, Property { slot, meaning })
   saved.properties[at].meaning = meaning
   db.put_plan(plan_id, saved)
@@ -42,6 +44,7 @@ export mutation remove(user: User, edit db: State, plan_id: Text, seen: Seen<Pro
   var saved = lead.plan(db)
   removed = saved.properties.remove(position(saved, seen.value.slot))
   seen.check_unchanged(removed)
+  check_unused(db, lead, removed)
   db.put_plan(plan_id, saved)
 }
 
@@ -57,6 +60,16 @@ export mutation move(user: User, edit db: State, plan_id: Text, slot: Slot, befo
 fn position(saved: Plan, slot: Slot) -> Size {
   saved.properties.find_where(it => it.slot == slot)
     else fail calls.not_found("That property has been removed.")
+}
+
+// Changing what a property means would alter the cases that mark it, which only their owners may
+// do.
+fn check_unused(db: State, lead: Member, property: Property) {
+  if boards.board_for(db, lead).is_in_use(property.slot) {
+    fail calls.invalid(
+      "“{property.meaning.name}” can't be changed while a case or an impossibility marks it."
+    )
+  }
 }
 
 // Capitals count, since "p-group" and "P-group" are different things.

@@ -1,4 +1,5 @@
 import server/scenarios
+import ../share/coverage
 import ./lab { Colleague, lead_of }
 import ./main { play }
 
@@ -34,5 +35,30 @@ test "the lead puts the properties in order" {
     expect names(lea) == ["odd", "abelian", "simple"]
     lea.client.send(Server.properties.move(lea.plan_id, 0, none))
     expect names(lea) == ["odd", "simple", "abelian"]
+  })
+}
+
+test "a property is fixed for as long as something marks it" {
+  play(() => {
+    lea = lead_of()
+    lea.add_case("T--")
+    lea.add_impossibility("-F-")
+    expect lea.rename_property(0, "cyclic") fails e
+      and e.message.starts_with("“abelian” can't be changed")
+    expect lea.remove_property(1) fails e and e.message.starts_with("“simple” can't be changed")
+    lea.remove_property(2)
+    lea.withdraw_case(1)
+    lea.rename_property(0, "cyclic")
+    expect names(lea) == ["cyclic", "simple"]
+  })
+}
+
+test "a new property uncovers nothing, and clears no proved mark" {
+  play(() => {
+    lea = lead_of(["abelian"])
+    for letters in ["T", "F"] { lea.add_case(letters) }
+    lea.prove_case(1)
+    lea.add_property("simple")
+    expect coverage.gaps(lea.board()).is_empty() and lea.case(1).progress is :proved
   })
 }

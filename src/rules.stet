@@ -61,6 +61,16 @@ pub State is saved_state.Stored {
     kept_marks =
       tx.keeps_rule("only the plan's own properties are marked", marks_fit_plans(before, after))
     proved require kept_marks
+
+    kept_properties =
+      tx.keeps_rule("a property that's in use doesn't change", used_properties_stay(before, after))
+    proved require kept_properties
+
+    kept_theorem = tx.keeps_rule(
+      "a theorem that has results doesn't change",
+      theorems_with_results_stay(before, after),
+    )
+    proved require kept_theorem
   }
 }
 
@@ -127,6 +137,38 @@ fn marks_fit_plans(before: State, after: State) -> Bool {
 
 fn State.has_properties_for(self, plan_id: Str, pattern: Pattern) -> Bool {
   @plans.get(plan_id) is some(row) and marks_only(pattern, opened(row).properties)
+}
+
+fn used_properties_stay(before: State, after: State) -> Bool {
+  after.plans.all_changes(before.plans, (plan_id, old_row, new_row) => {
+    previous = opened(old_row else return true)
+    next = opened(new_row else return false)
+    previous.properties.all(it => next.properties.has(it) or not before.is_in_use(plan_id, it.slot))
+  })
+}
+
+fn State.is_in_use(self, plan_id: Str, slot: Slot) -> Bool {
+  @cases.all().under(plan_id).to_list().any(((_, row)) => opened(row).scope.pattern.mentions(slot))
+    or @impossibilities.all()
+      .under(plan_id)
+      .to_list()
+      .any(((_, row)) => opened(row).argument.pattern.mentions(slot))
+}
+
+fn theorems_with_results_stay(before: State, after: State) -> Bool {
+  after.plans.all_changes(before.plans, (plan_id, old_row, new_row) => {
+    previous = opened(old_row else return true)
+    next = opened(new_row else return false)
+    next.heading.theorem == previous.heading.theorem or not before.has_results(plan_id)
+  })
+}
+
+fn State.has_results(self, plan_id: Str) -> Bool {
+  @cases.all().under(plan_id).to_list().any(((_, row)) => opened(row).is_proved)
+    or @impossibilities.all()
+      .under(plan_id)
+      .to_list()
+      .any(((_, row)) => opened(row).verdict is :accepted)
 }
 
 // The rules look inside every plan's rows. main.stet claims that nothing else gets here.

@@ -147,3 +147,18 @@ test "a new or edited impossibility isn't accepted" {
     db => db.put_impossibility("p", each(1, 3), entry_of("bo", "F", :accepted)),
   )
 }
+
+test "a property that a case or an impossibility marks is neither reworded nor removed" {
+  at = each(0..4)
+  var reworded = sample_plan, shortened = sample_plan
+  reworded.properties[at].meaning.definition = "Something else."
+  _ = shortened.properties.remove(at)
+  expect is_allowed("lea", db => db.put_plan("p", reworded)) == (at == 3)
+  expect is_allowed("lea", db => db.put_plan("p", shortened)) == (at == 3)
+}
+
+test "a theorem that has results isn't reworded" {
+  var reworded = sample_plan
+  reworded.heading.theorem = "G is nilpotent."
+  expect not is_allowed("lea", db => db.put_plan("p", reworded))
+}

@@ -6,7 +6,7 @@ import server/private_rows { Private }
 import server/saved_state
 import server/store
 import ../share/entries { Argument, Scope, Verdict }
-import ../share/patterns { Pattern, max_properties }
+import ../share/patterns { Pattern, Slot, max_properties }
 import ../share/plan { Heading, Property, marks_only }
 import ./roles { Role }
 
