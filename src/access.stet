@@ -3,7 +3,8 @@
 import calls
 import server/backend { User }
 import server/private_rows { Private, Reader }
-import ./state { Case, Impossibility, Plan, State, Team }
+import server/store
+import ./state { Case, Event, Impossibility, Plan, State, Team }
 
 // Someone who is on a plan's team. Only this module can make one, and nothing else opens the plan's
 // rows.
@@ -96,4 +97,9 @@ pub fn Member.own_impossibility(self, db: State, number: Int) -> Impossibility {
   }
 
   entry
+}
+
+// The newest come first, each with its id.
+pub fn Member.events(self, db: State, cursor: Str, count: Size) -> store.Page<(Text, Event)> {
+  db.events.all().under(@plan_id).reversed().page(cursor, count, (key, row) => (key.1, @open(row)))
 }

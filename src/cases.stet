@@ -1,13 +1,15 @@
 // Claiming a case, and what its owner does with it.
 import calls { Edit, Seen }
-import server/backend { User }
+import server/backend { Tx, User }
 import ../share/board { Board }
 import ../share/entries { Scope }
 import ../share/narrowing
 import ../share/patterns { Combination, Pattern }
 import ../share/plan { Terms }
+import ../share/wording { combination_count, describe }
 import ./access
 import ./boards
+import ./history
 import ./plans
 import ./state { Case, State }
 
@@ -15,6 +17,7 @@ import ./state { Case, State }
 export mutation add(
   user: User,
   edit db: State,
+  edit tx: Tx,
   plan_id: Text,
   terms: Seen<Terms>,
   scope: Scope,
@@ -23,6 +26,8 @@ export mutation add(
   plans.check_terms(member.plan(db), terms, scope.pattern)
   number = db.next_case_number(plan_id)
   db.add_case(plan_id, number, Case { owner_id: user.id, scope })
+  assumed = describe(terms.value.properties, scope.pattern)
+  history.record(edit db, edit tx, plan_id, "claimed Case {number} ({assumed})")
   number
 }
 
@@ -30,6 +35,7 @@ export mutation add(
 export mutation revise(
   user: User,
   edit db: State,
+  edit tx: Tx,
   plan_id: Text,
   number: Int,
   terms: Seen<Terms>,
@@ -42,8 +48,11 @@ export mutation revise(
   if scope == saved.scope { return scope }
 
   plans.check_terms(member.plan(db), terms, scope.pattern)
-  check_warned(boards.board_for(db, member), number, scope.pattern, warned_of)
+  current = boards.board_for(db, member)
+  uncovered = check_warned(current, number, scope.pattern, warned_of)
   db.put_case(plan_id, number, with_scope(saved, scope))
+  deed = describe_revision(current, number, saved, scope.pattern)
+  history.record(edit db, edit tx, plan_id, "{deed}{cost(uncovered)}")
   scope
 }
 
@@ -51,6 +60,7 @@ export mutation revise(
 export mutation set_proved(
   user: User,
   edit db: State,
+  edit tx: Tx,
   plan_id: Text,
   terms: Seen<Terms>,
   seen: Seen<board.Case>,
@@ -63,11 +73,14 @@ export mutation set_proved(
   plans.check_terms(member.plan(db), terms, saved.scope.pattern)
   if is_proved == saved.is_proved { return }
   db.put_case(plan_id, number, Case { ..saved, is_proved })
+  mark = if is_proved { "proved" } else { "not proved" }
+  history.record(edit db, edit tx, plan_id, "marked Case {number} as {mark}")
 }
 
 export mutation withdraw(
   user: User,
   edit db: State,
+  edit tx: Tx,
   plan_id: Text,
   seen: Seen<board.Case>,
   warned_of: List<Combination>,
@@ -76,8 +89,9 @@ export mutation withdraw(
   number = seen.value.number
   saved = member.own_case(db, number)
   seen.check_unchanged(boards.shown_case(db, member, number, saved))
-  check_warned(boards.board_for(db, member), number, none, warned_of)
+  uncovered = check_warned(boards.board_for(db, member), number, none, warned_of)
   db.cases.remove((plan_id, number))
+  history.record(edit db, edit tx, plan_id, "withdrew Case {number}{cost(uncovered)}")
 }
 
 fn with_scope(saved: Case, scope: Scope) -> Case {
@@ -95,10 +109,29 @@ fn with_scope(saved: Case, scope: Scope) -> Case {
 }
 
 // Without this, two people could step back from an overlap at once, each leaving it to the other.
-fn check_warned(current: Board, number: Int, kept: Pattern?, warned_of: [Combination]) {
-  if narrowing.uncovered_by(current, number, kept).any(it => not warned_of.has(it)) {
+// Returns how many combinations are uncovered.
+fn check_warned(current: Board, number: Int, kept: Pattern?, warned_of: [Combination]) -> Size {
+  uncovered = narrowing.uncovered_by(current, number, kept)
+  if uncovered.any(it => not warned_of.has(it)) {
     fail calls.invalid(
       "The plan has just changed, and this would now uncover more than you were shown. Look again before you go on."
     )
   }
+
+  uncovered.size
+}
+
+fn describe_revision(current: Board, number: Int, saved: Case, pattern: Pattern) -> Text {
+  if pattern == saved.scope.pattern { return "edited the note on Case {number}" }
+  change = "Case {number} (now {describe(current.properties, pattern)})"
+  if not pattern.widens(saved.scope.pattern) { return "narrowed {change}" }
+  if saved.is_proved {
+    "widened {change}, which cleared its proved mark"
+  } else {
+    "widened {change}"
+  }
+}
+
+fn cost(uncovered: Size) -> Text {
+  if uncovered == 0 { "" } else { ", uncovering {combination_count(uncovered)}" }
 }

@@ -1,11 +1,13 @@
 // Researchers argue that some combinations can't occur, and the lead accepts or rejects that.
 import calls { Edit, Seen }
-import server/backend { User }
+import server/backend { Tx, User }
 import ../share/board
 import ../share/entries { Argument, Reason, Verdict }
 import ../share/plan { Terms }
+import ../share/wording { describe }
 import ./access { Member }
 import ./boards
+import ./history
 import ./plans
 import ./state { Impossibility, State }
 
@@ -13,6 +15,7 @@ import ./state { Impossibility, State }
 export mutation add(
   user: User,
   edit db: State,
+  edit tx: Tx,
   plan_id: Text,
   terms: Seen<Terms>,
   argument: Argument,
@@ -21,6 +24,8 @@ export mutation add(
   plans.check_terms(member.plan(db), terms, argument.pattern)
   number = db.next_impossibility_number(plan_id)
   db.add_impossibility(plan_id, number, Impossibility { author_id: user.id, argument })
+  assumed = describe(terms.value.properties, argument.pattern)
+  history.record(edit db, edit tx, plan_id, "recorded Impossibility {number} ({assumed})")
   number
 }
 
@@ -28,6 +33,7 @@ export mutation add(
 export mutation revise(
   user: User,
   edit db: State,
+  edit tx: Tx,
   plan_id: Text,
   number: Int,
   terms: Seen<Terms>,
@@ -40,12 +46,15 @@ export mutation revise(
 
   plans.check_terms(member.plan(db), terms, argument.pattern)
   db.put_impossibility(plan_id, number, Impossibility { ..saved, argument, verdict: :pending })
+  assumed = describe(terms.value.properties, argument.pattern)
+  history.record(edit db, edit tx, plan_id, "revised Impossibility {number} ({assumed})")
   argument
 }
 
 export mutation withdraw(
   user: User,
   edit db: State,
+  edit tx: Tx,
   plan_id: Text,
   seen: Seen<board.Impossibility>,
 ) {
@@ -54,22 +63,26 @@ export mutation withdraw(
   saved = member.own_impossibility(db, number)
   seen.check_unchanged(boards.shown_impossibility(db, member, number, saved))
   db.impossibilities.remove((plan_id, number))
+  history.record(edit db, edit tx, plan_id, "withdrew Impossibility {number}")
 }
 
 export mutation accept(
   user: User,
   edit db: State,
+  edit tx: Tx,
   plan_id: Text,
   terms: Seen<Terms>,
   seen: Seen<board.Impossibility>,
 ) {
   lead = access.lead(db, user, plan_id)
   decide(edit db, lead, terms, seen, :accepted)
+  history.record(edit db, edit tx, plan_id, "accepted Impossibility {seen.value.number}")
 }
 
 export mutation reject(
   user: User,
   edit db: State,
+  edit tx: Tx,
   plan_id: Text,
   terms: Seen<Terms>,
   seen: Seen<board.Impossibility>,
@@ -77,6 +90,12 @@ export mutation reject(
 ) {
   lead = access.lead(db, user, plan_id)
   decide(edit db, lead, terms, seen, :rejected(objection))
+  history.record(
+    edit db,
+    edit tx,
+    plan_id,
+    "rejected Impossibility {seen.value.number}: “{objection}”",
+  )
 }
 
 // The lead only decides on an argument that they've been shown.

@@ -1,23 +1,27 @@
 // Starting a plan, and what its lead does to it as a whole.
 import calls { Edit, Seen }
 import server/backend { Tx, User }
+import server/private_rows { Private }
 import ../share/patterns { Pattern }
 import ../share/plan { Heading, Terms, marks_only }
 import ./access
 import ./boards
+import ./history
 import ./state { Plan, State, Team }
 
 // Whoever starts a plan leads it. Returns its id.
 export mutation start(user: User, edit db: State, edit tx: Tx, heading: Heading) -> Text {
   plan_id = tx.new_id()
   db.teams.insert(plan_id, Team { lead_id: user.id, member_ids: [user.id] })
-  db.put_plan(plan_id, Plan { heading })
+  db.plans.insert(plan_id, Private(plan_id, Plan { heading }))
+  history.record(edit db, edit tx, plan_id, "started the plan")
   plan_id
 }
 
 export mutation reword(
   user: User,
   edit db: State,
+  edit tx: Tx,
   plan_id: Text,
   change: Edit<Heading>,
 ) -> Heading {
@@ -31,12 +35,29 @@ export mutation reword(
   }
 
   db.put_plan(plan_id, Plan { ..saved, heading })
+  if heading.title != saved.heading.title {
+    history.record(edit db, edit tx, plan_id, "renamed the plan “{heading.title}”")
+  }
+
+  if heading.theorem != saved.heading.theorem {
+    history.record(edit db, edit tx, plan_id, "reworded the theorem as “{heading.theorem}”")
+  }
+
   heading
 }
 
-export mutation set_archived(user: User, edit db: State, plan_id: Text, is_archived: Bool) {
+export mutation set_archived(
+  user: User,
+  edit db: State,
+  edit tx: Tx,
+  plan_id: Text,
+  is_archived: Bool,
+) {
   saved = access.lead(db, user, plan_id).plan(db)
+  if is_archived == saved.is_archived { return }
   db.put_plan(plan_id, Plan { ..saved, is_archived })
+  deed = if is_archived { "archived the plan" } else { "restored the plan" }
+  history.record(edit db, edit tx, plan_id, deed)
 }
 
 // Refuses a pattern that was chosen under another theorem, or for other properties.

@@ -1,14 +1,15 @@
 // The lead names the yes-or-no properties by which a proof is divided.
 import calls { Edit, Seen }
 import unicode
-import server/backend { User }
+import server/backend { Tx, User }
 import ../share/patterns { Slot, all_slots, max_properties }
 import ../share/plan { Meaning, Property }
 import ./access { Member }
 import ./boards
+import ./history
 import ./state { Plan, State }
 
-export mutation add(user: User, edit db: State, plan_id: Text, meaning: Meaning) {
+export mutation add(user: User, edit db: State, edit tx: Tx, plan_id: Text, meaning: Meaning) {
   lead = access.lead(db, user, plan_id)
   saved = lead.plan(db)
   slot = all_slots.first_where(it => saved.properties.all(taken => taken.slot != it))
@@ -16,11 +17,13 @@ export mutation add(user: User, edit db: State, plan_id: Text, meaning: Meaning)
   added = Property { slot, meaning }
   check_name_is_free(saved, added)
   db.put_plan(plan_id, Plan { ..saved, properties: saved.properties + [added] })
+  history.record(edit db, edit tx, plan_id, "added the property “{meaning.name}”")
 }
 
 export mutation reword(
   user: User,
   edit db: State,
+  edit tx: Tx,
   plan_id: Text,
   slot: Slot,
   change: Edit<Meaning>,
@@ -36,16 +39,30 @@ export mutation reword(
   check_name_is_free(saved, Property { slot, meaning })
   saved.properties[at].meaning = meaning
   db.put_plan(plan_id, saved)
+  renamed = if meaning.name == previous.meaning.name { "" } else { " as “{meaning.name}”" }
+  history.record(
+    edit db,
+    edit tx,
+    plan_id,
+    "reworded the property “{previous.meaning.name}”{renamed}",
+  )
   meaning
 }
 
-export mutation remove(user: User, edit db: State, plan_id: Text, seen: Seen<Property>) {
+export mutation remove(
+  user: User,
+  edit db: State,
+  edit tx: Tx,
+  plan_id: Text,
+  seen: Seen<Property>,
+) {
   lead = access.lead(db, user, plan_id)
   var saved = lead.plan(db)
   removed = saved.properties.remove(position(saved, seen.value.slot))
   seen.check_unchanged(removed)
   check_unused(db, lead, removed)
   db.put_plan(plan_id, saved)
+  history.record(edit db, edit tx, plan_id, "removed the property “{removed.meaning.name}”")
 }
 
 // The order only decides how the grid is laid out. With no `before`, the property goes last.

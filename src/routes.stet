@@ -5,6 +5,7 @@ import ./account
 import ./account_mail
 import ./boards
 import ./cases
+import ./history
 import ./impossibilities
 import ./people
 import ./plans
@@ -25,6 +26,7 @@ pub fn add(edit router: backend.Router) {
   account.add_routes(edit router)
   boards.add_routes(edit router)
   cases.add_routes(edit router)
+  history.add_routes(edit router)
   impossibilities.add_routes(edit router)
   people.add_routes(edit router)
   plans.add_routes(edit router)

@@ -11,7 +11,8 @@ pub State is saved_state.Stored {
   // also has `stet prove` show that no mutation can break that rule.
   fn rules(before: State, after: State, edit tx: saved_state.Tx) {
     // A new table won't compile until it's listed here, as a reminder to give it a rule.
-    State { names, teams: _, plans, numbers: _, cases: _, impossibilities: _, requests } = after
+    State { names, teams: _, plans, numbers: _, cases: _, impossibilities: _, requests, events } =
+      after
     user_id = copy tx.user_id
 
     only_own_name = names.all_changes(before.names, (id, _, _) => id == user_id)
@@ -71,6 +72,12 @@ pub State is saved_state.Stored {
       theorems_with_results_stay(before, after),
     )
     proved require kept_theorem
+
+    kept_history = tx.keeps_rule(
+      "the history is never rewritten",
+      events.all_old_rows(before.events, _ => false),
+    )
+    proved require kept_history
   }
 }
 

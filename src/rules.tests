@@ -5,7 +5,7 @@ import ../share/patterns { spelled }
 import ../share/plan { Meaning }
 
 // Lea leads the plan "p", and Ann and Bo are on its team. Cy has asked to join. Ann has proved
-// Case 1.
+// Case 1, and Lea has accepted the first of Bo's two impossibilities.
 fn sample_state() -> State {
   var db = State {}
   put_team(edit db, "lea", ["lea", "ann", "bo"])
@@ -14,6 +14,12 @@ fn sample_state() -> State {
   db.put_impossibility("p", 1, entry_of("bo", "F-T", :accepted))
   db.put_impossibility("p", 2, entry_of("bo", "FF", :pending))
   db.requests.put(("p", "cy"), Private("p", "cy@example.com"))
+  db.events.put(("p", "1"), Private("p", Event {
+    at: Moment.epoch(),
+    actor_id: "lea",
+    deed: "started the plan",
+  }))
+
   db
 }
 
@@ -161,4 +167,10 @@ test "a theorem that has results isn't reworded" {
   var reworded = sample_plan
   reworded.heading.theorem = "G is nilpotent."
   expect not is_allowed("lea", db => db.put_plan("p", reworded))
+}
+
+test "the history is never rewritten" {
+  forged = Private("p", Event { at: Moment.epoch(), actor_id: "lea", deed: "proved it all" })
+  expect not is_allowed("lea", db => db.events.put(("p", "1"), forged))
+  expect not is_allowed("lea", db => db.events.remove(("p", "1")))
 }

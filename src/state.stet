@@ -31,6 +31,8 @@ pub data Case { owner_id: Text, scope: Scope, is_proved: Bool = false }
 
 pub data Impossibility { author_id: Text, argument: Argument, verdict: Verdict = :pending }
 
+pub data Event { at: Moment, actor_id: Text, deed: Text }
+
 // The last numbers that a plan has given out. People cite these, so none is used twice.
 pub data Numbers { case: Int = 0, impossibility: Int = 0 }
 
@@ -51,6 +53,9 @@ pub type State {
 
   // The email address of each person who is asking to join, by plan id and user id.
   pub requests: store.Table<(Text, Text), Private<Text>> = store.Table(),
+
+  // By plan id, and an id that sorts by time.
+  pub events: store.Table<(Text, Text), Private<Event>> = store.Table(),
 }
 
 pub State is store.Tables

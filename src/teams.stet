@@ -4,6 +4,7 @@ import server/backend { Tx, User }
 import server/private_rows { Private }
 import ./access
 import ./account
+import ./history
 import ./state { State, Team }
 
 pub type Admission = not_asked | waiting | admitted
@@ -31,11 +32,12 @@ export query applicants(user: User, db: State, plan_id: Text) -> List<Applicant>
     .map(((id, email)) => { Applicant { id, name: account.name_of(db, id), email } })
 }
 
-export mutation let_in(user: User, edit db: State, plan_id: Text, person_id: Text) {
+export mutation let_in(user: User, edit db: State, edit tx: Tx, plan_id: Text, person_id: Text) {
   team = access.lead(db, user, plan_id).team(db)
   if team.member_ids.has(person_id) { return }
   close_request(edit db, plan_id, person_id)
   db.teams.put(plan_id, Team { ..team, member_ids: team.member_ids + [person_id] })
+  history.record(edit db, edit tx, plan_id, "let {account.name_of(db, person_id)} in")
 }
 
 export mutation turn_away(user: User, edit db: State, plan_id: Text, person_id: Text) {
@@ -44,18 +46,32 @@ export mutation turn_away(user: User, edit db: State, plan_id: Text, person_id: 
 }
 
 // The lead may remove anyone else, and anyone else may leave.
-export mutation remove(user: User, edit db: State, plan_id: Text, person_id: Text) {
+export mutation remove(user: User, edit db: State, edit tx: Tx, plan_id: Text, person_id: Text) {
   member = access.member(db, user, plan_id)
   team = member.team_to_remove_from(db, person_id)
   if not team.member_ids.has(person_id) { return }
   if person_id == team.lead_id { fail calls.invalid("Hand on the lead before you leave.") }
   db.teams.put(plan_id, Team { ..team, member_ids: team.member_ids.filter(id => id != person_id) })
+  deed = if person_id == user.id {
+    "left the team"
+  } else {
+    "removed {account.name_of(db, person_id)}"
+  }
+
+  history.record(edit db, edit tx, plan_id, deed)
 }
 
-export mutation hand_on_lead(user: User, edit db: State, plan_id: Text, person_id: Text) {
+export mutation hand_on_lead(
+  user: User,
+  edit db: State,
+  edit tx: Tx,
+  plan_id: Text,
+  person_id: Text,
+) {
   team = access.lead(db, user, plan_id).team(db)
   if not team.member_ids.has(person_id) { fail calls.invalid("They aren't on the team.") }
   db.teams.put(plan_id, Team { ..team, lead_id: person_id })
+  history.record(edit db, edit tx, plan_id, "handed the lead to {account.name_of(db, person_id)}")
 }
 
 fn find_team(db: State, plan_id: Str) -> Team {
