@@ -1,5 +1,6 @@
 // The people and the plan that the scenes share.
 import calls { Edit, ExportCall, Seen }
+import test_tabs { BrowserTab }
 import server/scenarios { TestClient }
 import ../share/board { Board, Case, Impossibility }
 import ../share/entries { Argument, Scope }
@@ -39,6 +40,11 @@ pub fn Colleague.let_in(self, name: Str) -> Colleague {
   asking = @client.send(Server.teams.applicants(@plan_id))
   @client.send(Server.teams.let_in(@plan_id, asking[0].id))
   newcomer
+}
+
+// Opens one of the plan's screens, such as "/team".
+pub fn Colleague.open(self, screen: Str = "") -> BrowserTab {
+  @client.open_tab("/plans/{@plan_id}{screen}")
 }
 
 pub fn Colleague.id(self) -> Text { @board().me.id }

@@ -1,3 +1,4 @@
+import test_tabs { css }
 import server/scenarios
 import ../share/coverage
 import ./lab { Colleague, lead_of }
@@ -60,5 +61,35 @@ test "a new property uncovers nothing, and clears no proved mark" {
     lea.prove_case(1)
     lea.add_property("simple")
     expect coverage.gaps(lea.board()).is_empty() and lea.case(1).progress is :proved
+  })
+}
+
+// ## Through the page
+
+test "the lead adds, rewords and removes properties" with test_tabs {
+  play(() => {
+    tab = lead_of(["abelian", "simple"]).open("/setup")
+    tab.type("Short name", "simple")
+    tab.click("Add property")
+    expect tab.is_visible("Another property has that name.")
+    tab.type("Short name", "odd")
+    tab.click("Add property")
+    tab.click("Edit abelian")
+    tab.type("New name", "cyclic")
+    tab.click("Save property")
+    tab.click("Remove simple")
+    expect tab.texts(css(".property strong")) == ["cyclic", "odd"]
+  })
+}
+
+test "only the lead is offered changes, and only to what isn't in use" with test_tabs {
+  play(() => {
+    lea = lead_of()
+    ann = lea.let_in("Ann")
+    ann.add_case("T--")
+    (leas, anns) = (lea.open("/setup"), ann.open("/setup"))
+    expect leas.is_visible("Edit simple") and not leas.is_visible("Edit abelian")
+    expect anns.texts(css(".property strong")) == ["abelian", "simple", "odd"]
+    expect not anns.is_visible("Edit simple") and not anns.is_visible("Add property")
   })
 }

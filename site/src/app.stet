@@ -2,11 +2,12 @@
 // import that file here.
 import calls { CallError }
 import site
-import ./layout { Layout }
 import ./account_screen
-import ./plans_screen
+import ./layout { Layout }
 import ./people_screen
+import ./plans_screen
 import ./reset_screens
+import ./setup_screen
 import ./sign_in { SignInForm }
 
 // The page's settings, which an ordinary app leaves as they are.

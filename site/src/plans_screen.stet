@@ -1,5 +1,6 @@
 // The first screen lists the plans that someone is working on.
 import icons { Icon }
+import router
 import widgets/dialog
 import ../../src/boards
 import ../../src/plans
@@ -35,8 +36,8 @@ view StartDialog(on.close) {
   <dialog.Dialog aria-label="New plan" on.close={on.close()}>
     <form
       on.submit={
-        _ = await Server.plans.start(form)
-        on.close()
+        plan_id = await Server.plans.start(form)
+        router.push("/plans/{plan_id}/setup")
       }
     >
       <h2>"New plan"</h2>

@@ -1,0 +1,34 @@
+// What a plan's screens share: its title, its theorem and its tabs.
+import router
+import widgets/tabs
+import ../../src/boards
+import ./layout { Shell }
+
+table Section | label: Str {
+  setup       | "Setup"
+}
+
+pub view PlanLayout(plan_id: Text, children: view()) at "/plans/{plan_id}" in Shell {
+  live board = await Server.boards.one(plan_id)
+  live section = Section.from_name(router.segments().get(2) else "") else Section.setup
+
+  <title>{@board.heading.title}</title>
+  <main class="flow plan">
+    <hgroup>
+      <h1>{@board.heading.title}</h1>
+      if not @board.heading.theorem.is_blank() {
+        <p class="theorem"><strong>"Theorem. "</strong><em>{@board.heading.theorem}</em></p>
+      }
+    </hgroup>
+    <tabs.Tabs
+      id="plan"
+      aria-label="Parts of the plan"
+      items={Section.all}
+      selected={@section}
+      on.select={router.push("/plans/{plan_id}/{value.name}")}
+    >
+      view label(tab) { {tab.label} }
+    </tabs.Tabs>
+    <tabs.Panel id="plan" class="stack">children()</tabs.Panel>
+  </main>
+}
