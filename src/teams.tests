@@ -1,9 +1,10 @@
-import server/scenarios
+import test_tabs { css }
+import server/scenarios { becomes_true }
+import ./boards
 import ./lab { lead_of }
 import ./main { play }
 import ./plans
 import ./properties
-import ./boards
 
 with scenarios
 
@@ -71,5 +72,44 @@ test "the lead can leave once they've handed on the lead" {
     lea.client.send(leaving)
     expect lea.board() fails e and e.kind is :not_found
     expect lea.client.send(Server.boards.mine()).is_empty()
+  })
+}
+
+// ## Through the page
+
+test "a colleague follows the link, asks to join, and sees the plan once they're let in"
+    with test_tabs {
+  play(() => {
+    lea = lead_of()
+    lea.add_case("T--")
+    lea.add_case("F--")
+    lea.prove_case(1)
+    (leas, cys) = (lea.open("/team"), lea.outsider("Cy").open("/team"))
+    expect cys.is_visible("Lea leads this plan") and not cys.has_text(css("body"), "Odd order")
+    cys.click("Ask to join")
+    expect becomes_true(5s, () => leas.is_visible("1 asking"))
+    leas.click("Let Cy in")
+    expect becomes_true(5s, () => cys.is_visible("Odd order"))
+    expect cys.texts(css(".team small")) == ["2 cases, 1 proved", "0 cases, 0 proved"]
+
+    cys.click("Leave")
+    cys.click("Leave the team")
+    expect cys.is_visible("You have no plans yet")
+    cys.visit("/plans/mistyped/team")
+    expect cys.is_visible("There's no such plan. Check the link.")
+  })
+}
+
+test "an open screen loses the plan when its reader is removed" with test_tabs {
+  play(() => {
+    lea = lead_of()
+    (anns, leas) = (lea.let_in("Ann").open("/team"), lea.open("/team"))
+    leas.click("Make Ann the lead")
+    leas.click("Hand on the lead")
+    expect becomes_true(5s, () => anns.is_visible("Remove Lea"))
+    anns.click("Remove Lea")
+    anns.click("Remove them")
+    expect becomes_true(5s, () => leas.is_visible("Ann leads this plan"))
+    expect not leas.has_text(css("body"), "Odd order")
   })
 }

@@ -1,14 +1,17 @@
 // The page. Each screen is a view with an address. To add one, write it in a file of its own and
 // import that file here.
 import calls { CallError }
+import router
 import site
 import ./account_screen
+import ./door { Door }
 import ./layout { Layout }
 import ./people_screen
 import ./plans_screen
 import ./reset_screens
 import ./setup_screen
 import ./sign_in { SignInForm }
+import ./team_screen
 
 // The page's settings, which an ordinary app leaves as they are.
 const config = site.Config {}
@@ -21,7 +24,11 @@ view ErrorPage(error: CallError) at else in Layout {
     <main class="flow narrow"><SignInForm/></main>
   } else {
     <main class="flow narrow">
-      <h1>{error.message}</h1>
+      if error.code == "not_on_team" and router.segments() is ["plans", plan_id, ..] {
+        <Door plan_id={plan_id}/>
+      } else {
+        <h1>{error.message}</h1>
+      }
       <a href="/">"Go to your plans"</a>
     </main>
   }

@@ -3,13 +3,16 @@ import router
 import widgets/tabs
 import ../../src/boards
 import ./layout { Shell }
+import ../../src/teams
 
 table Section | label: Str {
+  team        | "Team"
   setup       | "Setup"
 }
 
 pub view PlanLayout(plan_id: Text, children: view()) at "/plans/{plan_id}" in Shell {
   live board = await Server.boards.one(plan_id)
+  live applicants = await Server.teams.applicants(plan_id)
   live section = Section.from_name(router.segments().get(2) else "") else Section.setup
 
   <title>{@board.heading.title}</title>
@@ -27,7 +30,12 @@ pub view PlanLayout(plan_id: Text, children: view()) at "/plans/{plan_id}" in Sh
       selected={@section}
       on.select={router.push("/plans/{plan_id}/{value.name}")}
     >
-      view label(tab) { {tab.label} }
+      view label(tab) {
+        {tab.label}
+        if tab is :team and not @applicants.is_empty() {
+          <span class="badge primary">"{@applicants.size} asking"</span>
+        }
+      }
     </tabs.Tabs>
     <tabs.Panel id="plan" class="stack">children()</tabs.Panel>
   </main>
