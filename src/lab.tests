@@ -143,3 +143,27 @@ pub fn Colleague.reject(self, number: Int, objection: Str = "Consider A5.") {
   (terms, seen) = (Seen.of(@board().terms()), Seen.of(@impossibility(number)))
   @client.send(Server.impossibilities.reject(@plan_id, terms, seen, objection))
 }
+
+// ## A plan that's under way
+
+pub data Lab { lea: Colleague, ann: Colleague, bo: Colleague }
+
+// The page's tests work their answers out from this grid:
+//
+//                     abelian                  not abelian
+//              simple        not simple    simple        not simple
+//   odd        Ann and Bo    Ann           accepted      rejected
+//   not odd    Ann and Bo    Ann           Bo, proved    pending
+pub fn under_way() -> Lab {
+  lea = lead_of()
+  (ann, bo) = (lea.let_in("Ann"), lea.let_in("Bo"))
+  ann.add_case("T--", "By the structure theorem.")
+  bo.add_case("-T-")
+  bo.prove_case(2)
+  ann.add_impossibility("FTT", "By Feit and Thompson.")
+  lea.accept(1)
+  bo.add_impossibility("FFF")
+  bo.add_impossibility("FFT")
+  lea.reject(3, "There's one of order 21.")
+  Lab { lea, ann, bo }
+}

@@ -5,6 +5,7 @@ import router
 import site
 import ./account_screen
 import ./door { Door }
+import ./grid_screen
 import ./layout { Layout }
 import ./people_screen
 import ./plans_screen

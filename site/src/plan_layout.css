@@ -1,4 +1,4 @@
-.plan { max-width: 84rem; gap: 1rem }
+.plan { gap: 1rem }
 h1 { overflow-wrap: anywhere }
 
 .theorem {

@@ -6,6 +6,7 @@ import ./layout { Shell }
 import ../../src/teams
 
 table Section | label: Str {
+  grid        | "Grid"
   team        | "Team"
   setup       | "Setup"
 }
@@ -13,7 +14,7 @@ table Section | label: Str {
 pub view PlanLayout(plan_id: Text, children: view()) at "/plans/{plan_id}" in Shell {
   live board = await Server.boards.one(plan_id)
   live applicants = await Server.teams.applicants(plan_id)
-  live section = Section.from_name(router.segments().get(2) else "") else Section.setup
+  live section = Section.from_name(router.segments().get(2) else "") else Section.grid
 
   <title>{@board.heading.title}</title>
   <main class="flow plan">
@@ -28,7 +29,7 @@ pub view PlanLayout(plan_id: Text, children: view()) at "/plans/{plan_id}" in Sh
       aria-label="Parts of the plan"
       items={Section.all}
       selected={@section}
-      on.select={router.push("/plans/{plan_id}/{value.name}")}
+      on.select={router.push(address(plan_id, value))}
     >
       view label(tab) {
         {tab.label}
@@ -39,4 +40,8 @@ pub view PlanLayout(plan_id: Text, children: view()) at "/plans/{plan_id}" in Sh
     </tabs.Tabs>
     <tabs.Panel id="plan" class="stack">children()</tabs.Panel>
   </main>
+}
+
+fn address(plan_id: Str, section: Section) -> Href {
+  if section is :grid { "/plans/{plan_id}" } else { "/plans/{plan_id}/{section.name}" }
 }

@@ -26,7 +26,7 @@ view TeamScreen(plan_id: Text) at "/plans/{plan_id}/team" in PlanLayout {
         for person in @board.team { <MemberRow board={@board} person={person}/> }
       </ul>
     </div>
-    <Invitation board={@board} key={plan_id}/>
+    <Invitation board={@board}/>
   </div>
 }
 
@@ -109,7 +109,10 @@ view MemberRow(board: Board, person: Person) {
 }
 
 view Invitation(board: Board) {
-  var link = "{window.origin}/plans/{board.id}"
+  var origin = ""
+  live link = "{@origin}/plans/{board.id}"
+
+  task read_origin { @origin = window.origin }
 
   fn copy_link() {
     if await Clipboard.write(@link) {

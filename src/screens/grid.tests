@@ -1,0 +1,73 @@
+import test_tabs { css }
+import server/scenarios { becomes_true }
+import ../lab { lead_of, under_way }
+import ../main { play }
+
+with scenarios, test_tabs
+
+test "each cell shows who has it, and the legend counts them" {
+  play(() => {
+    tab = under_way().ann.open()
+    expect tab.texts(css("thead th"))
+      == ["abelian", "not abelian", "simple", "not simple", "simple", "not simple"]
+    expect tab.texts(css("tbody th")) == ["odd", "not odd"]
+    expect tab.texts(css("tbody tr:nth-child(1) .cell")) == ["1 Ann 2 Bo ✓", "1 Ann", "∅", "gap"]
+    expect tab.texts(css("tbody tr:nth-child(2) .cell"))
+      == ["1 Ann 2 Bo ✓", "1 Ann", "2 Bo ✓", "∅?"]
+    expect tab.attribute(css("#cell-1-0.tone-overlap"), "aria-label")
+      == "abelian, simple, not odd: Overlap. Case 1, Ann. Case 2, Bo"
+    expect tab.texts(css(".legend li")) == [
+      "Gap 1",
+      "Gap, awaiting the lead 1",
+      "Overlap 2",
+      "In progress 2",
+      "Proved 1",
+      "Impossible 1",
+    ]
+  })
+}
+
+test "an open grid follows the plan to complete, to proved, and back" {
+  play(() => {
+    people = under_way()
+    tab = people.bo.open()
+    status = css(".plan-status :is(h2, p)")
+    expect tab.texts(status) == ["Not complete", "Nothing covers 2 of the 8 combinations."]
+    people.lea.add_case("FFT")
+    people.lea.accept(2)
+    expect becomes_true(
+      5s,
+      () => tab.texts(status)
+        == ["Complete", "Everything is covered, with 3 combinations still to prove."],
+    )
+    people.ann.prove_case(1)
+    people.lea.prove_case(3)
+    expect becomes_true(5s, () => tab.texts(status)[0] == "Complete and proved")
+    people.lea.reject(2)
+    expect becomes_true(
+      5s,
+      () => tab.texts(status) == ["Not complete", "Nothing covers 1 of the 8 combinations."],
+    )
+  })
+}
+
+test "the arrow keys move about the grid, and Shift stretches a selection" {
+  play(() => {
+    tab = lead_of().open()
+    tab.click(css("#cell-0-0"))
+    for key in ["right", "right", "shift+enter"] { tab.press(key) }
+    expect tab.is_focused(css("#cell-0-2"))
+    expect tab.count(css(".cell[aria-selected=true]")) == 2
+    expect tab.count(css(":is(#cell-0-0, #cell-0-2)[aria-selected=true]")) == 2
+  })
+}
+
+test "a plan with no properties says who has to name them" {
+  play(() => {
+    lea = lead_of([])
+    expect lea.open().is_visible("Name the properties")
+    expect lea.let_in("Ann")
+      .open()
+      .is_visible("The grid will appear once Lea has named a property.")
+  })
+}
