@@ -1,6 +1,7 @@
 // A plan's first screen: how it stands, its grid, and what's left to settle.
 import ../../share/patterns { Pattern }
 import ../../src/boards
+import ./agenda { Agenda }
 import ./grid { Grid }
 import ./plan_layout { PlanLayout }
 import ./plan_status { StatusBanner }
@@ -23,6 +24,7 @@ view GridScreen(plan_id: Text) at "/plans/{plan_id}" in PlanLayout {
       <Grid board={@board} selected={@selected} is_selectable on.select={@selected = value}/>
       <aside class="stack">
         <StatusBanner board={@board}/>
+        <Agenda board={@board} on.select={@selected = value}/>
       </aside>
     </div>
   }

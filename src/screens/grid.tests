@@ -71,3 +71,15 @@ test "a plan with no properties says who has to name them" {
       .is_visible("The grid will appear once Lea has named a property.")
   })
 }
+
+test "the agenda lists what nobody has, what two people have, and what the lead must decide" {
+  play(() => {
+    tab = under_way().ann.open()
+    expect tab.texts(css(".unclaimed :is(.assumptions, small)"))
+      == ["not abelian, not simple, odd", "1 combination"]
+    expect tab.texts(css(".overlaps :is(p, .assumptions, a)"))
+      == ["Ann and Bo share 2 combinations", "abelian, simple", "Case 1", "Case 2"]
+    expect tab.texts(css(".awaiting :is(h3, .assumptions, a)"))
+      == ["Awaiting Lea", "not abelian, not simple, not odd", "Impossibility 2"]
+  })
+}
