@@ -14,3 +14,9 @@ pub data Argument { pattern: Pattern, reason: Reason }
 
 // What the lead has made of an argument.
 pub type Verdict = pending | accepted | rejected(Reason)
+
+pub table Verdict.label(self) -> Literal {
+  :pending     => "Awaiting the lead"
+  :accepted    => "Accepted"
+  :rejected(_) => "Rejected"
+}

@@ -1,14 +1,18 @@
 // A plan's first screen: how it stands, its grid, and what's left to settle.
-import ../../share/patterns { Pattern }
+import ../../share/patterns { Pattern, everything }
 import ../../src/boards
 import ./agenda { Agenda }
 import ./grid { Grid }
 import ./plan_layout { PlanLayout }
 import ./plan_status { StatusBanner }
+import ./selection_panel { Intent, SelectionPanel }
 
 view GridScreen(plan_id: Text) at "/plans/{plan_id}" in PlanLayout {
   live board = await Server.boards.one(plan_id)
   var selected: Pattern? = none
+  var intent = Intent.work_on
+
+  fn begin(pattern: Pattern, wanted: Intent) { (@selected, @intent) = (some(pattern), wanted) }
 
   if @board.properties.is_empty() {
     <div class="empty">
@@ -20,11 +24,28 @@ view GridScreen(plan_id: Text) at "/plans/{plan_id}" in PlanLayout {
       }
     </div>
   } else {
-    <div class="two-panes">
+    <div class="two-panes" on.keydown.escape={@selected = none}>
       <Grid board={@board} selected={@selected} is_selectable on.select={@selected = value}/>
-      <aside class="stack">
-        <StatusBanner board={@board}/>
-        <Agenda board={@board} on.select={@selected = value}/>
+      <aside class="stack" tabindex="-1">
+        if @selected is some(pattern) {
+          <SelectionPanel
+            board={@board}
+            pattern={pattern}
+            intent={edit @intent}
+            on.pick={@selected = value}
+            on.close={@selected = none}
+          />
+        } else {
+          <StatusBanner board={@board}/>
+          <div class="row">
+            <button class="primary" on.click={begin(everything, :work_on)}>"Claim a case"</button>
+            <button on.click={begin(everything, :rule_out)}>"Record an impossibility"</button>
+          </div>
+          <small class="muted">
+            "Or pick a cell or a heading in the grid. Hold Shift to take in more."
+          </small>
+          <Agenda board={@board} on.select={begin(value, :work_on)}/>
+        }
       </aside>
     </div>
   }

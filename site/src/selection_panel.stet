@@ -1,0 +1,101 @@
+// What's already in the part of the grid that's selected, and the forms to claim it or rule it out.
+import calls
+import icons { Icon }
+import widgets/tabs
+import widgets/toasts
+import ../../share/board { Board }
+import ../../share/coverage
+import ../../share/entries { Argument, Note, Reason, Scope }
+import ../../share/patterns { Combination, Pattern }
+import ../../share/wording { combination_count }
+import ../../src/cases
+import ../../src/impossibilities
+import ./entry_views { CaseLink, ImpossibilityLink, ProgressBadge, VerdictBadge }
+import ./layout { LongField }
+import ./pattern_views { PatternPicker }
+
+pub table Intent | label: Str {
+  work_on        | "I'll take it"
+  rule_out       | "It's impossible"
+}
+
+pub view SelectionPanel(
+  board: Board,
+  pattern: Pattern,
+  edit intent: Intent,
+  on.pick: Pattern,
+  on.close,
+) {
+  live cells = coverage.combinations_in(board.properties, pattern)
+  live gap_count = @cells.count(it => coverage.is_gap(board, it))
+  live terms = calls.deciding_on(board.terms())
+
+  fn add_case(note: Note) {
+    number = await Server.cases.add(board.id, @terms.seen, Scope { pattern, note })
+    toasts.show("Case {number} is yours.", kind: :success)
+    await on.close()
+  }
+
+  fn add_impossibility(reason: Reason) {
+    number = await Server.impossibilities.add(board.id, @terms.seen, Argument { pattern, reason })
+    toasts.show("Impossibility {number} is recorded. It counts once the lead accepts it.")
+    await on.close()
+  }
+
+  <section class="card stack" aria-label="Selection">
+    <div class="row">
+      <h2>"{combination_count(@cells.size)}, {@gap_count.with_noun("gap", "gaps")}"</h2>
+      <button class="ghost icon end" aria-label="Clear the selection" on.click={on.close()}>
+        <Icon name={icons.x}/>
+      </button>
+    </div>
+    <PatternPicker properties={board.properties} pattern={pattern} on.pick={on.pick(value)}/>
+    <AlreadyHere board={board} cells={@cells}/>
+    <tabs.Tabs
+      id="intent"
+      aria-label="What to do with it"
+      items={Intent.all}
+      selected={@intent}
+      on.select={@intent = value}
+    >
+      view label(tab) { {tab.label} }
+    </tabs.Tabs>
+    <tabs.Panel id="intent">
+      if @intent is :work_on {
+        <form on.submit={await add_case(form)}>
+          <LongField label="Note" name="note" placeholder="How you mean to go about it (optional)"/>
+          <button class="primary">"Claim this case"</button>
+        </form>
+      } else {
+        <form on.submit={await add_impossibility(form)}>
+          <LongField label="Reason" name="reason" placeholder="Why no such group exists"/>
+          <button class="primary">"Record as impossible"</button>
+        </form>
+      }
+    </tabs.Panel>
+  </section>
+}
+
+// The cases and impossibilities that reach into these cells, and how far.
+view AlreadyHere(board: Board, cells: [Combination]) {
+  <ul class="already-here" aria-label="Already here">
+    for case in board.cases {
+      count = cells.count(it => case.scope.pattern.covers(it))
+      if count == 0 { continue }
+      <li>
+        <span>
+          <CaseLink plan_id={board.id} number={case.number}/>" ({case.owner.name}) has {count}"
+        </span>
+        <ProgressBadge progress={case.progress}/>
+      </li>
+    }
+    for entry in board.impossibilities {
+      count = cells.count(it => entry.argument.pattern.covers(it))
+      if count == 0 { continue }
+      <li>
+        <span><ImpossibilityLink plan_id={board.id} number={entry.number}/>" has {count}"</span>
+        <VerdictBadge verdict={entry.verdict}/>
+      </li>
+    }
+  </ul>
+}
