@@ -4,6 +4,7 @@ import calls { CallError }
 import router
 import site
 import ./account_screen
+import ./case_screen
 import ./door { Door }
 import ./grid_screen
 import ./layout { Layout }

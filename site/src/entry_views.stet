@@ -1,5 +1,7 @@
 // How any screen refers to a case or an impossibility.
-import ../../share/board { Progress }
+import avatar { Avatar }
+import icons { Icon }
+import ../../share/board { Person, Progress }
 import ../../share/entries { Verdict }
 
 pub view CaseLink(plan_id: Str, number: Int, ...a) {
@@ -20,4 +22,24 @@ pub view VerdictBadge(verdict: Verdict) {
   <span class="badge" class.warning={verdict is :pending} class.success={verdict is :accepted}>
     {verdict.label()}
   </span>
+}
+
+// The top of the panel beside the grid. `children` is its badge.
+pub view EntryHeader(title: Str, person: Person, plan_id: Str, children: view()) {
+  <div class="row">
+    <h2 id="entry-title" tabindex="-1">{title}</h2>
+    children()
+    <a class="button ghost icon end" href="/plans/{plan_id}" aria-label="Back to the grid">
+      <Icon name={icons.x}/>
+    </a>
+  </div>
+  <p class="row"><Avatar name={person.name}/>{person.name}</p>
+}
+
+pub view Missing(name: Str, plan_id: Str) {
+  <div class="empty">
+    <h2>"There's no {name}"</h2>
+    <p>"It may have been withdrawn."</p>
+    <a href="/plans/{plan_id}">"Back to the grid"</a>
+  </div>
 }

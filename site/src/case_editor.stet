@@ -1,0 +1,86 @@
+// What its owner can do to a case.
+import calls
+import editing { Draft }
+import router
+import widgets/dialog
+import ../../share/board { Board, Case }
+import ../../share/narrowing
+import ../../share/wording { combination_count }
+import ../../src/cases
+import ./layout { LongField }
+import ./pattern_views { PatternPicker }
+import ./what_if { TrialReport, WhatIf }
+
+pub view CaseEditor(board: Board, case: Case) {
+  var draft = Draft.of(case.scope)
+  live trial = @draft.pattern.value() else case.scope.pattern
+  live terms = calls.deciding_on(board.terms())
+
+  <WhatIf board={board} case={case} trial={@trial} on.pick={@draft.pattern.set(value)}>
+    <form
+      edits={edit @draft}
+      key={case.number}
+      on.submit={
+        uncovered = narrowing.uncovered_by(board, case.number, @trial)
+        question = "Leave {combination_count(uncovered.size)} uncovered?"
+        if uncovered.is_empty() or await dialog.confirm(question, accept: "Save anyway") {
+          await Server.cases.revise(board.id, case.number, @terms.seen, uncovered, form)
+        }
+      }
+    >
+      <PatternPicker
+        properties={board.properties}
+        pattern={@trial}
+        on.pick={@draft.pattern.set(value)}
+        form-part={edit @draft.pattern}
+      />
+      <TrialReport board={board} case={case} trial={@trial}/>
+      if case.progress is :proved and @trial.widens(case.scope.pattern) {
+        <p class="alert warning">"This widens the case, so saving will clear its proved mark."</p>
+      }
+      <LongField label="Note" value={edit @draft.note}/>
+      if @draft.value() != case.scope {
+        <footer>
+          <button type="button" on.click={@draft.set(case.scope)}>"Discard changes"</button>
+          <button class="primary">"Save changes"</button>
+        </footer>
+      }
+    </form>
+
+    // With unsaved changes on show, it wouldn't be plain which version was being marked as proved.
+    if @draft.value() == case.scope { <CaseButtons board={board} case={case}/> }
+  </WhatIf>
+}
+
+view CaseButtons(board: Board, case: Case) {
+  live terms = calls.deciding_on(board.terms())
+  live decision = calls.deciding_on(case)
+  live is_proved = case.progress is :proved
+
+  fn withdraw() {
+    uncovered = narrowing.uncovered_by(board, case.number, none)
+    detail = "That will uncover {combination_count(uncovered.size)}."
+    if await dialog.confirm(
+      "Withdraw Case {case.number}?",
+      detail: detail,
+      accept: "Withdraw it",
+      is_destructive: true,
+    ) {
+      await Server.cases.withdraw(board.id, @decision.seen, uncovered)
+      router.push("/plans/{board.id}")
+    }
+  }
+
+  <div class="row">
+    <button class="ghost" on.click={await withdraw()}>"Withdraw"</button>
+    <button
+      class="end"
+      class.primary={not @is_proved}
+      on.click={
+        await Server.cases.set_proved(board.id, @terms.seen, @decision.seen, not @is_proved)
+      }
+    >
+      if @is_proved { "Mark as not proved" } else { "Mark as proved" }
+    </button>
+  </div>
+}

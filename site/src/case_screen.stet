@@ -1,0 +1,47 @@
+// One case. Its owner can change it here, and anyone else can try out narrowing it.
+import ../../share/board { Board, Case }
+import ../../src/boards
+import ./case_editor { CaseEditor }
+import ./entry_views { Missing }
+import ./pattern_views { PatternPicker }
+import ./plan_layout { PlanLayout }
+import ./what_if { TrialReport, WhatIf }
+
+view CaseScreen(plan_id: Text, number: Int) at "/plans/{plan_id}/cases/{number}" in PlanLayout {
+  live board = await Server.boards.one(plan_id)
+
+  <title>"Case {number} · {@board.heading.title}"</title>
+  match @board.cases.first_where(it => it.number == number) {
+    some(case) if case.is_mine => <CaseEditor board={@board} case={case} key={number}/>
+    some(case) => <ColleaguesCase board={@board} case={case} key={number}/>
+    none => <Missing name="Case {number}" plan_id={plan_id}/>
+  }
+}
+
+view ColleaguesCase(board: Board, case: Case) {
+  var trial = case.scope.pattern
+
+  task follow_owner {
+    restart on case.scope.pattern
+
+    @trial = case.scope.pattern
+  }
+
+  <WhatIf board={board} case={case} trial={@trial} on.pick={@trial = value}>
+    if not case.scope.note.is_blank() { <p class="math">{case.scope.note}</p> }
+    <PatternPicker
+      properties={board.properties}
+      pattern={@trial}
+      fixed={case.scope.pattern}
+      on.pick={@trial = value}
+    />
+    <TrialReport board={board} case={case} trial={@trial}/>
+    <small class="muted">
+      if case.progress is :abandoned {
+        "{case.owner.name} left the team before proving this, so it covers nothing."
+      } else {
+        "Try narrowing it, to see what would be uncovered. Nothing is saved, since only {case.owner.name} can alter this case."
+      }
+    </small>
+  </WhatIf>
+}
