@@ -7,6 +7,7 @@ import ./account_screen
 import ./case_screen
 import ./door { Door }
 import ./grid_screen
+import ./impossibility_screen
 import ./layout { Layout }
 import ./people_screen
 import ./plans_screen

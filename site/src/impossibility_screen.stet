@@ -1,0 +1,91 @@
+// One impossibility. The lead decides on it here, and its author can edit or withdraw it.
+import calls
+import router
+import widgets/dialog
+import ../../share/board { Board, Impossibility }
+import ../../share/coverage
+import ../../share/wording { combination_count }
+import ../../src/boards
+import ../../src/impossibilities
+import ./entry_views { EntryHeader, Missing, VerdictBadge }
+import ./grid { Grid }
+import ./impossibility_forms { ArgumentEditor, VerdictButtons }
+import ./pattern_views { Assumptions }
+import ./plan_layout { PlanLayout }
+
+view ImpossibilityScreen(
+  plan_id: Text,
+  number: Int,
+) at "/plans/{plan_id}/impossibilities/{number}" in PlanLayout {
+  live board = await Server.boards.one(plan_id)
+
+  <title>"Impossibility {number} · {@board.heading.title}"</title>
+  if @board.impossibilities.first_where(it => it.number == number) is some(entry) {
+    <div class="two-panes">
+      <Grid board={@board} selected={entry.argument.pattern}/>
+      <aside class="card stack">
+        <Details board={@board} entry={entry}/>
+        if @board.is_led_by_me { <VerdictButtons board={@board} entry={entry}/> }
+        if entry.is_mine { <AuthorButtons board={@board} entry={entry}/> }
+      </aside>
+    </div>
+  } else {
+    <Missing name="Impossibility {number}" plan_id={plan_id}/>
+  }
+}
+
+view Details(board: Board, entry: Impossibility) {
+  live count = coverage.combinations_in(board.properties, entry.argument.pattern).size
+
+  <EntryHeader title="Impossibility {entry.number}" person={entry.author} plan_id={board.id}>
+    <VerdictBadge verdict={entry.verdict}/>
+  </EntryHeader>
+  <div>
+    <small class="muted">"Said not to occur ({combination_count(@count)})"</small>
+    <p><Assumptions properties={board.properties} pattern={entry.argument.pattern}/></p>
+  </div>
+  <div>
+    <small class="muted">"Because"</small>
+    <p class="math">{entry.argument.reason}</p>
+  </div>
+  match entry.verdict {
+    :pending => <p class="muted">"It covers nothing until the lead accepts it."</p>
+    :accepted => {}
+    :rejected(objection) => {
+      <div class="alert warning">
+        <div><strong>"The lead's objection"</strong><p class="math">{objection}</p></div>
+      </div>
+    }
+  }
+}
+
+view AuthorButtons(board: Board, entry: Impossibility) {
+  live decision = calls.deciding_on(entry)
+  var is_editing = false
+
+  fn withdraw() {
+    detail = if entry.verdict is :accepted {
+      "Whatever only it covers will be a gap again."
+    } else {
+      ""
+    }
+
+    if await dialog.confirm(
+      "Withdraw Impossibility {entry.number}?",
+      detail: detail,
+      accept: "Withdraw it",
+      is_destructive: true,
+    ) {
+      await Server.impossibilities.withdraw(board.id, @decision.seen)
+      router.push("/plans/{board.id}")
+    }
+  }
+
+  <div class="row">
+    <button on.click={@is_editing = true}>"Edit"</button>
+    <button class="ghost" on.click={await withdraw()}>"Withdraw"</button>
+  </div>
+  if @is_editing {
+    <ArgumentEditor board={board} entry={entry} on.close={@is_editing = false}/>
+  }
+}
