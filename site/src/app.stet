@@ -7,8 +7,10 @@ import ./account_screen
 import ./case_screen
 import ./door { Door }
 import ./grid_screen
+import ./history_screen
 import ./impossibility_screen
 import ./layout { Layout }
+import ./list_screens
 import ./people_screen
 import ./plans_screen
 import ./reset_screens

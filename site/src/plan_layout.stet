@@ -5,15 +5,19 @@ import ../../src/boards
 import ./layout { Shell }
 import ../../src/teams
 
-table Section | label: Str {
-  grid        | "Grid"
-  team        | "Team"
-  setup       | "Setup"
+table Section     | label: Str {
+  grid            | "Grid"
+  cases           | "Cases"
+  impossibilities | "Impossibilities"
+  history         | "History"
+  team            | "Team"
+  setup           | "Setup"
 }
 
 pub view PlanLayout(plan_id: Text, children: view()) at "/plans/{plan_id}" in Shell {
   live board = await Server.boards.one(plan_id)
   live applicants = await Server.teams.applicants(plan_id)
+  live undecided = @board.impossibilities.count(it => it.verdict is :pending)
   live section = Section.from_name(router.segments().get(2) else "") else Section.grid
 
   <title>{@board.heading.title}</title>
@@ -33,6 +37,9 @@ pub view PlanLayout(plan_id: Text, children: view()) at "/plans/{plan_id}" in Sh
     >
       view label(tab) {
         {tab.label}
+        if tab is :impossibilities and @board.is_led_by_me and @undecided > 0 {
+          <span class="badge warning">"{@undecided} to decide"</span>
+        }
         if tab is :team and not @applicants.is_empty() {
           <span class="badge primary">"{@applicants.size} asking"</span>
         }

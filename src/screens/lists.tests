@@ -1,0 +1,45 @@
+import test_tabs { css }
+import server/scenarios
+import ../lab { lead_of, under_way }
+import ../main { play }
+
+with scenarios, test_tabs
+
+test "the table of cases says how much rests on each" {
+  play(() => {
+    tab = under_way().ann.open()
+    tab.click("Cases")
+    expect tab.texts(css("tbody tr")) == [
+      "Case 1 abelian By the structure theorem. Ann 4 2 In progress",
+      "Case 2 simple Bo 4 1 Proved",
+    ]
+    tab.click("Case 2")
+    expect tab.is_visible("If Case 2 were narrowed")
+  })
+}
+
+test "the table of impossibilities gives each one's reason and verdict" {
+  play(() => {
+    tab = under_way().lea.open("/impossibilities")
+    expect tab.is_visible("1 to decide")
+    expect tab.texts(css("tbody tr")) == [
+      "Impossibility 1 not abelian, simple, odd By Feit and Thompson. Ann 1 Accepted",
+      "Impossibility 2 not abelian, not simple, not odd By Sylow. Bo 1 Awaiting the lead",
+      "Impossibility 3 not abelian, not simple, odd By Sylow. Bo 1 Rejected",
+    ]
+  })
+}
+
+test "the history's second page starts where its first ends" {
+  play(() => {
+    lea = lead_of(["abelian"])
+    for _ in 0..50 { lea.add_case("T") }
+    tab = lea.open("/history")
+    newest = tab.texts(css(".history p"))
+    expect newest.first() == "Lea claimed Case 50 (abelian)"
+      and newest.last() == "Lea claimed Case 1 (abelian)"
+    tab.click("Older")
+    expect tab.texts(css(".history p"))
+      == ["Lea added the property “abelian”", "Lea started the plan"]
+  })
+}
