@@ -1,7 +1,7 @@
 import test_tabs { css, open_tab }
 import server/scenarios
 import ./account { join_by_form, joined }
-import ./lab { Colleague, lead_of }
+import ./lab { Colleague, lead_of, under_way }
 import ./main { play }
 
 test "a newcomer starts two plans, which only they see, newest first" with scenarios, test_tabs {
@@ -39,5 +39,31 @@ test "the theorem is fixed once something is proved or accepted, but the title i
     expect set_heading(lea, "Odd order", "G is cyclic.") fails e
       and e.message.starts_with("The theorem can't be reworded")
     set_heading(lea, "Nilpotence", "G is nilpotent.")
+  })
+}
+
+test "a plan's card says how it stands, and what's left for its reader" with scenarios, test_tabs {
+  play(() => {
+    people = under_way()
+    (anns, bos) = (people.ann.client.open_tab("/"), people.bo.client.open_tab("/"))
+    expect anns.texts(css(".plan-card :is(p, small, .badge)")) == [
+      "Nothing covers 2 of the 8 combinations.",
+      "Led by Lea · 3 people",
+      "Not complete",
+      "You have 1 case to prove",
+    ]
+    expect bos.texts(css(".plan-card .badge")) == ["Not complete"]
+  })
+}
+
+test "the lead renames a plan, and archives it" with scenarios, test_tabs {
+  play(() => {
+    tab = lead_of().open("/setup")
+    tab.type("Title", "Burnside")
+    for button in ["Save", "Archive plan"] { tab.click(button) }
+    tab.visit("/")
+    expect not tab.is_visible("Burnside")
+    tab.click("Archived (1)")
+    expect tab.is_visible("Burnside")
   })
 }

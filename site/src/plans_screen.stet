@@ -5,9 +5,11 @@ import widgets/dialog
 import ../../src/boards
 import ../../src/plans
 import ./layout { Field, LongField, Shell }
+import ./plan_card { PlanCards }
 
 view PlansScreen() at "/" in Shell {
   live mine = await Server.boards.mine()
+  live archived = @mine.filter(it => it.is_archived)
   var is_starting = false
 
   <title>"Your plans"</title>
@@ -25,8 +27,11 @@ view PlansScreen() at "/" in Shell {
         <p>"Start one for a proof that you lead, or ask a colleague for the link to theirs."</p>
       </div>
     }
-    for plan in @mine {
-      <div class="card plan-card"><h2>{plan.heading.title}</h2></div>
+    <PlanCards boards={@mine.filter(it => not it.is_archived)}/>
+    if not @archived.is_empty() {
+      <details>
+        <summary>"Archived ({@archived.size})"</summary><PlanCards boards={@archived}/>
+      </details>
     }
     if @is_starting { <StartDialog on.close={@is_starting = false}/> }
   </main>
