@@ -11,6 +11,7 @@ import ./history_screen
 import ./impossibility_screen
 import ./layout { Layout }
 import ./list_screens
+import ./outline_screen
 import ./people_screen
 import ./plans_screen
 import ./reset_screens

@@ -8,3 +8,7 @@ h1 { overflow-wrap: anywhere }
   white-space: pre-wrap;
   overflow-wrap: anywhere;
 }
+
+@media print {
+  .plan :global([role=tablist]) { display: none }
+}

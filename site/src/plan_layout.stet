@@ -9,6 +9,7 @@ table Section     | label: Str {
   grid            | "Grid"
   cases           | "Cases"
   impossibilities | "Impossibilities"
+  outline         | "Outline"
   history         | "History"
   team            | "Team"
   setup           | "Setup"

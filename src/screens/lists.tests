@@ -43,3 +43,16 @@ test "the history's second page starts where its first ends" {
       == ["Lea added the property “abelian”", "Lea started the plan"]
   })
 }
+
+test "the outline has only what counts, and owns up to the gaps" {
+  play(() => {
+    tab = under_way().ann.open("/outline")
+    expect tab.texts(css(".step")) == [
+      "Impossibility 1 (not abelian, simple, odd). By Feit and Thompson.",
+      "Case 1 (abelian). By the structure theorem. To be proved by Ann.",
+      "Case 2 (simple). Proved by Bo.",
+    ]
+    expect tab.texts(css(".conclusion :is(p, li)"))
+      == ["Conclusion. Nothing covers 2 of the 8 combinations.", "not abelian, not simple"]
+  })
+}
