@@ -16,8 +16,8 @@ import ./people_screen
 import ./plans_screen
 import ./reset_screens
 import ./setup_screen
-import ./sign_in { SignInForm }
 import ./team_screen
+import ./welcome { Welcome }
 
 // The page's settings, which an ordinary app leaves as they are.
 const config = site.Config {}
@@ -27,7 +27,7 @@ const config = site.Config {}
 view ErrorPage(error: CallError) at else in Layout {
   // If a session has just ended, the layout is already offering a sign-in.
   if error.kind is :signed_out and not Server.session_ended {
-    <main class="flow narrow"><SignInForm/></main>
+    <Welcome/>
   } else {
     <main class="flow narrow">
       if error.code == "not_on_team" and router.segments() is ["plans", plan_id, ..] {
