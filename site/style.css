@@ -29,7 +29,7 @@ fieldset[name=code] { display: contents }
 .two-panes { display: grid; grid-template-columns: minmax(0, 1fr); gap: 1.5rem; align-items: start }
 
 @media (min-width: 62rem) {
-  .two-panes { grid-template-columns: minmax(0, 1fr) 25rem }
+  .two-panes { grid-template-columns: minmax(0, 1fr) clamp(21rem, 31%, 25rem) }
 }
 
 /* The grid's colors, for light and dark. A gap, an overlap and an impossibility also differ in

@@ -47,7 +47,7 @@ test "a plan's card says how it stands, and what's left for its reader" with sce
     people = under_way()
     (anns, bos) = (people.ann.client.open_tab("/"), people.bo.client.open_tab("/"))
     expect anns.texts(css(".plan-card :is(p, small, .badge)")) == [
-      "Nothing covers 2 of the 8 combinations.",
+      "Still uncovered: 2 of the 8 combinations.",
       "Led by Lea · 3 people",
       "Not complete",
       "You have 1 case to prove",

@@ -1,4 +1,5 @@
-// What's left to settle: the gaps, the overlaps, and what the lead has yet to decide.
+// What's left to settle: one's own cases, the gaps, the overlaps, and what the lead has yet to
+// decide.
 import ../../share/blocks
 import ../../share/board { Board }
 import ../../share/coverage
@@ -9,9 +10,28 @@ import ./entry_views { CaseLink, ImpossibilityLink }
 import ./pattern_views { Assumptions, Blocks }
 
 pub view Agenda(board: Board, on.select: Pattern) {
+  <MyCases board={board}/>
   <Unclaimed board={board} on.select={on.select(value)}/>
   <Overlaps board={board}/>
   <AwaitingLead board={board}/>
+}
+
+view MyCases(board: Board) {
+  live mine = board.cases.filter(it => it.is_mine and it.progress is :working)
+
+  if not @mine.is_empty() {
+    <section class="my-cases">
+      <h3>"Yours to prove"</h3>
+      <ul class="list">
+        for case in @mine {
+          <li>
+            <div><Assumptions properties={board.properties} pattern={case.scope.pattern}/></div>
+            <CaseLink plan_id={board.id} number={case.number}/>
+          </li>
+        }
+      </ul>
+    </section>
+  }
 }
 
 view Unclaimed(board: Board, on.select: Pattern) {

@@ -38,7 +38,7 @@ th[scope=row]:not(.inner) span { writing-mode: vertical-rl; rotate: 180deg; max-
 }
 .dense .cell { height: 3.4rem; font-size: .78rem }
 .selectable :is(th, .cell):hover { filter: brightness(.96) }
-.cell[aria-selected=false]:not(.at-risk) { opacity: .38 }
+.cell[aria-selected=false]:not(.at-risk) { opacity: .45 }
 .cell[aria-selected=true] { box-shadow: 0 0 0 1.5px var(--foreground) }
 .cell.at-risk { color: #fff; background: #b92b20; border: 1.5px solid transparent; font-weight: 600 }
 

@@ -12,7 +12,10 @@ view GridScreen(plan_id: Text) at "/plans/{plan_id}" in PlanLayout {
   var selected: Pattern? = none
   var intent = Intent.work_on
 
-  fn begin(pattern: Pattern, wanted: Intent) { (@selected, @intent) = (some(pattern), wanted) }
+  fn begin(pattern: Pattern, wanted: Intent) {
+    (@selected, @intent) = (some(pattern), wanted)
+    Window.focus("selection")
+  }
 
   if @board.properties.is_empty() {
     <div class="empty">
@@ -41,7 +44,7 @@ view GridScreen(plan_id: Text) at "/plans/{plan_id}" in PlanLayout {
             <button class="primary" on.click={begin(everything, :work_on)}>"Claim a case"</button>
             <button on.click={begin(everything, :rule_out)}>"Record an impossibility"</button>
           </div>
-          <small class="muted">
+          <small class="muted wide-only">
             "Or pick a cell or a heading in the grid. Hold Shift to take in more."
           </small>
           <Agenda board={@board} on.select={begin(value, :work_on)}/>

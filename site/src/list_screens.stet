@@ -80,7 +80,7 @@ view ImpossibilitiesScreen(plan_id: Text) at "/plans/{plan_id}/impossibilities" 
 }
 
 view Summary(row: Row) {
-  <div><p class="math">{row.assumes}</p><small class="muted">{row.remark}</small></div>
+  <div><div class="math">{row.assumes}</div><small class="muted">{row.remark}</small></div>
 }
 
 fn case_row(board: Board, case: Case) -> Row {

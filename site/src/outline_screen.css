@@ -7,6 +7,7 @@
   overflow-wrap: anywhere;
 }
 h2 { font-size: 1.4rem }
+p, ul { margin-block: 0 }
 ul { padding-inline-start: 1.1rem; list-style: disc }
 .step { white-space: pre-line }
 button { font: .875rem var(--font-sans) }

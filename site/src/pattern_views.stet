@@ -2,10 +2,21 @@
 import ../../share/blocks
 import ../../share/patterns { Combination, Mark, Pattern, everything }
 import ../../share/plan { Property }
-import ../../share/wording { describe }
+import ../../share/wording
 
 pub view Assumptions(properties: [Property], pattern: Pattern) {
-  <span class="assumptions">{describe(properties, pattern)}</span>
+  live assumed = wording.assumptions(properties, pattern)
+
+  // Each is in a box of its own, so that a line never ends between "not" and its property.
+  <span class="assumptions">
+    if @assumed.is_empty() { "{wording.describe(properties, pattern)}" }
+    for at, assumption in @assumed key at {
+      if at > 0 { " " }
+      <span>
+        {assumption} if at + 1 < @assumed.size { "," }
+      </span>
+    }
+  </span>
 }
 
 // Some combinations, as a short list of patterns.

@@ -1,6 +1,5 @@
 // What a plan's screens share: its title, its theorem and its tabs.
 import router
-import widgets/tabs
 import ../../src/boards
 import ./layout { Shell }
 import ../../src/teams
@@ -29,24 +28,20 @@ pub view PlanLayout(plan_id: Text, children: view()) at "/plans/{plan_id}" in Sh
         <p class="theorem"><strong>"Theorem. "</strong><em>{@board.heading.theorem}</em></p>
       }
     </hgroup>
-    <tabs.Tabs
-      id="plan"
-      aria-label="Parts of the plan"
-      items={Section.all}
-      selected={@section}
-      on.select={router.push(address(plan_id, value))}
-    >
-      view label(tab) {
-        {tab.label}
-        if tab is :impossibilities and @board.is_led_by_me and @undecided > 0 {
-          <span class="badge warning">"{@undecided} to decide"</span>
-        }
-        if tab is :team and not @applicants.is_empty() {
-          <span class="badge primary">"{@applicants.size} asking"</span>
-        }
+    <nav aria-label="Parts of the plan">
+      for tab in Section.all {
+        <a href={address(plan_id, tab)} aria-current={if tab == @section { "page" }}>
+          <span>{tab.label}</span>
+          if tab is :impossibilities and @board.is_led_by_me and @undecided > 0 {
+            <span class="badge warning">"{@undecided} to decide"</span>
+          }
+          if tab is :team and not @applicants.is_empty() {
+            <span class="badge primary">"{@applicants.size} asking"</span>
+          }
+        </a>
       }
-    </tabs.Tabs>
-    <tabs.Panel id="plan" class="stack">children()</tabs.Panel>
+    </nav>
+    <div class="stack">children()</div>
   </main>
 }
 

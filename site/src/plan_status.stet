@@ -19,7 +19,7 @@ pub fn explanation(board: Board) -> Text {
   unproved = cells.count(it => coverage.standing(board, it) is :claimed)
   match status_of(board) {
     :incomplete =>
-      "Nothing covers {coverage.gaps(board).size} of the {combination_count(cells.size)}."
+      "Still uncovered: {coverage.gaps(board).size} of the {combination_count(cells.size)}."
     :complete => "Everything is covered, with {combination_count(unproved)} still to prove."
     :proved => "Every combination is proved or ruled out. ∎"
   }

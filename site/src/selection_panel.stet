@@ -42,7 +42,7 @@ pub view SelectionPanel(
     await on.close()
   }
 
-  <section class="card stack" aria-label="Selection">
+  <section class="card stack" aria-label="Selection" id="selection" tabindex="-1">
     <div class="row">
       <h2>"{combination_count(@cells.size)}, {@gap_count.with_noun("gap", "gaps")}"</h2>
       <button class="ghost icon end" aria-label="Clear the selection" on.click={on.close()}>

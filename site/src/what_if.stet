@@ -4,7 +4,7 @@ import extra/data_table
 import ../../share/blocks
 import ../../share/board { Board, Case }
 import ../../share/narrowing { Narrowing }
-import ../../share/patterns { Combination, Pattern }
+import ../../share/patterns { Pattern }
 import ../../share/wording { combination_count, describe }
 import ./entry_views { EntryHeader, ProgressBadge }
 import ./grid { Grid }
@@ -15,7 +15,7 @@ import ./pattern_views { Blocks }
 pub view WhatIf(board: Board, case: Case, trial: Pattern, on.pick: Pattern, children: view()) {
   <div class="two-panes">
     <Grid
-      board={board}
+      board={with_trial(board, case.number, trial)}
       selected={trial}
       at_risk={narrowing.uncovered_by(board, case.number, trial)}
     />
@@ -29,6 +29,17 @@ pub view WhatIf(board: Board, case: Case, trial: Pattern, on.pick: Pattern, chil
   if case.progress is not :abandoned {
     <Narrowings board={board} case={case} on.pick={on.pick(value)}/>
   }
+}
+
+// The plan as it would be if the change were saved.
+fn with_trial(take board: Board, number: Int, trial: Pattern) -> Board {
+  for edit case in board.cases {
+    if case.number != number { continue }
+    if case.progress is :proved and trial.widens(case.scope.pattern) { case.progress = :working }
+    case.scope.pattern = trial
+  }
+
+  board
 }
 
 pub view TrialReport(board: Board, case: Case, trial: Pattern) {

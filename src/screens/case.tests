@@ -21,6 +21,7 @@ test "a colleague sees what each narrowing would uncover, but can't save one" {
     expect tab.texts(css(".report :is(p, li)"))
       == ["This would uncover 1 combination:", "abelian, not simple, not odd"]
     expect tab.attribute(css(".at-risk"), "id") == "cell-1-1"
+    expect tab.texts(css("#cell-1-0.tone-proved")) == ["2 Bo ✓"]
     expect tab.is_disabled("abelian: Either")
     expect not tab.is_visible("Save changes") and not tab.is_visible("Withdraw")
   })
@@ -81,7 +82,7 @@ test "an owner discards a change, and then withdraws the case" {
     for button in ["odd: True", "Discard changes", "Withdraw"] { tab.click(button) }
     expect tab.is_visible("That will uncover 2 combinations.")
     tab.click("Withdraw it")
-    expect tab.is_visible("Nothing covers 4 of the 8 combinations.")
+    expect tab.is_visible("Still uncovered: 4 of the 8 combinations.")
     tab.back()
     expect tab.is_visible("There's no Case 1")
   })

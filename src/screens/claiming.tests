@@ -38,7 +38,7 @@ test "a heading selects all that's under it, and an impossibility needs a reason
     tab.click("Record as impossible")
     expect lea.impossibility(1).argument
       == Argument { pattern: spelled("F--"), reason: "G has exponent 2." }
-    expect tab.is_visible("Nothing covers 8 of the 8 combinations.")
+    expect tab.is_visible("Still uncovered: 8 of the 8 combinations.")
   })
 }
 

@@ -32,7 +32,7 @@ test "an open grid follows the plan to complete, to proved, and back" {
     people = under_way()
     tab = people.bo.open()
     status = css(".plan-status :is(h2, p)")
-    expect tab.texts(status) == ["Not complete", "Nothing covers 2 of the 8 combinations."]
+    expect tab.texts(status) == ["Not complete", "Still uncovered: 2 of the 8 combinations."]
     people.lea.add_case("FFT")
     people.lea.accept(2)
     expect becomes_true(
@@ -46,7 +46,7 @@ test "an open grid follows the plan to complete, to proved, and back" {
     people.lea.reject(2)
     expect becomes_true(
       5s,
-      () => tab.texts(status) == ["Not complete", "Nothing covers 1 of the 8 combinations."],
+      () => tab.texts(status) == ["Not complete", "Still uncovered: 1 of the 8 combinations."],
     )
   })
 }
@@ -75,6 +75,7 @@ test "a plan with no properties says who has to name them" {
 test "the agenda lists what nobody has, what two people have, and what the lead must decide" {
   play(() => {
     tab = under_way().ann.open()
+    expect tab.texts(css(".my-cases li")) == ["abelian Case 1"]
     expect tab.texts(css(".unclaimed :is(.assumptions, small)"))
       == ["not abelian, not simple, odd", "1 combination"]
     expect tab.texts(css(".overlaps :is(p, .assumptions, a)"))

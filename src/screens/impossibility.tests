@@ -36,6 +36,6 @@ test "withdrawing an accepted impossibility opens its gap again" {
     people.lea.accept(2)
     tab = people.bo.open("/impossibilities/2")
     for button in ["Withdraw", "Withdraw it"] { tab.click(button) }
-    expect tab.is_visible("Nothing covers 2 of the 8 combinations.")
+    expect tab.is_visible("Still uncovered: 2 of the 8 combinations.")
   })
 }

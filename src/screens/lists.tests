@@ -15,6 +15,8 @@ test "the table of cases says how much rests on each" {
     ]
     tab.click("Case 2")
     expect tab.is_visible("If Case 2 were narrowed")
+    tab.click("Cases")
+    expect tab.is_visible("Covered only here")
   })
 }
 
@@ -53,6 +55,6 @@ test "the outline has only what counts, and owns up to the gaps" {
       "Case 2 (simple). Proved by Bo.",
     ]
     expect tab.texts(css(".conclusion :is(p, li)"))
-      == ["Conclusion. Nothing covers 2 of the 8 combinations.", "not abelian, not simple"]
+      == ["Conclusion. Still uncovered: 2 of the 8 combinations.", "not abelian, not simple"]
   })
 }

@@ -1,0 +1,2 @@
+li { align-items: center }
+p { flex: 1; overflow-wrap: anywhere }
