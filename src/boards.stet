@@ -6,6 +6,24 @@ import ./account
 import ./state { State }
 
 export query one(user: User, db: State, plan_id: Text) -> Board {
+  // Nothing is shown as claimed, proved or accepted unless it was saved that way, in this plan.
+  claim if succeeds {
+    every case in result.cases {
+      db.saved_case(plan_id, case.number) is some(saved)
+        and case.scope == saved.scope
+        and case.owner.id == saved.owner_id
+        and (case.progress is :proved) == saved.is_proved
+    }
+  }
+
+  claim if succeeds {
+    every entry in result.impossibilities {
+      db.saved_impossibility(plan_id, entry.number) is some(saved)
+        and entry.argument == saved.argument
+        and entry.verdict == saved.verdict
+    }
+  }
+
   board_for(db, access.member(db, user, plan_id))
 }
 

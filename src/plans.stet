@@ -4,7 +4,7 @@ import server/backend { Tx, User }
 import server/private_rows { Private }
 import ../share/patterns { Pattern }
 import ../share/plan { Heading, Terms, marks_only }
-import ./access
+import ./access { Member }
 import ./boards
 import ./history
 import ./state { Plan, State, Team }
@@ -28,12 +28,7 @@ export mutation reword(
   lead = access.lead(db, user, plan_id)
   saved = lead.plan(db)
   heading = change.over(saved.heading)
-  if heading.theorem != saved.heading.theorem and boards.board_for(db, lead).has_results() {
-    fail calls.invalid(
-      "The theorem can't be reworded while a case is marked proved or an impossibility is accepted."
-    )
-  }
-
+  if heading.theorem != saved.heading.theorem { check_no_results(db, lead) }
   db.put_plan(plan_id, Plan { ..saved, heading })
   if heading.title != saved.heading.title {
     history.record(edit db, edit tx, plan_id, "renamed the plan “{heading.title}”")
@@ -68,5 +63,16 @@ pub fn check_terms(saved: Plan, terms: Seen<Terms>, pattern: Pattern) {
   )
   if not marks_only(pattern, saved.properties) {
     fail calls.invalid("That marks a property which this plan doesn't have.")
+  }
+}
+
+// A proof of the old theorem isn't a proof of the new one.
+fn check_no_results(db: State, lead: Member) {
+  claim fails == db.has_results(lead.plan_id)
+
+  if boards.board_for(db, lead).has_results() {
+    fail calls.invalid(
+      "The theorem can't be reworded while a case is marked proved or an impossibility is accepted."
+    )
   }
 }

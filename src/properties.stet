@@ -37,7 +37,9 @@ export mutation reword(
 
   check_unused(db, lead, previous)
   check_name_is_free(saved, Property { slot, meaning })
+  spec listed = saved.properties
   saved.properties[at].meaning = meaning
+  prove every property in listed { property == previous or saved.properties.has(property) }
   db.put_plan(plan_id, saved)
   renamed = if meaning.name == previous.meaning.name { "" } else { " as “{meaning.name}”" }
   history.record(
@@ -58,7 +60,9 @@ export mutation remove(
 ) {
   lead = access.lead(db, user, plan_id)
   var saved = lead.plan(db)
+  spec listed = saved.properties
   removed = saved.properties.remove(position(saved, seen.value.slot))
+  prove every property in listed { property == removed or saved.properties.has(property) }
   seen.check_unchanged(removed)
   check_unused(db, lead, removed)
   db.put_plan(plan_id, saved)
@@ -70,7 +74,9 @@ export mutation move(user: User, edit db: State, plan_id: Text, slot: Slot, befo
   saved = access.lead(db, user, plan_id).plan(db)
   var properties = copy saved.properties
   moved = properties.remove(position(saved, slot))
+  prove every property in saved.properties { property == moved or properties.has(property) }
   properties.insert(properties.find_where(it => it.slot == before) else properties.size, moved)
+  prove every property in saved.properties { properties.has(property) }
   db.put_plan(plan_id, Plan { ..saved, properties })
 }
 
@@ -82,6 +88,8 @@ fn position(saved: Plan, slot: Slot) -> Size {
 // Changing what a property means would alter the cases that mark it, which only their owners may
 // do.
 fn check_unused(db: State, lead: Member, property: Property) {
+  claim fails == db.is_in_use(lead.plan_id, property.slot)
+
   if boards.board_for(db, lead).is_in_use(property.slot) {
     fail calls.invalid(
       "“{property.meaning.name}” can't be changed while a case or an impossibility marks it."

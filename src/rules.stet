@@ -154,7 +154,7 @@ fn used_properties_stay(before: State, after: State) -> Bool {
   })
 }
 
-fn State.is_in_use(self, plan_id: Str, slot: Slot) -> Bool {
+pub fn State.is_in_use(self, plan_id: Str, slot: Slot) -> Bool {
   @cases.all().under(plan_id).to_list().any(((_, row)) => opened(row).scope.pattern.mentions(slot))
     or @impossibilities.all()
       .under(plan_id)
@@ -170,12 +170,20 @@ fn theorems_with_results_stay(before: State, after: State) -> Bool {
   })
 }
 
-fn State.has_results(self, plan_id: Str) -> Bool {
+pub fn State.has_results(self, plan_id: Str) -> Bool {
   @cases.all().under(plan_id).to_list().any(((_, row)) => opened(row).is_proved)
     or @impossibilities.all()
       .under(plan_id)
       .to_list()
       .any(((_, row)) => opened(row).verdict is :accepted)
+}
+
+pub spec fn State.saved_case(self, plan_id: Text, number: Int) -> Case? {
+  opened(try @cases.row((plan_id, number)))
+}
+
+pub spec fn State.saved_impossibility(self, plan_id: Text, number: Int) -> Impossibility? {
+  opened(try @impossibilities.row((plan_id, number)))
 }
 
 // The rules look inside every plan's rows. main.stet claims that nothing else gets here.
