@@ -1,6 +1,6 @@
 // How the grid is laid out. The first half of the properties divide its columns, and the rest its
 // rows. Each property splits every band of the one before it in two, with true first.
-import ./patterns { Combination, Mark, Pattern, all_slots, everything }
+import ./patterns { Mark, Pattern, all_slots, everything }
 import ./plan { Property }
 import ./wording { describe }
 
@@ -38,10 +38,6 @@ pub fn crossing(row: Pattern, column: Pattern) -> Pattern {
   }
 
   cell
-}
-
-pub fn combination_at(cell: Pattern) -> Combination {
-  all_slots.sum(slot => if cell.marks[slot] == :yes { 1 << slot } else { 0 })
 }
 
 // The smallest pattern that covers all that these two do.

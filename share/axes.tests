@@ -1,13 +1,13 @@
 import ./board { board_of }
 import ./coverage
-import ./patterns { spelled }
+import ./patterns { Combination, spelled }
 
 test "the grid has one cell for each combination, under the headings that describe it" {
   properties = board_of(6, []).properties.reversed()[..each(0..=6)]
   var drawn = List<Combination>()
   for row in rows(properties).lanes {
     for column in columns(properties).lanes {
-      combination = combination_at(crossing(row, column))
+      combination = crossing(row, column).first_combination()
       expect row.covers(combination) and column.covers(combination)
       drawn.push(combination)
     }

@@ -29,6 +29,8 @@ pub fn combinations_in(properties: [Property], pattern: Pattern) -> List<Combina
 }
 
 pub fn takes(case: Case, combination: Combination) -> Bool {
+  claim result == (case.progress is :working | :proved and case.scope.pattern.covers(combination))
+
   case.progress != :abandoned and case.scope.pattern.covers(combination)
 }
 
@@ -90,4 +92,18 @@ pub fn is_all_proved(board: Board) -> Bool {
   }
 
   all_combinations.all(it => standing(board, it) is :proved | :impossible)
+}
+
+// The banner never says "Complete" above a grid that has a gap in it.
+pub proof fn complete_has_no_gaps(board: Board) {
+  claim if is_complete(board) { gaps(board).is_empty() }
+}
+
+// However many impossibilities people record, they finish nothing without the lead.
+pub proof fn arguments_alone_complete_nothing(board: Board) {
+  require board.cases.is_empty()
+  require every entry in board.impossibilities { entry.verdict is not :accepted }
+  claim not is_complete(board)
+
+  prove not is_accounted_for(board, 0)
 }

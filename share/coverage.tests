@@ -33,3 +33,24 @@ test "a plan can be complete before it's proved, but not with an abandoned case"
   expect is_complete(shown) == (progress != :abandoned)
   expect is_all_proved(shown) == (progress == :proved)
 }
+
+// This spells each combination out in letters, so it shares no bit twiddling with the code.
+test "the gaps match a plain truth table" (count: u8, drawn: List<Pattern>) {
+  size = Size(count % 7)
+  claimed =
+    drawn.map(it => it.marks[..size].map(mark => Text("TF-"[Int(mark)..Int(mark) + 1])).join(""))
+  var rows: List<Text> = [""]
+  for _ in 0..size { rows = rows.flat_map(row => ["{row}T", "{row}F"]) }
+  missed = rows.count(row => not claimed.any(letters => agrees(letters, row)))
+
+  shown = board_of(size, claimed.map(letters => case_of(1, "Ann", letters)))
+  expect gaps(shown).size == missed and is_complete(shown) == (missed == 0)
+}
+
+fn agrees(letters: Str, row: Str) -> Bool {
+  for at, letter in letters.bytes {
+    if letter != '-' and letter != row[at] { return false }
+  }
+
+  true
+}

@@ -65,3 +65,21 @@ pub fn Pattern.marking(self, slot: Slot, mark: Mark) -> Pattern {
   marks[slot] = mark
   Pattern { marks }
 }
+
+// A proof may lean on any of its case's assumptions, so giving up even one has to count as
+// widening.
+pub proof fn losing_a_mark_widens(previous: Pattern, next: Pattern, slot: Slot) {
+  require previous.mentions(slot) and next.marks[slot] != previous.marks[slot]
+  claim next.widens(previous)
+
+  // This agrees with `next`, and contradicts the mark that was lost.
+  escaping = next.marking(slot, mark_for(previous.marks[slot] == :no)).first_combination()
+  prove next.covers(escaping) and not previous.covers(escaping)
+}
+
+// Takes each "either" as false. For a cell of the grid, that's its combination.
+pub fn Pattern.first_combination(self) -> Combination {
+  claim every slot: Slot { is_true(result, slot) == (@marks[slot] == :yes) }
+
+  all_slots.sum(slot => if @marks[slot] == :yes { 1 << slot } else { 0 })
+}

@@ -121,7 +121,7 @@ view Heading(band: Band, on.select: Bool, ...th) {
 }
 
 view Cell(board: Board, cell: Pattern, selected: Pattern?, at_risk: [Combination], ...td) {
-  live combination = axes.combination_at(cell)
+  live combination = cell.first_combination()
   live tone = tone_at(board, @combination)
   live is_at_risk = at_risk.has(@combination)
   live cases = board.cases.filter(it => coverage.takes(it, @combination))

@@ -43,7 +43,7 @@ view Thumbnail(board: Board) {
     for y, row in axes.rows(board.properties).lanes key y {
       <div>
         for x, column in axes.columns(board.properties).lanes key x {
-          tone = tone_at(board, axes.combination_at(axes.crossing(row, column)))
+          tone = tone_at(board, axes.crossing(row, column).first_combination())
           <span class="tone-{tone.name}"></span>
         }
       </div>
