@@ -1,12 +1,13 @@
 import server/access_test { Customer }
+import server/request_search
 import server/scenarios { anonymous }
 import server/two_worlds
 import ./account { joined, signed_in }
 import ./lab { Colleague, lead_of }
 import ./main { play }
 import ./people { invited }
-import ./teams
 import ./properties
+import ./teams
 
 // This fails if a user can see or change what's another's, or use what's only for staff. It finds
 // each export by itself. If the app is meant to share something, list that here.
@@ -23,8 +24,7 @@ test "each route keeps users apart" with scenarios {
 }
 
 // The test above lets a `:shared` route send anything. This one plays a scene twice, changing only
-// a secret, and fails if any route then sends an outsider something different. Copy it for each
-// thing that your app hides, such as a private title or a bid.
+// a secret, and fails if any route then sends an outsider something different.
 test "only staff can tell what a member's email address is" with scenarios {
   set_time_limit(5m)
   two_worlds.run(play, worlds => {
@@ -34,6 +34,25 @@ test "only staff can tell what a member's email address is" with scenarios {
       outsiders: [bo, anonymous()],
       () => admin.post_call(Server.people.invite("Ann", "ann@example.com", :member)),
       () => admin.post_call(Server.people.invite("Ann", "amy@example.com", :member)),
+    )
+  })
+}
+
+test "nobody outside the team can tell how a proof is going, not even an admin" with scenarios {
+  set_time_limit(5m)
+  two_worlds.run(play, worlds => {
+    lea = lead_of()
+    asking = lea.outsider("Mal").client
+    asking.send(Server.teams.ask_to_join(lea.plan_id))
+    _ = worlds.secretly(
+      owner: lea.client,
+      outsiders: [asking, signed_in("admin"), anonymous()],
+      () => {
+        lea.add_case("T--", "An unpublished idea")
+        lea.prove_case(1)
+        lea.add_impossibility("F--")
+        lea.client.post_call(lea.accepting(1))
+      },
     )
   })
 }
@@ -49,12 +68,11 @@ const only_for_admins = """
 fn set_up_users(name: Str) -> Customer {
   lead = lead_of(["{name}-a", "{name}-b", "{name}-c", "{name}-d"], called: name)
   (researcher, removed) = (lead.let_in("peer-{name}"), lead.let_in("gone-{name}"))
-  use_every_route(lead, researcher, name)
-
   (signed_out, admin) = (joined("old-{name}"), signed_in("admin"))
   expect signed_out.post("/_calls/sign_out", "").status() == 204
   ((clerk, _), (leaver, leaver_id)) =
     (invited("clerk-{name}", :staff), invited("left-{name}", :staff))
+  use_every_route(lead, researcher, name)
   Customer {
     people: [lead.client, researcher.client],
     staff: [copy admin, copy clerk],  // They may see every user's data.
@@ -71,10 +89,27 @@ fn set_up_users(name: Str) -> Customer {
 fn use_every_route(lead: Colleague, researcher: Colleague, name: Str) {
   plan_id = lead.plan_id
   lead.client.send(Server.properties.move(plan_id, 1, 2))
-  lead.rename_property(2, "{name}-e")
+  lead.rename_property(2, "reworded")
   lead.remove_property(3)
+
+  for letters in ["TT", "TF", "FT"] { researcher.add_case(letters, "{name}'s note") }
+  researcher.revise_case(1, "T")
+  researcher.prove_case(2)
+  researcher.withdraw_case(3)
+
+  for _ in 1..=4 { researcher.add_impossibility("FF", "{name}'s reason") }
+  researcher.revise_impossibility(1, "F", "{name}'s better reason")
+  lead.accept(2)
+  lead.reject(3, "{name}'s objection")
+  researcher.withdraw_impossibility(4)
 
   lead.outsider("asks-{name}").client.send(Server.teams.ask_to_join(plan_id))
   lead.client.send(Server.teams.hand_on_lead(plan_id, researcher.id()))
   researcher.client.send(Server.teams.hand_on_lead(plan_id, lead.id()))
+}
+
+// The rules are proved, so this is mostly a search for panics. Each seed takes most of a minute.
+test "no request panics or breaks a rule" with scenarios {
+  set_time_limit(5m)
+  request_search.run(play, each(1, 2), set_up_users)
 }

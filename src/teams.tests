@@ -1,10 +1,11 @@
 import test_tabs { css }
 import server/scenarios { becomes_true }
 import ./boards
-import ./lab { lead_of }
+import ./lab { Lab, lead_of, under_way }
 import ./main { play }
 import ./plans
 import ./properties
+import ./impossibilities
 
 with scenarios
 
@@ -72,6 +73,25 @@ test "the lead can leave once they've handed on the lead" {
     lea.client.send(leaving)
     expect lea.board() fails e and e.kind is :not_found
     expect lea.client.send(Server.boards.mine()).is_empty()
+  })
+}
+
+test "someone who has been removed can do nothing more to the plan" {
+  play(() => {
+    Lab { lea, ann, bo } = under_way()
+    (plan_id, terms, seen) =
+      (lea.plan_id, calls.Seen.of(bo.board().terms()), calls.Seen.of(bo.impossibility(2)))
+    lea.client.send(Server.teams.remove(plan_id, bo.id()))
+    for call in [
+      Server.impossibilities.withdraw(plan_id, seen),
+      Server.impossibilities.accept(plan_id, terms, seen),
+      Server.impossibilities.reject(plan_id, terms, seen, "No."),
+      Server.teams.let_in(plan_id, ann.id()),
+      Server.teams.turn_away(plan_id, ann.id()),
+      Server.teams.hand_on_lead(plan_id, ann.id()),
+    ] {
+      expect bo.client.send(call) fails e and e.message == "You aren't on this plan's team."
+    }
   })
 }
 

@@ -84,3 +84,12 @@ test "the agenda lists what nobody has, what two people have, and what the lead 
       == ["Awaiting Lea", "not abelian, not simple, not odd", "Impossibility 2"]
   })
 }
+
+test "nothing that the lead does at random breaks the page" {
+  set_time_limit(3m)
+  play(() => {
+    lea = under_way().lea
+    lea.add_case("F--")
+    lea.open(each("", "/cases/3", "/impossibilities/2", "/setup")).run_random_steps(60)
+  })
+}
