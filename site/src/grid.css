@@ -25,7 +25,7 @@ th {
 th button { all: unset }
 th button::after { content: ""; position: absolute; inset: 0 }
 th.negated { background: none; border-color: var(--border) }
-th[scope=row]:not(.inner) span { writing-mode: vertical-rl; rotate: 180deg; max-height: 7rem; vertical-align: middle }
+th[scope=row]:not(.inner) span { writing-mode: vertical-rl; rotate: 180deg; white-space: nowrap; vertical-align: middle }
 
 .cell {
   height: 4.6rem;
@@ -52,7 +52,7 @@ th[scope=row]:not(.inner) span { writing-mode: vertical-rl; rotate: 180deg; max-
   .corner { width: 1.3rem }
   .corner.inner { width: 2.1rem }
   th { padding: .2rem 0; font-size: .78rem }
-  th[scope=row].inner span, .dense th.inner span { writing-mode: vertical-rl; rotate: 180deg; max-height: 4.4rem; vertical-align: middle }
+  th[scope=row].inner span, .dense th.inner span { writing-mode: vertical-rl; rotate: 180deg; max-height: 6rem; vertical-align: middle }
   .dense .cell { padding: 0; font-size: .68rem }
   .dense .name { display: none }
 }
