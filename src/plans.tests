@@ -52,6 +52,13 @@ test "a plan's card says how it stands, and what's left for its reader" with sce
       "Not complete",
       "You have 1 case to prove",
     ]
+    tones = ["impossible", "gap", "proved", "doubted"]
+    for at, tone in tones {
+      expect anns.count(
+        css(".thumbnail div:nth-child({at / 2 + 1}) .tone-{tone}:nth-child({at % 2 + 3})")
+      ) == 1
+    }
+
     expect bos.texts(css(".plan-card .badge")) == ["Not complete"]
   })
 }

@@ -2,6 +2,7 @@ import test_tabs { css }
 import server/scenarios { becomes_true }
 import ../lab { lead_of, under_way }
 import ../main { play }
+import ../teams
 
 with scenarios, test_tabs
 
@@ -24,6 +25,34 @@ test "each cell shows who has it, and the legend counts them" {
       "Proved 1",
       "Impossible 1",
     ]
+  })
+}
+
+test "with six properties, each heading spans the cells that it describes" {
+  play(() => {
+    lea = lead_of(["a", "b", "c", "d", "e", "f"])
+    lea.add_case("TFFFFT")
+    tab = lea.open()
+    expect tab.count(css(".cell")) == 64
+      and tab.attribute(css(".cell.tone-claimed"), "id") == "cell-6-3"
+    expect tab.texts(css("th[colspan='4']")) == ["a", "not a"]
+    expect tab.texts(css("th[colspan='2']")) == ["b", "not b", "b", "not b"]
+    expect tab.texts(css("th[rowspan='4']")) == ["d", "not d"]
+    expect tab.texts(css("tbody tr:nth-child(5) th")) == ["not d", "e", "f"]
+    expect tab.texts(css("tbody tr:nth-child(7) th")) == ["not e", "f"]
+  })
+}
+
+test "an abandoned case is in the table, but not on the grid or in the outline" {
+  play(() => {
+    people = under_way()
+    people.lea.client.send(Server.teams.remove(people.lea.plan_id, people.ann.id()))
+    tab = people.bo.open()
+    expect tab.texts(css("tbody tr:nth-child(1) .cell")) == ["2 Bo ✓", "gap", "∅", "gap"]
+    tab.click("Outline")
+    expect tab.texts(css(".step strong")) == ["Impossibility 1", "Case 2"]
+    tab.click("Cases")
+    expect tab.texts(css("tbody .badge")) == ["Abandoned", "Proved"]
   })
 }
 
