@@ -4,10 +4,10 @@
 
 The brief is silent on these. Each says what the app does today.
 
-1. **Who is the lead?** Whoever starts a plan leads it, and can hand it on. So a lab can run several proofs, each with its own team. The site's admin looks after accounts, and has no say in a plan.
+1. **Who is the lead?** Whoever starts a plan leads it, and can hand it on. So a lab can run several proofs, each with its own team. The site's admin looks after accounts, and has no say in a plan. So if a lead's account is disabled before they've handed on the lead, their plan has nobody to decide until it's enabled again.
 2. **May the lead reword a property that's in use?** No, not even for a typo. The app can't tell a typo from a new meaning, and a new meaning would alter other people's cases. For the same reason, the theorem is fixed while any case is marked proved or any impossibility is accepted.
 3. **Is it widening to change a mark from true to false?** Yes. Any change that takes in a combination which the case didn't have clears its proved mark, even if the case ends up smaller.
-4. **What becomes of the cases of someone who leaves the team?** Nobody else may alter them, so they stay. Their proved cases still count. Their unproved ones show as abandoned and cover nothing, since nobody is working on them.
+4. **What becomes of the cases of someone who leaves the team?** Nobody else may alter them, so they stay. Their proved cases still count. Their unproved ones show as abandoned and cover nothing, since nobody is working on them. They count again if their owner rejoins.
 5. **Does "complete" mean "proved"?** No. It means that everything is claimed or ruled out. The app says separately when everything is proved as well.
 
 ## Rules that always hold
@@ -44,9 +44,9 @@ The brief is silent on these. Each says what the app does today.
 - An impossibility is marked as a case is, so one reason can rule out many combinations. The lead's own have to be accepted too. A rejection needs a note, and the lead can change a decision later.
 - Narrowing a case, or editing its note, keeps its proved mark.
 - Narrowing or withdrawing a case is refused if it would uncover a combination that its owner wasn't warned of. So two people can't both step back from an overlap, each thinking that the other has it.
-- A claim is refused if the properties have changed since its owner saw them.
+- Claiming, editing, marking a case as proved and giving a verdict are refused if the theorem or the properties have changed since the person saw them.
 - A new property starts as "either" in every case and impossibility, so nothing is uncovered and no mark is cleared.
-- Two properties of a plan can't have the same name.
+- A property's name has up to 20 characters, and no two in a plan are the same. Capitals count.
 - Cases and impossibilities are numbered within their plan, and a number is never used again.
 - Archiving a plan only moves it to the foot of everyone's list.
 - The lead has to hand on the lead before leaving the team.
