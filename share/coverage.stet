@@ -104,6 +104,4 @@ pub proof fn arguments_alone_complete_nothing(board: Board) {
   require board.cases.is_empty()
   require every entry in board.impossibilities { entry.verdict is not :accepted }
   claim not is_complete(board)
-
-  prove not is_accounted_for(board, 0)
 }
