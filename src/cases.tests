@@ -85,6 +85,23 @@ test "of two people who step back from an overlap at once, only one does" {
   })
 }
 
+test "whoever steps back from an overlap second is told why they can't" {
+  play(() => {
+    lea = lead_of()
+    ann = lea.let_in("Ann")
+    lea.add_case("---")
+    ann.add_case("---")
+    (narrowing_call, withdrawal) = (lea.revising(1, "T--"), ann.withdrawing(2))
+    if each(true, false) {
+      _ = lea.client.send(narrowing_call)
+      expect ann.client.send(withdrawal) fails e and e.message.contains("uncover more")
+    } else {
+      ann.client.send(withdrawal)
+      expect lea.client.send(narrowing_call) fails e and e.message.contains("uncover more")
+    }
+  })
+}
+
 test "a withdrawn case's number isn't used again" {
   play(() => {
     lea = lead_of()
