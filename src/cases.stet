@@ -22,6 +22,8 @@ export mutation add(
   terms: Seen<Terms>,
   scope: Scope,
 ) -> Int {
+  claim if succeeds { plans.saw_current_terms(old db, plan_id, terms) }
+
   member = access.member(db, user, plan_id)
   plans.check_terms(member.plan(db), terms, scope.pattern)
   number = db.next_case_number(plan_id)
@@ -42,6 +44,10 @@ export mutation revise(
   warned_of: List<Combination>,
   change: Edit<Scope>,
 ) -> Scope {
+  claim if succeeds {
+    identical(db, old db) or plans.saw_current_terms(old db, plan_id, terms)
+  }
+
   member = access.member(db, user, plan_id)
   saved = member.own_case(db, number)
   scope = change.over(saved.scope)
@@ -66,6 +72,8 @@ export mutation set_proved(
   seen: Seen<board.Case>,
   is_proved: Bool,
 ) {
+  claim if succeeds { plans.saw_current_terms(old db, plan_id, terms) }
+
   member = access.member(db, user, plan_id)
   number = seen.value.number
   saved = member.own_case(db, number)

@@ -54,11 +54,7 @@ test "a case is refused if its properties aren't the plan's" {
     lea = lead_of()
     expect lea.add_case("---T") fails e
       and e.message == "That marks a property which this plan doesn't have."
-    late = Server.cases.add(lea.plan_id, Seen.of(lea.board().terms()), Scope {
-      pattern: spelled("T"),
-      note: "",
-    })
-
+    late = lea.claiming("T")
     lea.rename_property(0, "cyclic")
     expect lea.client.send(late) fails e and e.message.starts_with("The lead has just changed")
   })
@@ -131,11 +127,7 @@ test "when someone is removed, their proved cases count and the rest are abandon
 test "a case is claimed once, even if the server crashes or its disk fails" {
   play(() => {
     lea = lead_of(["abelian"])
-    call = Server.cases.add(lea.plan_id, Seen.of(lea.board().terms()), Scope {
-      pattern: spelled("T"),
-      note: "",
-    })
-
+    call = lea.claiming("T")
     same_call = lea.client.with_header("idempotency-key", "first-case")
     _ = simulate(() => same_call.post_call(call))
     expect same_call.send(call) == 1

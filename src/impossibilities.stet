@@ -20,6 +20,8 @@ export mutation add(
   terms: Seen<Terms>,
   argument: Argument,
 ) -> Int {
+  claim if succeeds { plans.saw_current_terms(old db, plan_id, terms) }
+
   member = access.member(db, user, plan_id)
   plans.check_terms(member.plan(db), terms, argument.pattern)
   number = db.next_impossibility_number(plan_id)
@@ -39,6 +41,10 @@ export mutation revise(
   terms: Seen<Terms>,
   change: Edit<Argument>,
 ) -> Argument {
+  claim if succeeds {
+    identical(db, old db) or plans.saw_current_terms(old db, plan_id, terms)
+  }
+
   member = access.member(db, user, plan_id)
   saved = member.own_impossibility(db, number)
   argument = change.over(saved.argument)
@@ -74,6 +80,8 @@ export mutation accept(
   terms: Seen<Terms>,
   seen: Seen<board.Impossibility>,
 ) {
+  claim if succeeds { plans.saw_current_terms(old db, plan_id, terms) }
+
   lead = access.lead(db, user, plan_id)
   decide(edit db, lead, terms, seen, :accepted)
   history.record(edit db, edit tx, plan_id, "accepted Impossibility {seen.value.number}")
@@ -88,6 +96,8 @@ export mutation reject(
   seen: Seen<board.Impossibility>,
   objection: Reason,
 ) {
+  claim if succeeds { plans.saw_current_terms(old db, plan_id, terms) }
+
   lead = access.lead(db, user, plan_id)
   decide(edit db, lead, terms, seen, :rejected(objection))
   history.record(

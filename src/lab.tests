@@ -51,13 +51,18 @@ pub fn Colleague.id(self) -> Text { @board().me.id }
 
 pub fn Colleague.board(self) -> Board { @client.send(Server.boards.one(@plan_id)) }
 
+pub fn Colleague.set_heading(self, title: Str, theorem: Str) {
+  change = Edit.of(@board().heading, Heading { title, theorem })
+  _ = @client.send(Server.plans.reword(@plan_id, change))
+}
+
 pub fn Colleague.add_property(self, name: Str) {
   @client.send(Server.properties.add(@plan_id, Meaning { name, definition: "" }))
 }
 
-pub fn Colleague.rename_property(self, at: Size, name: Str) {
+pub fn Colleague.rename_property(self, at: Size, name: Str, definition: Str = "") {
   seen = copy @board().properties[at]
-  change = Edit.of(seen.meaning, Meaning { name, definition: "" })
+  change = Edit.of(seen.meaning, Meaning { name, definition })
   _ = @client.send(Server.properties.reword(@plan_id, seen.slot, change))
 }
 
@@ -71,14 +76,11 @@ pub fn Colleague.case(self, number: Int) -> Case {
   copy (@board().cases.first_where(it => it.number == number) else panic("no such case"))
 }
 
-pub fn Colleague.add_case(self, letters: Str, note: Str = "") {
-  _ = @client.send(Server.cases.add(@plan_id, Seen.of(@board().terms()), Scope {
-    pattern: spelled(letters),
-    note,
-  }))
+// A name that ends in "ing" gives the call that their page would make if it were drawn now.
+pub fn Colleague.claiming(self, letters: Str, note: Str = "") -> ExportCall<Int> {
+  Server.cases.add(@plan_id, Seen.of(@board().terms()), Scope { pattern: spelled(letters), note })
 }
 
-// The call that their page would make if it were drawn now.
 pub fn Colleague.revising(self, number: Int, letters: Str) -> ExportCall<Scope> {
   (shown, seen, pattern) = (@board(), @case(number).scope, spelled(letters))
   warned_of = narrowing.uncovered_by(shown, number, pattern)
@@ -100,6 +102,10 @@ pub fn Colleague.withdrawing(self, number: Int) -> ExportCall<()> {
   )
 }
 
+pub fn Colleague.add_case(self, letters: Str, note: Str = "") {
+  _ = @client.send(@claiming(letters, note))
+}
+
 pub fn Colleague.revise_case(self, number: Int, letters: Str) {
   _ = @client.send(@revising(number, letters))
 }
@@ -113,16 +119,27 @@ pub fn Colleague.impossibility(self, number: Int) -> Impossibility {
   copy (@board().impossibilities.first_where(it => it.number == number) else panic("no such entry"))
 }
 
-pub fn Colleague.add_impossibility(self, letters: Str, reason: Str = "By Sylow.") {
+pub fn Colleague.arguing(self, letters: Str, reason: Str = "By Sylow.") -> ExportCall<Int> {
   argument = Argument { pattern: spelled(letters), reason }
-  _ = @client.send(Server.impossibilities.add(@plan_id, Seen.of(@board().terms()), argument))
+  Server.impossibilities.add(@plan_id, Seen.of(@board().terms()), argument)
+}
+
+pub fn Colleague.add_impossibility(self, letters: Str, reason: Str = "By Sylow.") {
+  _ = @client.send(@arguing(letters, reason))
+}
+
+pub fn Colleague.rearguing(
+  self,
+  number: Int,
+  letters: Str,
+  reason: Str = "By Sylow.",
+) -> ExportCall<Argument> {
+  change = Edit.of(@impossibility(number).argument, Argument { pattern: spelled(letters), reason })
+  Server.impossibilities.revise(@plan_id, number, Seen.of(@board().terms()), change)
 }
 
 pub fn Colleague.revise_impossibility(self, number: Int, letters: Str, reason: Str = "By Sylow.") {
-  change = Edit.of(@impossibility(number).argument, Argument { pattern: spelled(letters), reason })
-  _ = @client.send(
-    Server.impossibilities.revise(@plan_id, number, Seen.of(@board().terms()), change)
-  )
+  _ = @client.send(@rearguing(number, letters, reason))
 }
 
 pub fn Colleague.withdraw_impossibility(self, number: Int) {
@@ -139,9 +156,13 @@ pub fn Colleague.accepting(self, number: Int) -> ExportCall<()> {
 
 pub fn Colleague.accept(self, number: Int) { @client.send(@accepting(number)) }
 
-pub fn Colleague.reject(self, number: Int, objection: Str = "Consider A5.") {
+pub fn Colleague.rejecting(self, number: Int, objection: Str = "Consider A5.") -> ExportCall<()> {
   (terms, seen) = (Seen.of(@board().terms()), Seen.of(@impossibility(number)))
-  @client.send(Server.impossibilities.reject(@plan_id, terms, seen, objection))
+  Server.impossibilities.reject(@plan_id, terms, seen, objection)
+}
+
+pub fn Colleague.reject(self, number: Int, objection: Str = "Consider A5.") {
+  @client.send(@rejecting(number, objection))
 }
 
 // ## A plan that's under way

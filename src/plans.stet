@@ -55,8 +55,20 @@ export mutation set_archived(
   history.record(edit db, edit tx, plan_id, deed)
 }
 
+// Whether the person saw the theorem and the properties as they're saved now.
+pub spec fn saw_current_terms(db: State, plan_id: Text, terms: Seen<Terms>) -> Bool {
+  db.saved_plan(plan_id) is some(saved)
+    and terms.value.theorem == saved.heading.theorem
+    and terms.value.properties == saved.properties
+}
+
 // Refuses a pattern that was chosen under another theorem, or for other properties.
 pub fn check_terms(saved: Plan, terms: Seen<Terms>, pattern: Pattern) {
+  claim succeeds
+    == (terms.value.theorem == saved.heading.theorem
+      and terms.value.properties == saved.properties
+      and marks_only(pattern, saved.properties))
+
   terms.check_unchanged(
     Terms { theorem: saved.heading.theorem, properties: saved.properties },
     message: "The lead has just changed the theorem or its properties. Look again before you go on.",

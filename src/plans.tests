@@ -1,8 +1,9 @@
 import test_tabs { css, open_tab }
-import server/scenarios
+import server/scenarios { becomes_true }
 import ./account { join_by_form, joined }
-import ./lab { Colleague, lead_of, under_way }
+import ./lab { lead_of, under_way }
 import ./main { play }
+import ./properties
 
 test "a newcomer starts two plans, which only they see, newest first" with scenarios, test_tabs {
   play(() => {
@@ -21,24 +22,84 @@ test "a newcomer starts two plans, which only they see, newest first" with scena
   })
 }
 
-fn set_heading(lea: Colleague, title: Str, theorem: Str) {
-  _ = lea.client.send(Server.plans.reword(lea.plan_id, Edit.of(lea.board().heading, Heading {
-    title,
-    theorem,
-  })))
-}
-
 test "the theorem is fixed once something is proved or accepted, but the title isn't"
     with scenarios {
   play(() => {
     lea = lead_of()
     lea.add_case("T--")
     lea.add_impossibility("F--")
-    set_heading(lea, "Odd order", "G is nilpotent.")
+    lea.set_heading("Odd order", "G is nilpotent.")
     if each(true, false) { lea.prove_case(1) } else { lea.accept(1) }
-    expect set_heading(lea, "Odd order", "G is cyclic.") fails e
+    expect lea.set_heading("Odd order", "G is cyclic.") fails e
       and e.message.starts_with("The theorem can't be reworded")
-    set_heading(lea, "Nilpotence", "G is nilpotent.")
+    lea.set_heading("Nilpotence", "G is nilpotent.")
+  })
+}
+
+// What the lead may do while a screen is open, and whether that changes what the screen is about.
+table Change       | alters_terms: Bool {
+  theorem          | true
+  property_name    | true
+  definition       | true
+  added_property   | true
+  removed_property | true
+  order            | true
+  title            | false
+}
+
+test "a screen that shows another theorem, or other properties, can't claim, edit or decide"
+    with scenarios {
+  play(() => {
+    lea = lead_of()
+    for _ in 1..=2 { lea.add_case("T--") }
+    for _ in 1..=3 { lea.add_impossibility("F--") }
+    from_old_screen = [
+      lea.client.new_call(lea.claiming("TT-")),
+      lea.client.new_call(lea.revising(1, "TT-")),
+      lea.client.new_call(lea.proving(2)),
+      lea.client.new_call(lea.arguing("FF-")),
+      lea.client.new_call(lea.rearguing(1, "FF-")),
+      lea.client.new_call(lea.accepting(2)),
+      lea.client.new_call(lea.rejecting(3)),
+    ]
+
+    change = Change.all[each(0..Change.all.size)]
+    match change {
+      :theorem => lea.set_heading("Odd order", "G is cyclic.")
+      :property_name => lea.rename_property(2, "even")
+      :definition => lea.rename_property(2, "odd", definition: "It has an odd number of classes.")
+      :added_property => lea.add_property("perfect")
+      :removed_property => lea.remove_property(2)
+      :order => lea.client.send(Server.properties.move(lea.plan_id, 0, none))
+      :title => lea.set_heading("Burnside", "G is solvable.")
+    }
+
+    shown = lea.board()
+    for call in from_old_screen {
+      reply = call.send()
+      if change.alters_terms {
+        expect reply.contains("The lead has just changed the theorem or its properties.")
+        expect lea.board() == shown
+      } else {
+        expect reply.status() == 200
+      }
+    }
+  })
+}
+
+test "a press is stopped once if the theorem has been reworded above it" with scenarios, test_tabs {
+  play(() => {
+    lea = lead_of()
+    lea.add_case("T--")
+    lea.add_impossibility("F--")
+    (screen, button) = each(("/cases/1", "Mark as proved"), ("/impossibilities/1", "Accept"))
+    tab = lea.open(screen)
+    lea.set_heading("Odd order", "G is cyclic.")
+    expect becomes_true(5s, () => tab.is_visible("G is cyclic."))
+    tab.click(button)
+    expect not lea.board().has_results()
+    tab.click(button)
+    expect lea.board().has_results()
   })
 }
 

@@ -178,6 +178,8 @@ pub fn State.has_results(self, plan_id: Str) -> Bool {
       .any(((_, row)) => opened(row).verdict is :accepted)
 }
 
+pub spec fn State.saved_plan(self, plan_id: Text) -> Plan? { opened(try @plans.row(plan_id)) }
+
 pub spec fn State.saved_case(self, plan_id: Text, number: Int) -> Case? {
   opened(try @cases.row((plan_id, number)))
 }
