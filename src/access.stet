@@ -34,6 +34,8 @@ pub fn Member.is_lead(self, db: State) -> Bool { db.is_lead(@plan_id, @id) }
 
 // The plans whose teams the user is on, newest first.
 pub fn plan_ids(db: State, user: User) -> List<Text> {
+  claim every plan_id: Text { result.has(plan_id) == db.is_on_team(plan_id, user.id) }
+
   db.teams.all_with_key(it => it.member, user.id).reversed().keys()
 }
 

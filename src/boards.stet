@@ -3,35 +3,39 @@ import server/backend { User }
 import ../share/board { Board, Case, Impossibility, Person, Progress }
 import ./access { Member }
 import ./account
+import ./as_saved { is_as_saved }
 import ./state { State }
 
 export query one(user: User, db: State, plan_id: Text) -> Board {
-  // Nothing is shown as claimed, proved or accepted unless it was saved that way, in this plan.
+  claim succeeds == db.is_on_team(plan_id, user.id)
   claim if succeeds {
-    every case in result.cases {
-      db.saved_case(plan_id, case.number) is some(saved)
-        and case.scope == saved.scope
-        and case.owner.id == saved.owner_id
-        and (case.progress is :proved) == saved.is_proved
-    }
-  }
-
-  claim if succeeds {
-    every entry in result.impossibilities {
-      db.saved_impossibility(plan_id, entry.number) is some(saved)
-        and entry.argument == saved.argument
-        and entry.verdict == saved.verdict
-    }
+    result.id == plan_id and result.me.id == user.id and is_as_saved(db, result)
   }
 
   board_for(db, access.member(db, user, plan_id))
 }
 
 export query mine(user: User, db: State) -> List<Board> {
+  claim succeeds and every board in result {
+    db.is_on_team(board.id, user.id) and board.me.id == user.id and is_as_saved(db, board)
+  }
+
+  claim succeeds and every plan_id: Text {
+    if db.is_on_team(plan_id, user.id) {
+      any board in result { board.id == plan_id }
+    }
+  }
+
   access.plan_ids(db, user).map(id => board_for(db, access.member(db, user, id)))
 }
 
 pub fn board_for(db: State, member: Member) -> Board {
+  claim result.id == member.plan_id and result.me.id == member.id
+  claim as_saved.shows_plan(db, result)
+  claim as_saved.shows_team(db, result)
+  claim as_saved.shows_cases(db, result)
+  claim as_saved.shows_impossibilities(db, result)
+
   (plan, team) = (member.plan(db), member.team(db))
   Board {
     id: member.plan_id,

@@ -20,6 +20,10 @@ pub data TeamIndexes { member: store.Index<Text> }
 
 pub TeamIndexes is store.Indexes<Text, Team> {
   fn add_keys(edit self, _plan_id: Text, team: Team) {
+    claim every id: Text {
+      @member.has(id) == ((old @member).has(id) or team.member_ids.has(id))
+    }
+
     for id in team.member_ids { @member.add(id) }
   }
 }
@@ -73,11 +77,17 @@ pub const store_options: saved_state.Options = saved_state.Options {
   },
 }
 
+// The code, the rules and the claims all use these two, so each has a claim of its own.
 pub fn State.is_on_team(self, plan_id: Str, user_id: Str) -> Bool {
+  claim result
+    == (@teams.row(plan_id) is some(team) and any id in team.member_ids { id == user_id })
+
   @teams.get(plan_id) is some(team) and team.member_ids.has(user_id)
 }
 
 pub fn State.is_lead(self, plan_id: Str, user_id: Str) -> Bool {
+  claim result == (@teams.row(plan_id)?.lead_id == user_id)
+
   @teams.get(plan_id) is some(team) and team.lead_id == user_id
 }
 

@@ -1,0 +1,71 @@
+// What it means for a Board to show a plan as it's saved. Only claims use this, and it calls none
+// of the code that builds a Board, so that one slip can't change both.
+import ../share/board { Board }
+import ./state { State }
+
+pub spec fn is_as_saved(db: State, board: Board) -> Bool {
+  shows_plan(db, board)
+    and shows_team(db, board)
+    and shows_cases(db, board)
+    and shows_impossibilities(db, board)
+}
+
+pub spec fn shows_plan(db: State, board: Board) -> Bool {
+  db.saved_plan(board.id) is some(saved)
+    and board.heading == saved.heading
+    and board.properties == saved.properties
+    and board.is_archived == saved.is_archived
+}
+
+pub spec fn shows_team(db: State, board: Board) -> Bool {
+  db.teams.row(board.id) is some(saved)
+    and board.team.map(it => it.id) == saved.member_ids
+    and board.lead.id == saved.lead_id
+    and board.is_led_by_me == (board.me.id == saved.lead_id)
+}
+
+pub spec fn shows_cases(db: State, board: Board) -> Bool {
+  none_missing = every number: Int {
+    if db.saved_case(board.id, number) is not none {
+      any case in board.cases { case.number == number }
+    }
+  }
+
+  none_twice = every i in 0..board.cases.size {
+    every j in 0..i { board.cases[j].number != board.cases[i].number }
+  }
+
+  none_missing and none_twice and every case in board.cases {
+    db.saved_case(board.id, case.number) is some(saved)
+      and case.scope == saved.scope
+      and case.owner.id == saved.owner_id
+      and case.is_mine == (board.me.id == saved.owner_id)
+      and match case.progress {
+        :proved => saved.is_proved
+        :working => not saved.is_proved and db.is_on_team(board.id, saved.owner_id)
+        :abandoned => not saved.is_proved and not db.is_on_team(board.id, saved.owner_id)
+      }
+  }
+}
+
+pub spec fn shows_impossibilities(db: State, board: Board) -> Bool {
+  none_missing = every number: Int {
+    if db.saved_impossibility(board.id, number) is not none {
+      any entry in board.impossibilities { entry.number == number }
+    }
+  }
+
+  none_twice = every i in 0..board.impossibilities.size {
+    every j in 0..i {
+      board.impossibilities[j].number != board.impossibilities[i].number
+    }
+  }
+
+  none_missing and none_twice and every entry in board.impossibilities {
+    db.saved_impossibility(board.id, entry.number) is some(saved)
+      and entry.argument == saved.argument
+      and entry.verdict == saved.verdict
+      and entry.author.id == saved.author_id
+      and entry.is_mine == (board.me.id == saved.author_id)
+  }
+}
