@@ -1,8 +1,11 @@
 // Which combinations a plan's cases and impossibilities cover, and which they miss.
 import ./board { Board, Case }
 import ./entries { Verdict }
-import ./patterns { Combination, Pattern, all_combinations, all_slots, is_true }
-import ./plan { Property }
+import ./patterns {
+  Combination, Pattern, Slot, all_combinations, all_slots, everything, is_true, mark_for,
+  max_properties,
+}
+import ./plan { Property, marks_only }
 
 // How far a combination has got. A doubted one has been called impossible, but the lead hasn't
 // decided, so it's still a gap.
@@ -46,6 +49,12 @@ pub spec fn is_accounted_for(board: Board, combination: Combination) -> Bool {
   }
 }
 
+pub spec fn is_settled(board: Board, combination: Combination) -> Bool {
+  is_ruled_out(board, combination) or any case in board.cases {
+    case.progress is :proved and case.scope.pattern.covers(combination)
+  }
+}
+
 pub spec fn is_ruled_out(board: Board, combination: Combination) -> Bool {
   any entry in board.impossibilities {
     entry.verdict is :accepted and entry.argument.pattern.covers(combination)
@@ -54,6 +63,7 @@ pub spec fn is_ruled_out(board: Board, combination: Combination) -> Bool {
 
 pub fn standing(board: Board, combination: Combination) -> Standing {
   claim (result is :unclaimed | :doubted) != is_accounted_for(board, combination)
+  claim (result is :proved | :impossible) == is_settled(board, combination)
   claim (result is :impossible) == is_ruled_out(board, combination)
 
   if has_verdict(board, combination, :accepted) { return :impossible }
@@ -85,11 +95,7 @@ pub fn is_complete(board: Board) -> Bool {
 
 pub fn is_all_proved(board: Board) -> Bool {
   // Nobody is told that the theorem is proved while some group has escaped every finished argument.
-  claim result == every combination: Combination {
-    is_ruled_out(board, combination) or any case in board.cases {
-      case.progress is :proved and case.scope.pattern.covers(combination)
-    }
-  }
+  claim result == every combination: Combination { is_settled(board, combination) }
 
   all_combinations.all(it => standing(board, it) is :proved | :impossible)
 }
@@ -97,6 +103,50 @@ pub fn is_all_proved(board: Board) -> Bool {
 // The banner never says "Complete" above a grid that has a gap in it.
 pub proof fn complete_has_no_gaps(board: Board) {
   claim if is_complete(board) { gaps(board).is_empty() }
+}
+
+// Nor does it say "Not complete" above a grid that leaves nobody anything to take. The rules on
+// saved data see to what this requires.
+pub proof fn incomplete_has_a_gap(board: Board, missed: Combination) {
+  require every case in board.cases { marks_only(case.scope.pattern, board.properties) }
+  require every entry in board.impossibilities {
+    marks_only(entry.argument.pattern, board.properties)
+  }
+
+  require not is_accounted_for(board, missed)
+  claim not gaps(board).is_empty()
+
+  cell = cell_of(board.properties, missed)
+  prove every case in board.cases {
+    case.scope.pattern.covers(cell) == case.scope.pattern.covers(missed)
+  }
+
+  prove every entry in board.impossibilities {
+    entry.argument.pattern.covers(cell) == entry.argument.pattern.covers(missed)
+  }
+
+  prove gaps(board).has(cell)
+}
+
+// The cell of the grid in which a combination falls. Only the proof above uses this.
+fn cell_of(properties: [Property], combination: Combination) -> Combination {
+  claim every slot: Slot {
+    is_true(result, slot) == (is_true(combination, slot) and properties.any(it => it.slot == slot))
+  }
+
+  var cell = everything
+  for slot in 0..max_properties {
+    invariant every other: Slot {
+      (cell.marks[other] == :yes)
+        == (other < slot and is_true(combination, other) and properties.any(it => it.slot == other))
+    }
+
+    if properties.any(it => it.slot == slot) {
+      cell.marks[slot] = mark_for(is_true(combination, slot))
+    }
+  }
+
+  cell.first_combination()
 }
 
 // However many impossibilities people record, they finish nothing without the lead.

@@ -1,6 +1,9 @@
 // What it means for a Board to show a plan as it's saved. Only claims use this, and it calls none
 // of the code that builds a Board, so that one slip can't change both.
 import ../share/board { Board }
+import ../share/coverage
+import ../share/patterns { Combination }
+import ../share/status { status_of }
 import ./state { State }
 
 pub spec fn is_as_saved(db: State, board: Board) -> Bool {
@@ -67,5 +70,44 @@ pub spec fn shows_impossibilities(db: State, board: Board) -> Bool {
       and entry.verdict == saved.verdict
       and entry.author.id == saved.author_id
       and entry.is_mine == (board.me.id == saved.author_id)
+  }
+}
+
+// ## From the saved rows to the banner
+
+// boards.one and boards.mine claim what this requires, of every Board that they send.
+pub proof fn banner_tells_of_saved_rows(db: State, board: Board) {
+  require is_as_saved(db, board)
+  claim status_of(board).label
+    == if every combination: Combination { is_saved_as_settled(db, board.id, combination) } {
+      "Complete and proved"
+    } else if every combination: Combination { is_saved_as_covered(db, board.id, combination) } {
+      "Complete"
+    } else {
+      "Not complete"
+    }
+}
+
+spec fn is_saved_as_covered(db: State, plan_id: Text, combination: Combination) -> Bool {
+  is_saved_as_impossible(db, plan_id, combination) or any number: Int {
+    db.saved_case(plan_id, number) is some(case)
+      and case.scope.pattern.covers(combination)
+      and (case.is_proved or db.is_on_team(plan_id, case.owner_id))
+  }
+}
+
+spec fn is_saved_as_settled(db: State, plan_id: Text, combination: Combination) -> Bool {
+  is_saved_as_impossible(db, plan_id, combination) or any number: Int {
+    db.saved_case(plan_id, number) is some(case)
+      and case.scope.pattern.covers(combination)
+      and case.is_proved
+  }
+}
+
+spec fn is_saved_as_impossible(db: State, plan_id: Text, combination: Combination) -> Bool {
+  any number: Int {
+    db.saved_impossibility(plan_id, number) is some(entry)
+      and entry.argument.pattern.covers(combination)
+      and entry.verdict is :accepted
   }
 }

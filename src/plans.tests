@@ -1,9 +1,10 @@
 import test_tabs { css, open_tab }
 import server/scenarios { becomes_true }
 import ./account { join_by_form, joined }
-import ./lab { lead_of, under_way }
+import ./lab { Colleague, lead_of, under_way }
 import ./main { play }
 import ./properties
+import ./teams
 
 test "a newcomer starts two plans, which only they see, newest first" with scenarios, test_tabs {
   play(() => {
@@ -121,6 +122,56 @@ test "a plan's card says how it stands, and what's left for its reader" with sce
     }
 
     expect bos.texts(css(".plan-card .badge")) == ["Not complete"]
+  })
+}
+
+// Checks the banner above the grid, the outline's conclusion and the plan's card.
+fn expect_status(reader: Colleague, label: Str, tone: Str, sentence: Str) {
+  tab = reader.open()
+  expect tab.texts(css(".plan-status.{tone} :is(h2, p)")) == [label, sentence]
+  tab.click("Outline")
+  expect tab.texts(css(".conclusion > p")) == ["Conclusion. {sentence}"]
+  tab.visit("/")
+  expect tab.texts(css(".plan-card :is(p, .badge.{tone})")) == [sentence, label]
+  tab.close()
+}
+
+test "the banner, the outline and the card agree as a case's owner leaves and comes back"
+    with scenarios, test_tabs {
+  play(() => {
+    lea = lead_of(["abelian", "simple"])
+    ann = lea.let_in("Ann")
+    (plan_id, ann_id) = (lea.plan_id, ann.id())
+    lead_of(called: "Other").add_case("---")
+    ann.add_case("T-")
+    ann.add_case("FT")
+    ann.prove_case(1)
+    ann.add_impossibility("FF")
+    one_gap = "Still uncovered: 1 of the 4 combinations."
+    expect_status(lea, "Not complete", "danger", one_gap)
+
+    lea.accept(1)
+    lea.client.send(Server.teams.remove(plan_id, ann_id))
+    expect_status(lea, "Not complete", "danger", one_gap)
+
+    ann.client.send(Server.teams.ask_to_join(plan_id))
+    expect_status(lea, "Not complete", "danger", one_gap)
+    lea.client.send(Server.teams.let_in(plan_id, ann_id))
+    expect_status(
+      lea,
+      "Complete",
+      "primary",
+      "Everything is covered, with 1 combination still to prove.",
+    )
+
+    ann.prove_case(2)
+    lea.client.send(Server.teams.remove(plan_id, ann_id))
+    expect_status(
+      lea,
+      "Complete and proved",
+      "success",
+      "Every combination is proved or ruled out. ∎",
+    )
   })
 }
 

@@ -1,7 +1,8 @@
 // A plan on the first screen, with a thumbnail of its grid.
 import ../../share/axes
 import ../../share/board { Board }
-import ./plan_status { explanation, status_of }
+import ../../share/status { status_of }
+import ./plan_status { explanation, tone_of }
 import ./tones { tone_at }
 
 pub view PlanCards(boards: [Board]) {
@@ -29,7 +30,7 @@ view PlanCard(board: Board) {
         "Led by {board.lead.name} · {board.team.size.with_noun("person", "people")}"
       </small>
       <div class="row">
-        <span class="badge {@status.tone}">{@status.label}</span>
+        <span class="badge {tone_of(@status)}">{@status.label}</span>
         if @to_prove > 0 {
           <span class="badge">"You have {@to_prove.with_noun("case", "cases")} to prove"</span>
         }

@@ -1,17 +1,13 @@
 // Whether a plan is complete, in words.
 import ../../share/board { Board }
 import ../../share/coverage
+import ../../share/status { Status, status_of }
 import ../../share/wording { combination_count }
 
-pub table Status | label: Str            | tone: Literal {
-  incomplete     | "Not complete"        | "danger"
-  complete       | "Complete"            | "primary"
-  proved         | "Complete and proved" | "success"
-}
-
-pub fn status_of(board: Board) -> Status {
-  if not coverage.is_complete(board) { return :incomplete }
-  if coverage.is_all_proved(board) { :proved } else { :complete }
+pub table tone_of(status: Status) -> Literal {
+  :incomplete => "danger"
+  :complete   => "primary"
+  :proved     => "success"
 }
 
 pub fn explanation(board: Board) -> Text {
@@ -28,7 +24,7 @@ pub fn explanation(board: Board) -> Text {
 pub view StatusBanner(board: Board) {
   live status = status_of(board)
 
-  <div class="alert {@status.tone} plan-status" role="status">
+  <div class="alert {tone_of(@status)} plan-status" role="status">
     <div>
       <h2>{@status.label}</h2>
       <p>{explanation(board)}</p>
