@@ -1,4 +1,4 @@
-import server/scenarios
+import server/scenarios { kill, start }
 import ../share/coverage { is_complete }
 import ./lab { lead_of }
 import ./main { play }
@@ -56,5 +56,19 @@ test "not even the lead can edit or withdraw someone else's impossibility" {
     expect lea.withdraw_impossibility(1) fails e and e.kind is :forbidden
     ann.withdraw_impossibility(1)
     expect lea.board().impossibilities.is_empty()
+  })
+}
+
+test "a withdrawn impossibility's number isn't used again, even after a crash" {
+  play(() => {
+    lea = lead_of()
+    lea.add_impossibility("F--")
+    late = lea.accepting(1)
+    lea.withdraw_impossibility(1)
+    kill()
+    start([])
+    lea.add_impossibility("F--")
+    expect lea.board().impossibilities.map(it => it.number) == [2]
+    expect lea.client.send(late) fails e and e.message == "That impossibility has been withdrawn."
   })
 }

@@ -73,11 +73,25 @@ pub State is saved_state.Stored {
     )
     proved require kept_theorem
 
+    kept_numbers = tx.keeps_rule("a number is never used again", numbers_are_new(before, after))
+    proved require kept_numbers
+
     kept_history = tx.keeps_rule(
       "the history is never rewritten",
       events.all_old_rows(before.events, _ => false),
     )
     proved require kept_history
+
+    if not tx.skips_proof {
+      proved require withdrawn_stay_withdrawn(before, after)
+    }
+  }
+
+  // These are also checked of every row when a new release starts, whichever release saved it.
+  fn invariants(before: State, after: State, edit checks: saved_state.Checks) {
+    kept_count =
+      checks.keeps_rule("each number has been given out", numbers_were_given_out(before, after))
+    proved require kept_count
   }
 }
 
@@ -177,6 +191,56 @@ pub fn State.has_results(self, plan_id: Str) -> Bool {
       .to_list()
       .any(((_, row)) => opened(row).verdict is :accepted)
 }
+
+// The counts never go back, and whatever is added has a number past them. So a withdrawn entry's
+// number, which `numbers_were_given_out` keeps within the counts, can't come up again.
+fn numbers_are_new(before: State, after: State) -> Bool {
+  counts_only_rise = after.numbers.all_changes(before.numbers, (plan_id, _, _) => {
+    (previous, next) = (before.last_numbers(plan_id), after.last_numbers(plan_id))
+    previous.case <= next.case and previous.impossibility <= next.impossibility
+  })
+
+  cases_are_new = after.cases.all_changes(before.cases, (key, old_row, _) => {
+    old_row is not none or key.1 > before.last_numbers(key.0).case
+  })
+
+  impossibilities_are_new = after.impossibilities.all_changes(
+    before.impossibilities,
+    (key, old_row, _) => {
+      old_row is not none or key.1 > before.last_numbers(key.0).impossibility
+    },
+  )
+
+  counts_only_rise and cases_are_new and impossibilities_are_new
+}
+
+fn numbers_were_given_out(before: State, after: State) -> Bool {
+  cases_were = after.cases.all_changes(before.cases, (key, old_row, _) => {
+    old_row is not none or key.1 <= after.last_numbers(key.0).case
+  })
+
+  cases_were and after.impossibilities.all_changes(before.impossibilities, (key, old_row, _) => {
+    old_row is not none or key.1 <= after.last_numbers(key.0).impossibility
+  })
+}
+
+// The harm that those two prevent: someone looks up a withdrawn Case 3, and finds another case.
+spec fn withdrawn_stay_withdrawn(before: State, after: State) -> Bool {
+  every key: (Text, Int) {
+    (if before.is_withdrawn_case(key) { after.is_withdrawn_case(key) })
+      and (if before.is_withdrawn_impossibility(key) { after.is_withdrawn_impossibility(key) })
+  }
+}
+
+spec fn State.is_withdrawn_case(self, key: (Text, Int)) -> Bool {
+  key.1 <= @last_numbers(key.0).case and @cases.row(key) is none
+}
+
+spec fn State.is_withdrawn_impossibility(self, key: (Text, Int)) -> Bool {
+  key.1 <= @last_numbers(key.0).impossibility and @impossibilities.row(key) is none
+}
+
+fn State.last_numbers(self, plan_id: Str) -> Numbers { @numbers.get(plan_id) else Numbers {} }
 
 pub spec fn State.saved_plan(self, plan_id: Text) -> Plan? { opened(try @plans.row(plan_id)) }
 

@@ -5,7 +5,8 @@ import ../share/patterns { spelled }
 import ../share/plan { Meaning }
 
 // Lea leads the plan "p", and Ann and Bo are on its team. Cy has asked to join. Ann has proved
-// Case 1, and Lea has accepted the first of Bo's two impossibilities.
+// Case 1, and Lea has accepted the first of Bo's two impossibilities. Case 2 and Impossibility 3
+// have been withdrawn.
 fn sample_state() -> State {
   var db = State {}
   put_team(edit db, "lea", ["lea", "ann", "bo"])
@@ -13,6 +14,7 @@ fn sample_state() -> State {
   db.put_case("p", 1, case_of("ann", "TF", is_proved: true))
   db.put_impossibility("p", 1, entry_of("bo", "F-T", :accepted))
   db.put_impossibility("p", 2, entry_of("bo", "FF", :pending))
+  db.numbers.put("p", Numbers { case: 2, impossibility: 3 })
   db.requests.put(("p", "cy"), Private("p", "cy@example.com"))
   db.events.put(("p", "1"), Private("p", Event {
     at: Moment.epoch(),
@@ -48,6 +50,16 @@ fn entry_of(author_id: Str, letters: Str, verdict: Verdict) -> Impossibility {
 
 fn put_team(edit db: State, lead_id: Str, member_ids: List<Text>) {
   db.teams.put("p", Team { lead_id, member_ids })
+}
+
+fn add_case(edit db: State, case: Case) {
+  number = db.next_case_number("p")
+  db.add_case("p", number, case)
+}
+
+fn add_entry(edit db: State, entry: Impossibility) {
+  number = db.next_impossibility_number("p")
+  db.add_impossibility("p", number, entry)
 }
 
 // Returns whether the rules let `user_id` make this edit to the sample.
@@ -106,13 +118,13 @@ test "only its owner can alter a case" {
   user = each("ann", "bo", "lea", "")
   expect is_allowed(user, db => db.put_case("p", 1, case_of("ann", "TFT"))) == (user == "ann")
   expect is_allowed(user, db => db.put_case("p", 1, case_of(user, "TF"))) == (user == "ann")
-  expect is_allowed(user, db => db.put_case("p", 2, case_of("ann", "F"))) == (user == "ann")
+  expect is_allowed(user, db => add_case(edit db, case_of("ann", "F"))) == (user == "ann")
   expect is_allowed(user, Role.admin.rank(), db => db.cases.remove(("p", 1))) == (user == "ann")
 }
 
 test "a case can't be given away, or claimed from outside the team" {
   expect not is_allowed("ann", db => db.put_case("p", 1, case_of("bo", "TF")))
-  expect not is_allowed("cy", db => db.put_case("p", 2, case_of("cy", "F")))
+  expect not is_allowed("cy", db => add_case(edit db, case_of("cy", "F")))
 }
 
 test "widening a case clears its proved mark" {
@@ -120,16 +132,17 @@ test "widening a case clears its proved mark" {
   expect not is_allowed("ann", db => db.put_case("p", 1, case_of("ann", wider, is_proved: true)))
   expect is_allowed("ann", db => db.put_case("p", 1, case_of("ann", wider)))
   expect is_allowed("ann", db => db.put_case("p", 1, case_of("ann", "TFT", is_proved: true)))
-  expect not is_allowed("ann", db => db.put_case("p", 2, case_of("ann", "F", is_proved: true)))
+  expect not is_allowed("ann", db => add_case(edit db, case_of("ann", "F", is_proved: true)))
 }
 
 test "only the plan's own properties are marked" {
-  expect not is_allowed("ann", db => db.put_case("p", 2, case_of("ann", "----T")))
-  expect not is_allowed("bo", db => db.put_impossibility("p", 3, entry_of("bo", "----T", :pending)))
+  expect not is_allowed("ann", db => add_case(edit db, case_of("ann", "----T")))
+  expect not is_allowed("bo", db => add_entry(edit db, entry_of("bo", "----T", :pending)))
 }
 
 test "only its author can alter an impossibility" {
-  (user, number) = (each("ann", "bo", "lea"), each(1, 2, 3))
+  (user, number) = (each("ann", "bo", "lea"), each(1, 2))
+  expect is_allowed(user, db => add_entry(edit db, entry_of("bo", "F", :pending))) == (user == "bo")
   expect is_allowed(user, db => db.put_impossibility("p", number, entry_of("bo", "F", :pending)))
     == (user == "bo")
   expect is_allowed(user, db => db.put_impossibility("p", 2, entry_of(user, "FF", :pending)))
@@ -148,10 +161,9 @@ test "only the lead gives a verdict" {
 }
 
 test "a new or edited impossibility isn't accepted" {
-  expect not is_allowed(
-    "bo",
-    db => db.put_impossibility("p", each(1, 3), entry_of("bo", "F", :accepted)),
-  )
+  accepted = entry_of("bo", "F", :accepted)
+  expect not is_allowed("bo", db => add_entry(edit db, accepted))
+  expect not is_allowed("bo", db => db.put_impossibility("p", 1, accepted))
 }
 
 test "a property that a case or an impossibility marks is neither reworded nor removed" {
@@ -167,6 +179,32 @@ test "a theorem that has results isn't reworded" {
   var reworded = sample_plan
   reworded.heading.theorem = "G is nilpotent."
   expect not is_allowed("lea", db => db.put_plan("p", reworded))
+}
+
+test "a new case takes a number that's never been used, and that's counted" {
+  (number, last) = (each(2, 3), each(2, 3))
+  is_saved = is_allowed("ann", db => {
+    db.numbers.put("p", Numbers { case: last, impossibility: 3 })
+    db.add_case("p", number, case_of("ann", "F"))
+  })
+
+  expect is_saved == (number == 3 and last == 3)
+}
+
+test "a new impossibility takes a number that's never been used, and that's counted" {
+  (number, last) = (each(3, 4), each(3, 4))
+  is_saved = is_allowed("bo", db => {
+    db.numbers.put("p", Numbers { case: 2, impossibility: last })
+    db.add_impossibility("p", number, entry_of("bo", "F", :pending))
+  })
+
+  expect is_saved == (number == 4 and last == 4)
+}
+
+test "a plan's numbering is never wound back" {
+  expect not is_allowed("lea", db => db.numbers.put("p", Numbers { case: 1, impossibility: 3 }))
+  expect not is_allowed("lea", db => db.numbers.put("p", Numbers { case: 2, impossibility: 2 }))
+  expect not is_allowed("lea", db => db.numbers.remove("p"))
 }
 
 test "the history is never rewritten" {
