@@ -6,6 +6,7 @@ import ../share/patterns { Slot, all_slots, max_properties }
 import ../share/plan { Meaning, Property }
 import ./access { Member }
 import ./boards
+import ./distinct
 import ./history
 import ./state { Plan, State }
 
@@ -61,7 +62,9 @@ export mutation remove(
   lead = access.lead(db, user, plan_id)
   var saved = lead.plan(db)
   spec listed = saved.properties
-  removed = saved.properties.remove(position(saved, seen.value.slot))
+  at = position(saved, seen.value.slot)
+  removed = saved.properties.remove(at)
+  proof distinct.survives_removal(listed, at)
   prove every property in listed { property == removed or saved.properties.has(property) }
   seen.check_unchanged(removed)
   check_unused(db, lead, removed)
@@ -77,6 +80,7 @@ export mutation move(user: User, edit db: State, plan_id: Text, slot: Slot, befo
   prove every property in saved.properties { property == moved or properties.has(property) }
   properties.insert(properties.find_where(it => it.slot == before) else properties.size, moved)
   prove every property in saved.properties { properties.has(property) }
+  proof distinct.survives_reordering(saved.properties, properties)
   db.put_plan(plan_id, Plan { ..saved, properties })
 }
 

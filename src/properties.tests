@@ -26,6 +26,11 @@ test "two properties can't have the same name" {
     expect lea.rename_property(0, "odd") fails e and e.message == "Another property has that name."
     lea.rename_property(0, "cyclic")
     expect names(lea) == ["cyclic", "simple", "odd"]
+
+    // A property doesn't clash with itself, or with one that has other capitals.
+    lea.rename_property(2, "odd", definition: "Its order is odd.")
+    lea.add_property("Odd")
+    expect names(lea) == ["cyclic", "simple", "odd", "Odd"]
   })
 }
 

@@ -67,6 +67,12 @@ pub State is saved_state.Stored {
       tx.keeps_rule("a property that's in use doesn't change", used_properties_stay(before, after))
     proved require kept_properties
 
+    kept_distinct = tx.keeps_rule(
+      "a plan's properties have different slots and names",
+      properties_stay_distinct(before, after),
+    )
+    proved require kept_distinct
+
     kept_theorem = tx.keeps_rule(
       "a theorem that has results doesn't change",
       theorems_with_results_stay(before, after),
@@ -158,6 +164,15 @@ fn marks_fit_plans(before: State, after: State) -> Bool {
 
 fn State.has_properties_for(self, plan_id: Str, pattern: Pattern) -> Bool {
   @plans.get(plan_id) is some(row) and marks_only(pattern, opened(row).properties)
+}
+
+// A proof starts from any rows at all, so this lets off a plan that was already wrong. A new plan
+// isn't let off, so none can get that way.
+fn properties_stay_distinct(before: State, after: State) -> Bool {
+  after.plans.all_changes(before.plans, (_, old_row, new_row) => {
+    if old_row is some(row) and not are_distinct(opened(row).properties) { return true }
+    are_distinct(opened(new_row else return true).properties)
+  })
 }
 
 fn used_properties_stay(before: State, after: State) -> Bool {

@@ -175,6 +175,12 @@ test "a property that a case or an impossibility marks is neither reworded nor r
   expect is_allowed("lea", db => db.put_plan("p", shortened)) == (at == 3)
 }
 
+test "no two properties share a slot or a name, but capitals make another name" {
+  (slot, name) = (each(0, 3, 4), each("abelian", "perfect", " odd\u{a0}", "Odd"))
+  longer = Plan { ..sample_plan, properties: sample_plan.properties + [property(slot, name)] }
+  expect is_allowed("lea", db => db.put_plan("p", longer)) == (slot == 4 and name == "Odd")
+}
+
 test "a theorem that has results isn't reworded" {
   var reworded = sample_plan
   reworded.heading.theorem = "G is nilpotent."

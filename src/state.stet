@@ -8,6 +8,7 @@ import server/store
 import ../share/entries { Argument, Scope, Verdict }
 import ../share/patterns { Pattern, Slot, max_properties }
 import ../share/plan { Heading, Property, marks_only }
+import ./distinct { are_distinct }
 import ./roles { Role }
 
 pub type UserName = Text
