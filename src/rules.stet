@@ -88,6 +88,12 @@ pub State is saved_state.Stored {
     )
     proved require kept_history
 
+    kept_actor = tx.keeps_rule(
+      "a new entry in the history is the writer's own, in their own plan",
+      writers_record_themselves(before, after, user_id, tx.now),
+    )
+    proved require kept_actor
+
     if not tx.skips_proof {
       proved require withdrawn_stay_withdrawn(before, after)
     }
@@ -205,6 +211,16 @@ pub fn State.has_results(self, plan_id: Str) -> Bool {
       .under(plan_id)
       .to_list()
       .any(((_, row)) => opened(row).verdict is :accepted)
+}
+
+// Someone who starts a plan is only on its team afterward, and someone who leaves only beforehand.
+fn writers_record_themselves(before: State, after: State, user_id: Str, now: Moment) -> Bool {
+  after.events.all_changes(before.events, (key, _, new_row) => {
+    event = opened(new_row else return true)
+    event.actor_id == user_id
+      and event.at == now
+      and (before.is_on_team(key.0, user_id) or after.is_on_team(key.0, user_id))
+  })
 }
 
 // The counts never go back, and whatever is added has a number past them. So a withdrawn entry's

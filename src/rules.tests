@@ -62,6 +62,10 @@ fn add_entry(edit db: State, entry: Impossibility) {
   db.add_impossibility("p", number, entry)
 }
 
+fn add_event(edit db: State, plan_id: Str, actor_id: Str, at: Moment = Moment.epoch()) {
+  db.events.insert((plan_id, "2"), Private(plan_id, Event { at, actor_id, deed: "did something" }))
+}
+
 // Returns whether the rules let `user_id` make this edit to the sample.
 fn is_allowed(user_id: Str, role: Int = 0, make_edit: fn(edit State)) -> Bool {
   before = sample_state()
@@ -217,4 +221,32 @@ test "the history is never rewritten" {
   forged = Private("p", Event { at: Moment.epoch(), actor_id: "lea", deed: "proved it all" })
   expect not is_allowed("lea", db => db.events.put(("p", "1"), forged))
   expect not is_allowed("lea", db => db.events.remove(("p", "1")))
+}
+
+test "only someone on the team adds to the history, and only in their own name" {
+  (user, actor) = (each("lea", "ann", "cy", "mal", ""), each("ann", "cy", "mal", ""))
+  expect is_allowed(user, Role.admin.rank(), db => add_event(edit db, "p", actor))
+    == (user == "ann" and actor == "ann")
+}
+
+test "being on one team doesn't let someone add to another plan's history" {
+  plan_id = each("p", "q")
+  is_saved = is_allowed("mal", db => {
+    db.teams.put("q", Team { lead_id: "mal", member_ids: ["mal"] })
+    add_event(edit db, plan_id, "mal")
+  })
+
+  expect is_saved == (plan_id == "q")
+}
+
+test "someone who leaves can record that as they go" {
+  expect is_allowed("bo", db => {
+    put_team(edit db, "lea", ["lea", "ann"])
+    add_event(edit db, "p", "bo")
+  })
+}
+
+test "an entry in the history has the time at which it's made" {
+  at = Moment.epoch() + Duration.from_ms(each(-1, 1))
+  expect not is_allowed("ann", db => add_event(edit db, "p", "ann", at))
 }
