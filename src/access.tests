@@ -1,11 +1,14 @@
+import calls { Edit, Seen }
 import server/access_test { Customer }
 import server/request_search
-import server/scenarios { anonymous }
+import server/scenarios { Call, TestClient, anonymous }
 import server/two_worlds
 import ./account { joined, signed_in }
+import ./impossibilities
 import ./lab { Colleague, lead_of }
 import ./main { play }
 import ./people { invited }
+import ./plans
 import ./properties
 import ./teams
 
@@ -53,6 +56,90 @@ test "nobody outside the team can tell how a proof is going, not even an admin" 
         lea.add_impossibility("F--")
         lea.client.post_call(lea.accepting(1))
       },
+    )
+  })
+}
+
+// The lead changes all that she can in one world, and nothing in the other. So the calls from a
+// former member's old screen are right guesses in just one of them, and no refusal may show which.
+test "no outsider can tell what has changed in a plan, not even its last lead" with scenarios {
+  set_time_limit(5m)
+  two_worlds.run(play, worlds => {
+    former = lead_of(called: "Flo")
+    (lea, ann) = (former.let_in("Lea"), former.let_in("Ann"))
+    (asking, newcomer, plan_id) =
+      (lea.outsider("Mal").client, lea.outsider("Cy").client, lea.plan_id)
+    asking.send(Server.teams.ask_to_join(plan_id))
+    former.add_case("T--")
+    former.add_impossibility("F--")
+    former.client.send(Server.teams.hand_on_lead(plan_id, lea.id()))
+    outsiders = [copy former.client, asking, signed_in("admin"), anonymous()]
+    guesses = outsiders.flat_map(client => every_write(client, former, ann.id()))
+    lea.client.send(Server.teams.remove(plan_id, former.id()))
+
+    _ = worlds.secretly(owner: lea.client, outsiders: outsiders, () => {
+      lea.set_heading("A secret title", "G is secretly cyclic.")
+      lea.rename_property(1, "sporadic", definition: "A secret definition")
+      lea.remove_property(2)
+      for name in ["perfect", "nilpotent"] { lea.add_property(name) }
+      lea.add_case("T--", "An unpublished idea")
+      lea.prove_case(2)
+      lea.add_impossibility("F--")
+      lea.accept(2)
+      lea.reject(1, "A secret objection")
+      newcomer.send(Server.teams.ask_to_join(plan_id))
+      lea.client.send(Server.teams.remove(plan_id, ann.id()))
+      lea.client.post_call(Server.plans.set_archived(plan_id, true))
+    })
+
+    for guess in guesses { _ = guess.send() }
+  })
+}
+
+// Each write to a plan that the member's screen could make now, for `sender` to send later.
+fn every_write(sender: TestClient, member: Colleague, person_id: Str) -> List<Call> {
+  (plan_id, shown) = (member.plan_id, member.board())
+  (reworded, removed) = (shown.properties[1], shown.properties[2])
+  [
+    sender.new_call(Server.plans.reword(plan_id, Edit.of(shown.heading, shown.heading))),
+    sender.new_call(Server.plans.set_archived(plan_id, true)),
+    sender.new_call(Server.properties.add(plan_id, removed.meaning)),
+    sender.new_call(
+      Server.properties.reword(plan_id, reworded.slot, Edit.of(reworded.meaning, removed.meaning))
+    ),
+    sender.new_call(Server.properties.remove(plan_id, Seen.of(removed))),
+    sender.new_call(Server.properties.move(plan_id, 3, none)),
+    sender.new_call(member.claiming("TTT")),
+    sender.new_call(member.revising(1, "TT-")),
+    sender.new_call(member.proving(1)),
+    sender.new_call(member.withdrawing(1)),
+    sender.new_call(member.arguing("FFF")),
+    sender.new_call(member.rearguing(1, "FF-")),
+    sender.new_call(member.accepting(1)),
+    sender.new_call(member.rejecting(1)),
+    sender.new_call(Server.impossibilities.withdraw(plan_id, Seen.of(member.impossibility(1)))),
+    sender.new_call(Server.teams.let_in(plan_id, person_id)),
+    sender.new_call(Server.teams.turn_away(plan_id, person_id)),
+    sender.new_call(Server.teams.remove(plan_id, person_id)),
+    sender.new_call(Server.teams.hand_on_lead(plan_id, person_id)),
+  ]
+}
+
+test "only the present lead can tell the email address of someone who asks to join" with scenarios {
+  set_time_limit(5m)
+  two_worlds.run(play, worlds => {
+    last_lead = lead_of([], called: "Flo")
+    (lea, former) = (last_lead.let_in("Lea"), last_lead.let_in("Ann"))
+    last_lead.client.send(Server.teams.hand_on_lead(lea.plan_id, lea.id()))
+    former.client.send(Server.teams.remove(lea.plan_id, former.id()))
+    (mal, cy, dorothea) = (joined("Mal"), joined("Cy"), joined("Dorothea"))
+    asking = Server.teams.ask_to_join(lea.plan_id)
+    mal.send(asking)
+    _ = worlds.secretly_either(
+      owner: lea.client,
+      outsiders: [last_lead.client, former.client, mal, signed_in("admin"), anonymous()],
+      () => cy.post_call(asking),
+      () => dorothea.post_call(asking),
     )
   })
 }
