@@ -27,6 +27,8 @@ export mutation ask_to_join(user: User, edit db: State, edit tx: Tx, plan_id: Te
 }
 
 export query applicants(user: User, db: State, plan_id: Text) -> List<Applicant> {
+  claim if succeeds { result.is_empty() or db.is_lead(plan_id, user.id) }
+
   access.member(db, user, plan_id)
     .requests(db)
     .map(((id, email)) => { Applicant { id, name: account.name_of(db, id), email } })
