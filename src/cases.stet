@@ -5,7 +5,7 @@ import ../share/board { Board }
 import ../share/entries { Scope }
 import ../share/narrowing
 import ../share/patterns { Combination, Pattern }
-import ../share/plan { Terms }
+import ../share/plan { Terms, marks_only }
 import ../share/wording { combination_count, describe }
 import ./access
 import ./boards
@@ -22,7 +22,13 @@ export mutation add(
   terms: Seen<Terms>,
   scope: Scope,
 ) -> Int {
-  claim if succeeds { plans.saw_current_terms(old db, plan_id, terms) }
+  claim succeeds
+    == ((old db).is_on_team(plan_id, user.id)
+      and plans.saw_current_terms(old db, plan_id, terms)
+      and marks_only(scope.pattern, terms.value.properties))
+  claim if succeeds {
+    db.saved_case(plan_id, result) == Case { owner_id: user.id, scope }
+  }
 
   member = access.member(db, user, plan_id)
   plans.check_terms(member.plan(db), terms, scope.pattern)
@@ -73,6 +79,10 @@ export mutation set_proved(
   is_proved: Bool,
 ) {
   claim if succeeds { plans.saw_current_terms(old db, plan_id, terms) }
+  claim if succeeds {
+    db.saved_case(plan_id, seen.value.number)
+      == Case { owner_id: user.id, scope: seen.value.scope, is_proved }
+  }
 
   member = access.member(db, user, plan_id)
   number = seen.value.number
@@ -119,6 +129,9 @@ fn with_scope(saved: Case, scope: Scope) -> Case {
 // Without this, two people could step back from an overlap at once, each leaving it to the other.
 // Returns how many combinations are uncovered.
 fn check_warned(current: Board, number: Int, kept: Pattern?, warned_of: [Combination]) -> Size {
+  claim succeeds
+    == every gap in narrowing.uncovered_by(current, number, kept) { warned_of.has(gap) }
+
   uncovered = narrowing.uncovered_by(current, number, kept)
   if uncovered.any(it => not warned_of.has(it)) {
     fail calls.invalid(

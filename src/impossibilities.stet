@@ -3,7 +3,7 @@ import calls { Edit, Seen }
 import server/backend { Tx, User }
 import ../share/board
 import ../share/entries { Argument, Reason, Verdict }
-import ../share/plan { Terms }
+import ../share/plan { Terms, marks_only }
 import ../share/wording { describe }
 import ./access { Member }
 import ./boards
@@ -20,7 +20,13 @@ export mutation add(
   terms: Seen<Terms>,
   argument: Argument,
 ) -> Int {
-  claim if succeeds { plans.saw_current_terms(old db, plan_id, terms) }
+  claim succeeds
+    == ((old db).is_on_team(plan_id, user.id)
+      and plans.saw_current_terms(old db, plan_id, terms)
+      and marks_only(argument.pattern, terms.value.properties))
+  claim if succeeds {
+    db.saved_impossibility(plan_id, result) == Impossibility { author_id: user.id, argument }
+  }
 
   member = access.member(db, user, plan_id)
   plans.check_terms(member.plan(db), terms, argument.pattern)
@@ -81,6 +87,7 @@ export mutation accept(
   seen: Seen<board.Impossibility>,
 ) {
   claim if succeeds { plans.saw_current_terms(old db, plan_id, terms) }
+  claim if succeeds { is_decided(db, plan_id, seen.value, :accepted) }
 
   lead = access.lead(db, user, plan_id)
   decide(edit db, lead, terms, seen, :accepted)
@@ -97,6 +104,7 @@ export mutation reject(
   objection: Reason,
 ) {
   claim if succeeds { plans.saw_current_terms(old db, plan_id, terms) }
+  claim if succeeds { is_decided(db, plan_id, seen.value, :rejected(objection)) }
 
   lead = access.lead(db, user, plan_id)
   decide(edit db, lead, terms, seen, :rejected(objection))
@@ -121,4 +129,11 @@ fn decide(
   seen.check_unchanged(boards.shown_impossibility(db, lead, number, saved))
   plans.check_terms(lead.plan(db), terms, saved.argument.pattern)
   db.put_impossibility(lead.plan_id, number, Impossibility { ..saved, verdict })
+}
+
+// Whether this verdict is saved, on the very argument that the lead was shown.
+spec fn is_decided(db: State, plan_id: Text, shown: board.Impossibility, verdict: Verdict) -> Bool {
+  db.saved_impossibility(plan_id, shown.number) is some(saved)
+    and saved.argument == shown.argument
+    and saved.verdict == verdict
 }
