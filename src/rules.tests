@@ -68,7 +68,10 @@ fn add_event(edit db: State, plan_id: Str, actor_id: Str, at: Moment = Moment.ep
 
 // Returns whether the rules let `user_id` make this edit to the sample.
 fn is_allowed(user_id: Str, role: Int = 0, make_edit: fn(edit State)) -> Bool {
-  before = sample_state()
+  is_allowed_on(sample_state(), user_id, role, make_edit)
+}
+
+fn is_allowed_on(before: State, user_id: Str, role: Int = 0, make_edit: fn(edit State)) -> Bool {
   var after = copy before, tx = saved_state.fake_tx(user_id, Moment.epoch(), role)
   make_edit(edit after)
   saved_state.run_rules(before, after, edit tx)
@@ -116,6 +119,21 @@ test "only the lead can change the plan" {
   var renamed = sample_plan
   renamed.heading.title = "Even order"
   expect is_allowed(user, db => db.put_plan("p", renamed)) == (user == "lea")
+}
+
+test "neither a plan nor its team is ever removed" {
+  expect not is_allowed("lea", db => db.plans.remove("p"))
+
+  // Anyone could then start a team under the same id, and read the plan.
+  expect not is_allowed("lea", db => db.teams.remove("p"))
+}
+
+test "someone who has left can't touch what they wrote, or add to the history" {
+  var without_them = sample_state()
+  put_team(edit without_them, "lea", ["lea"])
+  expect not is_allowed_on(without_them, "ann", db => db.cases.remove(("p", 1)))
+  expect not is_allowed_on(without_them, "bo", db => db.impossibilities.remove(("p", 1)))
+  expect not is_allowed_on(without_them, "bo", db => add_event(edit db, "p", "bo"))
 }
 
 test "only its owner can alter a case" {
@@ -185,10 +203,15 @@ test "no two properties share a slot or a name, but capitals make another name" 
   expect is_allowed("lea", db => db.put_plan("p", longer)) == (slot == 4 and name == "Odd")
 }
 
-test "a theorem that has results isn't reworded" {
-  var reworded = sample_plan
+test "one proved case or accepted impossibility is enough to fix the theorem" {
+  is_proved = each(true, false)
+  verdict: Verdict = each(:accepted, :pending, :rejected("No."))
+  var before = sample_state(), reworded = sample_plan
+  before.put_case("p", 1, case_of("ann", "TF", is_proved))
+  before.put_impossibility("p", 1, entry_of("bo", "F-T", verdict))
   reworded.heading.theorem = "G is nilpotent."
-  expect not is_allowed("lea", db => db.put_plan("p", reworded))
+  has_results = is_proved or verdict is :accepted
+  expect is_allowed_on(before, "lea", db => db.put_plan("p", reworded)) != has_results
 }
 
 test "a new case takes a number that's never been used, and that's counted" {
