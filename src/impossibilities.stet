@@ -87,7 +87,7 @@ export mutation accept(
   seen: Seen<board.Impossibility>,
 ) {
   claim if succeeds { plans.saw_current_terms(old db, plan_id, terms) }
-  claim if succeeds { is_decided(db, plan_id, seen.value, :accepted) }
+  claim if succeeds { is_decided(old db, db, plan_id, seen.value, :accepted) }
 
   lead = access.lead(db, user, plan_id)
   decide(edit db, lead, terms, seen, :accepted)
@@ -104,7 +104,9 @@ export mutation reject(
   objection: Reason,
 ) {
   claim if succeeds { plans.saw_current_terms(old db, plan_id, terms) }
-  claim if succeeds { is_decided(db, plan_id, seen.value, :rejected(objection)) }
+  claim if succeeds {
+    is_decided(old db, db, plan_id, seen.value, :rejected(objection))
+  }
 
   lead = access.lead(db, user, plan_id)
   decide(edit db, lead, terms, seen, :rejected(objection))
@@ -131,9 +133,15 @@ fn decide(
   db.put_impossibility(lead.plan_id, number, Impossibility { ..saved, verdict })
 }
 
-// Whether this verdict is saved, on the very argument that the lead was shown.
-spec fn is_decided(db: State, plan_id: Text, shown: board.Impossibility, verdict: Verdict) -> Bool {
-  db.saved_impossibility(plan_id, shown.number) is some(saved)
-    and saved.argument == shown.argument
-    and saved.verdict == verdict
+// Whether this verdict was put on the very argument that the lead was shown, and on no other.
+spec fn is_decided(
+  before: State,
+  after: State,
+  plan_id: Text,
+  shown: board.Impossibility,
+  verdict: Verdict,
+) -> Bool {
+  decided = Impossibility { author_id: shown.author.id, argument: shown.argument, verdict }
+  after.saved_impossibility(plan_id, shown.number) == decided
+    and after.impossibilities.differs_only_at(before.impossibilities, (plan_id, shown.number))
 }
