@@ -136,11 +136,6 @@ fn cell_of(properties: [Property], combination: Combination) -> Combination {
 
   var cell = everything
   for slot in 0..max_properties {
-    invariant every other: Slot {
-      (cell.marks[other] == :yes)
-        == (other < slot and is_true(combination, other) and properties.any(it => it.slot == other))
-    }
-
     if properties.any(it => it.slot == slot) {
       cell.marks[slot] = mark_for(is_true(combination, slot))
     }

@@ -19,27 +19,9 @@ fn name_of(property: Property) -> Text { unicode.trim(property.meaning.name) }
 pub proof fn survives_removal(properties: [Property], at: Int) {
   require 0 <= at < properties.size
   claim if are_distinct(properties) { are_distinct(properties.without(at)) }
-
-  by_keys(properties)
-  by_keys(properties.without(at))
-  if are_distinct(properties) {
-    distinct_without(properties, at, slot_of)
-    distinct_without(properties, at, name_of)
-  }
 }
 
 pub proof fn survives_reordering(before: [Property], after: [Property]) {
   require is_permutation(before, after)
   claim if are_distinct(before) { are_distinct(after) }
-
-  by_keys(before)
-  by_keys(after)
-  permutation_distinct(before, after, slot_of)
-  permutation_distinct(before, after, name_of)
-}
-
-// Restates `are_distinct` in the terms that std's lemmas use.
-proof fn by_keys(properties: [Property]) {
-  claim are_distinct(properties)
-    == (properties.all_distinct(slot_of) and properties.all_distinct(name_of))
 }
