@@ -24,7 +24,7 @@ The brief is silent on these. Each says what the app does today.
 
 ### The rules
 
-1. A plan has at most six properties.
+1. A plan has at most six properties, and no two share a slot or a name.
 2. A plan is complete exactly when every combination falls under a claimed case, or under an impossibility that the lead has accepted.
 3. Only its owner can alter or withdraw a case. The lead can't, and nobody can claim one in someone else's name.
 4. Widening a case always clears its proved mark.
@@ -36,7 +36,9 @@ The brief is silent on these. Each says what the app does today.
 10. A case or an impossibility only marks properties that its plan has.
 11. Nobody is on a team unless they started the plan, or asked and the lead let them in. Only the lead can remove someone else, or hand on the lead.
 12. Nobody outside the team can read a plan.
-13. A plan's history is never rewritten.
+13. A plan's history is never rewritten. Only its team can add to it, each in their own name and at the present time.
+14. Cases and impossibilities are numbered within their plan, and a number is never used again.
+15. Claiming, editing, marking a case as proved and giving a verdict are refused if the theorem or the properties have changed since the person saw them.
 
 ## Other rules that a user would notice
 
@@ -44,10 +46,9 @@ The brief is silent on these. Each says what the app does today.
 - An impossibility is marked as a case is, so one reason can rule out many combinations. The lead's own have to be accepted too. A rejection needs a note, and the lead can change a decision later.
 - Narrowing a case, or editing its note, keeps its proved mark.
 - Narrowing or withdrawing a case is refused if it would uncover a combination that its owner wasn't warned of. So two people can't both step back from an overlap, each thinking that the other has it.
-- Claiming, editing, marking a case as proved and giving a verdict are refused if the theorem or the properties have changed since the person saw them.
+- For rule 15, a new definition or a new order counts as a change to the properties. A new title stops nothing.
 - A new property starts as "either" in every case and impossibility, so nothing is uncovered and no mark is cleared.
-- A property's name has up to 20 characters, and no two in a plan are the same. Capitals count.
-- Cases and impossibilities are numbered within their plan, and a number is never used again.
+- A property's name has up to 20 characters. Names are compared as they're typed, so capitals count, but spaces at either end don't.
 - Archiving a plan only moves it to the foot of everyone's list.
 - The lead has to hand on the lead before leaving the team.
-- The lead sees the email address of someone who asks to join, since anyone can choose any name.
+- The lead sees the email address of someone who asks to join, since anyone can choose any name. Nobody else is told who is asking.

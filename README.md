@@ -12,30 +12,52 @@ NOTES.md has the rules, and the open questions. To read the code, begin with sha
 
 ## What's proved
 
-No call to the server can break these. They're also checked on every save.
+**Saved data** (src/rules.stet). No call to the server can break these, and they're also checked on every save.
 - Only its owner can claim, alter or withdraw a case.
 - A case that takes in any new combination loses its proved mark.
 - Only the lead can accept or reject an impossibility. Only its author can edit or withdraw one, and an edit takes away its verdict.
 - Only the lead can change the plan, and never a property that's in use, or a theorem under which something is proved or accepted.
+- No change gives two of a plan's properties the same name, or the same one of its six slots.
 - Cases and impossibilities only mark properties that their plan has.
+- A withdrawn case's or impossibility's number is never used again.
 - Only the lead can let someone in, who has to have asked, or remove someone else, or hand on the lead.
-- The history is never rewritten.
+- The history is never rewritten. A new entry has its writer's name and the present time, and its writer is on that plan's team, or is just leaving it.
 
-These hold for every plan.
-- It's found complete exactly when every combination falls under an accepted impossibility, or a case that isn't abandoned. It's found proved exactly when proved cases and accepted impossibilities cover everything.
-- Its gaps, the combinations that count as overlaps, and what a narrowing would uncover are exactly right, with none missing and none extra.
-- The marks, owners, proved marks and verdicts that are sent for its grid are the ones that were saved.
-- Only someone on its team is given the key that opens its rows. The compiler checks that nothing else opens them, apart from the rules.
+These are about changes. Of rows that another release saved, a start only checks that no number is past its plan's count.
+
+**From the saved rows to the banner** (src/as_saved.stet).
+- Everyone on a team is sent its plan as it's saved: the title, theorem, properties and team, and each case and impossibility once. A case is sent as abandoned exactly when it's unproved and its owner isn't on the team. The cards are sent the same, for all of a person's plans and no others.
+- What's sent gives "Complete and proved" exactly when the saved proved cases and accepted impossibilities cover every combination. Failing that, it gives "Complete" exactly when the team's unproved cases cover the rest, and otherwise "Not complete".
+- A complete plan's grid has no gap. An incomplete one's has some, as long as only its own properties are marked.
+- The gaps, the combinations that count as overlaps, and what a narrowing would uncover are exactly right, with none missing and none extra.
+
+This stops at the words and lists that the page is to draw.
+
+**Screens that are out of date.** These are proved of each of today's mutations, so a new one needs its own claims.
+- Nobody can add or edit a case or an impossibility, mark a case or give a verdict, unless the theorem and properties that their page sent are the saved ones.
+- A proved mark goes on the very case that the page sent, and a verdict on the very argument.
+- A new case or impossibility is accepted as it was written, if it's from someone on the team whose screen is up to date, and marks only the plan's properties.
+
+**Privacy** (src/privacy.stet and src/access.stet).
+- Asking for a plan, its history, its applicants or its link's page tells an outsider only that it exists, the lead's name, and whether they've asked to join. That includes the refusals, and a former member is an outsider.
+- Only the lead is sent the list of people who are asking to join.
+- Only someone on its team is given the key that opens a plan's rows. The compiler checks that nothing else opens them, apart from the rules.
 
 The proofs take Stet's store and libraries on trust, and say nothing of a call that panics. The app doesn't check anyone's mathematics, so "proved" on a case is its owner's word.
 
+## What's only checked as it runs
+
+- That only staff can set someone else's name.
+- The limits in the saved types, such as the lengths of texts, and that the lead is on the team.
+
 ## What's only tested
 
-- All that the page draws, including the grid's layout, the pairing of colleagues who overlap, and the merging of gaps into short descriptions.
-- That the server accepts what it should, sends every one of a plan's cases, and says rightly which are abandoned.
-- That no reply tells an outsider anything about a plan's cases or impossibilities.
-- Screens that are out of date, two people acting at once, lost replies, crashes and restarts.
-- The limit of six properties, the wording of the history, and accounts.
+- All that the page draws, including the banner and the cards, the counts in their sentences, the grid's layout, the pairing of colleagues who overlap, and the merging of gaps into short descriptions.
+- That the page sends what its user saw, and that a narrowing or a withdrawal is refused if it would uncover more than they were told.
+- That the server accepts the other requests that it should, and the names and the order of what it sends.
+- That no other reply, and no refusal of a write, tells an outsider about a plan's title, theorem, properties, cases, impossibilities or applicants. The outsiders are a former lead, an applicant, an admin and a visitor. Nothing checks how long a reply takes.
+- Two people acting at once, lost replies, crashes and restarts.
+- That deeds get into the history at all, their wording, and accounts.
 
 ## Stet's parts
 
