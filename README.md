@@ -17,7 +17,7 @@ NOTES.md has the rules, and the open questions. To read the code, begin with sha
 - A case that takes in any new combination loses its proved mark.
 - Only the lead can accept or reject an impossibility. Only its author can edit or withdraw one, and an edit takes away its verdict.
 - Only the lead can change the plan, and never a property that's in use, or a theorem under which something is proved or accepted.
-- No change gives two of a plan's properties the same name, or the same one of its six slots.
+- A plan's properties start out with different names and slots, and stay that way. There are only six slots.
 - Cases and impossibilities only mark properties that their plan has.
 - A withdrawn case's or impossibility's number is never used again.
 - Only the lead can let someone in, who has to have asked, or remove someone else, or hand on the lead.
