@@ -1,7 +1,7 @@
 // An open screen follows other people's changes, but its user may not have noticed one.
-import test_tabs
+import test_tabs { BrowserTab }
 import server/scenarios { wait }
-import ../lab { lead_of }
+import ../lab { Colleague, lead_of }
 import ../main { play }
 
 with scenarios, test_tabs
@@ -30,5 +30,94 @@ test "trying out a narrowing doesn't let a proved mark past a reworded theorem" 
     wait(5s)
     for button in ["Try odd", "Discard changes", "Mark as proved"] { tab.click(button) }
     expect ann.case(1).progress is :working
+  })
+}
+
+// Where someone is, and what they do there. Only the last step saves anything.
+data Errand { screen: Text, steps: List<Text> }
+
+const proving: List<Errand> = [
+  Errand { screen: "/cases/1", steps: ["Mark as proved"] },
+  Errand { screen: "/cases/1", steps: ["Try odd", "Discard changes", "Mark as proved"] },
+]
+
+const withdrawing: List<Errand> = [
+  Errand { screen: "/cases/1", steps: ["Try odd", "Discard changes", "Withdraw", "Withdraw it"] },
+  Errand { screen: "/impossibilities/1", steps: ["Edit", "Cancel", "Withdraw", "Withdraw it"] },
+]
+
+const deciding: List<Errand> = [
+  Errand { screen: "/impossibilities/1", steps: ["Reject", "Cancel", "Accept"] },
+  Errand { screen: "/impossibilities/1", steps: ["Reject", "Your objection", "Reject it"] },
+]
+
+const writing: List<Errand> = [
+  Errand { screen: "", steps: ["Claim a case", "Clear the selection", "odd", "Claim this case"] },
+  Errand { screen: "", steps: ["odd", "It's impossible", "Reason", "Record as impossible"] },
+  Errand { screen: "/cases/1", steps: ["Note", "Save changes"] },
+  Errand { screen: "/impossibilities/1", steps: ["Edit", "Reason", "Save changes"] },
+]
+
+fn take_step(tab: BrowserTab, label: Str) {
+  if label is "Note" | "Reason" | "Your objection" {
+    tab.type(label, "See Gorenstein.")
+  } else {
+    tab.click(label)
+  }
+}
+
+// Runs one of the errands, with `change` made before one of its steps. Returns whether it saved.
+fn gets_past(errands: [Errand], change: fn(Colleague)) -> Bool {
+  lea = lead_of()
+  lea.add_case("TT-")
+  lea.add_impossibility("FF-")
+  errand = errands[each(0..errands.size)]
+  changed_at = each(0..errand.steps.size)
+  tab = lea.open(errand.screen)
+  for step in errand.steps[..changed_at] { take_step(tab, step) }
+  change(lea)
+  wait(5s)
+  changed = lea.board()
+  for step in errand.steps[changed_at..] { take_step(tab, step) }
+  lea.board() != changed
+}
+
+test "nothing is claimed, edited, marked or decided past a new theorem, whenever that came" {
+  set_time_limit(2m)
+  play(() => {
+    errands = writing + proving + deciding
+    expect not gets_past(errands, lea => lea.set_heading("Odd order", "G is cyclic."))
+  })
+}
+
+test "nothing is marked, withdrawn or decided after it's been widened, whenever that was" {
+  set_time_limit(2m)
+  play(() => {
+    expect not gets_past(proving + withdrawing + deciding, lea => {
+      lea.revise_case(1, "T--")
+      lea.revise_impossibility(1, "F--")
+    })
+  })
+}
+
+test "a colleague's new case, or a new title, stops none of those" {
+  set_time_limit(2m)
+  play(() => {
+    expect gets_past(writing + proving + withdrawing + deciding, lea => {
+      lea.let_in("Ann").add_case("FT-")
+      lea.set_heading("Burnside", "G is solvable.")
+    })
+  })
+}
+
+test "someone's own change on the screen doesn't stop their next" {
+  play(() => {
+    lea = lead_of()
+    lea.add_case("TT-")
+    tab = lea.open("/cases/1")
+    tab.click("simple: Either")
+    expect not tab.is_visible("Mark as proved")
+    for button in ["Save changes", "Mark as proved"] { tab.click(button) }
+    expect lea.case(1).progress is :proved
   })
 }
