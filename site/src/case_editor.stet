@@ -1,10 +1,11 @@
 // What its owner can do to a case.
-import calls
+import calls { Seen }
 import editing { Draft }
 import router
 import widgets/dialog
 import ../../share/board { Board, Case }
 import ../../share/narrowing
+import ../../share/plan { Terms }
 import ../../share/wording { combination_count }
 import ../../src/cases
 import ./layout { LongField }
@@ -48,12 +49,12 @@ pub view CaseEditor(board: Board, case: Case) {
     </form>
 
     // With unsaved changes on show, it wouldn't be plain which version was being marked as proved.
-    if @draft.value() == case.scope { <CaseButtons board={board} case={case}/> }
+    // They're only hidden, since an `if` would make them forget which version was first shown.
+    <CaseButtons board={board} terms={@terms.seen} case={case} hidden={@draft.value() != case.scope}/>
   </WhatIf>
 }
 
-view CaseButtons(board: Board, case: Case) {
-  live terms = calls.deciding_on(board.terms())
+view CaseButtons(board: Board, terms: Seen<Terms>, case: Case, ...div) {
   live decision = calls.deciding_on(case)
   live is_proved = case.progress is :proved
 
@@ -71,13 +72,13 @@ view CaseButtons(board: Board, case: Case) {
     }
   }
 
-  <div class="row">
+  <div class="row" ...>
     <button class="ghost" on.click={await withdraw()}>"Withdraw"</button>
     <button
       class="end"
       class.primary={not @is_proved}
       on.click={
-        await Server.cases.set_proved(board.id, @terms.seen, @decision.seen, not @is_proved)
+        await Server.cases.set_proved(board.id, terms, @decision.seen, not @is_proved)
       }
     >
       if @is_proved { "Mark as not proved" } else { "Mark as proved" }

@@ -1,4 +1,5 @@
 // A plan's first screen: how it stands, its grid, and what's left to settle.
+import calls
 import ../../share/patterns { Pattern, everything }
 import ../../src/boards
 import ./agenda { Agenda }
@@ -9,6 +10,7 @@ import ./selection_panel { Intent, SelectionPanel }
 
 view GridScreen(plan_id: Text) at "/plans/{plan_id}" in PlanLayout {
   live board = await Server.boards.one(plan_id)
+  live terms = calls.deciding_on(@board.terms())
   var selected: Pattern? = none
   var intent = Intent.work_on
 
@@ -33,6 +35,7 @@ view GridScreen(plan_id: Text) at "/plans/{plan_id}" in PlanLayout {
         if @selected is some(pattern) {
           <SelectionPanel
             board={@board}
+            terms={@terms.seen}
             pattern={pattern}
             intent={edit @intent}
             on.pick={@selected = value}

@@ -1,21 +1,21 @@
 // Deciding on an impossibility, and editing one.
-import calls
+import calls { Seen }
 import editing { Draft }
 import widgets/dialog
 import ../../share/board { Board, Impossibility }
+import ../../share/plan { Terms }
 import ../../src/impossibilities
 import ./layout { LongField }
 import ./pattern_views { PatternPicker }
 
-pub view VerdictButtons(board: Board, entry: Impossibility) {
-  live terms = calls.deciding_on(board.terms())
+pub view VerdictButtons(board: Board, terms: Seen<Terms>, entry: Impossibility) {
   live decision = calls.deciding_on(entry)
   var is_objecting = false
 
   if @is_objecting {
     <form
       on.submit={
-        await Server.impossibilities.reject(board.id, @terms.seen, @decision.seen, form)
+        await Server.impossibilities.reject(board.id, terms, @decision.seen, form)
         @is_objecting = false
       }
     >
@@ -30,7 +30,7 @@ pub view VerdictButtons(board: Board, entry: Impossibility) {
       if entry.verdict is not :accepted {
         <button
           class="primary"
-          on.click={await Server.impossibilities.accept(board.id, @terms.seen, @decision.seen)}
+          on.click={await Server.impossibilities.accept(board.id, terms, @decision.seen)}
         >
           "Accept"
         </button>
@@ -42,16 +42,15 @@ pub view VerdictButtons(board: Board, entry: Impossibility) {
   }
 }
 
-pub view ArgumentEditor(board: Board, entry: Impossibility, on.close) {
+pub view ArgumentEditor(board: Board, terms: Seen<Terms>, entry: Impossibility, on.close) {
   var draft = Draft.of(entry.argument)
-  live terms = calls.deciding_on(board.terms())
 
   <dialog.Dialog aria-label="Edit an impossibility" on.close={on.close()}>
     <form
       edits={edit @draft}
       key={entry.number}
       on.submit={
-        await Server.impossibilities.revise(board.id, entry.number, @terms.seen, form)
+        await Server.impossibilities.revise(board.id, entry.number, terms, form)
         on.close()
       }
     >

@@ -1,9 +1,10 @@
 // One impossibility. The lead decides on it here, and its author can edit or withdraw it.
-import calls
+import calls { Seen }
 import router
 import widgets/dialog
 import ../../share/board { Board, Impossibility }
 import ../../share/coverage
+import ../../share/plan { Terms }
 import ../../share/wording { combination_count }
 import ../../src/boards
 import ../../src/impossibilities
@@ -18,6 +19,7 @@ view ImpossibilityScreen(
   number: Int,
 ) at "/plans/{plan_id}/impossibilities/{number}" in PlanLayout {
   live board = await Server.boards.one(plan_id)
+  live terms = calls.deciding_on(@board.terms())
 
   <title>"Impossibility {number} · {@board.heading.title}"</title>
   if @board.impossibilities.first_where(it => it.number == number) is some(entry) {
@@ -25,8 +27,8 @@ view ImpossibilityScreen(
       <Grid board={@board} selected={entry.argument.pattern}/>
       <aside class="card stack">
         <Details board={@board} entry={entry}/>
-        if @board.is_led_by_me { <VerdictButtons board={@board} entry={entry}/> }
-        if entry.is_mine { <AuthorButtons board={@board} entry={entry}/> }
+        if @board.is_led_by_me { <VerdictButtons board={@board} terms={@terms.seen} entry={entry}/> }
+        if entry.is_mine { <AuthorButtons board={@board} terms={@terms.seen} entry={entry}/> }
       </aside>
     </div>
   } else {
@@ -59,7 +61,7 @@ view Details(board: Board, entry: Impossibility) {
   }
 }
 
-view AuthorButtons(board: Board, entry: Impossibility) {
+view AuthorButtons(board: Board, terms: Seen<Terms>, entry: Impossibility) {
   live decision = calls.deciding_on(entry)
   var is_editing = false
 
@@ -86,6 +88,6 @@ view AuthorButtons(board: Board, entry: Impossibility) {
     <button class="ghost" on.click={await withdraw()}>"Withdraw"</button>
   </div>
   if @is_editing {
-    <ArgumentEditor board={board} entry={entry} on.close={@is_editing = false}/>
+    <ArgumentEditor board={board} terms={terms} entry={entry} on.close={@is_editing = false}/>
   }
 }

@@ -1,5 +1,5 @@
 // What's already in the part of the grid that's selected, and the forms to claim it or rule it out.
-import calls
+import calls { Seen }
 import icons { Icon }
 import widgets/tabs
 import widgets/toasts
@@ -7,6 +7,7 @@ import ../../share/board { Board }
 import ../../share/coverage
 import ../../share/entries { Argument, Note, Reason, Scope }
 import ../../share/patterns { Combination, Pattern }
+import ../../share/plan { Terms }
 import ../../share/wording { combination_count }
 import ../../src/cases
 import ../../src/impossibilities
@@ -21,6 +22,7 @@ pub table Intent | label: Str {
 
 pub view SelectionPanel(
   board: Board,
+  terms: Seen<Terms>,
   pattern: Pattern,
   edit intent: Intent,
   on.pick: Pattern,
@@ -28,16 +30,15 @@ pub view SelectionPanel(
 ) {
   live cells = coverage.combinations_in(board.properties, pattern)
   live gap_count = @cells.count(it => coverage.is_gap(board, it))
-  live terms = calls.deciding_on(board.terms())
 
   fn add_case(note: Note) {
-    number = await Server.cases.add(board.id, @terms.seen, Scope { pattern, note })
+    number = await Server.cases.add(board.id, terms, Scope { pattern, note })
     toasts.show("Case {number} is yours.", kind: :success)
     await on.close()
   }
 
   fn add_impossibility(reason: Reason) {
-    number = await Server.impossibilities.add(board.id, @terms.seen, Argument { pattern, reason })
+    number = await Server.impossibilities.add(board.id, terms, Argument { pattern, reason })
     toasts.show("Impossibility {number} is recorded. It counts once the lead accepts it.")
     await on.close()
   }
