@@ -1,7 +1,7 @@
 // What someone has written beside the grid stays until it's saved.
-import test_tabs
-import server/scenarios
-import ../lab { lead_of }
+import test_tabs { BrowserTab, css }
+import server/scenarios { wait }
+import ../lab { Colleague, lead_of }
 import ../main { play }
 
 with scenarios, test_tabs
@@ -24,5 +24,48 @@ test "Escape doesn't erase a note" {
     tab.press_in("Note", "escape")
     tab.click("Claim a case")
     expect tab.value("Note") == "By induction."
+  })
+}
+
+// What someone may do between writing and saving, short of leaving the screen.
+type Detour = other_tab | escape | close | pick_cell | pick_mark | refused_save
+type Detours = List<Detour> where it.size <= 4
+
+fn take_detour(lea: Colleague, tab: BrowserTab, form: Form, detour: Detour) {
+  match detour {
+    :other_tab => for intent in ["I'll take it", "It's impossible", form.tab] { tab.click(intent) }
+    :escape => tab.press_in(form.field, "escape")
+    :close => tab.click("Clear the selection")
+    :pick_cell => tab.click(css("#cell-0-0"))
+    :pick_mark => tab.click("odd: False")
+    :refused_save => {
+      lea.set_heading("Odd order", "{lea.board().heading.theorem} And more.")
+      wait(5s)
+      tab.click(form.save)
+    }
+  }
+
+  if detour is :escape | :close { tab.click(form.opener) }
+}
+
+table Form | opener: Str               | tab: Str          | field: Str | save: Str {
+  note     | "Claim a case"            | "I'll take it"    | "Note"     | "Claim this case"
+  reason   | "Record an impossibility" | "It's impossible" | "Reason"   | "Record as impossible"
+}
+
+test "what's written is saved after any detours, and only once" (form: Form, detours: Detours) {
+  set_time_limit(2m)
+  play(() => {
+    lea = lead_of()
+    tab = lea.open()
+    tab.click(form.opener)
+    tab.type(form.field, "See Gorenstein.")
+    for detour in detours { take_detour(lea, tab, form, detour) }
+    tab.click(form.save)
+    board = lea.board()
+    notes = board.cases.map(it => Text(it.scope.note))
+    expect notes + board.impossibilities.map(it => Text(it.argument.reason)) == ["See Gorenstein."]
+    tab.click(form.opener)
+    expect tab.value(form.field) == ""
   })
 }
