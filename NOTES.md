@@ -46,7 +46,8 @@ The brief is silent on these. Each says what the app does today.
 - An impossibility is marked as a case is, so one reason can rule out many combinations. The lead's own have to be accepted too. A rejection needs a note, and the lead can change a decision later.
 - Narrowing a case, or editing its note, keeps its proved mark.
 - Narrowing or withdrawing a case is refused if it would uncover a combination that its owner wasn't warned of. So two people can't both step back from an overlap, each thinking that the other has it.
-- For rule 15, a new definition or a new order counts as a change to the properties. A new title stops nothing.
+- For rule 15, a new definition or a new order counts as a change to the properties. A new title stops nothing. A change that arrives while a screen is open stops the next press there once, since it may not have been noticed. So does a change to the case or the impossibility that's being marked, decided or withdrawn.
+- A note or a reason that's being written beside the grid stays until it's saved, through a change of tab or of selection, or closing the panel. Once the panel is closed, leaving the screen drops it.
 - A new property starts as "either" in every case and impossibility, so nothing is uncovered and no mark is cleared.
 - A property's name has up to 20 characters. Names are compared as they're typed, so capitals count, but spaces at either end don't.
 - Archiving a plan only moves it to the foot of everyone's list.

@@ -14,6 +14,9 @@ view GridScreen(plan_id: Text) at "/plans/{plan_id}" in PlanLayout {
   var selected: Pattern? = none
   var intent = Intent.work_on
 
+  // The note or the reason that's being written. It's here so that it outlasts the panel.
+  var remark = ""
+
   fn begin(pattern: Pattern, wanted: Intent) {
     (@selected, @intent) = (some(pattern), wanted)
     Window.focus("selection")
@@ -38,7 +41,9 @@ view GridScreen(plan_id: Text) at "/plans/{plan_id}" in PlanLayout {
             terms={@terms.seen}
             pattern={pattern}
             intent={edit @intent}
+            remark={edit @remark}
             on.pick={@selected = value}
+            on.saved={(@selected, @remark) = (none, "")}
             on.close={@selected = none}
           />
         } else {

@@ -15,9 +15,14 @@ import ./entry_views { CaseLink, ImpossibilityLink, ProgressBadge, VerdictBadge 
 import ./layout { LongField }
 import ./pattern_views { PatternPicker }
 
-pub table Intent | label: Str {
-  work_on        | "I'll take it"
-  rule_out       | "It's impossible"
+pub table Intent | label: Str        | field: Str | button: Str {
+  work_on        | "I'll take it"    | "Note"     | "Claim this case"
+  rule_out       | "It's impossible" | "Reason"   | "Record as impossible"
+}
+
+table hint(intent: Intent) -> Literal {
+  :work_on  => "How you mean to go about it (optional)"
+  :rule_out => "Why no such group exists"
 }
 
 pub view SelectionPanel(
@@ -25,22 +30,24 @@ pub view SelectionPanel(
   terms: Seen<Terms>,
   pattern: Pattern,
   edit intent: Intent,
+  edit remark: Text,
   on.pick: Pattern,
+  on.saved,
   on.close,
 ) {
   live cells = coverage.combinations_in(board.properties, pattern)
   live gap_count = @cells.count(it => coverage.is_gap(board, it))
 
-  fn add_case(note: Note) {
-    number = await Server.cases.add(board.id, terms, Scope { pattern, note })
+  fn add_case(text: Note) {
+    number = await Server.cases.add(board.id, terms, Scope { pattern, note: text })
     toasts.show("Case {number} is yours.", kind: :success)
-    await on.close()
+    await on.saved()
   }
 
-  fn add_impossibility(reason: Reason) {
-    number = await Server.impossibilities.add(board.id, terms, Argument { pattern, reason })
+  fn add_impossibility(text: Reason) {
+    number = await Server.impossibilities.add(board.id, terms, Argument { pattern, reason: text })
     toasts.show("Impossibility {number} is recorded. It counts once the lead accepts it.")
-    await on.close()
+    await on.saved()
   }
 
   <section class="card stack" aria-label="Selection" id="selection" tabindex="-1">
@@ -62,17 +69,23 @@ pub view SelectionPanel(
       view label(tab) { {tab.label} }
     </tabs.Tabs>
     <tabs.Panel id="intent">
-      if @intent is :work_on {
-        <form on.submit={await add_case(form)}>
-          <LongField label="Note" name="note" placeholder="How you mean to go about it (optional)"/>
-          <button class="primary">"Claim this case"</button>
-        </form>
-      } else {
-        <form on.submit={await add_impossibility(form)}>
-          <LongField label="Reason" name="reason" placeholder="Why no such group exists"/>
-          <button class="primary">"Record as impossible"</button>
-        </form>
-      }
+      // The tabs share one form, since the page takes a form that has gone for a canceled one.
+      <form
+        on.submit={
+          match @intent {
+            :work_on => await add_case(form)
+            :rule_out => await add_impossibility(form)
+          }
+        }
+      >
+        <LongField
+          label={@intent.field}
+          name="text"
+          value={edit @remark}
+          placeholder={hint(@intent)}
+        />
+        <button class="primary">{@intent.button}</button>
+      </form>
     </tabs.Panel>
   </section>
 }

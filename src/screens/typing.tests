@@ -69,3 +69,28 @@ test "what's written is saved after any detours, and only once" (form: Form, det
     expect tab.value(form.field) == ""
   })
 }
+
+test "after a change of tab and a reload, what was written is quoted" {
+  play(() => {
+    tab = lead_of().open()
+    tab.click("Claim a case")
+    tab.type("Note", "By induction.")
+    tab.click("It's impossible")
+    tab.reload()
+    expect tab.screen().contains("You had typed: “By induction.”")
+  })
+}
+
+test "a note that's saved after its panel was closed isn't offered again" {
+  play(() => {
+    lea = lead_of()
+    tab = lea.open()
+    tab.click("Claim a case")
+    tab.type("Note", "By induction.")
+    tab.set_network(:late_request(3s))
+    for button in ["Claim this case", "Clear the selection"] { tab.click(button) }
+    wait(10s)
+    tab.click("Claim a case")
+    expect lea.case(1).scope.note == "By induction." and tab.value("Note") == ""
+  })
+}
