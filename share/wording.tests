@@ -1,9 +1,28 @@
 import ./board { board_of }
 import ./patterns { spelled }
+import ./plan { Meaning }
 
 test "a pattern is described in the order of the plan's properties" {
   properties = board_of(3, []).properties
   expect describe(properties, spelled("T-F")) == "a, not c"
   expect describe(properties.reversed(), spelled("T-F")) == "not c, a"
   expect describe(properties, spelled("---")) == "every combination"
+}
+
+fn named(names: [Str]) -> List<Property> {
+  List.filled_by(names.size, at => {
+    Property { slot: at, meaning: Meaning { name: names[at], definition: "" } }
+  })
+}
+
+test "a name that has several parts is negated as a whole" {
+  expect describe(named(["p = 2, q odd"]), spelled("F")) == "not (p = 2, q odd)"
+  expect describe(named(["odd and simple"]), spelled("F")) == "not (odd and simple)"
+  expect describe(named(["odd or simple", "perfect"]), spelled("TT")) == "(odd or simple), perfect"
+  expect describe(named(["not simple"]), spelled("F")) == "not (not simple)"
+}
+
+test "any other name is left as it is" {
+  name = each("odd order", "|G| odd", "[G, G] = 1", "G ≅ PSL(2, q)", "normal core", "knot group")
+  expect describe(named([name]), spelled("F")) == "not {name}"
 }
