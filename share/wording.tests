@@ -26,3 +26,22 @@ test "any other name is left as it is" {
   name = each("odd order", "|G| odd", "[G, G] = 1", "G ≅ PSL(2, q)", "normal core", "knot group")
   expect describe(named([name]), spelled("F")) == "not {name}"
 }
+
+// Between them, these have all that a description itself is made of.
+const awkward: List<Text> = [
+  "a", "b", "not a", "not not a", "a, b", "a, not b", "not a, b", "(a, b)",
+]
+
+test "no two cases of a plan read alike, whatever its properties are called" {
+  (first, second, third) = (each(0..awkward.size), each(0..awkward.size), each(0..awkward.size))
+  if Set.of([first, second, third]).size < 3 { return }
+  properties = named([awkward[first], awkward[second], awkward[third]])
+  var readings = Set<Text>()
+  for a in "TF-".chars {
+    for b in "TF-".chars {
+      for c in "TF-".chars { readings.add(describe(properties, spelled("{a}{b}{c}"))) }
+    }
+  }
+
+  expect readings.size == 27
+}
