@@ -50,6 +50,7 @@ The brief is silent on these. Each says what the app does today.
 - A note or a reason that's being written beside the grid stays until it's saved, through a change of tab or of selection, or closing the panel. Once the panel is closed, leaving the screen drops it.
 - A new property starts as "either" in every case and impossibility, so nothing is uncovered and no mark is cleared.
 - A property's name has up to 20 characters. Names are compared as they're typed, so capitals count, but spaces at either end don't.
+- Wherever a case is put in words, a name that has a comma, "and", "or" or "not" is bracketed, as in "not (p = 2, q odd)". A comma that's already inside brackets doesn't count.
 - Archiving a plan only moves it to the foot of everyone's list.
 - The lead has to hand on the lead before leaving the team.
 - The lead sees the email address of someone who asks to join, since anyone can choose any name. Nobody else is told who is asking.

@@ -5,10 +5,33 @@ import ./plan { Property }
 // What a pattern assumes, as in ["abelian", "not simple"].
 pub fn assumptions(properties: [Property], pattern: Pattern) -> List<Text> {
   properties.filter_map(property => match pattern.marks[property.slot] {
-    :yes => some("{property.meaning.name}")
-    :no => some("not {property.meaning.name}")
+    :yes => some(as_one_term(property.meaning.name))
+    :no => some("not {as_one_term(property.meaning.name)}")
     :either => none
   })
+}
+
+// Brackets a name that would run into the words around it, as in "not (p = 2, q odd)". One that
+// already looks bracketed gets another pair, or it could pass for the name inside.
+fn as_one_term(name: Str) -> Text {
+  has_connective = name.lower_ascii().words().list().any(it => it is "and" | "or" | "not")
+  looks_bracketed = name.starts_with("(") and name.ends_with(")")
+  if has_connective or has_bare_comma(name) or looks_bracketed { "({name})" } else { Text(name) }
+}
+
+// The comma in "PSL(2, q)" or "[G, G]" doesn't count.
+fn has_bare_comma(name: Str) -> Bool {
+  var depth = 0
+  for letter in name.chars {
+    match letter {
+      '(' | '[' | '{' | '⟨' => depth += 1
+      ')' | ']' | '}' | '⟩' => depth -= 1
+      ',' if depth <= 0 => return true
+      else => {}
+    }
+  }
+
+  false
 }
 
 pub fn describe(properties: [Property], pattern: Pattern) -> Text {
