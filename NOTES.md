@@ -9,6 +9,10 @@ The brief is silent on these. Each says what the app does today.
 3. **Is it widening to change a mark from true to false?** Yes. Any change that takes in a combination which the case didn't have clears its proved mark, even if the case ends up smaller.
 4. **What becomes of the cases of someone who leaves the team?** Nobody else may alter them, so they stay. Their proved cases still count. Their unproved ones show as abandoned and cover nothing, since nobody is working on them. They count again if their owner rejoins.
 5. **Does "complete" mean "proved"?** No. It means that everything is claimed or ruled out. The app says separately when everything is proved as well.
+6. **May the lead set aside what a former member left?** No. A wrong proved mark of theirs counts toward "Complete and proved" and fixes the theorem, until they rejoin and take it off. Even their abandoned case or rejected impossibility fixes the properties that it marks. The alternative is to let the lead strike such entries out, which bends the brief's rule that only its owner can alter a case.
+7. **Does disabling an account take it off its teams?** No, and its teams aren't told. Its unproved cases still count toward "Complete" until the lead removes it. The lead can even hand it the lead, which leaves the plan stuck as in question 1. The alternative is to treat a disabled account as one that has left.
+8. **Are two names the same if they only look alike?** No. A plan can have "p group" with one space and with two, or "é" typed as one character and as two, and the grid shows them alike. The lead can rename either until it's in use. The alternative is to refuse the second.
+9. **Should there be a limit on what one account saves?** There's none, and anyone can create an account. The server keeps every plan in memory, so a stranger's script could fill it. The alternatives are a quota, or to let only invited people join (share/joining.stet).
 
 ## Rules that always hold
 
