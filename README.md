@@ -13,11 +13,11 @@ NOTES.md has the rules, and the open questions. To read the code, begin with sha
 ## What's proved
 
 **Saved data** (src/rules.stet). No call to the server can break these, and they're also checked on every save.
-- Only its owner can claim, alter or withdraw a case.
+- Only its owner can claim, alter or withdraw a case. The lead can still remove its owner from the team, and an unproved case then covers nothing.
 - A case that takes in any new combination loses its proved mark.
 - Only the lead can accept or reject an impossibility. Only its author can edit or withdraw one, and an edit takes away its verdict.
 - Only the lead can change the plan, and never a property that's in use, or a theorem under which something is proved or accepted.
-- A plan's properties start out with different names and slots, and stay that way. There are only six slots.
+- A plan's properties start out with different names and slots, and stay that way. There are only six slots. Two names may still look alike.
 - Cases and impossibilities only mark properties that their plan has.
 - A withdrawn case's or impossibility's number is never used again.
 - Only the lead can let someone in, who has to have asked, or remove someone else, or hand on the lead.
@@ -29,14 +29,14 @@ These are about changes. Of rows that another release saved, a start only checks
 - Everyone on a team is sent its plan as it's saved: the title, theorem, properties and team, and each case and impossibility once. A case is sent as abandoned exactly when it's unproved and its owner isn't on the team. The cards are sent the same, for all of a person's plans and no others.
 - What's sent gives "Complete and proved" exactly when the saved proved cases and accepted impossibilities cover every combination. Failing that, it gives "Complete" exactly when the team's unproved cases cover the rest, and otherwise "Not complete".
 - A complete plan's grid has no gap. An incomplete one's has some, as long as only its own properties are marked.
-- The gaps, the combinations that count as overlaps, and what a narrowing would uncover are exactly right, with none missing and none extra.
+- The gaps, the combinations that count as overlaps, and what any given narrowing would uncover are exactly right, with none missing and none extra.
 
 This stops at the words and lists that the page is to draw.
 
-**Screens that are out of date.** These are proved of each of today's mutations, so a new one needs its own claims.
+**Screens that are out of date.** These are proved of each of today's mutations, so a new one needs its own claims. They judge what the page sends. That it sends what its user saw is only tested.
 - Nobody can add or edit a case or an impossibility, mark a case or give a verdict, unless the theorem and properties that their page sent are the saved ones.
 - A proved mark goes on the very case that the page sent, and a verdict on the very argument.
-- A new case or impossibility is accepted as it was written, if it's from someone on the team whose screen is up to date, and marks only the plan's properties.
+- A new case or impossibility is saved as it was written, if it's from someone on the team whose screen is up to date, and marks only the plan's properties.
 
 **Privacy** (src/privacy.stet and src/access.stet).
 - Asking for a plan, its history, its applicants or its link's page tells an outsider only that it exists, the lead's name, and whether they've asked to join. That includes the refusals, and a former member is an outsider.
@@ -52,9 +52,10 @@ The proofs take Stet's store and libraries on trust, and say nothing of a call t
 
 ## What's only tested
 
-- All that the page draws, including the banner and the cards, the counts in their sentences, the grid's layout, the pairing of colleagues who overlap, and the merging of gaps into short descriptions.
-- That the page sends what its user saw, and that a narrowing or a withdrawal is refused if it would uncover more than they were told.
-- That the server accepts the other requests that it should, and the names and the order of what it sends.
+- All that the page draws, including the banner and the cards, the counts in their sentences, the grid's layout, the pairing of colleagues who overlap, the list of ways to narrow a case, and the words for a case or a gap.
+- That a change which arrives while a screen is open stops the next press, and that what's written beside the grid stays until it's saved.
+- That a narrowing or a withdrawal is refused if it would uncover more than its owner was told.
+- That the server accepts the other requests that it should, that it saves an edit as it was sent, and the names and the order of what it sends.
 - That no other reply, and no refusal of a write, tells an outsider about a plan's title, theorem, properties, cases, impossibilities or applicants. The outsiders are a former lead, an applicant, an admin and a visitor. Nothing checks how long a reply takes.
 - Two people acting at once, lost replies, crashes and restarts.
 - That deeds get into the history at all, their wording, and accounts.
