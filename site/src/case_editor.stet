@@ -50,7 +50,12 @@ pub view CaseEditor(board: Board, case: Case) {
 
     // With unsaved changes on show, it wouldn't be plain which version was being marked as proved.
     // They're only hidden, since an `if` would make them forget which version was first shown.
-    <CaseButtons board={board} terms={@terms.seen} case={case} hidden={@draft.value() != case.scope}/>
+    <CaseButtons
+      board={board}
+      terms={@terms.seen}
+      case={case}
+      hidden={@draft.value() != case.scope}
+    />
   </WhatIf>
 }
 
@@ -77,9 +82,7 @@ view CaseButtons(board: Board, terms: Seen<Terms>, case: Case, ...div) {
     <button
       class="end"
       class.primary={not @is_proved}
-      on.click={
-        await Server.cases.set_proved(board.id, terms, @decision.seen, not @is_proved)
-      }
+      on.click={await Server.cases.set_proved(board.id, terms, @decision.seen, not @is_proved)}
     >
       if @is_proved { "Mark as not proved" } else { "Mark as proved" }
     </button>

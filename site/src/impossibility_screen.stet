@@ -27,8 +27,12 @@ view ImpossibilityScreen(
       <Grid board={@board} selected={entry.argument.pattern}/>
       <aside class="card stack">
         <Details board={@board} entry={entry}/>
-        if @board.is_led_by_me { <VerdictButtons board={@board} terms={@terms.seen} entry={entry}/> }
-        if entry.is_mine { <AuthorButtons board={@board} terms={@terms.seen} entry={entry}/> }
+        if @board.is_led_by_me {
+          <VerdictButtons board={@board} terms={@terms.seen} entry={entry}/>
+        }
+        if entry.is_mine {
+          <AuthorButtons board={@board} terms={@terms.seen} entry={entry}/>
+        }
       </aside>
     </div>
   } else {

@@ -71,12 +71,10 @@ pub view SelectionPanel(
     <tabs.Panel id="intent">
       // The tabs share one form, since the page takes a form that has gone for a canceled one.
       <form
-        on.submit={
-          match @intent {
-            :work_on => await add_case(form)
-            :rule_out => await add_impossibility(form)
-          }
-        }
+        on.submit={match @intent {
+          :work_on => await add_case(form)
+          :rule_out => await add_impossibility(form)
+        }}
       >
         <LongField
           label={@intent.field}

@@ -83,7 +83,6 @@ fn gets_past(errands: [Errand], change: fn(Colleague)) -> Bool {
 }
 
 test "nothing is claimed, edited, marked or decided past a new theorem, whenever that came" {
-  set_time_limit(2m)
   play(() => {
     errands = writing + proving + deciding
     expect not gets_past(errands, lea => lea.set_heading("Odd order", "G is cyclic."))
@@ -91,7 +90,6 @@ test "nothing is claimed, edited, marked or decided past a new theorem, whenever
 }
 
 test "nothing is marked, withdrawn or decided after it's been widened, whenever that was" {
-  set_time_limit(2m)
   play(() => {
     expect not gets_past(proving + withdrawing + deciding, lea => {
       lea.revise_case(1, "T--")
@@ -101,7 +99,6 @@ test "nothing is marked, withdrawn or decided after it's been widened, whenever 
 }
 
 test "a colleague's new case, or a new title, stops none of those" {
-  set_time_limit(2m)
   play(() => {
     expect gets_past(writing + proving + withdrawing + deciding, lea => {
       lea.let_in("Ann").add_case("FT-")

@@ -54,7 +54,6 @@ table Form | opener: Str               | tab: Str          | field: Str | save: 
 }
 
 test "what's written is saved after any detours, and only once" (form: Form, detours: Detours) {
-  set_time_limit(2m)
   play(() => {
     lea = lead_of()
     tab = lea.open()
