@@ -8,7 +8,7 @@ A web app for planning a joint proof. A plan's lead names up to six yes-or-no pr
 
 Create an account with the code that `stet run` prints in place of mailing it, and start a plan. You're its lead. Colleagues ask to join by the link under Team.
 
-NOTES.md has the rules, and the open questions. To read the code, begin with share/coverage.stet, which says when a plan is complete, and src/rules.stet. share/ is the mathematics, src/ is the server and site/ is the page.
+NOTES.md has the rules. To read the code, begin with share/coverage.stet, which says when a plan is complete, and src/rules.stet. share/ is the mathematics, src/ is the server and site/ is the page.
 
 ## What's proved
 
@@ -72,6 +72,8 @@ The page uses the look, data_table, sortable, dialog, toasts, tabs, tooltips, li
 Anyone can create one, unless share/joining.stet says otherwise. At /people, staff can invite members and disable them. Admins give roles, and can demote or disable each other. Neither sees a plan unless they're on its team.
 
 ## Putting it online
+
+**A stranger could fill the server's memory.** Anyone can create an account, there's no quota, and every plan is kept in memory. To admit only invited people, set `anyone_may_join` to `false` in share/joining.stet before you make the release. The admin and staff then invite each person at /people. Accounts that were created before that still work, until they're disabled there.
 
 For a hosting service, run `stet release --verify --target x86_64-linux-gnu` and then `stet deploy docker`, which adds a Dockerfile and out/backup. Ship everything in out/, and give it these settings. `stet doc DEPLOY BACKUPS` has the rest.
 - HOST=0.0.0.0 serves other machines, and PORT is 8080 by default. HOSTS lists the names that people call it by, separated by commas, such as notes.example.com or a router's nas.lan or nas.fritz.box. The server refuses any other, apart from an address or a local name such as localhost.
