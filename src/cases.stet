@@ -54,6 +54,12 @@ export mutation revise(
     identical(db, old db) or plans.saw_current_terms(old db, plan_id, terms)
   }
 
+  claim if succeeds {
+    (old db).saved_case(plan_id, number) is some(previous)
+      and result == change.over(previous.scope)
+      and db.saved_case(plan_id, number)?.scope == result
+  }
+
   member = access.member(db, user, plan_id)
   saved = member.own_case(db, number)
   scope = change.over(saved.scope)
