@@ -1,7 +1,7 @@
 // What would be uncovered if someone narrowed their case, or gave it up.
 import ./board { Board, Case }
 import ./coverage { combinations, has_verdict, is_accounted_for, is_gap, is_ruled_out, takes }
-import ./patterns { Combination, Mark, Pattern, everything }
+import ./patterns { Combination, Mark, Pattern, Slot, everything }
 
 // The new gaps if the case with this number kept only `kept`, which is none if it's withdrawn.
 pub fn uncovered_by(board: Board, number: Int, kept: Pattern?) -> List<Combination> {
@@ -65,6 +65,14 @@ pub data Narrowing { assumption: Pattern, narrowed: Pattern, uncovered: List<Com
 
 // Both ways of deciding each property that the case leaves as "either".
 pub fn narrowings(board: Board, case: Case) -> List<Narrowing> {
+  spec open = board.properties.filter(it => case.scope.pattern.marks[it.slot] == :either)
+  claim result.size == 2 * open.size
+  claim every property in open {
+    every mark in [Mark.yes, Mark.no] {
+      any way in result { is_way_to_narrow(board, case, property.slot, mark, way) }
+    }
+  }
+
   var found = List<Narrowing>()
   for property in board.properties {
     if case.scope.pattern.mentions(property.slot) { continue }
@@ -79,4 +87,15 @@ pub fn narrowings(board: Board, case: Case) -> List<Narrowing> {
   }
 
   found
+}
+
+// Whether `way` assumes just this mark, keeps the case's others, and has the right cost.
+spec fn is_way_to_narrow(board: Board, case: Case, slot: Slot, mark: Mark, way: Narrowing) -> Bool {
+  way.uncovered == uncovered_by(board, case.number, way.narrowed) and every at: Slot {
+    if at == slot {
+      way.assumption.marks[at] == mark and way.narrowed.marks[at] == mark
+    } else {
+      way.assumption.marks[at] == :either and way.narrowed.marks[at] == case.scope.pattern.marks[at]
+    }
+  }
 }

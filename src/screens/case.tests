@@ -1,7 +1,7 @@
 import test_tabs { css }
 import server/scenarios { becomes_true, wait }
 import ../../share/patterns { spelled }
-import ../lab { under_way }
+import ../lab { lead_of, under_way }
 import ../main { play }
 
 with scenarios, test_tabs
@@ -24,6 +24,29 @@ test "a colleague sees what each narrowing would uncover, but can't save one" {
     expect tab.texts(css("#cell-1-0.tone-proved")) == ["2 Bo ✓"]
     expect tab.is_disabled("abelian: Either")
     expect not tab.is_visible("Save changes") and not tab.is_visible("Withdraw")
+  })
+}
+
+test "a case's report lists the ways to narrow it on both sides of the property that it marks" {
+  play(() => {
+    lea = lead_of(["abelian", "simple", "odd"])
+    lea.add_case("-T-")
+    tab = lea.open("/cases/1")
+    expect tab.texts(css(".narrowings td:first-child"))
+      == ["abelian", "not abelian", "odd", "not odd"]
+    expect tab.texts(css(".narrowings .badge")) == ["2", "2", "2", "2"]
+  })
+}
+
+test "a case's report has two rows for each open property, wherever the marked ones are" {
+  play(() => {
+    names: List<Str> = ["a", "b", "c", "d", "e", "f"]
+    lea = lead_of(names)
+    letters = each("------", "T-----", "-----F", "-T-F-T", "FT--TF", "TFTFTF")
+    lea.add_case(letters)
+    open = names.filter(name => letters[Int(name[0] - 'a')] == '-')
+    expect lea.open("/cases/1").texts(css(".narrowings td:first-child .math"))
+      == open.flat_map(name => ["{name}", "not {name}"])
   })
 }
 
