@@ -7,10 +7,11 @@ import ../share/entries { Argument, Scope }
 import ../share/narrowing
 import ../share/patterns { spelled }
 import ../share/plan { Heading, Meaning }
-import ./account { joined }
+import ./account { joined, signed_in }
 import ./boards
 import ./cases
 import ./impossibilities
+import ./people
 import ./plans
 import ./properties
 import ./teams
@@ -40,6 +41,11 @@ pub fn Colleague.let_in(self, name: Str) -> Colleague {
   asking = @client.send(Server.teams.applicants(@plan_id))
   @client.send(Server.teams.let_in(@plan_id, asking[0].id))
   newcomer
+}
+
+// An admin disables someone's account, or enables it again.
+pub fn set_disabled(person_id: Str, is_disabled: Bool) {
+  signed_in("admin").send(Server.people.set_disabled(person_id, is_disabled))
 }
 
 // Opens one of the plan's screens, such as "/team".

@@ -1,7 +1,8 @@
 import test_tabs { css }
 import server/scenarios { becomes_true }
 import ./boards
-import ./lab { Lab, lead_of, under_way }
+import ./history
+import ./lab { Lab, lead_of, set_disabled, under_way }
 import ./main { play }
 import ./plans
 import ./properties
@@ -73,6 +74,30 @@ test "the lead can leave once they've handed on the lead" {
     lea.client.send(leaving)
     expect lea.board() fails e and e.kind is :not_found
     expect lea.client.send(Server.boards.mine()).is_empty()
+  })
+}
+
+test "handing the lead to oneself changes nothing, and adds no history" {
+  play(() => {
+    lea = lead_of()
+    (shown, told) = (lea.board(), lea.client.send(Server.history.page(lea.plan_id, none)))
+    lea.client.send(Server.teams.hand_on_lead(lea.plan_id, lea.id()))
+    expect lea.board() == shown and lea.client.send(Server.history.page(lea.plan_id, none)) == told
+  })
+}
+
+test "the lead isn't handed to a disabled account, until it's enabled" {
+  play(() => {
+    lea = lead_of()
+    ann_id = lea.let_in("Ann").id()
+    handing_on = Server.teams.hand_on_lead(lea.plan_id, ann_id)
+    set_disabled(ann_id, true)
+    expect lea.client.send(handing_on) fails e
+      and e.message == "Ann's account is disabled, so they can't be made the lead."
+    expect lea.board().is_led_by_me
+    set_disabled(ann_id, false)
+    lea.client.send(handing_on)
+    expect lea.board().lead.name == "Ann"
   })
 }
 
