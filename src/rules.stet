@@ -27,6 +27,12 @@ pub State is saved_state.Stored {
     )
     proved require kept_team
 
+    kept_lead = tx.keeps_rule(
+      "the lead is never handed to a disabled account",
+      new_leads_are_enabled(before, after, tx.members),
+    )
+    proved require kept_lead
+
     asks_for_self = requests.all_changes(before.requests, (key, _, request) => {
       key.1 == user_id or (request is none and before.is_lead(key.0, user_id))
     })
@@ -96,6 +102,7 @@ pub State is saved_state.Stored {
 
     if not tx.skips_proof {
       proved require withdrawn_stay_withdrawn(before, after)
+      proved require history_tells_of_changes(before, after)
     }
   }
 
@@ -117,6 +124,14 @@ fn lead_decides_team(before: State, after: State, user_id: Str) -> Bool {
       team.lead_id == previous.lead_id
         and team.member_ids == previous.member_ids.filter(id => id != user_id)
     }
+  })
+}
+
+// A lead who is disabled later stays the lead, and the rest of the team can still leave.
+fn new_leads_are_enabled(before: State, after: State, accounts: members.Members) -> Bool {
+  after.teams.all_changes(before.teams, (_, old_team, new_team) => {
+    (previous, team) = (old_team else return true, new_team else return true)
+    team.lead_id == previous.lead_id or accounts.get(team.lead_id)?.disabled != true
   })
 }
 
@@ -221,6 +236,24 @@ fn writers_record_themselves(before: State, after: State, user_id: Str, now: Mom
       and event.at == now
       and (before.is_on_team(key.0, user_id) or after.is_on_team(key.0, user_id))
   })
+}
+
+// A call that leaves a plan as it was adds nothing to its history.
+spec fn history_tells_of_changes(before: State, after: State) -> Bool {
+  every key: (Text, Text) {
+    if before.events.row(key) is none and after.events.row(key) is not none {
+      changes_plan(before, after, key.0)
+    }
+  }
+}
+
+spec fn changes_plan(before: State, after: State, plan_id: Text) -> Bool {
+  after.teams.row(plan_id) != before.teams.row(plan_id)
+    or after.saved_plan(plan_id) != before.saved_plan(plan_id)
+    or any number: Int {
+      after.saved_case(plan_id, number) != before.saved_case(plan_id, number)
+        or after.saved_impossibility(plan_id, number) != before.saved_impossibility(plan_id, number)
+    }
 }
 
 // The counts never go back, and whatever is added has a number past them. So a withdrawn entry's

@@ -103,6 +103,21 @@ test "only the lead can let someone in, and only if they've asked" {
     == (user == "lea" and newcomer == "cy")
 }
 
+test "the lead isn't handed to a disabled account, but a disabled lead's team can still leave" {
+  (is_disabled, is_lead_already) = (each(true, false), each(true, false))
+  var tx = saved_state.fake_tx("lea", Moment.epoch()), before = sample_state()
+  di = members.add_account(edit tx, "di", members.no_password(), database).id
+  if is_disabled {
+    members.disable(edit tx, di, members.allowed_by_app(), database)
+  }
+
+  put_team(edit before, if is_lead_already { di } else { "lea" }, ["lea", di])
+  var after = copy before
+  put_team(edit after, di, [di])
+  saved_state.run_rules(before, after, edit tx)
+  expect (tx.broken_rule is none) == (is_lead_already or not is_disabled)
+}
+
 test "a researcher can leave" {
   expect is_allowed("bo", db => put_team(edit db, "lea", ["lea", "ann"]))
 }
