@@ -30,7 +30,7 @@ There are none.
 10. A case or an impossibility only marks properties that its plan has.
 11. Nobody is on a team unless they started the plan, or asked and the lead let them in. Only the lead can remove someone else, or hand on the lead.
 12. Nobody outside the team can read a plan.
-13. A plan's history is never rewritten. Only its team can add to it, each in their own name and at the present time.
+13. A plan's history is never rewritten. Only its team can add to it, each in their own name and at the present time. A call that changes nothing adds nothing to it.
 14. Cases and impossibilities are numbered within their plan, and a number is never used again.
 15. Claiming, editing, marking a case as proved, setting one aside, taking one up again and giving a verdict are refused if the theorem or the properties have changed since the person saw them.
 16. The cases of someone who leaves the team stay. The proved ones still count, unless they're set aside. The unproved ones show as abandoned and cover nothing, until their owner rejoins.

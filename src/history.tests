@@ -16,8 +16,7 @@ test "the history says who did what, and what that cost" {
     ann.add_impossibility("TT")
     lea.accept(1)
     ann.withdraw_case(1)
-    found = ann.client.send(Server.history.page(ann.plan_id, none))
-    expect found.happenings.reversed().map(it => "{it.actor} {it.deed}") == [
+    expect ann.deeds() == [
       "Lea started the plan",
       "Lea added the property “abelian”",
       "Lea added the property “simple”",
@@ -29,6 +28,20 @@ test "the history says who did what, and what that cost" {
       "Ann recorded Impossibility 1 (abelian, simple)",
       "Lea accepted Impossibility 1",
       "Ann withdrew Case 1, uncovering 3 combinations",
+    ]
+  })
+}
+
+test "a verdict is only recorded if it's a new one" {
+  play(() => {
+    lea = lead_of([])
+    lea.add_impossibility("")
+    for _ in 1..=2 { lea.accept(1) }
+    for objection in ["Try A5.", "Try A5.", "Try A6."] { lea.reject(1, objection) }
+    expect lea.deeds()[2..] == [
+      "Lea accepted Impossibility 1",
+      "Lea rejected Impossibility 1: “Try A5.”",
+      "Lea rejected Impossibility 1: “Try A6.”",
     ]
   })
 }

@@ -96,8 +96,8 @@ export mutation accept(
   claim if succeeds { is_decided(old db, db, plan_id, seen.value, :accepted) }
 
   lead = access.lead(db, user, plan_id)
-  decide(edit db, lead, terms, seen, :accepted)
-  history.record(edit db, edit tx, plan_id, "accepted Impossibility {seen.value.number}")
+  deed = "accepted Impossibility {seen.value.number}"
+  decide(edit db, edit tx, lead, terms, seen, :accepted, deed)
 }
 
 export mutation reject(
@@ -115,28 +115,27 @@ export mutation reject(
   }
 
   lead = access.lead(db, user, plan_id)
-  decide(edit db, lead, terms, seen, :rejected(objection))
-  history.record(
-    edit db,
-    edit tx,
-    plan_id,
-    "rejected Impossibility {seen.value.number}: “{objection}”",
-  )
+  deed = "rejected Impossibility {seen.value.number}: “{objection}”"
+  decide(edit db, edit tx, lead, terms, seen, :rejected(objection), deed)
 }
 
 // The lead only decides on an argument that they've been shown.
 fn decide(
   edit db: State,
+  edit tx: Tx,
   lead: Member,
   terms: Seen<Terms>,
   seen: Seen<board.Impossibility>,
   verdict: Verdict,
+  deed: Str,
 ) {
   number = seen.value.number
   saved = lead.impossibility(db, number)
   seen.check_unchanged(boards.shown_impossibility(db, lead, number, saved))
   plans.check_terms(lead.plan(db), terms, saved.argument.pattern)
+  if verdict == saved.verdict { return }
   db.put_impossibility(lead.plan_id, number, Impossibility { ..saved, verdict })
+  history.record(edit db, edit tx, lead.plan_id, deed)
 }
 
 // Whether this verdict was put on the very argument that the lead was shown, and on no other.

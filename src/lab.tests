@@ -10,6 +10,7 @@ import ../share/plan { Heading, Meaning }
 import ./account { joined, signed_in }
 import ./boards
 import ./cases
+import ./history
 import ./impossibilities
 import ./people
 import ./plans
@@ -56,6 +57,12 @@ pub fn Colleague.open(self, screen: Str = "") -> BrowserTab {
 pub fn Colleague.id(self) -> Text { @board().me.id }
 
 pub fn Colleague.board(self) -> Board { @client.send(Server.boards.one(@plan_id)) }
+
+// The history's newest page, oldest first.
+pub fn Colleague.deeds(self) -> List<Text> {
+  found = @client.send(Server.history.page(@plan_id, none))
+  found.happenings.reversed().map(it => "{it.actor} {it.deed}")
+}
 
 pub fn Colleague.set_heading(self, title: Str, theorem: Str) {
   change = Edit.of(@board().heading, Heading { title, theorem })

@@ -72,8 +72,14 @@ export mutation hand_on_lead(
 ) {
   team = access.lead(db, user, plan_id).team(db)
   if not team.member_ids.has(person_id) { fail calls.invalid("They aren't on the team.") }
+  if person_id == team.lead_id { return }
+  name = account.name_of(db, person_id)
+  if tx.members.get(person_id)?.disabled == true {
+    fail calls.invalid("{name}'s account is disabled, so they can't be made the lead.")
+  }
+
   db.teams.put(plan_id, Team { ..team, lead_id: person_id })
-  history.record(edit db, edit tx, plan_id, "handed the lead to {account.name_of(db, person_id)}")
+  history.record(edit db, edit tx, plan_id, "handed the lead to {name}")
 }
 
 fn find_team(db: State, plan_id: Str) -> Team {

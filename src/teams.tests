@@ -1,7 +1,6 @@
 import test_tabs { css }
 import server/scenarios { becomes_true }
 import ./boards
-import ./history
 import ./lab { Lab, lead_of, set_disabled, under_way }
 import ./main { play }
 import ./plans
@@ -80,9 +79,9 @@ test "the lead can leave once they've handed on the lead" {
 test "handing the lead to oneself changes nothing, and adds no history" {
   play(() => {
     lea = lead_of()
-    (shown, told) = (lea.board(), lea.client.send(Server.history.page(lea.plan_id, none)))
+    (shown, told) = (lea.board(), lea.deeds())
     lea.client.send(Server.teams.hand_on_lead(lea.plan_id, lea.id()))
-    expect lea.board() == shown and lea.client.send(Server.history.page(lea.plan_id, none)) == told
+    expect lea.board() == shown and lea.deeds() == told
   })
 }
 
