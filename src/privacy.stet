@@ -8,13 +8,15 @@ import ./history { HistoryPage }
 import ./state { State }
 import ./teams { Applicant, Door }
 
-// Every query that takes a plan's id. Add a case for each new one.
-pub type Question = board | history(cursor: Text?) | applicants | door
+// Every query that takes a plan's id. Add a case for each new one. `member_ids` is all that
+// teams.disabled_members reads of the plan, and it refuses an outsider before any account is read.
+pub type Question = board | history(cursor: Text?) | applicants | member_ids | door
 
 type Answer =
   | board(Board)
   | history(HistoryPage)
   | applicants(List<Applicant>)
+  | member_ids(List<Text>)
   | door(Door)
   | refused(CallError)
   | failed(error.Error)
@@ -24,6 +26,7 @@ fn reply(user: User, db: State, plan_id: Text, question: Question) -> Answer {
     :board => :board(boards.one(user, db, plan_id))
     :history(cursor) => :history(history.page(user, db, plan_id, cursor))
     :applicants => :applicants(teams.applicants(user, db, plan_id))
+    :member_ids => :member_ids(teams.member_ids(user, db, plan_id))
     :door => :door(teams.door(user, db, plan_id))
   }
 }

@@ -1,11 +1,11 @@
 // Who is on a plan's team. Someone who has its link asks to join, and the lead answers.
 import calls
-import server/backend { Tx, User }
+import server/backend { Request, Tx, User }
 import server/private_rows { Private }
 import ./access
 import ./account
 import ./history
-import ./state { State, Team }
+import ./state { State, Team, database }
 
 pub type Admission = not_asked | waiting | admitted
 
@@ -32,6 +32,18 @@ export query applicants(user: User, db: State, plan_id: Text) -> List<Applicant>
   access.member(db, user, plan_id)
     .requests(db)
     .map(((id, email)) => { Applicant { id, name: account.name_of(db, id), email } })
+}
+
+// The ids of those on the team whose accounts are disabled. Accounts aren't part of the State, and
+// a query that reads them can't take `db`.
+export query disabled_members(request: Request, user: User, plan_id: Text) -> List<Text> {
+  ids = database.read(request, db => member_ids(user, db, plan_id))
+  accounts = database.members()
+  ids.filter(id => accounts.get(id)?.disabled == true)
+}
+
+pub fn member_ids(user: User, db: State, plan_id: Str) -> List<Text> {
+  access.member(db, user, plan_id).team(db).member_ids
 }
 
 export mutation let_in(user: User, edit db: State, edit tx: Tx, plan_id: Text, person_id: Text) {

@@ -157,3 +157,42 @@ test "an open screen loses the plan when its reader is removed" with test_tabs {
     expect not leas.has_text(css("body"), "Odd order")
   })
 }
+
+test "the Team screen shows a disabled account, which is only made the lead once it's enabled"
+    with test_tabs {
+  play(() => {
+    lea = lead_of(["abelian", "simple"])
+    ann = lea.let_in("Ann")
+    ann.add_case("--")
+    if each(true, false) { ann.prove_case(1) }
+    (ann_id, tab, grid) = (ann.id(), lea.open("/team"), lea.open())
+    banner = grid.texts(css(".plan-status"))
+    set_disabled(ann_id, true)
+    expect becomes_true(5s, () => tab.is_visible("Account disabled"))
+    expect tab.texts(css(".team li:nth-child(2) .badge")) == ["Account disabled"]
+    for button in ["Make Ann the lead", "Hand on the lead"] { tab.click(button) }
+    expect tab.is_visible("Ann's account is disabled, so they can't be made the lead.")
+    expect tab.texts(css(".team li:nth-child(1) .badge")) == ["Lead"]
+    expect grid.texts(css(".plan-status")) == banner
+
+    set_disabled(ann_id, false)
+    expect becomes_true(5s, () => not tab.is_visible("Account disabled"))
+    for button in ["Make Ann the lead", "Hand on the lead"] { tab.click(button) }
+    expect tab.texts(css(".team li:nth-child(2) .badge")) == ["Lead"]
+  })
+}
+
+test "a team is told of its own disabled accounts, even its lead's, and of no others"
+    with test_tabs {
+  play(() => {
+    lea = lead_of()
+    (ann, bo) = (lea.let_in("Ann"), lea.let_in("Bo"))
+    (lea_id, bo_id) = (lea.id(), bo.id())
+    bo.client.send(Server.teams.remove(lea.plan_id, bo_id))
+    asking = Server.teams.disabled_members(lea.plan_id)
+    expect bo.client.send(asking) fails e and e.message == "You aren't on this plan's team."
+    for id in [lea_id, bo_id] { set_disabled(id, true) }
+    expect ann.client.send(asking) == [lea_id]
+    expect ann.open("/team").texts(css(".team .badge")) == ["Account disabled", "Lead"]
+  })
+}

@@ -12,6 +12,7 @@ import ./plan_layout { PlanLayout }
 view TeamScreen(plan_id: Text) at "/plans/{plan_id}/team" in PlanLayout {
   live board = await Server.boards.one(plan_id)
   live applicants = await Server.teams.applicants(plan_id)
+  live disabled_ids = await Server.teams.disabled_members(plan_id)
 
   <div class="two-panes">
     <div class="stack">
@@ -23,7 +24,9 @@ view TeamScreen(plan_id: Text) at "/plans/{plan_id}/team" in PlanLayout {
       }
       <h2>"On the team"</h2>
       <ul class="list team">
-        for person in @board.team { <MemberRow board={@board} person={person}/> }
+        for person in @board.team {
+          <MemberRow board={@board} person={person} is_disabled={@disabled_ids.has(person.id)}/>
+        }
       </ul>
     </div>
     <Invitation board={@board}/>
@@ -51,7 +54,7 @@ view ApplicantRow(plan_id: Text, applicant: Applicant) {
   </li>
 }
 
-view MemberRow(board: Board, person: Person) {
+view MemberRow(board: Board, person: Person, is_disabled: Bool) {
   live cases = board.cases.filter(it => it.owner == person)
   live proved = @cases.count(it => it.progress is :proved)
 
@@ -80,6 +83,7 @@ view MemberRow(board: Board, person: Person) {
     <div>
       {person.name}<small>"{@cases.size.with_noun("case", "cases")}, {@proved} proved"</small>
     </div>
+    if is_disabled { <span class="badge warning">"Account disabled"</span> }
     if person == board.lead {
       <span class="badge primary">"Lead"</span>
     } else if board.is_led_by_me {
