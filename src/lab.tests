@@ -44,6 +44,8 @@ pub fn Colleague.let_in(self, name: Str) -> Colleague {
   newcomer
 }
 
+pub fn Colleague.leave(self) { @client.send(Server.teams.remove(@plan_id, @id())) }
+
 // An admin disables someone's account, or enables it again.
 pub fn set_disabled(person_id: Str, is_disabled: Bool) {
   signed_in("admin").send(Server.people.set_disabled(person_id, is_disabled))
@@ -199,5 +201,17 @@ pub fn under_way() -> Lab {
   bo.add_impossibility("FFF")
   bo.add_impossibility("FFT")
   lea.reject(3, "There's one of order 21.")
+  Lab { lea, ann, bo }
+}
+
+// Bo's Case 1 (abelian) and Ann's Case 2 (not abelian) are both proved, and Bo has left the team.
+pub fn left_behind() -> Lab {
+  lea = lead_of(["abelian", "simple"])
+  (ann, bo) = (lea.let_in("Ann"), lea.let_in("Bo"))
+  bo.add_case("T-", "By Lemma 3.")
+  bo.prove_case(1)
+  ann.add_case("F-")
+  ann.prove_case(2)
+  bo.leave()
   Lab { lea, ann, bo }
 }
