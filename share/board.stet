@@ -1,16 +1,23 @@
 // A whole plan, as one member of its team is shown it.
-import ./entries { Argument, Scope, Verdict }
+import ./entries { Argument, Reason, Scope, Verdict }
 import ./patterns { Slot }
 import ./plan { Heading, Property, Terms }
 
 pub data Person { key id: Text, name: Text }
 
-// A case is abandoned if its owner left the team before proving it.
-pub table Progress | label: Str {
-  working          | "In progress"
-  proved           | "Proved"
-  abandoned        | "Abandoned"
+// A case is abandoned if its owner left the team before proving it. If they left after that, the
+// lead may set it aside.
+pub type Progress = working | proved | abandoned | set_aside(Reason)
+
+pub table Progress.label(self) -> Literal {
+  :working      => "In progress"
+  :proved       => "Proved"
+  :abandoned    => "Abandoned"
+  :set_aside(_) => "Set aside"
 }
+
+// Whether such a case covers anything.
+pub fn Progress.counts(self) -> Bool { self is :working | :proved }
 
 pub data Case { key number: Int, owner: Person, scope: Scope, progress: Progress, is_mine: Bool }
 

@@ -34,7 +34,7 @@ pub fn combinations_in(properties: [Property], pattern: Pattern) -> List<Combina
 pub fn takes(case: Case, combination: Combination) -> Bool {
   claim result == (case.progress is :working | :proved and case.scope.pattern.covers(combination))
 
-  case.progress != :abandoned and case.scope.pattern.covers(combination)
+  case.progress.counts() and case.scope.pattern.covers(combination)
 }
 
 pub fn has_verdict(board: Board, combination: Combination, verdict: Verdict) -> Bool {

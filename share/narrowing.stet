@@ -52,7 +52,7 @@ pub proof fn warns_of_every_new_gap(
         and before.cases[i].number != before.cases[at].number)
   }
 
-  require after.cases[at].progress != :abandoned
+  require after.cases[at].progress.counts()
   claim if coverage.gaps(after).has(combination) {
     coverage.gaps(before).has(combination)
       or uncovered_by(before, before.cases[at].number, after.cases[at].scope.pattern)

@@ -70,11 +70,15 @@ pub fn Member.cases(self, db: State) -> List<(Int, Case)> {
   db.cases.all().under(@plan_id).to_list().map(((key, row)) => (key.1, @open(row)))
 }
 
+pub fn Member.case(self, db: State, number: Int) -> Case {
+  row = db.cases.get((@plan_id, number)) else fail calls.not_found("That case has been withdrawn.")
+  @open(row)
+}
+
 pub fn Member.owns(self, case: Case) -> Bool { case.owner_id == @id }
 
 pub fn Member.own_case(self, db: State, number: Int) -> Case {
-  row = db.cases.get((@plan_id, number)) else fail calls.not_found("That case has been withdrawn.")
-  case = @open(row)
+  case = @case(db, number)
   if not @owns(case) { fail calls.forbidden("Only its owner can alter a case.") }
   case
 }

@@ -113,6 +113,7 @@ fn every_write(sender: TestClient, member: Colleague, person_id: Str) -> List<Ca
     sender.new_call(member.revising(1, "TT-")),
     sender.new_call(member.proving(1)),
     sender.new_call(member.withdrawing(1)),
+    sender.new_call(member.setting_aside(1)),
     sender.new_call(member.arguing("FFF")),
     sender.new_call(member.rearguing(1, "FF-")),
     sender.new_call(member.accepting(1)),
@@ -183,6 +184,11 @@ fn use_every_route(lead: Colleague, researcher: Colleague, name: Str) {
   researcher.revise_case(1, "T")
   researcher.prove_case(2)
   researcher.withdraw_case(3)
+
+  researcher.prove_case(1)
+  researcher.leave()
+  lead.set_aside(1)
+  lead.admit(researcher)
 
   for _ in 1..=4 { researcher.add_impossibility("FF", "{name}'s reason") }
   researcher.revise_impossibility(1, "F", "{name}'s better reason")

@@ -43,7 +43,9 @@ pub spec fn shows_cases(db: State, board: Board) -> Bool {
       and case.scope == saved.scope
       and case.owner.id == saved.owner_id
       and case.is_mine == (board.me.id == saved.owner_id)
+      and (case.progress is :set_aside(_)) == (saved.objection is not none)
       and match case.progress {
+        :set_aside(reason) => saved.objection == reason
         :proved => saved.is_proved
         :working => not saved.is_proved and db.is_on_team(board.id, saved.owner_id)
         :abandoned => not saved.is_proved and not db.is_on_team(board.id, saved.owner_id)
@@ -92,6 +94,7 @@ spec fn is_saved_as_covered(db: State, plan_id: Text, combination: Combination) 
   is_saved_as_impossible(db, plan_id, combination) or any number: Int {
     db.saved_case(plan_id, number) is some(case)
       and case.scope.pattern.covers(combination)
+      and case.objection is none
       and (case.is_proved or db.is_on_team(plan_id, case.owner_id))
   }
 }
@@ -100,6 +103,7 @@ spec fn is_saved_as_settled(db: State, plan_id: Text, combination: Combination) 
   is_saved_as_impossible(db, plan_id, combination) or any number: Int {
     db.saved_case(plan_id, number) is some(case)
       and case.scope.pattern.covers(combination)
+      and case.objection is none
       and case.is_proved
   }
 }

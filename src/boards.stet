@@ -57,15 +57,15 @@ pub fn shown_case(db: State, member: Member, number: Int, saved: state.Case) -> 
     number,
     owner: person(db, saved.owner_id),
     scope: saved.scope,
-    progress: progress(saved.is_proved, db.is_on_team(member.plan_id, saved.owner_id)),
+    progress: progress(saved, db.is_on_team(member.plan_id, saved.owner_id)),
     is_mine: member.owns(saved),
   }
 }
 
-table progress(is_proved: Bool, is_owner_on_team: Bool) -> Progress {
-  true  | _     => :proved
-  false | true  => :working
-  false | false => :abandoned
+fn progress(saved: state.Case, is_owner_on_team: Bool) -> Progress {
+  if saved.objection is some(reason) { return :set_aside(reason) }
+  if saved.is_proved { return :proved }
+  if is_owner_on_team { :working } else { :abandoned }
 }
 
 pub fn shown_impossibility(

@@ -1,8 +1,8 @@
-// Claiming a case, and what its owner does with it.
+// Claiming a case, what its owner does with it, and setting it aside once they've gone.
 import calls { Edit, Seen }
 import server/backend { Tx, User }
 import ../share/board { Board }
-import ../share/entries { Scope }
+import ../share/entries { Reason, Scope }
 import ../share/narrowing
 import ../share/patterns { Combination, Pattern }
 import ../share/plan { Terms, marks_only }
@@ -62,6 +62,7 @@ export mutation revise(
 
   member = access.member(db, user, plan_id)
   saved = member.own_case(db, number)
+  check_not_set_aside(saved)
   scope = change.over(saved.scope)
   if scope == saved.scope { return scope }
 
@@ -95,6 +96,7 @@ export mutation set_proved(
   saved = member.own_case(db, number)
   seen.check_unchanged(boards.shown_case(db, member, number, saved))
   plans.check_terms(member.plan(db), terms, saved.scope.pattern)
+  check_not_set_aside(saved)
   if is_proved == saved.is_proved { return }
   db.put_case(plan_id, number, Case { ..saved, is_proved })
   mark = if is_proved { "proved" } else { "not proved" }
@@ -116,6 +118,47 @@ export mutation withdraw(
   uncovered = check_warned(boards.board_for(db, member), number, none, warned_of)
   db.cases.remove((plan_id, number))
   history.record(edit db, edit tx, plan_id, "withdrew Case {number}{cost(uncovered)}")
+}
+
+// The lead's verdict on a former member's proof. `warned_of` is as for `revise`.
+export mutation set_aside(
+  user: User,
+  edit db: State,
+  edit tx: Tx,
+  plan_id: Text,
+  terms: Seen<Terms>,
+  seen: Seen<board.Case>,
+  warned_of: List<Combination>,
+  objection: Reason,
+) {
+  claim if succeeds { plans.saw_current_terms(old db, plan_id, terms) }
+  claim if succeeds {
+    shown = seen.value
+    db.saved_case(plan_id, shown.number)
+        == Case { owner_id: shown.owner.id, scope: shown.scope, is_proved: true, objection }
+      and db.cases.differs_only_at((old db).cases, (plan_id, shown.number))
+  }
+
+  lead = access.lead(db, user, plan_id)
+  number = seen.value.number
+  saved = lead.case(db, number)
+  seen.check_unchanged(boards.shown_case(db, lead, number, saved))
+  plans.check_terms(lead.plan(db), terms, saved.scope.pattern)
+  if db.is_on_team(plan_id, saved.owner_id) {
+    fail calls.invalid("A case can't be set aside while its owner is on the team.")
+  }
+
+  if not saved.counts_as_proved() { fail calls.invalid("Only a proved case can be set aside.") }
+  uncovered = check_warned(boards.board_for(db, lead), number, none, warned_of)
+  db.put_case(plan_id, number, Case { ..saved, objection })
+  deed = "set Case {number} aside{cost(uncovered)}: “{objection}”"
+  history.record(edit db, edit tx, plan_id, deed)
+}
+
+fn check_not_set_aside(saved: Case) {
+  if saved.objection is not none {
+    fail calls.invalid("This case has been set aside. Take it up again before you change it.")
+  }
 }
 
 fn with_scope(saved: Case, scope: Scope) -> Case {

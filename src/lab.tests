@@ -38,10 +38,14 @@ pub fn Colleague.outsider(self, name: Str) -> Colleague {
 // Someone new asks to join, and this lead lets them in.
 pub fn Colleague.let_in(self, name: Str) -> Colleague {
   newcomer = @outsider(name)
+  @admit(newcomer)
+  newcomer
+}
+
+pub fn Colleague.admit(self, newcomer: Colleague) {
   newcomer.client.send(Server.teams.ask_to_join(@plan_id))
   asking = @client.send(Server.teams.applicants(@plan_id))
   @client.send(Server.teams.let_in(@plan_id, asking[0].id))
-  newcomer
 }
 
 pub fn Colleague.leave(self) { @client.send(Server.teams.remove(@plan_id, @id())) }
@@ -117,6 +121,12 @@ pub fn Colleague.withdrawing(self, number: Int) -> ExportCall<()> {
   )
 }
 
+pub fn Colleague.setting_aside(self, number: Int) -> ExportCall<()> {
+  (shown, seen) = (@board(), Seen.of(@case(number)))
+  warned_of = narrowing.uncovered_by(shown, number, none)
+  Server.cases.set_aside(@plan_id, Seen.of(shown.terms()), seen, warned_of, "Lemma 3 is false.")
+}
+
 pub fn Colleague.add_case(self, letters: Str, note: Str = "") {
   _ = @client.send(@claiming(letters, note))
 }
@@ -127,6 +137,7 @@ pub fn Colleague.revise_case(self, number: Int, letters: Str) {
 
 pub fn Colleague.prove_case(self, number: Int) { @client.send(@proving(number)) }
 pub fn Colleague.withdraw_case(self, number: Int) { @client.send(@withdrawing(number)) }
+pub fn Colleague.set_aside(self, number: Int) { @client.send(@setting_aside(number)) }
 
 // ## Impossibilities
 

@@ -49,6 +49,18 @@ pub State is saved_state.Stored {
       tx.keeps_rule("only its owner can alter a case", owners_alter_cases(before, after, user_id))
     proved require kept_owner
 
+    kept_objections = tx.keeps_rule(
+      "only the lead sets a case aside, and only a former member's proved one",
+      lead_sets_cases_aside(before, after, user_id),
+    )
+    proved require kept_objections
+
+    kept_aside = tx.keeps_rule(
+      "a case that's set aside stays as it is, until it's taken up unproved",
+      cases_stay_set_aside(before, after),
+    )
+    proved require kept_aside
+
     kept_proved_marks =
       tx.keeps_rule("widening a case clears its proved mark", widening_clears_proved(before, after))
     proved require kept_proved_marks
@@ -137,9 +149,39 @@ fn new_leads_are_enabled(before: State, after: State, accounts: members.Members)
 
 fn owners_alter_cases(before: State, after: State, user_id: Str) -> Bool {
   after.cases.all_changes(before.cases, (key, old_row, new_row) => {
+    if old_row is some(previous) and new_row is some(next) {
+      if only_sets_aside(opened(previous), opened(next)) { return true }
+    }
+
     if old_row is some(row) and opened(row).owner_id != user_id { return false }
     if new_row is some(row) and opened(row).owner_id != user_id { return false }
     before.is_on_team(key.0, user_id)
+  })
+}
+
+fn only_sets_aside(previous: Case, next: Case) -> Bool {
+  next.objection is not none and previous == Case { ..next, objection: none }
+}
+
+fn lead_sets_cases_aside(before: State, after: State, user_id: Str) -> Bool {
+  after.cases.all_changes(before.cases, (key, old_row, new_row) => {
+    case = opened(new_row else return true)
+    previous = opened(old_row else return case.objection is none)
+    if case.objection is none or case.objection == previous.objection { return true }
+    before.is_lead(key.0, user_id)
+      and previous.counts_as_proved()
+      and not before.is_on_team(key.0, previous.owner_id)
+      and not after.is_on_team(key.0, previous.owner_id)
+  })
+}
+
+// `owners_alter_cases` sees to it that only its owner takes a case up again, or withdraws it.
+fn cases_stay_set_aside(before: State, after: State) -> Bool {
+  after.cases.all_changes(before.cases, (_, old_row, new_row) => {
+    (previous, case) = (opened(old_row else return true), opened(new_row else return true))
+    previous.objection is none
+      or case == previous
+      or case == Case { ..previous, is_proved: false, objection: none }
   })
 }
 
@@ -221,7 +263,7 @@ fn theorems_with_results_stay(before: State, after: State) -> Bool {
 }
 
 pub fn State.has_results(self, plan_id: Str) -> Bool {
-  @cases.all().under(plan_id).to_list().any(((_, row)) => opened(row).is_proved)
+  @cases.all().under(plan_id).to_list().any(((_, row)) => opened(row).counts_as_proved())
     or @impossibilities.all()
       .under(plan_id)
       .to_list()

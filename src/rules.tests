@@ -164,6 +164,69 @@ test "a case can't be given away, or claimed from outside the team" {
   expect not is_allowed("cy", db => add_case(edit db, case_of("cy", "F")))
 }
 
+const proved_case = case_of("ann", "TF", is_proved: true)
+const set_aside_case = Case { ..proved_case, objection: "No." }
+
+// The sample with this as Ann's Case 1, whether or not she's still on the team.
+fn sample_with(case: Case, has_ann: Bool) -> State {
+  var db = sample_state()
+  db.put_case("p", 1, case)
+  if not has_ann { put_team(edit db, "lea", ["lea", "bo"]) }
+  db
+}
+
+test "only the lead sets a case aside, and only a proved one whose owner is off the team" {
+  (user, has_ann, is_proved) = (each("lea", "ann", "bo", ""), each(true, false), each(true, false))
+  case = case_of("ann", "TF", is_proved)
+  is_saved = is_allowed_on(sample_with(case, has_ann), user, Role.admin.rank(), db => {
+    db.put_case("p", 1, Case { ..case, objection: "No." })
+  })
+
+  expect is_saved == (user == "lea" and not has_ann and is_proved)
+  expect not is_allowed("ann", db => add_case(edit db, Case { ..set_aside_case, is_proved: false }))
+}
+
+test "a case isn't set aside in the change that removes its owner, or that lets them in" {
+  has_ann = each(true, false)
+  var before = sample_with(proved_case, has_ann)
+  before.requests.put(("p", "ann"), Private("p", "ann@example.com"))
+  expect not is_allowed_on(before, "lea", db => {
+    put_team(edit db, "lea", if has_ann { ["lea", "bo"] } else { ["lea", "bo", "ann"] })
+    db.put_case("p", 1, set_aside_case)
+  })
+}
+
+test "setting a case aside alters nothing else of it" {
+  altered = each(
+    Case { ..set_aside_case, owner_id: "lea" },
+    Case { ..set_aside_case, is_proved: false },
+    Case { ..set_aside_case, scope: Scope { ..proved_case.scope, pattern: spelled("TFT") } },
+    Case { ..set_aside_case, scope: Scope { ..proved_case.scope, note: "Wrong." } },
+  )
+  expect not is_allowed_on(
+    sample_with(proved_case, false),
+    "lea",
+    db => db.put_case("p", 1, altered),
+  )
+}
+
+test "a case that's set aside can only be taken up unproved or withdrawn, and only by its owner" {
+  (user, has_ann) = (each("lea", "ann", "bo"), each(true, false))
+  (before, is_owner_back) = (sample_with(set_aside_case, has_ann), user == "ann" and has_ann)
+  expect is_allowed_on(before, user, db => db.put_case("p", 1, case_of("ann", "TF")))
+    == is_owner_back
+  expect is_allowed_on(before, user, db => db.cases.remove(("p", 1))) == is_owner_back
+  for altered in [
+    proved_case,
+    case_of("ann", "TFT"),
+    Case { ..set_aside_case, is_proved: false },
+    Case { ..set_aside_case, objection: "On second thoughts." },
+    Case { ..case_of("ann", "TFT", is_proved: true), objection: "No." },
+  ] {
+    expect not is_allowed_on(before, user, db => db.put_case("p", 1, altered))
+  }
+}
+
 test "widening a case clears its proved mark" {
   wider = each("T", "TT", "FFT")
   expect not is_allowed("ann", db => db.put_case("p", 1, case_of("ann", wider, is_proved: true)))

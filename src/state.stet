@@ -5,7 +5,7 @@ import server/members
 import server/private_rows { Private }
 import server/saved_state
 import server/store
-import ../share/entries { Argument, Scope, Verdict }
+import ../share/entries { Argument, Reason, Scope, Verdict }
 import ../share/patterns { Pattern, Slot, max_properties }
 import ../share/plan { Heading, Property, marks_only }
 import ./distinct { are_distinct }
@@ -32,7 +32,11 @@ pub TeamIndexes is store.Indexes<Text, Team> {
 pub data Plan { heading: Heading, properties: List<Property> = [], is_archived: Bool = false }
   where properties.size <= max_properties
 
-pub data Case { owner_id: Text, scope: Scope, is_proved: Bool = false }
+// A case that has an `objection` has been set aside by the lead. Its proved mark stays as its owner
+// left it, but no longer counts.
+pub data Case { owner_id: Text, scope: Scope, is_proved: Bool = false, objection: Reason? = none }
+
+pub fn Case.counts_as_proved(self) -> Bool { @is_proved and @objection is none }
 
 pub data Impossibility { author_id: Text, argument: Argument, verdict: Verdict = :pending }
 

@@ -14,7 +14,7 @@ pub view ImpossibilityLink(plan_id: Str, number: Int, ...a) {
 
 pub view ProgressBadge(progress: Progress) {
   <span class="badge" class.primary={progress is :working} class.success={progress is :proved}>
-    {progress.label}
+    {progress.label()}
   </span>
 }
 

@@ -91,7 +91,7 @@ fn case_row(board: Board, case: Case) -> Row {
     person: case.owner.name,
     size: coverage.combinations_in(board.properties, case.scope.pattern).size,
     only_here: narrowing.uncovered_by(board, case.number, none).size,
-    status: case.progress.label,
+    status: case.progress.label(),
   }
 }
 

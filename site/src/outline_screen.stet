@@ -43,7 +43,7 @@ view Steps(board: Board) {
       "("<em>{describe(board.properties, entry.argument.pattern)}</em>"). {entry.argument.reason}"
     </p>
   }
-  for case in board.cases if case.progress is not :abandoned {
+  for case in board.cases if case.progress.counts() {
     <p class="step">
       <strong>"Case {case.number} "</strong>
       "("<em>{describe(board.properties, case.scope.pattern)}</em>"). {case.scope.note} "

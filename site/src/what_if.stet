@@ -26,7 +26,7 @@ pub view WhatIf(board: Board, case: Case, trial: Pattern, on.pick: Pattern, chil
       children()
     </aside>
   </div>
-  if case.progress is not :abandoned {
+  if case.progress.counts() {
     <Narrowings board={board} case={case} on.pick={on.pick(value)}/>
   }
 }
