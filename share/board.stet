@@ -50,6 +50,10 @@ pub fn Board.is_in_use(self, slot: Slot) -> Bool {
     or @impossibilities.any(it => it.argument.pattern.mentions(slot))
 }
 
+pub fn Board.may_set_aside(self, case: Case) -> Bool {
+  @is_led_by_me and case.progress is :proved and not @team.any(it => it.id == case.owner.id)
+}
+
 // Whether anything has been proved or accepted under the theorem as it's worded now.
 pub fn Board.has_results(self) -> Bool {
   @cases.any(it => it.progress is :proved) or @impossibilities.any(it => it.verdict is :accepted)

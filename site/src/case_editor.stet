@@ -12,10 +12,9 @@ import ./layout { LongField }
 import ./pattern_views { PatternPicker }
 import ./what_if { TrialReport, WhatIf }
 
-pub view CaseEditor(board: Board, case: Case) {
+pub view CaseEditor(board: Board, terms: Seen<Terms>, case: Case) {
   var draft = Draft.of(case.scope)
   live trial = @draft.pattern.value() else case.scope.pattern
-  live terms = calls.deciding_on(board.terms())
 
   <WhatIf board={board} case={case} trial={@trial} on.pick={@draft.pattern.set(value)}>
     <form
@@ -25,7 +24,7 @@ pub view CaseEditor(board: Board, case: Case) {
         uncovered = narrowing.uncovered_by(board, case.number, @trial)
         question = "Leave {combination_count(uncovered.size)} uncovered?"
         if uncovered.is_empty() or await dialog.confirm(question, accept: "Save anyway") {
-          await Server.cases.revise(board.id, case.number, @terms.seen, uncovered, form)
+          await Server.cases.revise(board.id, case.number, terms, uncovered, form)
         }
       }
     >
@@ -52,7 +51,7 @@ pub view CaseEditor(board: Board, case: Case) {
     // They're only hidden, since an `if` would make them forget which version was first shown.
     <CaseButtons
       board={board}
-      terms={@terms.seen}
+      terms={terms}
       case={case}
       hidden={@draft.value() != case.scope}
     />

@@ -1,24 +1,31 @@
 // One case. Its owner can change it here, and anyone else can try out narrowing it.
+import calls { Seen }
 import ../../share/board { Board, Case }
+import ../../share/plan { Terms }
 import ../../src/boards
 import ./case_editor { CaseEditor }
 import ./entry_views { Missing }
 import ./pattern_views { PatternPicker }
 import ./plan_layout { PlanLayout }
+import ./setting_aside { SetAsideCase, SetAsideForm }
 import ./what_if { TrialReport, WhatIf }
 
 view CaseScreen(plan_id: Text, number: Int) at "/plans/{plan_id}/cases/{number}" in PlanLayout {
   live board = await Server.boards.one(plan_id)
+  live terms = calls.deciding_on(@board.terms())
 
   <title>"Case {number} · {@board.heading.title}"</title>
   match @board.cases.first_where(it => it.number == number) {
-    some(case) if case.is_mine => <CaseEditor board={@board} case={case} key={number}/>
-    some(case) => <ColleaguesCase board={@board} case={case} key={number}/>
+    some(case) if case.progress is :set_aside(objection) =>
+      <SetAsideCase board={@board} case={case} objection={objection} key={number}/>
+    some(case) if case.is_mine => <CaseEditor board={@board} terms={@terms.seen} case={case} key={number}/>
+    some(case) => <ColleaguesCase board={@board} terms={@terms.seen} case={case} key={number}/>
     none => <Missing name="Case {number}" plan_id={plan_id}/>
   }
 }
 
-view ColleaguesCase(board: Board, case: Case) {
+view ColleaguesCase(board: Board, terms: Seen<Terms>, case: Case) {
+  live decision = calls.deciding_on(case)
   var trial = case.scope.pattern
 
   task follow_owner {
@@ -43,5 +50,8 @@ view ColleaguesCase(board: Board, case: Case) {
         "Try narrowing it, to see what would be uncovered. Nothing is saved, since only {case.owner.name} can alter this case."
       }
     </small>
+    if board.may_set_aside(case) {
+      <SetAsideForm board={board} terms={terms} seen={@decision.seen} case={case}/>
+    }
   </WhatIf>
 }

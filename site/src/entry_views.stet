@@ -24,6 +24,13 @@ pub view VerdictBadge(verdict: Verdict) {
   </span>
 }
 
+// Why the lead rejected an impossibility, or set a case aside.
+pub view Objection(text: Str) {
+  <div class="alert warning">
+    <div><strong>"The lead's objection"</strong><p class="math">{text}</p></div>
+  </div>
+}
+
 // The top of the panel beside the grid. `children` is its badge.
 pub view EntryHeader(title: Str, person: Person, plan_id: Str, children: view()) {
   <div class="row">

@@ -8,7 +8,7 @@ import ../../share/plan { Terms }
 import ../../share/wording { combination_count }
 import ../../src/boards
 import ../../src/impossibilities
-import ./entry_views { EntryHeader, Missing, VerdictBadge }
+import ./entry_views { EntryHeader, Missing, Objection, VerdictBadge }
 import ./grid { Grid }
 import ./impossibility_forms { ArgumentEditor, VerdictButtons }
 import ./pattern_views { Assumptions }
@@ -57,11 +57,7 @@ view Details(board: Board, entry: Impossibility) {
   match entry.verdict {
     :pending => <p class="muted">"It covers nothing until the lead accepts it."</p>
     :accepted => {}
-    :rejected(objection) => {
-      <div class="alert warning">
-        <div><strong>"The lead's objection"</strong><p class="math">{objection}</p></div>
-      </div>
-    }
+    :rejected(objection) => <Objection text={objection}/>
   }
 }
 

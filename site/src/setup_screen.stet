@@ -87,7 +87,7 @@ view HeadingForm(board: Board) {
     <Field label="Title" value={edit @draft.title} required/>
     <LongField label="Theorem" value={edit @draft.theorem}/>
     <small class="muted">
-      "The theorem is fixed while any case is marked proved or any impossibility is accepted."
+      "The theorem is fixed while any case is marked proved or any impossibility is accepted. A case that's set aside doesn't count."
     </small>
     <footer>
       <button

@@ -1,7 +1,7 @@
 // An open screen follows other people's changes, but its user may not have noticed one.
 import test_tabs { BrowserTab }
 import server/scenarios { wait }
-import ../lab { Colleague, lead_of }
+import ../lab { Colleague, lead_of, left_behind }
 import ../main { play }
 
 with scenarios, test_tabs
@@ -59,7 +59,7 @@ const writing: List<Errand> = [
 ]
 
 fn take_step(tab: BrowserTab, label: Str) {
-  if label is "Note" | "Reason" | "Your objection" {
+  if label is "Note" | "Reason" | "Your objection" | "Your reason" {
     tab.type(label, "See Gorenstein.")
   } else {
     tab.click(label)
@@ -71,15 +71,18 @@ fn gets_past(errands: [Errand], change: fn(Colleague)) -> Bool {
   lea = lead_of()
   lea.add_case("TT-")
   lea.add_impossibility("FF-")
-  errand = errands[each(0..errands.size)]
+  is_saved_after(lea, errands[each(0..errands.size)], () => change(lea))
+}
+
+fn is_saved_after(user: Colleague, errand: Errand, change: fn()) -> Bool {
   changed_at = each(0..errand.steps.size)
-  tab = lea.open(errand.screen)
+  tab = user.open(errand.screen)
   for step in errand.steps[..changed_at] { take_step(tab, step) }
-  change(lea)
+  change()
   wait(5s)
-  changed = lea.board()
+  changed = user.board()
   for step in errand.steps[changed_at..] { take_step(tab, step) }
-  lea.board() != changed
+  user.board() != changed
 }
 
 test "nothing is claimed, edited, marked or decided past a new theorem, whenever that came" {
@@ -104,6 +107,39 @@ test "a colleague's new case, or a new title, stops none of those" {
       lea.let_in("Ann").add_case("FT-")
       lea.set_heading("Burnside", "G is solvable.")
     })
+  })
+}
+
+const setting_aside = Errand {
+  screen: "/cases/1",
+  steps: ["Set aside", "Your reason", "Continue", "Set it aside"],
+}
+
+test "setting a case aside is stopped by a change to the properties, but not by a new title" {
+  play(() => {
+    (lea, alters_terms) = (left_behind().lea, each(true, false))
+    is_saved = is_saved_after(lea, setting_aside, () => {
+      if alters_terms {
+        lea.add_property("odd")
+      } else {
+        lea.set_heading("Burnside", "G is solvable.")
+      }
+    })
+
+    expect is_saved != alters_terms
+  })
+}
+
+test "a case isn't set aside at the first try if its owner has been back and narrowed it" {
+  play(() => {
+    people = left_behind()
+    tab = people.lea.open("/cases/1")
+    people.lea.admit(people.bo)
+    people.bo.revise_case(1, "TT")
+    people.bo.leave()
+    wait(5s)
+    for step in setting_aside.steps { take_step(tab, step) }
+    expect people.lea.case(1).progress is :proved
   })
 }
 

@@ -1,7 +1,7 @@
 import test_tabs { BrowserTab, css }
-import server/scenarios
+import server/scenarios { becomes_true, kill, start, wait }
 import ../../share/coverage
-import ../lab { lead_of, left_behind, set_disabled }
+import ../lab { Lab, lead_of, left_behind, set_disabled }
 import ../main { play }
 import ../teams
 
@@ -21,6 +21,100 @@ test "the lead can stop a former member's wrong proof from counting" {
     tab.click("Set it aside")
     tab.click("Grid")
     expect tab.texts(css(".plan-status h2")) == ["Not complete"]
+  })
+}
+
+test "the lead is told the cost first, and the whole team then sees the case set aside, for good" {
+  play(() => {
+    Lab { lea, ann, bo: _ } = left_behind()
+    leas = lea.open("/cases/1")
+    begin_setting_aside(leas)
+    expect leas.is_visible("That will uncover 2 combinations (abelian). You can't undo it.")
+    expect lea.case(1).progress is :proved
+    leas.click("Set it aside")
+    expect leas.texts(css("aside .badge")) == ["Set aside"] and leas.count(css("aside button")) == 0
+    leas.close()
+    if each(true, false) {
+      kill()
+      start([])
+    }
+
+    two_gaps = "Still uncovered: 2 of the 4 combinations."
+    anns = ann.open()
+    expect anns.texts(css(".plan-status :is(h2, p)")) == ["Not complete", two_gaps]
+    expect anns.texts(css(".cell")) == ["gap", "2 Ann ✓", "gap", "2 Ann ✓"]
+    anns.click("Cases")
+    expect anns.texts(css("tbody tr"))
+      == ["Case 1 abelian By Lemma 3. Bo 2 0 Set aside", "Case 2 not abelian Ann 2 2 Proved"]
+    anns.click("Case 1")
+    expect anns.texts(css("aside :is(.badge, .assumptions, .math)"))
+      == ["Set aside", "abelian", "By Lemma 3.", "Lemma 3 is false."]
+    expect anns.has_text(css("aside"), "Bo") and anns.count(css("aside button, .narrowings")) == 0
+    anns.click("Outline")
+    expect anns.texts(css(".step")) == ["Case 2 (not abelian). Proved by Ann."]
+    anns.click("History")
+    expect anns.texts(css(".history p")).first()
+      == "Lea set Case 1 aside, uncovering 2 combinations: “Lemma 3 is false.”"
+    anns.visit("/")
+    expect anns.texts(css(".plan-card :is(p, .badge)")) == [two_gaps, "Not complete"]
+  })
+}
+
+test "only the lead is offered it, and only for a former member's proved case" {
+  play(() => {
+    Lab { lea, ann, bo } = left_behind()
+    expect not ann.open("/cases/1").is_visible("Set aside")
+    expect not lea.open("/cases/2").is_visible("Set aside")
+    lea.admit(bo)
+    bo.add_case("TT")
+    expect not lea.open("/cases/1").is_visible("Set aside")
+    bo.leave()
+    expect not lea.open("/cases/3").is_visible("Set aside")
+  })
+}
+
+test "a blank reason is refused" {
+  play(() => {
+    lea = left_behind().lea
+    tab = lea.open("/cases/1")
+    tab.click("Set aside")
+    tab.type("Your reason", each("", " \n"))
+    tab.click("Continue")
+    expect not tab.is_visible("Set it aside") and tab.has_text(css("form"), "Give a reason")
+    expect lea.case(1).progress is :proved
+  })
+}
+
+test "the lead has to look again if a colleague withdraws before she confirms" {
+  play(() => {
+    Lab { lea, ann, bo: _ } = left_behind()
+    ann.add_case("TT")
+    tab = lea.open("/cases/1")
+    begin_setting_aside(tab)
+    expect tab.is_visible(
+      "That will uncover 1 combination (abelian, not simple). You can't undo it."
+    )
+    ann.withdraw_case(3)
+    wait(5s)
+    tab.click("Set it aside")
+    expect tab.has_text(css("form"), "would now uncover more than you were shown")
+    expect lea.case(1).progress is :proved
+
+    tab.click("Continue")
+    expect tab.is_visible("That will uncover 2 combinations (abelian). You can't undo it.")
+    tab.click("Set it aside")
+    expect lea.case(1).progress == :set_aside("Lemma 3 is false.")
+  })
+}
+
+test "the question goes if the owner is let in again before it's answered" {
+  play(() => {
+    Lab { lea, ann: _, bo } = left_behind()
+    tab = lea.open("/cases/1")
+    begin_setting_aside(tab)
+    lea.admit(bo)
+    expect becomes_true(5s, () => not tab.is_visible("Set it aside"))
+    expect lea.case(1).progress is :proved
   })
 }
 

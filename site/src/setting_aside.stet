@@ -1,0 +1,63 @@
+// The lead sets aside a former member's proved case, and the team sees why.
+import calls { Seen }
+import widgets/dialog
+import ../../share/blocks
+import ../../share/board { Board, Case }
+import ../../share/entries { Reason }
+import ../../share/narrowing
+import ../../share/patterns { Combination }
+import ../../share/plan { Terms }
+import ../../share/wording { combination_count, describe }
+import ../../src/cases
+import ./entry_views { Objection }
+import ./layout { LongField }
+import ./pattern_views { Assumptions }
+import ./what_if { WhatIf }
+
+pub view SetAsideForm(board: Board, terms: Seen<Terms>, seen: Seen<Case>, case: Case) {
+  var is_objecting = false
+
+  // The plan may change while the question is open, so this sends just the gaps that it named.
+  fn set_aside(objection: Reason) {
+    uncovered = narrowing.uncovered_by(board, case.number, none)
+    if await dialog.confirm(
+      "Set Case {case.number} aside?",
+      detail: "That will uncover {in_words(board, uncovered)}. You can't undo it.",
+      accept: "Set it aside",
+      is_destructive: true,
+    ) {
+      await Server.cases.set_aside(board.id, terms, seen, uncovered, objection)
+    }
+  }
+
+  if @is_objecting {
+    <form on.submit={await set_aside(form)}>
+      <LongField label="Your reason" name="objection" autofocus/>
+      <footer>
+        <button type="button" on.click={@is_objecting = false}>"Cancel"</button>
+        <button class="danger">"Continue"</button>
+      </footer>
+    </form>
+  } else {
+    <p class="muted">
+      "{case.owner.name} has left the team. If this proof is wrong, you can stop it from counting."
+    </p>
+    <div class="row"><button on.click={@is_objecting = true}>"Set aside"</button></div>
+  }
+}
+
+// As in "3 combinations (abelian; not abelian, simple)".
+fn in_words(board: Board, uncovered: [Combination]) -> Text {
+  if uncovered.is_empty() { return "nothing" }
+  gaps = blocks.merge(board.properties, uncovered).map(it => describe(board.properties, it))
+  "{combination_count(uncovered.size)} ({gaps.join("; ")})"
+}
+
+pub view SetAsideCase(board: Board, case: Case, objection: Str) {
+  <WhatIf board={board} case={case} trial={case.scope.pattern}>
+    <p><Assumptions properties={board.properties} pattern={case.scope.pattern}/></p>
+    if not case.scope.note.is_blank() { <p class="math">{case.scope.note}</p> }
+    <Objection text={objection}/>
+    <small class="muted">"The lead set this proof aside, so the case covers nothing."</small>
+  </WhatIf>
+}
