@@ -114,6 +114,7 @@ fn every_write(sender: TestClient, member: Colleague, person_id: Str) -> List<Ca
     sender.new_call(member.proving(1)),
     sender.new_call(member.withdrawing(1)),
     sender.new_call(member.setting_aside(1)),
+    sender.new_call(member.taking_up(1)),
     sender.new_call(member.arguing("FFF")),
     sender.new_call(member.rearguing(1, "FF-")),
     sender.new_call(member.accepting(1)),
@@ -189,6 +190,7 @@ fn use_every_route(lead: Colleague, researcher: Colleague, name: Str) {
   researcher.leave()
   lead.set_aside(1)
   lead.admit(researcher)
+  researcher.take_up(1)
 
   for _ in 1..=4 { researcher.add_impossibility("FF", "{name}'s reason") }
   researcher.revise_impossibility(1, "F", "{name}'s better reason")

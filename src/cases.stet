@@ -155,6 +155,30 @@ export mutation set_aside(
   history.record(edit db, edit tx, plan_id, deed)
 }
 
+// The theorem may have been reworded since the case was set aside, so this takes the terms.
+export mutation take_up(
+  user: User,
+  edit db: State,
+  edit tx: Tx,
+  plan_id: Text,
+  terms: Seen<Terms>,
+  seen: Seen<board.Case>,
+) {
+  claim if succeeds { plans.saw_current_terms(old db, plan_id, terms) }
+  claim if succeeds {
+    db.saved_case(plan_id, seen.value.number) == Case { owner_id: user.id, scope: seen.value.scope }
+  }
+
+  member = access.member(db, user, plan_id)
+  number = seen.value.number
+  saved = member.own_case(db, number)
+  seen.check_unchanged(boards.shown_case(db, member, number, saved))
+  plans.check_terms(member.plan(db), terms, saved.scope.pattern)
+  if saved.objection is none { fail calls.invalid("This case hasn't been set aside.") }
+  db.put_case(plan_id, number, Case { ..saved, is_proved: false, objection: none })
+  history.record(edit db, edit tx, plan_id, "took Case {number} up again")
+}
+
 fn check_not_set_aside(saved: Case) {
   if saved.objection is not none {
     fail calls.invalid("This case has been set aside. Take it up again before you change it.")

@@ -127,6 +127,10 @@ pub fn Colleague.setting_aside(self, number: Int) -> ExportCall<()> {
   Server.cases.set_aside(@plan_id, Seen.of(shown.terms()), seen, warned_of, "Lemma 3 is false.")
 }
 
+pub fn Colleague.taking_up(self, number: Int) -> ExportCall<()> {
+  Server.cases.take_up(@plan_id, Seen.of(@board().terms()), Seen.of(@case(number)))
+}
+
 pub fn Colleague.add_case(self, letters: Str, note: Str = "") {
   _ = @client.send(@claiming(letters, note))
 }
@@ -138,6 +142,7 @@ pub fn Colleague.revise_case(self, number: Int, letters: Str) {
 pub fn Colleague.prove_case(self, number: Int) { @client.send(@proving(number)) }
 pub fn Colleague.withdraw_case(self, number: Int) { @client.send(@withdrawing(number)) }
 pub fn Colleague.set_aside(self, number: Int) { @client.send(@setting_aside(number)) }
+pub fn Colleague.take_up(self, number: Int) { @client.send(@taking_up(number)) }
 
 // ## Impossibilities
 

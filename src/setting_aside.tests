@@ -100,6 +100,39 @@ test "a case stays set aside when its owner rejoins, and they can't edit it or c
   })
 }
 
+test "only its owner takes a case up again, once they're back, and only if it's set aside" {
+  play(() => {
+    Lab { lea, ann, bo } = left_behind()
+    lea.set_aside(1)
+    expect_refusal(lea, bo, lea.taking_up(1), "You aren't on this plan's team.")
+    lea.admit(bo)
+    for other in [lea, ann] {
+      expect_refusal(lea, other, other.taking_up(1), "Only its owner can alter a case.")
+    }
+
+    expect_refusal(lea, ann, ann.taking_up(2), "This case hasn't been set aside.")
+  })
+}
+
+test "a screen from before a case was set aside or taken up doesn't bring back its proved mark" {
+  play(() => {
+    Lab { lea, ann: _, bo } = left_behind()
+    lea.admit(bo)
+    marking = bo.proving(1)
+    bo.leave()
+    lea.set_aside(1)
+    lea.admit(bo)
+    expect_refusal(lea, bo, marking, "changed")
+    taking_up = bo.taking_up(1)
+    bo.take_up(1)
+    expect_refusal(lea, bo, marking, "changed")
+
+    // Nor does it take away the new one.
+    bo.prove_case(1)
+    expect_refusal(lea, bo, taking_up, "changed")
+  })
+}
+
 test "if the lead and a colleague each count on the other's case at once, only one goes ahead" {
   play(() => {
     simulate(only: [], () => {

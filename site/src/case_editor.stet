@@ -58,7 +58,7 @@ pub view CaseEditor(board: Board, terms: Seen<Terms>, case: Case) {
   </WhatIf>
 }
 
-view CaseButtons(board: Board, terms: Seen<Terms>, case: Case, ...div) {
+pub view CaseButtons(board: Board, terms: Seen<Terms>, case: Case, ...div) {
   live decision = calls.deciding_on(case)
   live is_proved = case.progress is :proved
 
@@ -78,12 +78,21 @@ view CaseButtons(board: Board, terms: Seen<Terms>, case: Case, ...div) {
 
   <div class="row" ...>
     <button class="ghost" on.click={await withdraw()}>"Withdraw"</button>
-    <button
-      class="end"
-      class.primary={not @is_proved}
-      on.click={await Server.cases.set_proved(board.id, terms, @decision.seen, not @is_proved)}
-    >
-      if @is_proved { "Mark as not proved" } else { "Mark as proved" }
-    </button>
+    if case.progress is :set_aside(_) {
+      <button
+        class="primary end"
+        on.click={await Server.cases.take_up(board.id, terms, @decision.seen)}
+      >
+        "Take it up again"
+      </button>
+    } else {
+      <button
+        class="end"
+        class.primary={not @is_proved}
+        on.click={await Server.cases.set_proved(board.id, terms, @decision.seen, not @is_proved)}
+      >
+        if @is_proved { "Mark as not proved" } else { "Mark as proved" }
+      </button>
+    }
   </div>
 }

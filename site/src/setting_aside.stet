@@ -9,6 +9,7 @@ import ../../share/patterns { Combination }
 import ../../share/plan { Terms }
 import ../../share/wording { combination_count, describe }
 import ../../src/cases
+import ./case_editor { CaseButtons }
 import ./entry_views { Objection }
 import ./layout { LongField }
 import ./pattern_views { Assumptions }
@@ -53,11 +54,14 @@ fn in_words(board: Board, uncovered: [Combination]) -> Text {
   "{combination_count(uncovered.size)} ({gaps.join("; ")})"
 }
 
-pub view SetAsideCase(board: Board, case: Case, objection: Str) {
+pub view SetAsideCase(board: Board, terms: Seen<Terms>, case: Case, objection: Str) {
   <WhatIf board={board} case={case} trial={case.scope.pattern}>
     <p><Assumptions properties={board.properties} pattern={case.scope.pattern}/></p>
     if not case.scope.note.is_blank() { <p class="math">{case.scope.note}</p> }
     <Objection text={objection}/>
-    <small class="muted">"The lead set this proof aside, so the case covers nothing."</small>
+    <small class="muted">
+      "The lead set this proof aside, so the case covers nothing. Only its owner can take it up again, and it would then be unproved."
+    </small>
+    if case.is_mine { <CaseButtons board={board} terms={terms} case={case}/> }
   </WhatIf>
 }

@@ -143,6 +143,18 @@ test "a case isn't set aside at the first try if its owner has been back and nar
   })
 }
 
+test "taking a case up again is stopped by a new theorem, but not by a new title" {
+  play(() => {
+    (people, theorem) = (left_behind(), each("G is solvable.", "G is cyclic."))
+    people.lea.set_aside(1)
+    people.lea.admit(people.bo)
+    people.ann.withdraw_case(2)
+    errand = Errand { screen: "/cases/1", steps: ["Take it up again"] }
+    expect is_saved_after(people.bo, errand, () => people.lea.set_heading("Burnside", theorem))
+      == (theorem == "G is solvable.")
+  })
+}
+
 test "someone's own change on the screen doesn't stop their next" {
   play(() => {
     lea = lead_of()

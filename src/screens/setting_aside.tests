@@ -118,6 +118,43 @@ test "the question goes if the owner is let in again before it's answered" {
   })
 }
 
+test "an owner who rejoins takes the case up again, and has to prove it afresh" {
+  play(() => {
+    Lab { lea, ann, bo } = left_behind()
+    lea.set_aside(1)
+    lea.admit(bo)
+    (grid, team, bos) = (ann.open(), ann.open("/team"), bo.open("/cases/1"))
+    expect grid.texts(css(".plan-status h2")) == ["Not complete"]
+    expect team.texts(css(".team li:last-child small")) == ["1 case, 0 proved"]
+    expect bos.texts(css("aside button")) == ["Withdraw", "Take it up again"]
+    for other in [lea, ann] {
+      expect other.open("/cases/1").count(css("aside button")) == 0
+    }
+
+    bos.click("Take it up again")
+    expect bos.texts(css("aside .badge")) == ["In progress"]
+    wait(5s)
+    expect grid.texts(css(".plan-status :is(h2, p)"))
+      == ["Complete", "Everything is covered, with 2 combinations still to prove."]
+    expect lea.deeds().last() == "Bo took Case 1 up again"
+
+    bos.click("Mark as proved")
+    wait(5s)
+    expect grid.texts(css(".plan-status h2")) == ["Complete and proved"]
+  })
+}
+
+test "an owner who rejoins can withdraw the case instead" {
+  play(() => {
+    Lab { lea, ann: _, bo } = left_behind()
+    lea.set_aside(1)
+    lea.admit(bo)
+    tab = bo.open("/cases/1")
+    for button in ["Withdraw", "Withdraw it"] { tab.click(button) }
+    expect lea.board().cases.map(it => it.number) == [2]
+  })
+}
+
 type Leftover = unproved_case | proved_case | pending_impossibility | accepted_impossibility
 
 test "whatever a colleague leaves behind, the lead can uncover it and correct the theorem" {
