@@ -79,8 +79,9 @@ pub view CaseButtons(board: Board, terms: Seen<Terms>, case: Case, ...div) {
   <div class="row" ...>
     <button class="ghost" on.click={await withdraw()}>"Withdraw"</button>
     if case.progress is :set_aside(_) {
+      // Not at the end, where a double click could land on "Mark as proved".
       <button
-        class="primary end"
+        class="primary"
         on.click={await Server.cases.take_up(board.id, terms, @decision.seen)}
       >
         "Take it up again"
