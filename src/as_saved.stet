@@ -1,10 +1,10 @@
 // What it means for a Board to show a plan as it's saved. Only claims use this, and it calls none
 // of the code that builds a Board, so that one slip can't change both.
-import ../share/board { Board }
+import ../share/board { Board, Progress }
 import ../share/coverage
 import ../share/patterns { Combination }
 import ../share/status { status_of }
-import ./state { State }
+import ./state { Case, State }
 
 pub spec fn is_as_saved(db: State, board: Board) -> Bool {
   shows_plan(db, board)
@@ -43,13 +43,16 @@ pub spec fn shows_cases(db: State, board: Board) -> Bool {
       and case.scope == saved.scope
       and case.owner.id == saved.owner_id
       and case.is_mine == (board.me.id == saved.owner_id)
-      and (case.progress is :set_aside(_)) == (saved.objection is not none)
-      and match case.progress {
-        :set_aside(reason) => saved.objection == reason
-        :proved => saved.is_proved
-        :working => not saved.is_proved and db.is_on_team(board.id, saved.owner_id)
-        :abandoned => not saved.is_proved and not db.is_on_team(board.id, saved.owner_id)
-      }
+      and shows_progress(saved, db.is_on_team(board.id, saved.owner_id), case.progress)
+  }
+}
+
+pub spec fn shows_progress(saved: Case, is_owner_on_team: Bool, progress: Progress) -> Bool {
+  match progress {
+    :set_aside(reason) => saved.objection == reason
+    :proved => saved.objection is none and saved.is_proved
+    :working => saved.objection is none and not saved.is_proved and is_owner_on_team
+    :abandoned => saved.objection is none and not saved.is_proved and not is_owner_on_team
   }
 }
 

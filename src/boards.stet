@@ -63,6 +63,8 @@ pub fn shown_case(db: State, member: Member, number: Int, saved: state.Case) -> 
 }
 
 fn progress(saved: state.Case, is_owner_on_team: Bool) -> Progress {
+  claim as_saved.shows_progress(saved, is_owner_on_team, result)
+
   if saved.objection is some(reason) { return :set_aside(reason) }
   if saved.is_proved { return :proved }
   if is_owner_on_team { :working } else { :abandoned }

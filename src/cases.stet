@@ -7,7 +7,7 @@ import ../share/narrowing
 import ../share/patterns { Combination, Pattern }
 import ../share/plan { Terms, marks_only }
 import ../share/wording { combination_count, describe }
-import ./access
+import ./access { Member }
 import ./boards
 import ./history
 import ./plans
@@ -57,12 +57,16 @@ export mutation revise(
   claim if succeeds {
     (old db).saved_case(plan_id, number) is some(previous)
       and result == change.over(previous.scope)
-      and db.saved_case(plan_id, number)?.scope == result
+      and db.saved_case(plan_id, number) == Case {
+        owner_id: user.id,
+        scope: result,
+        is_proved: previous.is_proved and not result.pattern.widens(previous.scope.pattern),
+      }
+      and db.cases.differs_only_at((old db).cases, (plan_id, number))
   }
 
   member = access.member(db, user, plan_id)
-  saved = member.own_case(db, number)
-  check_not_set_aside(saved)
+  saved = case_to_change(db, member, number)
   scope = change.over(saved.scope)
   if scope == saved.scope { return scope }
 
@@ -93,10 +97,9 @@ export mutation set_proved(
 
   member = access.member(db, user, plan_id)
   number = seen.value.number
-  saved = member.own_case(db, number)
+  saved = case_to_change(db, member, number)
   seen.check_unchanged(boards.shown_case(db, member, number, saved))
   plans.check_terms(member.plan(db), terms, saved.scope.pattern)
-  check_not_set_aside(saved)
   if is_proved == saved.is_proved { return }
   db.put_case(plan_id, number, Case { ..saved, is_proved })
   mark = if is_proved { "proved" } else { "not proved" }
@@ -179,10 +182,13 @@ export mutation take_up(
   history.record(edit db, edit tx, plan_id, "took Case {number} up again")
 }
 
-fn check_not_set_aside(saved: Case) {
+fn case_to_change(db: State, member: Member, number: Int) -> Case {
+  saved = member.own_case(db, number)
   if saved.objection is not none {
     fail calls.invalid("This case has been set aside. Take it up again before you change it.")
   }
+
+  saved
 }
 
 fn with_scope(saved: Case, scope: Scope) -> Case {

@@ -122,7 +122,7 @@ test "a screen from before a case was set aside or taken up doesn't bring back i
     bo.leave()
     lea.set_aside(1)
     lea.admit(bo)
-    expect_refusal(lea, bo, marking, "changed")
+    expect_refusal(lea, bo, marking, "This case has been set aside.")
     taking_up = bo.taking_up(1)
     bo.take_up(1)
     expect_refusal(lea, bo, marking, "changed")

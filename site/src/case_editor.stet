@@ -49,12 +49,7 @@ pub view CaseEditor(board: Board, terms: Seen<Terms>, case: Case) {
 
     // With unsaved changes on show, it wouldn't be plain which version was being marked as proved.
     // They're only hidden, since an `if` would make them forget which version was first shown.
-    <CaseButtons
-      board={board}
-      terms={terms}
-      case={case}
-      hidden={@draft.value() != case.scope}
-    />
+    <CaseButtons board={board} terms={terms} case={case} hidden={@draft.value() != case.scope}/>
   </WhatIf>
 }
 

@@ -16,9 +16,19 @@ view CaseScreen(plan_id: Text, number: Int) at "/plans/{plan_id}/cases/{number}"
 
   <title>"Case {number} · {@board.heading.title}"</title>
   match @board.cases.first_where(it => it.number == number) {
-    some(case) if case.progress is :set_aside(objection) =>
-      <SetAsideCase board={@board} terms={@terms.seen} case={case} objection={objection} key={number}/>
-    some(case) if case.is_mine => <CaseEditor board={@board} terms={@terms.seen} case={case} key={number}/>
+    some(case) if case.progress is :set_aside(objection) => <SetAsideCase
+      board={@board}
+      terms={@terms.seen}
+      case={case}
+      objection={objection}
+      key={number}
+    />
+    some(case) if case.is_mine => <CaseEditor
+      board={@board}
+      terms={@terms.seen}
+      case={case}
+      key={number}
+    />
     some(case) => <ColleaguesCase board={@board} terms={@terms.seen} case={case} key={number}/>
     none => <Missing name="Case {number}" plan_id={plan_id}/>
   }
