@@ -7,12 +7,15 @@ import subprocess
 import time
 import urllib.request
 
-browser = urllib.request.build_opener(
-    urllib.request.ProxyHandler({}), urllib.request.HTTPCookieProcessor()
+lea, bo = (
+    urllib.request.build_opener(
+        urllib.request.ProxyHandler({}), urllib.request.HTTPCookieProcessor()
+    )
+    for _ in range(2)
 )
 
 
-def call(export, **arguments):
+def call(export, browser=lea, **arguments):
     request = urllib.request.Request(
         f"{os.environ['URL']}/_calls/{export}",
         json.dumps(arguments).encode(),
@@ -38,38 +41,56 @@ def serve(scene, **settings):
             [os.environ["PROGRAM"]], env=os.environ | settings, stdout=log, stderr=log
         )
     try:
-        eventually(lambda: browser.open(f"{os.environ['URL']}/healthz", timeout=5))
+        eventually(lambda: lea.open(f"{os.environ['URL']}/healthz", timeout=5))
         return scene()
     finally:
         server.kill()
         server.wait()
 
 
-def join():
-    account = {"name": "Lea", "email": "lea@example.com", "password": "a-long-password"}
-    call("account/join", **account, code=None)
-    mailed = eventually(lambda: re.search(r"mail: +(\w+-\w+-\w+)", open("server.log").read()))
-    call("account/join", **account, code=mailed[1])
+def mailed_codes():
+    return re.findall(r"mail: +(\w+-\w+-\w+)", open("server.log").read())
+
+
+def join(browser, name):
+    account = {"name": name, "email": f"{name}@example.com", "password": "a-long-password"}
+    earlier = len(mailed_codes())
+    call("account/join", browser, **account, code=None)
+    code = eventually(lambda: mailed_codes()[earlier:])[0]
+    call("account/join", browser, **account, code=code)
 
 
 def fill_plan():
-    join()
+    join(lea, "lea")
+    join(bo, "bo")
     theorem = "𝔊" * 2000
     plan_id = call("plans/start", heading={"title": "𝔊" * 120, "theorem": theorem})
     for letter in "abcdef":
         meaning = {"name": letter * 20, "definition": "𝔊" * 500}
         call("properties/add", plan_id=plan_id, meaning=meaning)
 
+    call("teams/ask_to_join", bo, plan_id=plan_id)
+    bo_id = call("teams/applicants", plan_id=plan_id)[0]["id"]
+    call("teams/let_in", plan_id=plan_id, person_id=bo_id)
     terms = {"theorem": theorem, "properties": call("boards/one", plan_id=plan_id)["properties"]}
     for cell in range(64):
         pattern = {"marks": ["yes" if cell >> slot & 1 else "no" for slot in range(6)]}
         scope = {"pattern": pattern, "note": "𝔊" * 2000}
         argument = {"pattern": pattern, "reason": "𝔊" * 2000}
-        call("cases/add", plan_id=plan_id, terms=terms, scope=scope)
+        call("cases/add", bo, plan_id=plan_id, terms=terms, scope=scope)
         call("impossibilities/add", plan_id=plan_id, terms=terms, argument=argument)
+
+    # Bo proves his cases and leaves, and Lea sets each of them aside.
+    for case in call("boards/one", bo, plan_id=plan_id)["cases"]:
+        call("cases/set_proved", bo, plan_id=plan_id, terms=terms, seen=case, is_proved=True)
+    call("teams/remove", bo, plan_id=plan_id, person_id=bo_id)
+    for cell, case in enumerate(call("boards/one", plan_id=plan_id)["cases"]):
+        verdict = {"seen": case, "warned_of": [cell], "objection": "𝔊" * 2000}
+        call("cases/set_aside", plan_id=plan_id, terms=terms, **verdict)
     return call("boards/one", plan_id=plan_id)
 
 
 board = serve(fill_plan, SMTP="log")
 assert len(board["cases"]) == len(board["impossibilities"]) == 64
+assert all(case["progress"] == {"set_aside": "𝔊" * 2000} for case in board["cases"])
 assert serve(lambda: call("boards/mine")) == [board]
