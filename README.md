@@ -1,6 +1,6 @@
 # Dividing Up the Cases
 
-A web app for planning a joint proof. A plan's lead names up to six yes-or-no properties. Researchers claim cases by marking each property as true, false or either, or record that some combinations are impossible, for the lead to accept. A grid shows which combinations nobody has taken and which two colleagues both have, and each case reports what narrowing it would uncover. A plan also has a history, and an outline of the proof to print.
+A web app for planning a joint proof. A plan's lead names up to six yes-or-no properties. Researchers claim cases by marking each property as true, false or either, or record that some combinations are impossible, for the lead to accept. A grid shows which combinations nobody has taken and which two colleagues both have, and each case reports what narrowing it would uncover. If a colleague leaves a wrong proof behind, the lead can set it aside. A plan also has a history, and an outline of the proof to print.
 
     stet run --watch    # serves it at http://127.0.0.1:8081, and needs Node 22.15 or later
     stet prove
@@ -14,32 +14,38 @@ NOTES.md has the rules. To read the code, begin with share/coverage.stet, which 
 
 **Saved data** (src/rules.stet). No call to the server can break these, and they're also checked on every save.
 - Only its owner can claim, alter or withdraw a case. The lead can still remove its owner from the team, and an unproved case then covers nothing.
+- Only the lead can set a case aside, and only a proved one whose owner is off the team. That leaves its owner, marks, note and proved mark alone.
+- A case that's set aside stays just as it is, until its owner withdraws it or takes it up again unproved.
 - A case that takes in any new combination loses its proved mark.
 - Only the lead can accept or reject an impossibility. Only its author can edit or withdraw one, and an edit takes away its verdict.
-- Only the lead can change the plan, and never a property that's in use, or a theorem under which something is proved or accepted.
+- Only the lead can change the plan, and never a property that's in use, or a theorem under which something is proved or accepted. A case that's set aside doesn't count as proved.
 - A plan's properties start out with different names and slots, and stay that way. There are only six slots. Two names may still look alike.
 - Cases and impossibilities only mark properties that their plan has.
 - A withdrawn case's or impossibility's number is never used again.
-- Only the lead can let someone in, who has to have asked, or remove someone else, or hand on the lead.
+- Only the lead can let someone in, who has to have asked, or remove someone else, or hand on the lead. The lead is never handed to a disabled account.
 - The history is never rewritten. A new entry has its writer's name and the present time, and its writer is on that plan's team, or is just leaving it.
+
+It's also proved, though not checked on a save, that a call which leaves a plan as it was adds nothing to its history.
 
 These are about changes. Of rows that another release saved, a start only checks that no number is past its plan's count.
 
 **From the saved rows to the banner** (src/as_saved.stet).
-- Everyone on a team is sent its plan as it's saved: the title, theorem, properties and team, and each case and impossibility once. A case is sent as abandoned exactly when it's unproved and its owner isn't on the team. The cards are sent the same, for all of a person's plans and no others.
-- What's sent gives "Complete and proved" exactly when the saved proved cases and accepted impossibilities cover every combination. Failing that, it gives "Complete" exactly when the team's unproved cases cover the rest, and otherwise "Not complete".
+- Everyone on a team is sent its plan as it's saved: the title, theorem, properties and team, and each case and impossibility once. A case is sent as set aside, with its reason, exactly when it's saved so. Any other is sent as abandoned exactly when it's unproved and its owner isn't on the team. The cards are sent the same, for all of a person's plans and no others.
+- What's sent gives "Complete and proved" exactly when the saved proved cases and accepted impossibilities cover every combination. Failing that, it gives "Complete" exactly when the team's unproved cases cover the rest, and otherwise "Not complete". A case that's set aside counts toward neither.
 - A complete plan's grid has no gap. An incomplete one's has some, as long as only its own properties are marked.
 - The gaps, the combinations that count as overlaps, and what any given narrowing would uncover are exactly right, with none missing and none extra.
+- The list of ways to narrow a case has both answers for each property that it leaves open, each with what it would uncover, and is no longer than that.
 
 This stops at the words and lists that the page is to draw.
 
 **Screens that are out of date.** These are proved of each of today's mutations, so a new one needs its own claims. They judge what the page sends. That it sends what its user saw is only tested.
-- Nobody can add or edit a case or an impossibility, mark a case or give a verdict, unless the theorem and properties that their page sent are the saved ones.
-- A proved mark goes on the very case that the page sent, and a verdict on the very argument.
+- Nobody can add or edit a case or an impossibility, mark a case, set one aside, take one up or give a verdict, unless the theorem and properties that their page sent are the saved ones.
+- A proved mark, a setting aside or a taking up goes on the very case that the page sent, and a verdict on the very argument.
+- An edit of a case, an impossibility, a property, or the title and theorem is either refused or saved whole, as it was sent.
 - A new case or impossibility is saved as it was written, if it's from someone on the team whose screen is up to date, and marks only the plan's properties.
 
 **Privacy** (src/privacy.stet and src/access.stet).
-- Asking for a plan, its history, its applicants or its link's page tells an outsider only that it exists, the lead's name, and whether they've asked to join. That includes the refusals, and a former member is an outsider.
+- Asking for a plan, its history, its applicants, who is on its team or its link's page tells an outsider only that it exists, the lead's name, and whether they've asked to join. That includes the refusals, and a former member is an outsider.
 - Only the lead is sent the list of people who are asking to join.
 - Only someone on its team is given the key that opens a plan's rows. The compiler checks that nothing else opens them, apart from the rules.
 
@@ -52,10 +58,12 @@ The proofs take Stet's store and libraries on trust, and say nothing of a call t
 
 ## What's only tested
 
-- All that the page draws, including the banner and the cards, the counts in their sentences, the grid's layout, the pairing of colleagues who overlap, the list of ways to narrow a case, and the words for a case or a gap.
+- All that the page draws, including the banner and the cards, the counts in their sentences, the grid's layout, the pairing of colleagues who overlap, the table of ways to narrow a case, what the outline leaves out, and the words for a case or a gap.
 - That a change which arrives while a screen is open stops the next press, and that what's written beside the grid stays until it's saved.
-- That a narrowing or a withdrawal is refused if it would uncover more than its owner was told.
-- That the server accepts the other requests that it should, that it saves an edit as it was sent, and the names and the order of what it sends.
+- That a narrowing, a withdrawal or a setting aside is refused if it would uncover more than the person was told.
+- That the lead can uncover whatever a former member left, and then correct the theorem.
+- Which members are shown as "Account disabled".
+- That the server accepts the other requests that it should, and the names and the order of what it sends.
 - That no other reply, and no refusal of a write, tells an outsider about a plan's title, theorem, properties, cases, impossibilities or applicants. The outsiders are a former lead, an applicant, an admin and a visitor. Nothing checks how long a reply takes.
 - Two people acting at once, lost replies, crashes and restarts.
 - That deeds get into the history at all, their wording, and accounts.
