@@ -41,7 +41,7 @@ This stops at the words and lists that the page is to draw.
 **Screens that are out of date.** These are proved of each of today's mutations, so a new one needs its own claims. They judge what the page sends. That it sends what its user saw is only tested.
 - Nobody can add or edit a case or an impossibility, mark a case, set one aside, take one up or give a verdict, unless the theorem and properties that their page sent are the saved ones.
 - A proved mark, a setting aside or a taking up goes on the very case that the page sent, and a verdict on the very argument.
-- An edit of a case, an impossibility, a property, or the title and theorem is either refused or saved whole, as it was sent.
+- An edit of a case, an impossibility, a property, or the title and theorem is either refused or saved whole, as it was sent (src/edits.stet).
 - A new case or impossibility is saved as it was written, if it's from someone on the team whose screen is up to date, and marks only the plan's properties.
 
 **Privacy** (src/privacy.stet and src/access.stet).

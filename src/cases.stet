@@ -50,21 +50,6 @@ export mutation revise(
   warned_of: List<Combination>,
   change: Edit<Scope>,
 ) -> Scope {
-  claim if succeeds {
-    identical(db, old db) or plans.saw_current_terms(old db, plan_id, terms)
-  }
-
-  claim if succeeds {
-    (old db).saved_case(plan_id, number) is some(previous)
-      and result == change.over(previous.scope)
-      and db.saved_case(plan_id, number) == Case {
-        owner_id: user.id,
-        scope: result,
-        is_proved: previous.is_proved and not result.pattern.widens(previous.scope.pattern),
-      }
-      and db.cases.differs_only_at((old db).cases, (plan_id, number))
-  }
-
   member = access.member(db, user, plan_id)
   saved = case_to_change(db, member, number)
   scope = change.over(saved.scope)

@@ -47,16 +47,6 @@ export mutation revise(
   terms: Seen<Terms>,
   change: Edit<Argument>,
 ) -> Argument {
-  claim if succeeds {
-    identical(db, old db) or plans.saw_current_terms(old db, plan_id, terms)
-  }
-
-  claim if succeeds {
-    (old db).saved_impossibility(plan_id, number) is some(previous)
-      and result == change.over(previous.argument)
-      and db.saved_impossibility(plan_id, number)?.argument == result
-  }
-
   member = access.member(db, user, plan_id)
   saved = member.own_impossibility(db, number)
   argument = change.over(saved.argument)

@@ -25,12 +25,6 @@ export mutation reword(
   plan_id: Text,
   change: Edit<Heading>,
 ) -> Heading {
-  claim if succeeds {
-    (old db).saved_plan(plan_id) is some(previous)
-      and result == change.over(previous.heading)
-      and db.saved_plan(plan_id)?.heading == result
-  }
-
   lead = access.lead(db, user, plan_id)
   saved = lead.plan(db)
   heading = change.over(saved.heading)

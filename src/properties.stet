@@ -29,12 +29,6 @@ export mutation reword(
   slot: Slot,
   change: Edit<Meaning>,
 ) -> Meaning {
-  claim if succeeds {
-    saved_meaning(old db, plan_id, slot) is some(before)
-      and result == change.over(before)
-      and saved_meaning(db, plan_id, slot) == result
-  }
-
   lead = access.lead(db, user, plan_id)
   var saved = lead.plan(db)
   at = position(saved, slot)
@@ -88,10 +82,6 @@ export mutation move(user: User, edit db: State, plan_id: Text, slot: Slot, befo
   prove every property in saved.properties { properties.has(property) }
   proof distinct.survives_reordering(saved.properties, properties)
   db.put_plan(plan_id, Plan { ..saved, properties })
-}
-
-spec fn saved_meaning(db: State, plan_id: Text, slot: Slot) -> Meaning? {
-  (try db.saved_plan(plan_id)).properties.first_where(it => it.slot == slot)?.meaning
 }
 
 fn position(saved: Plan, slot: Slot) -> Size {
