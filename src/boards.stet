@@ -37,6 +37,12 @@ pub fn board_for(db: State, member: Member) -> Board {
   claim as_saved.shows_impossibilities(db, result)
 
   (plan, team) = (member.plan(db), member.team(db))
+  cases = member.cases(db)
+  prove every entry in cases { db.saved_case(member.plan_id, entry.0) == entry.1 }
+  prove every i in 0..cases.size {
+    every j in 0..i { cases[j].0 != cases[i].0 }
+  }
+
   Board {
     id: member.plan_id,
     heading: plan.heading,
@@ -46,7 +52,7 @@ pub fn board_for(db: State, member: Member) -> Board {
     lead: person(db, team.lead_id),
     me: person(db, member.id),
     is_led_by_me: member.is_lead(db),
-    cases: member.cases(db).map(((number, saved)) => shown_case(db, member, number, saved)),
+    cases: cases.map(((number, saved)) => shown_case(db, member, number, saved)),
     impossibilities: member.impossibilities(db)
       .map(((number, saved)) => shown_impossibility(db, member, number, saved)),
   }
