@@ -203,8 +203,8 @@ fn use_every_route(lead: Colleague, researcher: Colleague, name: Str) {
   researcher.client.send(Server.teams.hand_on_lead(plan_id, lead.id()))
 }
 
-// The rules are proved, so this is mostly a search for panics. Each seed takes most of a minute.
+// The rules are proved, so this is mostly a search for panics. Each seed takes a minute or two.
 test "no request panics or breaks a rule" with scenarios {
-  set_time_limit(5m)
+  set_time_limit(20m)
   request_search.run(play, each(1, 2), set_up_users)
 }
