@@ -44,9 +44,9 @@ pub data Board {
 
 pub fn Board.terms(self) -> Terms { Terms { theorem: @heading.theorem, properties: @properties } }
 
-// Whether any case or impossibility marks this property as true or false.
+// Whether any case, citation or impossibility marks this property as true or false.
 pub fn Board.is_in_use(self, slot: Slot) -> Bool {
-  @cases.any(it => it.scope.pattern.mentions(slot))
+  @cases.any(it => it.scope.mentions(slot))
     or @impossibilities.any(it => it.argument.pattern.mentions(slot))
 }
 

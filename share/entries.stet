@@ -1,13 +1,51 @@
 // What researchers write down in a plan: cases, and impossibilities.
-import ./patterns { Pattern }
+import ./patterns { Pattern, Slot }
 
 pub type Note = Text where it.char_count() <= 2_000, "Keep the note to 2,000 characters."
 
 pub type Reason = Text
   where not it.is_blank() and it.char_count() <= 2_000, "Give a reason, in up to 2,000 characters."
 
-// What a case takes on.
-pub data Scope { pattern: Pattern, note: Note }
+// One of a plan's cases or impossibilities, by its number.
+pub type Entry = case(Int) | impossibility(Int)
+
+pub fn Entry.title(self) -> Text {
+  match self {
+    :case(number) => "Case {number}"
+    :impossibility(number) => "Impossibility {number}"
+  }
+}
+
+// `pattern` has the marks that the entry had when it was cited, or when that was last renewed.
+pub data Citation { entry: Entry, pattern: Pattern }
+
+pub const max_citations = 20
+
+pub type Citations = List<Citation>
+  where it.size <= max_citations and cites_each_once(it), "Cite up to 20 results, each once."
+
+fn cites_each_once(citations: [Citation]) -> Bool {
+  citations.all(one => citations.count(other => other.entry == one.entry) == 1)
+}
+
+// What a case takes on, and what it relies on.
+pub data Scope { pattern: Pattern, note: Note, citations: Citations = [] }
+
+// Whether the case marks this property as true or false, or one of its citations does.
+pub fn Scope.mentions(self, slot: Slot) -> Bool {
+  @pattern.mentions(slot) or @citations.any(it => it.pattern.mentions(slot))
+}
+
+// Whether this still cites all that `earlier` did. It doesn't once that's dropped, or renewed while
+// it's broken.
+pub fn Scope.keeps(self, earlier: Citation) -> Bool {
+  @citations.any(it => it.entry == earlier.entry and not earlier.pattern.widens(it.pattern))
+}
+
+// Whether a proof of `previous` would have to show more, or do with less, to be a proof of this.
+pub fn Scope.needs_new_proof(self, previous: Scope) -> Bool {
+  @pattern.widens(previous.pattern) or not previous.citations.all(it => @keeps(it))
+}
 
 // Why none of a pattern's combinations can occur.
 pub data Argument { pattern: Pattern, reason: Reason }

@@ -60,6 +60,12 @@ pub fn Pattern.widens(self, previous: Pattern) -> Bool {
   false
 }
 
+pub spec fn is_part_of(part: Pattern, whole: Pattern) -> Bool {
+  every combination: Combination {
+    if part.covers(combination) { whole.covers(combination) }
+  }
+}
+
 pub fn Pattern.marking(self, slot: Slot, mark: Mark) -> Pattern {
   var marks = @marks
   marks[slot] = mark

@@ -4,6 +4,8 @@ import calls
 import server/backend { User }
 import server/private_rows { Private, Reader }
 import server/store
+import ../share/entries { Entry }
+import ../share/patterns { Pattern }
 import ./state { Case, Event, Impossibility, Plan, State, Team }
 
 // Someone who is on a plan's team. Only this module can make one, and nothing else opens the plan's
@@ -103,6 +105,14 @@ pub fn Member.own_impossibility(self, db: State, number: Int) -> Impossibility {
   }
 
   entry
+}
+
+// The marks that an entry has now, or none if the plan has no such entry.
+pub fn Member.marks_of(self, db: State, entry: Entry) -> Pattern? {
+  match entry {
+    :case(number) => @open(try db.cases.get((@plan_id, number))).scope.pattern
+    :impossibility(number) => @open(try db.impossibilities.get((@plan_id, number))).argument.pattern
+  }
 }
 
 // The newest come first, each with its id.

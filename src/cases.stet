@@ -4,11 +4,12 @@ import server/backend { Tx, User }
 import ../share/board { Board }
 import ../share/entries { Reason, Scope }
 import ../share/narrowing
-import ../share/patterns { Combination, Pattern }
+import ../share/patterns { Combination, Pattern, is_part_of }
 import ../share/plan { Terms, marks_only }
 import ../share/wording { combination_count, describe }
 import ./access { Member }
 import ./boards
+import ./citing
 import ./history
 import ./plans
 import ./state { Case, State }
@@ -25,13 +26,15 @@ export mutation add(
   claim succeeds
     == ((old db).is_on_team(plan_id, user.id)
       and plans.saw_current_terms(old db, plan_id, terms)
-      and marks_only(scope.pattern, terms.value.properties))
+      and marks_only(scope.pattern, terms.value.properties)
+      and every citation in scope.citations { (old db).is_current(plan_id, citation) })
   claim if succeeds {
     db.saved_case(plan_id, result) == Case { owner_id: user.id, scope }
   }
 
   member = access.member(db, user, plan_id)
   plans.check_terms(member.plan(db), terms, scope.pattern)
+  citing.check_marks(db, member, [], scope.citations)
   number = db.next_case_number(plan_id)
   db.add_case(plan_id, number, Case { owner_id: user.id, scope })
   assumed = describe(terms.value.properties, scope.pattern)
@@ -56,6 +59,7 @@ export mutation revise(
   if scope == saved.scope { return scope }
 
   plans.check_terms(member.plan(db), terms, scope.pattern)
+  citing.check_marks(db, member, saved.scope.citations, scope.citations)
   current = boards.board_for(db, member)
   uncovered = check_warned(current, number, scope.pattern, warned_of)
   db.put_case(plan_id, number, with_scope(saved, scope))
@@ -177,17 +181,18 @@ fn case_to_change(db: State, member: Member, number: Int) -> Case {
 }
 
 fn with_scope(saved: Case, scope: Scope) -> Case {
-  // A proof of a case is also a proof of any part of it, and of nothing more.
-  claim result.is_proved
-    == (saved.is_proved and every combination: Combination {
-      if scope.pattern.covers(combination) { saved.scope.pattern.covers(combination) }
-    })
-
-  Case {
-    ..saved,
-    scope,
-    is_proved: saved.is_proved and not scope.pattern.widens(saved.scope.pattern),
+  // A proof of a case is also a proof of any part of it, and of nothing more. It may have used any
+  // part of what it cited.
+  spec cites_as_much = every earlier in saved.scope.citations {
+    any later in scope.citations {
+      later.entry == earlier.entry and is_part_of(earlier.pattern, later.pattern)
+    }
   }
+
+  claim result.is_proved
+    == (saved.is_proved and is_part_of(scope.pattern, saved.scope.pattern) and cites_as_much)
+
+  Case { ..saved, scope, is_proved: saved.is_proved and not scope.needs_new_proof(saved.scope) }
 }
 
 // Without this, two people could step back from an overlap at once, each leaving it to the other.

@@ -3,7 +3,7 @@ import calls { Edit, ExportCall, Seen }
 import test_tabs { BrowserTab }
 import server/scenarios { TestClient }
 import ../share/board { Board, Case, Impossibility }
-import ../share/entries { Argument, Scope }
+import ../share/entries { Argument, Citation, Entry, Scope }
 import ../share/narrowing
 import ../share/patterns { spelled }
 import ../share/plan { Heading, Meaning }
@@ -96,17 +96,24 @@ pub fn Colleague.case(self, number: Int) -> Case {
 }
 
 // A name that ends in "ing" gives the call that their page would make if it were drawn now.
-pub fn Colleague.claiming(self, letters: Str, note: Str = "") -> ExportCall<Int> {
-  Server.cases.add(@plan_id, Seen.of(@board().terms()), Scope { pattern: spelled(letters), note })
+pub fn Colleague.claiming(
+  self,
+  letters: Str,
+  note: Str = "",
+  cited: [Entry] = [],
+) -> ExportCall<Int> {
+  scope = Scope { pattern: spelled(letters), note, citations: cited.map(it => @citation_of(it)) }
+  Server.cases.add(@plan_id, Seen.of(@board().terms()), scope)
+}
+
+pub fn Colleague.editing(self, number: Int, scope: Scope) -> ExportCall<Scope> {
+  (shown, change) = (@board(), Edit.of(@case(number).scope, scope))
+  warned_of = narrowing.uncovered_by(shown, number, scope.pattern)
+  Server.cases.revise(@plan_id, number, Seen.of(shown.terms()), warned_of, change)
 }
 
 pub fn Colleague.revising(self, number: Int, letters: Str) -> ExportCall<Scope> {
-  (shown, seen, pattern) = (@board(), @case(number).scope, spelled(letters))
-  warned_of = narrowing.uncovered_by(shown, number, pattern)
-  Server.cases.revise(@plan_id, number, Seen.of(shown.terms()), warned_of, Edit.of(seen, Scope {
-    ..seen,
-    pattern,
-  }))
+  @editing(number, Scope { ..@case(number).scope, pattern: spelled(letters) })
 }
 
 pub fn Colleague.proving(self, number: Int, is_proved: Bool = true) -> ExportCall<()> {
@@ -131,8 +138,8 @@ pub fn Colleague.taking_up(self, number: Int) -> ExportCall<()> {
   Server.cases.take_up(@plan_id, Seen.of(@board().terms()), Seen.of(@case(number)))
 }
 
-pub fn Colleague.add_case(self, letters: Str, note: Str = "") {
-  _ = @client.send(@claiming(letters, note))
+pub fn Colleague.add_case(self, letters: Str, note: Str = "", cited: [Entry] = []) {
+  _ = @client.send(@claiming(letters, note, cited))
 }
 
 pub fn Colleague.revise_case(self, number: Int, letters: Str) {
@@ -196,6 +203,50 @@ pub fn Colleague.reject(self, number: Int, objection: Str = "Consider A5.") {
   @client.send(@rejecting(number, objection))
 }
 
+// ## Citations
+
+// An entry that isn't there is cited as if it had no marks.
+pub fn Colleague.citation_of(self, entry: Entry) -> Citation {
+  shown = @board()
+  marks = match entry {
+    :case(number) => shown.cases.first_where(it => it.number == number)?.scope.pattern
+    :impossibility(number) =>
+      shown.impossibilities.first_where(it => it.number == number)?.argument.pattern
+  }
+
+  Citation { entry, pattern: marks else spelled("") }
+}
+
+// This renews the citation if the case already has one of that entry.
+pub fn Colleague.citing(self, number: Int, entry: Entry) -> ExportCall<Scope> {
+  seen = @case(number).scope
+  citations = seen.citations.filter(it => it.entry != entry) + [@citation_of(entry)]
+  @editing(number, Scope { ..seen, citations })
+}
+
+pub fn Colleague.dropping(self, number: Int, entry: Entry) -> ExportCall<Scope> {
+  seen = @case(number).scope
+  @editing(number, Scope { ..seen, citations: seen.citations.filter(it => it.entry != entry) })
+}
+
+pub fn Colleague.cite(self, number: Int, entry: Entry) { _ = @client.send(@citing(number, entry)) }
+
+pub fn Colleague.drop(self, number: Int, entry: Entry) {
+  _ = @client.send(@dropping(number, entry))
+}
+
+// Sends a call that has to be refused, and checks that the plan and its history are as they were.
+pub fn expect_refusal<T: Copy + Owned>(
+  lea: Colleague,
+  sender: Colleague,
+  call: ExportCall<T>,
+  why: Str,
+) {
+  (shown, told) = (lea.board(), lea.deeds())
+  expect sender.client.send(call) fails e and e.message.contains(why)
+  expect lea.board() == shown and lea.deeds() == told
+}
+
 // ## A plan that's under way
 
 pub data Lab { lea: Colleague, ann: Colleague, bo: Colleague }
@@ -230,4 +281,25 @@ pub fn left_behind() -> Lab {
   ann.prove_case(2)
   bo.leave()
   Lab { lea, ann, bo }
+}
+
+// Ann's Case 1 (abelian) and Bo's Case 2 (simple) are in progress, and overlap. Lea's Case 3 (not
+// abelian, not simple) is proved.
+pub fn overlapping() -> Lab {
+  lea = lead_of(["abelian", "simple"])
+  (ann, bo) = (lea.let_in("Ann"), lea.let_in("Bo"))
+  ann.add_case("T-")
+  bo.add_case("-T")
+  lea.add_case("FF")
+  lea.prove_case(3)
+  Lab { lea, ann, bo }
+}
+
+// The same, once Case 2 cites Case 1 and both are proved.
+pub fn leaning() -> Lab {
+  people = overlapping()
+  people.bo.cite(2, :case(1))
+  people.bo.prove_case(2)
+  people.ann.prove_case(1)
+  people
 }

@@ -96,7 +96,7 @@ fn check_unused(db: State, lead: Member, property: Property) {
 
   if boards.board_for(db, lead).is_in_use(property.slot) {
     fail calls.invalid(
-      "“{property.meaning.name}” can't be changed while a case or an impossibility marks it."
+      "“{property.meaning.name}” can't be changed while a case, a citation or an impossibility marks it."
     )
   }
 }

@@ -65,6 +65,18 @@ pub State is saved_state.Stored {
       tx.keeps_rule("widening a case clears its proved mark", widening_clears_proved(before, after))
     proved require kept_proved_marks
 
+    kept_citations = tx.keeps_rule(
+      "a citation remembers the marks that its entry had",
+      citations_remember_marks(before, after),
+    )
+    proved require kept_citations
+
+    kept_reliance = tx.keeps_rule(
+      "citing less clears a case's proved mark",
+      citing_less_clears_proved(before, after),
+    )
+    proved require kept_reliance
+
     kept_author = tx.keeps_rule(
       "only its author can alter an impossibility",
       authors_alter_arguments(before, after, user_id),
@@ -194,6 +206,38 @@ fn widening_clears_proved(before: State, after: State) -> Bool {
   })
 }
 
+fn citations_remember_marks(before: State, after: State) -> Bool {
+  after.cases.all_changes(before.cases, (key, old_row, new_row) => {
+    opened(new_row else return true).scope.citations.all(citation => {
+      (old_row is some(row) and opened(row).scope.citations.has(citation))
+        or before.is_current(key.0, citation)
+    })
+  })
+}
+
+// Whether the plan has the cited entry, with just the marks that the citation remembers.
+pub fn State.is_current(self, plan_id: Str, citation: Citation) -> Bool {
+  match citation.entry {
+    :case(number) =>
+      @cases.get((plan_id, number)) is some(row) and opened(row).scope.pattern == citation.pattern
+    :impossibility(number) => @impossibilities.get((plan_id, number)) is some(row)
+      and opened(row).argument.pattern == citation.pattern
+  }
+}
+
+// A renewed citation has its entry's present marks, so it cites less just if it was broken.
+fn citing_less_clears_proved(before: State, after: State) -> Bool {
+  after.cases.all_changes(before.cases, (_, old_row, new_row) => {
+    (previous, case) = (opened(old_row else return true), opened(new_row else return true))
+    not case.is_proved or previous.scope.citations.all(earlier => {
+      case.scope.citations.any(later => {
+        later == earlier
+          or (later.entry == earlier.entry and not earlier.pattern.widens(later.pattern))
+      })
+    })
+  })
+}
+
 fn authors_alter_arguments(before: State, after: State, user_id: Str) -> Bool {
   after.impossibilities.all_changes(before.impossibilities, (key, old_row, new_row) => {
     (previous, next) = (old_row.map(row => opened(row)), new_row.map(row => opened(row)))
@@ -247,7 +291,7 @@ fn used_properties_stay(before: State, after: State) -> Bool {
 }
 
 pub fn State.is_in_use(self, plan_id: Str, slot: Slot) -> Bool {
-  @cases.all().under(plan_id).to_list().any(((_, row)) => opened(row).scope.pattern.mentions(slot))
+  @cases.all().under(plan_id).to_list().any(((_, row)) => opened(row).scope.mentions(slot))
     or @impossibilities.all()
       .under(plan_id)
       .to_list()

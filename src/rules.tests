@@ -1,6 +1,7 @@
 // These tests break each rule on purpose. The mutations never do, so nothing else would notice if
 // one were weakened.
 
+import ../share/entries { Entry }
 import ../share/patterns { spelled }
 import ../share/plan { Meaning }
 
@@ -202,6 +203,7 @@ test "setting a case aside alters nothing else of it" {
     Case { ..set_aside_case, is_proved: false },
     Case { ..set_aside_case, scope: Scope { ..proved_case.scope, pattern: spelled("TFT") } },
     Case { ..set_aside_case, scope: Scope { ..proved_case.scope, note: "Wrong." } },
+    Case { ..set_aside_case, scope: case_citing(:impossibility(1), "F-T").scope },
   )
   expect not is_allowed_on(
     sample_with(proved_case, false),
@@ -233,6 +235,41 @@ test "widening a case clears its proved mark" {
   expect is_allowed("ann", db => db.put_case("p", 1, case_of("ann", wider)))
   expect is_allowed("ann", db => db.put_case("p", 1, case_of("ann", "TFT", is_proved: true)))
   expect not is_allowed("ann", db => add_case(edit db, case_of("ann", "F", is_proved: true)))
+}
+
+// Ann's case, citing one entry with these marks.
+fn case_citing(entry: Entry, letters: Str, is_proved: Bool = false) -> Case {
+  var case = case_of("ann", "TF", is_proved)
+  case.scope.citations = [Citation { entry, pattern: spelled(letters) }]
+  case
+}
+
+test "a new citation has its entry's present marks, and an old one may stay as it is" {
+  entry: Entry = each(:case(1), :case(2), :impossibility(1), :impossibility(3))
+  letters = each("TF", "F-T", "FFT")
+  is_current =
+    (entry == :case(1) and letters == "TF") or (entry == :impossibility(1) and letters == "F-T")
+  expect is_allowed("ann", db => add_case(edit db, case_citing(entry, letters))) == is_current
+
+  var before = sample_state()
+  add_case(edit before, case_citing(entry, letters))
+  expect is_allowed_on(before, "ann", db => db.put_case("p", 3, case_citing(entry, letters, true)))
+}
+
+test "dropping a citation or renewing a broken one clears the proved mark" {
+  (letters, is_proved) = (each("FFT", "F--", "T-T"), each(true, false))
+  before = sample_with(case_citing(:impossibility(1), letters, true), has_ann: true)
+  renewed = case_citing(:impossibility(1), "F-T", is_proved)
+  expect is_allowed_on(before, "ann", db => db.put_case("p", 1, renewed))
+    == (not is_proved or letters == "FFT")
+  dropped = each(case_of("ann", "TF", is_proved), case_citing(:impossibility(2), "FF", is_proved))
+  expect is_allowed_on(before, "ann", db => db.put_case("p", 1, dropped)) != is_proved
+}
+
+test "a property that only a citation marks isn't removed" {
+  before = sample_with(case_citing(:case(2), "---T"), has_ann: true)
+  shortened = Plan { ..sample_plan, properties: sample_plan.properties[..3] }
+  expect not is_allowed_on(before, "lea", db => db.put_plan("p", shortened))
 }
 
 test "only the plan's own properties are marked" {

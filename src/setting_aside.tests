@@ -1,24 +1,11 @@
 // Each scene starts with Bo's proved Case 1, which he has left behind.
-import calls { ExportCall }
 import tasks
 import server/scenarios
 import ../share/coverage
-import ./lab { Colleague, Lab, left_behind }
+import ./lab { Lab, expect_refusal, left_behind }
 import ./main { play }
 
 with scenarios
-
-// Sends a call that has to be refused, and checks that the plan and its history are as they were.
-fn expect_refusal<T: Copy + Owned>(
-  lea: Colleague,
-  sender: Colleague,
-  call: ExportCall<T>,
-  why: Str,
-) {
-  (shown, told) = (lea.board(), lea.deeds())
-  expect sender.client.send(call) fails e and e.message.contains(why)
-  expect lea.board() == shown and lea.deeds() == told
-}
 
 test "only the lead sets a case aside, and only while its owner is off the team" {
   play(() => {

@@ -5,7 +5,7 @@ import server/members
 import server/private_rows { Private }
 import server/saved_state
 import server/store
-import ../share/entries { Argument, Reason, Scope, Verdict }
+import ../share/entries { Argument, Citation, Reason, Scope, Verdict }
 import ../share/patterns { Pattern, Slot, max_properties }
 import ../share/plan { Heading, Property, marks_only }
 import ./distinct { are_distinct }

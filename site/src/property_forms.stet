@@ -24,7 +24,7 @@ pub view PropertyRow(plan_id: Text, property: Property, is_in_use: Bool) {
     if is_in_use {
       <span
         class="badge"
-        data-tip="Changing it would alter the cases or impossibilities that mark it."
+        data-tip="Changing it would alter the cases, citations or impossibilities that mark it."
       >
         <Icon name={icons.lock}/>"In use"
       </span>
