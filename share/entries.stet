@@ -31,6 +31,11 @@ fn cites_each_once(citations: [Citation]) -> Bool {
 // What a case takes on, and what it relies on.
 pub data Scope { pattern: Pattern, note: Note, citations: Citations = [] }
 
+// The numbers of the cases that it cites.
+pub fn Scope.cited_cases(self) -> List<Int> {
+  @citations.filter_map(it => if it.entry is :case(number) { some(number) } else { none })
+}
+
 // Whether the case marks this property as true or false, or one of its citations does.
 pub fn Scope.mentions(self, slot: Slot) -> Bool {
   @pattern.mentions(slot) or @citations.any(it => it.pattern.mentions(slot))

@@ -40,3 +40,15 @@ pub fn describe(properties: [Property], pattern: Pattern) -> Text {
 }
 
 pub fn combination_count(count: Int) -> Text { count.with_noun("combination", "combinations") }
+
+// As in "a, b and c".
+pub fn listed(items: [Text]) -> Text {
+  if items.size < 2 { return items.join("") }
+  "{items[..items.size - 1].join(", ")} and {items[items.size - 1]}"
+}
+
+// As in "Case 2", or "Cases 1, 3 and 2".
+pub fn case_list(numbers: [Int]) -> Text {
+  noun = if numbers.size == 1 { "Case" } else { "Cases" }
+  "{noun} {listed(numbers.map(number => "{number}"))}"
+}

@@ -45,3 +45,6 @@ test "no two cases of a plan read alike, whatever its properties are called" {
 
   expect readings.size == 27
 }
+
+expect case_list([2]) == "Case 2" and case_list([2, 3]) == "Cases 2 and 3"
+expect case_list([1, 3, 2]) == "Cases 1, 3 and 2"

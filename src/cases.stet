@@ -60,6 +60,7 @@ export mutation revise(
 
   plans.check_terms(member.plan(db), terms, scope.pattern)
   citing.check_marks(db, member, saved.scope.citations, scope.citations)
+  citing.check_no_circle(db, member, number, scope)
   current = boards.board_for(db, member)
   uncovered = check_warned(current, number, scope.pattern, warned_of)
   db.put_case(plan_id, number, with_scope(saved, scope))

@@ -1,6 +1,8 @@
 // Which citations a case may be given.
 import calls
-import ../share/entries { Citation }
+import graph
+import ../share/entries { Citation, Scope }
+import ../share/wording { case_list }
 import ./access { Member }
 import ./state { State }
 
@@ -22,4 +24,31 @@ pub fn check_marks(db: State, member: Member, saved: [Citation], wanted: [Citati
       )
     }
   }
+}
+
+// Refuses citations by which the case with this number would rely on itself. A new case needs no
+// such check, since nothing can have cited it yet.
+pub fn check_no_circle(db: State, member: Member, number: Int, wanted: Scope) {
+  cited = wanted.cited_cases()
+  if cited.has(number) { fail calls.invalid("Case {number} can't cite itself.") }
+  relied_on = graph.reachable(cited, other => member.cases_cited_by(db, other))
+  if relied_on.has(number) {
+    links = relied_on.keys().map(other => (other, member.cases_cited_by(db, other)))
+    fail calls.invalid(
+      "That would close a circle of {case_list(shortest_circle(number, cited, links))}, each citing the next."
+    )
+  }
+}
+
+// The circle begins with `number`. `links` has each case that `cited` leads to, nearest first, with
+// the cases that it cites.
+fn shortest_circle(number: Int, cited: [Int], links: [(Int, List<Int>)]) -> List<Int> {
+  var way_back = List<Int>(), reached = number
+  while not cited.has(reached) {
+    reached = links.first_where(((_, targets)) => targets.has(reached))?.0
+      else panic("each case was reached from a nearer one")
+    way_back.push(reached)
+  }
+
+  [number] + way_back.reversed()
 }

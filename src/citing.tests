@@ -1,3 +1,4 @@
+import tasks
 import server/scenarios
 import ../share/entries { Citations, Scope }
 import ../share/patterns { spelled }
@@ -126,6 +127,73 @@ test "remembered marks fix a property until the citation is renewed" {
     bo.cite(2, :case(1))
     expect bo.case(2).progress is not :working
     lea.remove_property(0)
+  })
+}
+
+test "a citation that would close a circle is refused, naming the circle's cases" {
+  play(() => {
+    Lab { lea, ann, bo } = overlapping()
+    bo.cite(2, :case(1))
+    lea.cite(3, :case(2))
+    expect_refusal(lea, ann, ann.citing(1, :case(3)), "a circle of Cases 1, 3 and 2,")
+    expect_refusal(lea, ann, ann.citing(1, :case(2)), "a circle of Cases 1 and 2,")
+    expect_refusal(lea, ann, ann.citing(1, :case(1)), "Case 1 can't cite itself.")
+
+    // Two ways to the same case aren't a circle, and the refusal then takes the shorter.
+    lea.cite(3, :case(1))
+    expect_refusal(lea, ann, ann.citing(1, :case(3)), "a circle of Cases 1 and 3,")
+  })
+}
+
+type Link = abandoned | set_aside | broken | withdrawn
+
+test "every saved citation counts toward a circle, but a withdrawn case has none" {
+  play(() => {
+    Lab { lea, ann, bo } = overlapping()
+    bo.cite(2, :case(1))
+    lea.cite(3, :case(2))
+    link = Link.all[each(0..Link.all.size)]
+    match link {
+      :abandoned => bo.leave()
+      :set_aside => {
+        bo.prove_case(2)
+        bo.leave()
+        lea.set_aside(2)
+      }
+      :broken => ann.revise_case(1, "TT")
+      :withdrawn => bo.withdraw_case(2)
+    }
+
+    if link is :withdrawn {
+      ann.cite(1, :case(3))
+    } else {
+      expect_refusal(lea, ann, ann.citing(1, :case(3)), "a circle of Cases 1, 3 and 2,")
+    }
+  })
+}
+
+test "an impossibility isn't taken for the case that has its number" {
+  play(() => {
+    Lab { lea, ann, bo } = overlapping()
+    lea.add_impossibility("FT")
+    bo.cite(2, :impossibility(1))
+    ann.cite(1, :case(2))
+    ann.cite(1, :impossibility(1))
+  })
+}
+
+test "of two people who cite each other's cases at once, exactly one does" {
+  play(() => {
+    simulate(only: [], () => {
+      Lab { lea, ann, bo } = overlapping()
+      (anns, bos) = (ann.citing(1, :case(2)), bo.citing(2, :case(1)))
+      replies = tasks.map_index(2, i => {
+        if i == 0 { ann.client.post_call(anns) } else { bo.client.post_call(bos) }
+      })
+
+      expect replies.map(reply => reply.status()).sorted() == [200, 400]
+      expect lea.board().cases.sum(it => it.scope.citations.size) == 1
+    })
   })
 }
 

@@ -77,6 +77,8 @@ pub State is saved_state.Stored {
     )
     proved require kept_reliance
 
+    tx.guard_rule("no case relies on itself", closes_no_circle(before, after))
+
     kept_author = tx.keeps_rule(
       "only its author can alter an impossibility",
       authors_alter_arguments(before, after, user_id),
@@ -236,6 +238,18 @@ fn citing_less_clears_proved(before: State, after: State) -> Bool {
       })
     })
   })
+}
+
+// Any new circle has to pass through a case that has changed.
+fn closes_no_circle(before: State, after: State) -> Bool {
+  after.cases.all_changes(before.cases, (key, _, _) => {
+    cited = after.cases_cited_by(key.0, key.1)
+    not graph.reachable(cited, number => after.cases_cited_by(key.0, number)).has(key.1)
+  })
+}
+
+fn State.cases_cited_by(self, plan_id: Str, number: Int) -> List<Int> {
+  opened(@cases.get((plan_id, number)) else return []).scope.cited_cases()
 }
 
 fn authors_alter_arguments(before: State, after: State, user_id: Str) -> Bool {

@@ -266,6 +266,15 @@ test "dropping a citation or renewing a broken one clears the proved mark" {
   expect is_allowed_on(before, "ann", db => db.put_case("p", 1, dropped)) != is_proved
 }
 
+test "no case relies on itself, directly or through others" {
+  var before = sample_state()
+  for cited in [1, 3] { add_case(edit before, case_citing(:case(cited), "TF")) }
+  add_case(edit before, case_of("ann", "TF"))
+  cited = each(1, 3, 4, 5)
+  expect is_allowed_on(before, "ann", db => db.put_case("p", 1, case_citing(:case(cited), "TF")))
+    == (cited == 5)
+}
+
 test "a property that only a citation marks isn't removed" {
   before = sample_with(case_citing(:case(2), "---T"), has_ann: true)
   shortened = Plan { ..sample_plan, properties: sample_plan.properties[..3] }

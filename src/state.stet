@@ -1,6 +1,7 @@
 // What the server saves. rules.stet has the rules that every change has to follow.
 part rules
 
+import graph
 import server/members
 import server/private_rows { Private }
 import server/saved_state
