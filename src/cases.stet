@@ -6,10 +6,10 @@ import ../share/entries { Reason, Scope }
 import ../share/narrowing
 import ../share/patterns { Combination, Pattern, is_part_of }
 import ../share/plan { Terms, marks_only }
-import ../share/wording { combination_count, describe }
 import ./access { Member }
 import ./boards
 import ./citing
+import ./deeds { cost }
 import ./history
 import ./plans
 import ./state { Case, State }
@@ -37,8 +37,7 @@ export mutation add(
   citing.check_marks(db, member, [], scope.citations)
   number = db.next_case_number(plan_id)
   db.add_case(plan_id, number, Case { owner_id: user.id, scope })
-  assumed = describe(terms.value.properties, scope.pattern)
-  history.record(edit db, edit tx, plan_id, "claimed Case {number} ({assumed})")
+  history.record(edit db, edit tx, plan_id, deeds.claiming(terms.value.properties, number, scope))
   number
 }
 
@@ -64,8 +63,8 @@ export mutation revise(
   current = boards.board_for(db, member)
   uncovered = check_warned(current, number, scope.pattern, warned_of)
   db.put_case(plan_id, number, with_scope(saved, scope))
-  deed = describe_revision(current, number, saved, scope.pattern)
-  history.record(edit db, edit tx, plan_id, "{deed}{cost(uncovered)}")
+  deed = deeds.revising(current.properties, number, saved, scope, uncovered)
+  history.record(edit db, edit tx, plan_id, deed)
   scope
 }
 
@@ -210,19 +209,4 @@ fn check_warned(current: Board, number: Int, kept: Pattern?, warned_of: [Combina
   }
 
   uncovered.size
-}
-
-fn describe_revision(current: Board, number: Int, saved: Case, pattern: Pattern) -> Text {
-  if pattern == saved.scope.pattern { return "edited the note on Case {number}" }
-  change = "Case {number} (now {describe(current.properties, pattern)})"
-  if not pattern.widens(saved.scope.pattern) { return "narrowed {change}" }
-  if saved.is_proved {
-    "widened {change}, which cleared its proved mark"
-  } else {
-    "widened {change}"
-  }
-}
-
-fn cost(uncovered: Size) -> Text {
-  if uncovered == 0 { "" } else { ", uncovering {combination_count(uncovered)}" }
 }
