@@ -5,21 +5,34 @@ import ./plan { Heading, Property, Terms }
 
 pub data Person { key id: Text, name: Text }
 
-// A case is abandoned if its owner left the team before proving it. If they left after that, the
-// lead may set it aside.
-pub type Progress = working | proved | abandoned | set_aside(Reason)
+// A case that's marked proved is only conditional while any of its citations isn't in order. A case
+// is abandoned if its owner left the team before marking it. If they left after that, the lead may
+// set it aside.
+pub type Progress = working | conditional | proved | abandoned | set_aside(Reason)
 
 pub table Progress.label(self) -> Literal {
   :working      => "In progress"
+  :conditional  => "Conditional"
   :proved       => "Proved"
   :abandoned    => "Abandoned"
   :set_aside(_) => "Set aside"
 }
 
 // Whether such a case covers anything.
-pub fn Progress.counts(self) -> Bool { self is :working | :proved }
+pub fn Progress.counts(self) -> Bool { self is :working | :conditional | :proved }
+
+// Whether it has a proved mark that hasn't been set aside.
+pub fn Progress.is_marked(self) -> Bool { self is :conditional | :proved }
 
 pub data Case { key number: Int, owner: Person, scope: Scope, progress: Progress, is_mine: Bool }
+
+// What a decision on a case depends on. A mark is the same mark whether or not it's conditional, so
+// nothing that's done to a cited entry stops the decision.
+pub fn Case.by_itself(self) -> Case {
+  Case { ..self, progress: if @progress is :conditional { :proved } else { @progress } }
+}
+
+pub fn Case.is_mine_to_prove(self) -> Bool { @is_mine and @progress is :working | :conditional }
 
 pub data Impossibility {
   key number: Int,
@@ -51,10 +64,10 @@ pub fn Board.is_in_use(self, slot: Slot) -> Bool {
 }
 
 pub fn Board.may_set_aside(self, case: Case) -> Bool {
-  @is_led_by_me and case.progress is :proved and not @team.any(it => it.id == case.owner.id)
+  @is_led_by_me and case.progress.is_marked() and not @team.any(it => it.id == case.owner.id)
 }
 
-// Whether anything has been proved or accepted under the theorem as it's worded now.
+// Whether anything has been marked proved or accepted under the theorem as it's worded now.
 pub fn Board.has_results(self) -> Bool {
-  @cases.any(it => it.progress is :proved) or @impossibilities.any(it => it.verdict is :accepted)
+  @cases.any(it => it.progress.is_marked()) or @impossibilities.any(it => it.verdict is :accepted)
 }

@@ -1,4 +1,5 @@
 // Boards for the tests in this folder.
+import ./entries { Citation, Entry }
 import ./patterns { all_slots, spelled }
 import ./plan { Meaning }
 
@@ -29,6 +30,11 @@ fn person(name: Str) -> Person { Person { id: name, name } }
 pub fn case_of(number: Int, owner: Str, letters: Str, progress: Progress = :working) -> Case {
   scope = Scope { pattern: spelled(letters), note: "" }
   Case { number, owner: person(owner), scope, progress, is_mine: false }
+}
+
+pub fn citing(take case: Case, entry: Entry, letters: Str) -> Case {
+  case.scope.citations = case.scope.citations + [Citation { entry, pattern: spelled(letters) }]
+  case
 }
 
 pub fn impossibility_of(number: Int, letters: Str, verdict: Verdict) -> Impossibility {

@@ -32,7 +32,9 @@ pub fn combinations_in(properties: [Property], pattern: Pattern) -> List<Combina
 }
 
 pub fn takes(case: Case, combination: Combination) -> Bool {
-  claim result == (case.progress is :working | :proved and case.scope.pattern.covers(combination))
+  claim result
+    == (case.progress is :working | :conditional | :proved
+      and case.scope.pattern.covers(combination))
 
   case.progress.counts() and case.scope.pattern.covers(combination)
 }
@@ -45,7 +47,7 @@ pub fn has_verdict(board: Board, combination: Combination, verdict: Verdict) -> 
 // has accepted".
 pub spec fn is_accounted_for(board: Board, combination: Combination) -> Bool {
   is_ruled_out(board, combination) or any case in board.cases {
-    case.progress is :working | :proved and case.scope.pattern.covers(combination)
+    case.progress is :working | :conditional | :proved and case.scope.pattern.covers(combination)
   }
 }
 

@@ -28,9 +28,9 @@ test "an impossibility only closes a gap once it's accepted" {
 }
 
 test "a plan can be complete before it's proved, but not by an abandoned or set-aside case" {
-  progress: board.Progress = each(:working, :proved, :abandoned, :set_aside("No."))
+  progress: board.Progress = each(:working, :conditional, :proved, :abandoned, :set_aside("No."))
   shown = board_of(1, [case_of(1, "Ann", "T", :proved), case_of(2, "Bo", "F", progress)])
-  expect is_complete(shown) == (progress is :working | :proved)
+  expect is_complete(shown) == (progress is :working | :conditional | :proved)
   expect is_all_proved(shown) == (progress == :proved)
 }
 

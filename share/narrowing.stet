@@ -30,7 +30,7 @@ spec fn would_be_accounted_for(
     or kept?.covers(combination) == true
     or any other in board.cases {
       other.number != number
-        and other.progress is :working | :proved
+        and other.progress is :working | :conditional | :proved
         and other.scope.pattern.covers(combination)
     }
 }

@@ -50,7 +50,7 @@ pub spec fn shows_cases(db: State, board: Board) -> Bool {
 pub spec fn shows_progress(saved: Case, is_owner_on_team: Bool, progress: Progress) -> Bool {
   match progress {
     :set_aside(reason) => saved.objection == reason
-    :proved => saved.objection is none and saved.is_proved
+    :proved | :conditional => saved.objection is none and saved.is_proved
     :working => saved.objection is none and not saved.is_proved and is_owner_on_team
     :abandoned => saved.objection is none and not saved.is_proved and not is_owner_on_team
   }

@@ -1,6 +1,7 @@
 // What the page reads. A plan is small, so it's sent whole, and the page works out the rest.
 import server/backend { User }
 import ../share/board { Board, Case, Impossibility, Person, Progress }
+import ../share/reliance
 import ./access { Member }
 import ./account
 import ./as_saved { is_as_saved }
@@ -43,7 +44,7 @@ pub fn board_for(db: State, member: Member) -> Board {
     every j in 0..i { cases[j].0 != cases[i].0 }
   }
 
-  Board {
+  reliance.with_conditions(Board {
     id: member.plan_id,
     heading: plan.heading,
     properties: plan.properties,
@@ -55,9 +56,10 @@ pub fn board_for(db: State, member: Member) -> Board {
     cases: cases.map(((number, saved)) => shown_case(db, member, number, saved)),
     impossibilities: member.impossibilities(db)
       .map(((number, saved)) => shown_impossibility(db, member, number, saved)),
-  }
+  })
 }
 
+// This is the case by itself, so it's never conditional.
 pub fn shown_case(db: State, member: Member, number: Int, saved: state.Case) -> Case {
   Case {
     number,

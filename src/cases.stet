@@ -140,7 +140,7 @@ export mutation set_aside(
     fail calls.invalid("A case can't be set aside while its owner is on the team.")
   }
 
-  if not saved.counts_as_proved() { fail calls.invalid("Only a proved case can be set aside.") }
+  if not saved.is_marked() { fail calls.invalid("Only a proved case can be set aside.") }
   uncovered = check_warned(boards.board_for(db, lead), number, none, warned_of)
   db.put_case(plan_id, number, Case { ..saved, objection })
   deed = "set Case {number} aside{cost(uncovered)}: “{objection}”"

@@ -100,7 +100,7 @@ test "a broken citation stays as it was through other edits, which keep the prov
     bo.revise_case(2, "FT")
     bo.cite(2, :case(3))
     expect bo.case(2).scope.citations == cited + [bo.citation_of(:case(3))]
-    expect bo.case(2).progress is not :working
+    expect bo.case(2).progress is :conditional
   })
 }
 
@@ -125,7 +125,7 @@ test "remembered marks fix a property until the citation is renewed" {
     expect lea.remove_property(0) fails e and e.message.starts_with("“abelian” can't be changed")
     expect lea.rename_property(0, "odd") fails e and e.message.starts_with("“abelian” can't")
     bo.cite(2, :case(1))
-    expect bo.case(2).progress is not :working
+    expect bo.case(2).progress is :conditional
     lea.remove_property(0)
   })
 }

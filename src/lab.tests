@@ -117,25 +117,25 @@ pub fn Colleague.revising(self, number: Int, letters: Str) -> ExportCall<Scope> 
 }
 
 pub fn Colleague.proving(self, number: Int, is_proved: Bool = true) -> ExportCall<()> {
-  Server.cases.set_proved(@plan_id, Seen.of(@board().terms()), Seen.of(@case(number)), is_proved)
+  Server.cases.set_proved(@plan_id, Seen.of(@board().terms()), Seen.of(@case(number).by_itself()), is_proved)
 }
 
 pub fn Colleague.withdrawing(self, number: Int) -> ExportCall<()> {
   Server.cases.withdraw(
     @plan_id,
-    Seen.of(@case(number)),
+    Seen.of(@case(number).by_itself()),
     narrowing.uncovered_by(@board(), number, none),
   )
 }
 
 pub fn Colleague.setting_aside(self, number: Int) -> ExportCall<()> {
-  (shown, seen) = (@board(), Seen.of(@case(number)))
+  (shown, seen) = (@board(), Seen.of(@case(number).by_itself()))
   warned_of = narrowing.uncovered_by(shown, number, none)
   Server.cases.set_aside(@plan_id, Seen.of(shown.terms()), seen, warned_of, "Lemma 3 is false.")
 }
 
 pub fn Colleague.taking_up(self, number: Int) -> ExportCall<()> {
-  Server.cases.take_up(@plan_id, Seen.of(@board().terms()), Seen.of(@case(number)))
+  Server.cases.take_up(@plan_id, Seen.of(@board().terms()), Seen.of(@case(number).by_itself()))
 }
 
 pub fn Colleague.add_case(self, letters: Str, note: Str = "", cited: [Entry] = []) {

@@ -183,7 +183,7 @@ fn lead_sets_cases_aside(before: State, after: State, user_id: Str) -> Bool {
     previous = opened(old_row else return case.objection is none)
     if case.objection is none or case.objection == previous.objection { return true }
     before.is_lead(key.0, user_id)
-      and previous.counts_as_proved()
+      and previous.is_marked()
       and not before.is_on_team(key.0, previous.owner_id)
       and not after.is_on_team(key.0, previous.owner_id)
   })
@@ -321,7 +321,7 @@ fn theorems_with_results_stay(before: State, after: State) -> Bool {
 }
 
 pub fn State.has_results(self, plan_id: Str) -> Bool {
-  @cases.all().under(plan_id).to_list().any(((_, row)) => opened(row).counts_as_proved())
+  @cases.all().under(plan_id).to_list().any(((_, row)) => opened(row).is_marked())
     or @impossibilities.all()
       .under(plan_id)
       .to_list()

@@ -37,7 +37,8 @@ pub data Plan { heading: Heading, properties: List<Property> = [], is_archived: 
 // left it, but no longer counts.
 pub data Case { owner_id: Text, scope: Scope, is_proved: Bool = false, objection: Reason? = none }
 
-pub fn Case.counts_as_proved(self) -> Bool { @is_proved and @objection is none }
+// Such a case counts as proved if its citations are in order.
+pub fn Case.is_marked(self) -> Bool { @is_proved and @objection is none }
 
 pub data Impossibility { author_id: Text, argument: Argument, verdict: Verdict = :pending }
 

@@ -6,7 +6,7 @@ import ../../share/coverage
 import ../../share/overlaps
 import ../../share/patterns { Pattern }
 import ../../share/wording { combination_count, describe }
-import ./entry_views { CaseLink, ImpossibilityLink }
+import ./entry_views { CaseLink, ImpossibilityLink, ProgressBadge }
 import ./pattern_views { Assumptions, Blocks }
 
 pub view Agenda(board: Board, on.select: Pattern) {
@@ -17,7 +17,7 @@ pub view Agenda(board: Board, on.select: Pattern) {
 }
 
 view MyCases(board: Board) {
-  live mine = board.cases.filter(it => it.is_mine and it.progress is :working)
+  live mine = board.cases.filter(it => it.is_mine_to_prove())
 
   if not @mine.is_empty() {
     <section class="my-cases">
@@ -26,6 +26,7 @@ view MyCases(board: Board) {
         for case in @mine {
           <li>
             <div><Assumptions properties={board.properties} pattern={case.scope.pattern}/></div>
+            if case.progress is :conditional { <ProgressBadge progress={case.progress}/> }
             <CaseLink plan_id={board.id} number={case.number}/>
           </li>
         }

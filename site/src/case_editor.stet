@@ -35,7 +35,7 @@ pub view CaseEditor(board: Board, terms: Seen<Terms>, case: Case) {
         form-part={edit @draft.pattern}
       />
       <TrialReport board={board} case={case} trial={@trial}/>
-      if case.progress is :proved and @trial.widens(case.scope.pattern) {
+      if case.progress.is_marked() and @trial.widens(case.scope.pattern) {
         <p class="alert warning">"This widens the case, so saving will clear its proved mark."</p>
       }
       <LongField label="Note" value={edit @draft.note}/>
@@ -54,8 +54,8 @@ pub view CaseEditor(board: Board, terms: Seen<Terms>, case: Case) {
 }
 
 pub view CaseButtons(board: Board, terms: Seen<Terms>, case: Case, ...div) {
-  live decision = calls.deciding_on(case)
-  live is_proved = case.progress is :proved
+  live decision = calls.deciding_on(case.by_itself())
+  live is_proved = case.progress.is_marked()
 
   fn withdraw() {
     uncovered = narrowing.uncovered_by(board, case.number, none)

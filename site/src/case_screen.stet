@@ -35,7 +35,7 @@ view CaseScreen(plan_id: Text, number: Int) at "/plans/{plan_id}/cases/{number}"
 }
 
 view ColleaguesCase(board: Board, terms: Seen<Terms>, case: Case) {
-  live decision = calls.deciding_on(case)
+  live decision = calls.deciding_on(case.by_itself())
   var trial = case.scope.pattern
 
   task follow_owner {

@@ -13,7 +13,7 @@ pub view ImpossibilityLink(plan_id: Str, number: Int, ...a) {
 }
 
 pub view ProgressBadge(progress: Progress) {
-  <span class="badge" class.primary={progress is :working} class.success={progress is :proved}>
+  <span class="badge" class.primary={progress is :working | :conditional} class.success={progress is :proved}>
     {progress.label()}
   </span>
 }

@@ -13,7 +13,7 @@ pub view PlanCards(boards: [Board]) {
 
 view PlanCard(board: Board) {
   live status = status_of(board)
-  live to_prove = board.cases.count(it => it.is_mine and it.progress is :working)
+  live to_prove = board.cases.count(it => it.is_mine_to_prove())
 
   <article class="card plan-card">
     <Thumbnail board={board}/>

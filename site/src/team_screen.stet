@@ -59,7 +59,7 @@ view MemberRow(board: Board, person: Person, is_disabled: Bool) {
   live proved = @cases.count(it => it.progress is :proved)
 
   fn remove(question: Str, answer: Str) -> Bool {
-    detail = "Proved cases will still count. Unproved ones will be abandoned, which may leave gaps."
+    detail = "Cases that are marked proved will stay as they are. The rest will be abandoned, which may leave gaps."
     if not await dialog.confirm(question, detail: detail, accept: answer, is_destructive: true) {
       return false
     }

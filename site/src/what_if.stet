@@ -5,6 +5,7 @@ import ../../share/blocks
 import ../../share/board { Board, Case }
 import ../../share/narrowing { Narrowing }
 import ../../share/patterns { Pattern }
+import ../../share/reliance
 import ../../share/wording { combination_count, describe }
 import ./entry_views { EntryHeader, ProgressBadge }
 import ./grid { Grid }
@@ -35,11 +36,11 @@ pub view WhatIf(board: Board, case: Case, trial: Pattern, on.pick: Pattern, chil
 fn with_trial(take board: Board, number: Int, trial: Pattern) -> Board {
   for edit case in board.cases {
     if case.number != number { continue }
-    if case.progress is :proved and trial.widens(case.scope.pattern) { case.progress = :working }
+    if case.progress.is_marked() and trial.widens(case.scope.pattern) { case.progress = :working }
     case.scope.pattern = trial
   }
 
-  board
+  reliance.with_conditions(board)
 }
 
 pub view TrialReport(board: Board, case: Case, trial: Pattern) {
