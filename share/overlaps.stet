@@ -1,22 +1,52 @@
 // Where two colleagues are working on the same thing.
 import ./board { Board, Case, Person }
 import ./coverage { combinations, has_verdict, is_ruled_out, takes }
-import ./patterns { Combination }
+import ./patterns { Combination, is_part_of }
 
 pub fn is_overlap(board: Board, combination: Combination) -> Bool {
   claim result
     == (not is_ruled_out(board, combination) and any one in board.cases {
       any other in board.cases {
-        one.owner.id != other.owner.id and takes(one, combination) and takes(other, combination)
+        one.owner.id != other.owner.id
+          and takes(one, combination)
+          and takes(other, combination)
+          and not has_unbroken_citation(one, other)
+          and not has_unbroken_citation(other, one)
       }
     })
 
-  if has_verdict(board, combination, :accepted) { return false }
-  first = board.cases.first_where(it => takes(it, combination)) else return false
-  board.cases.any(it => takes(it, combination) and it.owner.id != first.owner.id)
+  not has_verdict(board, combination, :accepted) and has_rivals(board.cases, combination)
 }
 
-// All that two people have both taken, and the cases of theirs that do so.
+spec fn has_unbroken_citation(one: Case, other: Case) -> Bool {
+  any citation in one.scope.citations {
+    citation.entry == :case(other.number) and is_part_of(citation.pattern, other.scope.pattern)
+  }
+}
+
+fn has_rivals(cases: [Case], combination: Combination) -> Bool {
+  // Of any two rivals, at least one isn't the first taker's. So a lone taker needs no pairs tried.
+  first = cases.first_where(it => takes(it, combination)) else return false
+  cases.any(it => it.owner.id != first.owner.id and has_rival(cases, it, combination))
+}
+
+// Whether this case shares the combination with a colleague's, and neither relies on the other.
+fn has_rival(cases: [Case], case: Case, combination: Combination) -> Bool {
+  takes(case, combination) and cases.any(other => {
+    other.owner.id != case.owner.id
+      and takes(other, combination)
+      and not relies_on(case, other)
+      and not relies_on(other, case)
+  })
+}
+
+fn relies_on(case: Case, other: Case) -> Bool {
+  case.scope.citations.any(
+    it => it.entry == :case(other.number) and not it.pattern.widens(other.scope.pattern)
+  )
+}
+
+// All that two people overlap on, and the cases of theirs that do so.
 pub data Overlap {
   first: Person,
   second: Person,
@@ -30,19 +60,13 @@ pub fn between_colleagues(board: Board) -> List<Overlap> {
   var found = List<Overlap>()
   for at, first in owners {
     for second in owners[at + 1..] {
-      shared = contested.filter(it => has_taken(board, first, it) and has_taken(board, second, it))
+      theirs = board.cases.filter(it => it.owner == first or it.owner == second)
+      shared = contested.filter(it => has_rivals(theirs, it))
       if shared.is_empty() { continue }
-      cases = board.cases.filter(case => {
-        (case.owner == first or case.owner == second) and shared.any(it => takes(case, it))
-      })
-
+      cases = theirs.filter(case => shared.any(it => has_rival(theirs, case, it)))
       found.push(Overlap { first, second, combinations: shared, cases })
     }
   }
 
   found
-}
-
-fn has_taken(board: Board, owner: Person, combination: Combination) -> Bool {
-  board.cases.any(it => it.owner.id == owner.id and takes(it, combination))
 }
