@@ -1,6 +1,6 @@
 // A whole plan, as one member of its team is shown it.
-import ./entries { Argument, Reason, Scope, Verdict }
-import ./patterns { Slot }
+import ./entries { Argument, Entry, Reason, Scope, Verdict }
+import ./patterns { Pattern, Slot }
 import ./plan { Heading, Property, Terms }
 
 pub data Person { key id: Text, name: Text }
@@ -56,6 +56,14 @@ pub data Board {
 }
 
 pub fn Board.terms(self) -> Terms { Terms { theorem: @heading.theorem, properties: @properties } }
+
+// The marks that an entry has now, or none if it's been withdrawn.
+pub fn Board.marks_of(self, entry: Entry) -> Pattern? {
+  match entry {
+    :case(number) => @cases.first_where(it => it.number == number)?.scope.pattern
+    :impossibility(number) => @impossibilities.first_where(it => it.number == number)?.argument.pattern
+  }
+}
 
 // Whether any case, citation or impossibility marks this property as true or false.
 pub fn Board.is_in_use(self, slot: Slot) -> Bool {

@@ -25,6 +25,12 @@ fieldset[name=code] { display: contents }
 /* Text that a mathematician wrote. */
 .math { font: 1.05rem/1.45 var(--font-math); white-space: pre-wrap; overflow-wrap: anywhere }
 
+/* What a case cites, whether it's being read or edited. */
+.citations { margin: 0; padding: 0; list-style: none }
+.citations > li { display: flex; align-items: start; gap: .25rem; padding-block: .4rem }
+.citations > li + li { border-top: 1px solid var(--border) }
+.citations > li > div { flex: 1 }
+
 /* The main thing on a screen, with a panel beside it if there's room. */
 .two-panes { display: grid; grid-template-columns: minmax(0, 1fr); gap: 1.5rem; align-items: start }
 

@@ -207,14 +207,7 @@ pub fn Colleague.reject(self, number: Int, objection: Str = "Consider A5.") {
 
 // An entry that isn't there is cited as if it had no marks.
 pub fn Colleague.citation_of(self, entry: Entry) -> Citation {
-  shown = @board()
-  marks = match entry {
-    :case(number) => shown.cases.first_where(it => it.number == number)?.scope.pattern
-    :impossibility(number) =>
-      shown.impossibilities.first_where(it => it.number == number)?.argument.pattern
-  }
-
-  Citation { entry, pattern: marks else spelled("") }
+  Citation { entry, pattern: @board().marks_of(entry) else spelled("") }
 }
 
 // This renews the citation if the case already has one of that entry.

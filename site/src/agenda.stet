@@ -5,15 +5,45 @@ import ../../share/board { Board }
 import ../../share/coverage
 import ../../share/overlaps
 import ../../share/patterns { Pattern }
-import ../../share/wording { combination_count, describe }
+import ../../share/reliance
+import ../../share/wording { combination_count, describe, listed }
 import ./entry_views { CaseLink, ImpossibilityLink, ProgressBadge }
 import ./pattern_views { Assumptions, Blocks }
 
 pub view Agenda(board: Board, on.select: Pattern) {
+  <BrokenCitations board={board}/>
   <MyCases board={board}/>
   <Unclaimed board={board} on.select={on.select(value)}/>
   <Overlaps board={board}/>
   <AwaitingLead board={board}/>
+}
+
+view BrokenCitations(board: Board) {
+  live affected = board.cases.filter_map(case => {
+    if not case.is_mine { return none }
+    broken = case.scope.citations.filter(it => reliance.is_broken(board, it))
+    if broken.is_empty() { none } else { some((case.number, broken.map(it => it.entry.title()))) }
+  })
+
+  if not @affected.is_empty() {
+    <section class="broken">
+      <h3>"Your broken citations"</h3>
+      <ul class="list">
+        for (number, titles) in @affected key number {
+          <li>
+            <div>
+              if titles.size == 1 {
+                "Case {number}'s citation of {titles[0]} is broken."
+              } else {
+                "Case {number}'s citations of {listed(titles)} are broken."
+              }
+            </div>
+            <CaseLink plan_id={board.id} number={number}/>
+          </li>
+        }
+      </ul>
+    </section>
+  }
 }
 
 view MyCases(board: Board) {

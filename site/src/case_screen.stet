@@ -4,6 +4,7 @@ import ../../share/board { Board, Case }
 import ../../share/plan { Terms }
 import ../../src/boards
 import ./case_editor { CaseEditor }
+import ./citation_views { Cites }
 import ./entry_views { Missing }
 import ./pattern_views { PatternPicker }
 import ./plan_layout { PlanLayout }
@@ -46,6 +47,7 @@ view ColleaguesCase(board: Board, terms: Seen<Terms>, case: Case) {
 
   <WhatIf board={board} case={case} trial={@trial} on.pick={@trial = value}>
     if not case.scope.note.is_blank() { <p class="math">{case.scope.note}</p> }
+    <Cites board={board} citations={case.scope.citations}/>
     <PatternPicker
       properties={board.properties}
       pattern={@trial}

@@ -2,7 +2,7 @@
 import avatar { Avatar }
 import icons { Icon }
 import ../../share/board { Person, Progress }
-import ../../share/entries { Verdict }
+import ../../share/entries { Entry, Verdict }
 
 pub view CaseLink(plan_id: Str, number: Int, ...a) {
   <a href="/plans/{plan_id}/cases/{number}" ...>"Case {number}"</a>
@@ -10,6 +10,13 @@ pub view CaseLink(plan_id: Str, number: Int, ...a) {
 
 pub view ImpossibilityLink(plan_id: Str, number: Int, ...a) {
   <a href="/plans/{plan_id}/impossibilities/{number}" ...>"Impossibility {number}"</a>
+}
+
+pub view EntryLink(plan_id: Str, entry: Entry) {
+  match entry {
+    :case(number) => <CaseLink plan_id={plan_id} number={number}/>
+    :impossibility(number) => <ImpossibilityLink plan_id={plan_id} number={number}/>
+  }
 }
 
 pub view ProgressBadge(progress: Progress) {

@@ -8,6 +8,7 @@ import ../../share/plan { Terms }
 import ../../share/wording { combination_count }
 import ../../src/boards
 import ../../src/impossibilities
+import ./citation_views { CitedBy }
 import ./entry_views { EntryHeader, Missing, Objection, VerdictBadge }
 import ./grid { Grid }
 import ./impossibility_forms { ArgumentEditor, VerdictButtons }
@@ -33,6 +34,7 @@ view ImpossibilityScreen(
         if entry.is_mine {
           <AuthorButtons board={@board} terms={@terms.seen} entry={entry}/>
         }
+        <CitedBy board={@board} entry={:impossibility(number)}/>
       </aside>
     </div>
   } else {

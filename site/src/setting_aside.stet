@@ -10,6 +10,7 @@ import ../../share/plan { Terms }
 import ../../share/wording { combination_count, describe }
 import ../../src/cases
 import ./case_editor { CaseButtons }
+import ./citation_views { Cites }
 import ./entry_views { Objection }
 import ./layout { LongField }
 import ./pattern_views { Assumptions }
@@ -58,6 +59,7 @@ pub view SetAsideCase(board: Board, terms: Seen<Terms>, case: Case, objection: S
   <WhatIf board={board} case={case} trial={case.scope.pattern}>
     <p><Assumptions properties={board.properties} pattern={case.scope.pattern}/></p>
     if not case.scope.note.is_blank() { <p class="math">{case.scope.note}</p> }
+    <Cites board={board} citations={case.scope.citations}/>
     <Objection text={objection}/>
     <small class="muted">
       "The lead set this proof aside, so the case covers nothing. Only its owner can take it up again, and it would then be unproved."

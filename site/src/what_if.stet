@@ -7,6 +7,7 @@ import ../../share/narrowing { Narrowing }
 import ../../share/patterns { Pattern }
 import ../../share/reliance
 import ../../share/wording { combination_count, describe }
+import ./citation_views { CitedBy }
 import ./entry_views { EntryHeader, ProgressBadge }
 import ./grid { Grid }
 import ./pattern_views { Blocks }
@@ -25,6 +26,7 @@ pub view WhatIf(board: Board, case: Case, trial: Pattern, on.pick: Pattern, chil
         <ProgressBadge progress={case.progress}/>
       </EntryHeader>
       children()
+      <CitedBy board={board} entry={:case(case.number)}/>
     </aside>
   </div>
   if case.progress.counts() {
