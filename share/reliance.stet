@@ -1,6 +1,6 @@
 // Which citations are in order, and so which cases count as proved.
 import ./board { Board }
-import ./entries { Citation, Entry }
+import ./entries { Citation, Entry, Scope }
 
 // A citation is broken while its entry is withdrawn, or lacks any combination that it remembers.
 pub fn is_broken(board: Board, citation: Citation) -> Bool {
@@ -31,6 +31,17 @@ pub fn with_conditions(take board: Board) -> Board {
   }
 
   board
+}
+
+// The plan as it would be if this edit were saved.
+pub fn as_revised(take board: Board, number: Int, scope: Scope) -> Board {
+  for edit case in board.cases {
+    if case.number != number { continue }
+    if case.progress.is_marked() and scope.needs_new_proof(case.scope) { case.progress = :working }
+    case.scope = scope
+  }
+
+  with_conditions(board)
 }
 
 // This builds up from the cases that cite no others, so even a circle couldn't prove itself.

@@ -4,10 +4,12 @@ import editing { Draft }
 import router
 import widgets/dialog
 import ../../share/board { Board, Case }
+import ../../share/entries { Scope }
 import ../../share/narrowing
 import ../../share/plan { Terms }
 import ../../share/wording { combination_count }
 import ../../src/cases
+import ./citation_picker { CitationPicker }
 import ./layout { LongField }
 import ./pattern_views { PatternPicker }
 import ./what_if { TrialReport, WhatIf }
@@ -15,8 +17,12 @@ import ./what_if { TrialReport, WhatIf }
 pub view CaseEditor(board: Board, terms: Seen<Terms>, case: Case) {
   var draft = Draft.of(case.scope)
   live trial = @draft.pattern.value() else case.scope.pattern
+  live citations = @draft.citations.value() else case.scope.citations
 
-  <WhatIf board={board} case={case} trial={@trial} on.pick={@draft.pattern.set(value)}>
+  // The note is left out, so that typing doesn't redraw the grid.
+  live wanted = Scope { ..case.scope, pattern: @trial, citations: @citations }
+
+  <WhatIf board={board} case={case} trial={@wanted} on.pick={@draft.pattern.set(value)}>
     <form
       edits={edit @draft}
       key={case.number}
@@ -39,6 +45,18 @@ pub view CaseEditor(board: Board, terms: Seen<Terms>, case: Case) {
         <p class="alert warning">"This widens the case, so saving will clear its proved mark."</p>
       }
       <LongField label="Note" value={edit @draft.note}/>
+      <CitationPicker
+        board={board}
+        number={case.number}
+        citations={@citations}
+        on.change={@draft.citations.set(value)}
+        form-part={edit @draft.citations}
+      />
+      if case.progress.is_marked() and not case.scope.citations.all(it => @wanted.keeps(it)) {
+        <p class="alert warning">
+          "The proof must now do with less, so saving will clear its proved mark."
+        </p>
+      }
       if @draft.value() != case.scope {
         <footer>
           <button type="button" on.click={@draft.set(case.scope)}>"Discard changes"</button>

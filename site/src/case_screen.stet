@@ -1,6 +1,7 @@
 // One case. Its owner can change it here, and anyone else can try out narrowing it.
 import calls { Seen }
 import ../../share/board { Board, Case }
+import ../../share/entries { Scope }
 import ../../share/plan { Terms }
 import ../../src/boards
 import ./case_editor { CaseEditor }
@@ -45,7 +46,7 @@ view ColleaguesCase(board: Board, terms: Seen<Terms>, case: Case) {
     @trial = case.scope.pattern
   }
 
-  <WhatIf board={board} case={case} trial={@trial} on.pick={@trial = value}>
+  <WhatIf board={board} case={case} trial={Scope { ..case.scope, pattern: @trial }} on.pick={@trial = value}>
     if not case.scope.note.is_blank() { <p class="math">{case.scope.note}</p> }
     <Cites board={board} citations={case.scope.citations}/>
     <PatternPicker

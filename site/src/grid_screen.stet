@@ -1,5 +1,6 @@
 // A plan's first screen: how it stands, its grid, and what's left to settle.
 import calls
+import ../../share/entries { Citations }
 import ../../share/patterns { Pattern, everything }
 import ../../src/boards
 import ./agenda { Agenda }
@@ -14,8 +15,10 @@ view GridScreen(plan_id: Text) at "/plans/{plan_id}" in PlanLayout {
   var selected: Pattern? = none
   var intent = Intent.work_on
 
-  // The note or the reason that's being written. It's here so that it outlasts the panel.
+  // The note or the reason that's being written, and what a new case is to cite. They're here so
+  // that they outlast the panel.
   var remark = ""
+  var citations: Citations = []
 
   fn begin(pattern: Pattern, wanted: Intent) {
     (@selected, @intent) = (some(pattern), wanted)
@@ -42,8 +45,9 @@ view GridScreen(plan_id: Text) at "/plans/{plan_id}" in PlanLayout {
             pattern={pattern}
             intent={edit @intent}
             remark={edit @remark}
+            citations={edit @citations}
             on.pick={@selected = value}
-            on.saved={(@selected, @remark) = (none, "")}
+            on.saved={(@selected, @remark, @citations) = (none, "", [])}
             on.close={@selected = none}
           />
         } else {

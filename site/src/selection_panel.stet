@@ -5,12 +5,13 @@ import widgets/tabs
 import widgets/toasts
 import ../../share/board { Board }
 import ../../share/coverage
-import ../../share/entries { Argument, Note, Reason, Scope }
+import ../../share/entries { Argument, Citations, Note, Reason, Scope }
 import ../../share/patterns { Combination, Pattern }
 import ../../share/plan { Terms }
 import ../../share/wording { combination_count }
 import ../../src/cases
 import ../../src/impossibilities
+import ./citation_picker { CitationPicker }
 import ./entry_views { CaseLink, ImpossibilityLink, ProgressBadge, VerdictBadge }
 import ./layout { LongField }
 import ./pattern_views { PatternPicker }
@@ -31,6 +32,7 @@ pub view SelectionPanel(
   pattern: Pattern,
   edit intent: Intent,
   edit remark: Text,
+  edit citations: Citations,
   on.pick: Pattern,
   on.saved,
   on.close,
@@ -39,7 +41,8 @@ pub view SelectionPanel(
   live gap_count = @cells.count(it => coverage.is_gap(board, it))
 
   fn add_case(text: Note) {
-    number = await Server.cases.add(board.id, terms, Scope { pattern, note: text })
+    scope = Scope { pattern, note: text, citations: @citations }
+    number = await Server.cases.add(board.id, terms, scope)
     toasts.show("Case {number} is yours.", kind: :success)
     await on.saved()
   }
@@ -82,6 +85,9 @@ pub view SelectionPanel(
           value={edit @remark}
           placeholder={hint(@intent)}
         />
+        if @intent is :work_on {
+          <CitationPicker board={board} number={none} citations={@citations} on.change={@citations = value}/>
+        }
         <button class="primary">{@intent.button}</button>
       </form>
     </tabs.Panel>

@@ -56,7 +56,7 @@ fn in_words(board: Board, uncovered: [Combination]) -> Text {
 }
 
 pub view SetAsideCase(board: Board, terms: Seen<Terms>, case: Case, objection: Str) {
-  <WhatIf board={board} case={case} trial={case.scope.pattern}>
+  <WhatIf board={board} case={case} trial={case.scope}>
     <p><Assumptions properties={board.properties} pattern={case.scope.pattern}/></p>
     if not case.scope.note.is_blank() { <p class="math">{case.scope.note}</p> }
     <Cites board={board} citations={case.scope.citations}/>

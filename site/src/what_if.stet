@@ -3,6 +3,7 @@ import fields
 import extra/data_table
 import ../../share/blocks
 import ../../share/board { Board, Case }
+import ../../share/entries { Scope }
 import ../../share/narrowing { Narrowing }
 import ../../share/patterns { Pattern }
 import ../../share/reliance
@@ -12,14 +13,14 @@ import ./entry_views { EntryHeader, ProgressBadge }
 import ./grid { Grid }
 import ./pattern_views { Blocks }
 
-// `trial` is the pattern that's being tried in place of the case's own, and `children` fill the
+// `trial` is what's being tried in place of the case's own scope, and `children` fill the
 // panel.
-pub view WhatIf(board: Board, case: Case, trial: Pattern, on.pick: Pattern, children: view()) {
+pub view WhatIf(board: Board, case: Case, trial: Scope, on.pick: Pattern, children: view()) {
   <div class="two-panes">
     <Grid
-      board={with_trial(board, case.number, trial)}
-      selected={trial}
-      at_risk={narrowing.uncovered_by(board, case.number, trial)}
+      board={reliance.as_revised(board, case.number, trial)}
+      selected={trial.pattern}
+      at_risk={narrowing.uncovered_by(board, case.number, trial.pattern)}
     />
     <aside class="card stack">
       <EntryHeader title="Case {case.number}" person={case.owner} plan_id={board.id}>
@@ -32,17 +33,6 @@ pub view WhatIf(board: Board, case: Case, trial: Pattern, on.pick: Pattern, chil
   if case.progress.counts() {
     <Narrowings board={board} case={case} on.pick={on.pick(value)}/>
   }
-}
-
-// The plan as it would be if the change were saved.
-fn with_trial(take board: Board, number: Int, trial: Pattern) -> Board {
-  for edit case in board.cases {
-    if case.number != number { continue }
-    if case.progress.is_marked() and trial.widens(case.scope.pattern) { case.progress = :working }
-    case.scope.pattern = trial
-  }
-
-  reliance.with_conditions(board)
 }
 
 pub view TrialReport(board: Board, case: Case, trial: Pattern) {

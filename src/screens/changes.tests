@@ -3,6 +3,7 @@ import test_tabs { BrowserTab }
 import server/scenarios { wait }
 import ../lab { Colleague, lead_of, left_behind }
 import ../main { play }
+import ./citing { choose }
 
 with scenarios, test_tabs
 
@@ -55,12 +56,15 @@ const writing: List<Errand> = [
   Errand { screen: "", steps: ["Claim a case", "Clear the selection", "odd", "Claim this case"] },
   Errand { screen: "", steps: ["odd", "It's impossible", "Reason", "Record as impossible"] },
   Errand { screen: "/cases/1", steps: ["Note", "Save changes"] },
+  Errand { screen: "/cases/1", steps: ["Cite", "Save changes"] },
   Errand { screen: "/impossibilities/1", steps: ["Edit", "Reason", "Save changes"] },
 ]
 
 fn take_step(tab: BrowserTab, label: Str) {
   if label is "Note" | "Reason" | "Your objection" | "Your reason" {
     tab.type(label, "See Gorenstein.")
+  } else if label == "Cite" {
+    choose(tab, "Impossibility 1")
   } else {
     tab.click(label)
   }
