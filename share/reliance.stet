@@ -44,6 +44,29 @@ pub fn as_revised(take board: Board, number: Int, scope: Scope) -> Board {
   with_conditions(board)
 }
 
+// The other cases that would stop counting as proved if this edit were saved.
+pub fn stopped_by_revising(board: Board, number: Int, scope: Scope) -> List<Int> {
+  no_longer_proved(board, as_revised(board, number, scope), :case(number))
+}
+
+// The other cases that would stop counting as proved if this entry were withdrawn. To them that's
+// the same as its being unmarked, set aside, rejected or sent back to the lead.
+pub fn stopped_by_losing(board: Board, entry: Entry) -> List<Int> {
+  var rest = board
+  match entry {
+    :case(number) => rest.cases.retain(it => it.number != number)
+    :impossibility(number) => rest.impossibilities.retain(it => it.number != number)
+  }
+
+  no_longer_proved(board, rest, entry)
+}
+
+fn no_longer_proved(before: Board, after: Board, changed: Entry) -> List<Int> {
+  still_proved = proved_numbers(after)
+  proved = before.cases.filter(it => it.progress is :proved).map(it => it.number)
+  proved.filter(number => changed != :case(number) and not still_proved.has(number))
+}
+
 // This builds up from the cases that cite no others, so even a circle couldn't prove itself.
 fn proved_numbers(board: Board) -> Set<Int> {
   candidates = board.cases.filter_map(case => {

@@ -96,3 +96,36 @@ test "what counts as proved matches the model" (drawn: List<DrawnCase>, verdicts
     == saved.cases.map(it => counts_as_proved(saved, it))
   expect shown.cases.map(it => it.by_itself()) == saved.cases.map(it => it.by_itself())
 }
+
+test "the warning has just the other cases that each way of losing an entry stops" (
+  drawn: List<DrawnCase>,
+  verdicts: List<Verdict>,
+) {
+  before = with_conditions(drawn_board(drawn, verdicts))
+  for at, case in before.cases {
+    for progress in [Progress.working, :set_aside("No.")] {
+      var after = copy before
+      after.cases[at].progress = progress
+      expect stopped_by_losing(before, :case(at)) == lost(before, after).filter(it => it != at)
+    }
+
+    for letters in ["-", "T", "F"] {
+      var after = copy before
+      after.cases[at].scope.pattern = spelled(letters)
+      if spelled(letters).widens(case.scope.pattern) { after.cases[at].progress = :working }
+      expect stopped_by_revising(before, at, after.cases[at].scope)
+        == lost(before, after).filter(it => it != at)
+    }
+  }
+
+  for at in 0..min(verdicts.size, 2) {
+    var after = copy before
+    after.impossibilities[at].verdict = :pending
+    expect stopped_by_losing(before, :impossibility(at)) == lost(before, after)
+  }
+}
+
+fn lost(before: Board, after: Board) -> List<Int> {
+  was_proved = before.cases.filter(it => counts_as_proved(before, it)).map(it => it.number)
+  was_proved.filter(number => not counts_as_proved(after, after.cases[number]))
+}

@@ -2,17 +2,18 @@
 import calls { Seen }
 import editing { Draft }
 import router
-import widgets/dialog
 import ../../share/board { Board, Case }
 import ../../share/entries { Scope }
 import ../../share/narrowing
 import ../../share/plan { Terms }
+import ../../share/reliance
 import ../../share/wording { combination_count }
 import ../../src/cases
 import ./citation_picker { CitationPicker }
 import ./layout { LongField }
 import ./pattern_views { PatternPicker }
-import ./what_if { TrialReport, WhatIf }
+import ./reliance_warning { reliance_warning }
+import ./what_if { TrialReport, WhatIf, in_words }
 
 pub view CaseEditor(board: Board, terms: Seen<Terms>, case: Case) {
   var draft = Draft.of(case.scope)
@@ -21,6 +22,7 @@ pub view CaseEditor(board: Board, terms: Seen<Terms>, case: Case) {
 
   // The note is left out, so that typing doesn't redraw the grid.
   live wanted = Scope { ..case.scope, pattern: @trial, citations: @citations }
+  live warning = reliance_warning(reliance.stopped_by_revising(board, case.number, @wanted))
 
   <WhatIf board={board} case={case} trial={@wanted} on.pick={@draft.pattern.set(value)}>
     <form
@@ -28,8 +30,14 @@ pub view CaseEditor(board: Board, terms: Seen<Terms>, case: Case) {
       key={case.number}
       on.submit={
         uncovered = narrowing.uncovered_by(board, case.number, @trial)
-        question = "Leave {combination_count(uncovered.size)} uncovered?"
-        if uncovered.is_empty() or await dialog.confirm(question, accept: "Save anyway") {
+        question = if uncovered.is_empty() {
+          "Save these changes?"
+        } else {
+          "Leave {combination_count(uncovered.size)} uncovered?"
+        }
+
+        is_harmless = uncovered.is_empty() and not @warning.is_needed
+        if is_harmless or await @warning.confirm(question, "Save anyway") {
           await Server.cases.revise(board.id, case.number, terms, uncovered, form)
         }
       }
@@ -74,14 +82,22 @@ pub view CaseEditor(board: Board, terms: Seen<Terms>, case: Case) {
 pub view CaseButtons(board: Board, terms: Seen<Terms>, case: Case, ...div) {
   live decision = calls.deciding_on(case.by_itself())
   live is_proved = case.progress.is_marked()
+  live warning = reliance_warning(reliance.stopped_by_losing(board, :case(case.number)))
+
+  fn set_proved(is_marking: Bool) {
+    is_harmless = is_marking or not @warning.is_needed
+    if is_harmless or await @warning.confirm("Mark Case {case.number} as not proved?", "Unmark it") {
+      await Server.cases.set_proved(board.id, terms, @decision.seen, is_marking)
+    }
+  }
 
   fn withdraw() {
     uncovered = narrowing.uncovered_by(board, case.number, none)
-    detail = "That will uncover {combination_count(uncovered.size)}."
-    if await dialog.confirm(
+    detail = "That will uncover {in_words(board, uncovered)}."
+    if await @warning.confirm(
       "Withdraw Case {case.number}?",
+      "Withdraw it",
       detail: detail,
-      accept: "Withdraw it",
       is_destructive: true,
     ) {
       await Server.cases.withdraw(board.id, @decision.seen, uncovered)
@@ -103,7 +119,7 @@ pub view CaseButtons(board: Board, terms: Seen<Terms>, case: Case, ...div) {
       <button
         class="end"
         class.primary={not @is_proved}
-        on.click={await Server.cases.set_proved(board.id, terms, @decision.seen, not @is_proved)}
+        on.click={await set_proved(not @is_proved)}
       >
         if @is_proved { "Mark as not proved" } else { "Mark as proved" }
       </button>

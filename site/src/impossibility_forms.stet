@@ -3,22 +3,29 @@ import calls { Seen }
 import editing { Draft }
 import widgets/dialog
 import ../../share/board { Board, Impossibility }
+import ../../share/entries { Reason }
 import ../../share/plan { Terms }
+import ../../share/reliance
 import ../../src/impossibilities
 import ./layout { LongField }
 import ./pattern_views { PatternPicker }
+import ./reliance_warning { reliance_warning }
 
 pub view VerdictButtons(board: Board, terms: Seen<Terms>, entry: Impossibility) {
   live decision = calls.deciding_on(entry)
+  live warning = reliance_warning(reliance.stopped_by_losing(board, :impossibility(entry.number)))
   var is_objecting = false
 
+  fn reject(objection: Reason) {
+    question = "Reject Impossibility {entry.number}?"
+    if not @warning.is_needed or await @warning.confirm(question, "Reject anyway", is_destructive: true) {
+      await Server.impossibilities.reject(board.id, terms, @decision.seen, objection)
+      @is_objecting = false
+    }
+  }
+
   if @is_objecting {
-    <form
-      on.submit={
-        await Server.impossibilities.reject(board.id, terms, @decision.seen, form)
-        @is_objecting = false
-      }
-    >
+    <form on.submit={await reject(form)}>
       <LongField label="Your objection" name="objection" autofocus/>
       <footer>
         <button type="button" on.click={@is_objecting = false}>"Cancel"</button>
@@ -44,14 +51,19 @@ pub view VerdictButtons(board: Board, terms: Seen<Terms>, entry: Impossibility) 
 
 pub view ArgumentEditor(board: Board, terms: Seen<Terms>, entry: Impossibility, on.close) {
   var draft = Draft.of(entry.argument)
+  live warning = reliance_warning(reliance.stopped_by_losing(board, :impossibility(entry.number)))
 
   <dialog.Dialog aria-label="Edit an impossibility" on.close={on.close()}>
     <form
       edits={edit @draft}
       key={entry.number}
       on.submit={
-        await Server.impossibilities.revise(board.id, entry.number, terms, form)
-        on.close()
+        is_changed = @draft.value() is some(argument) and argument != entry.argument
+        is_harmless = not is_changed or not @warning.is_needed
+        if is_harmless or await @warning.confirm("Send it back to the lead?", "Save anyway") {
+          await Server.impossibilities.revise(board.id, entry.number, terms, form)
+          on.close()
+        }
       }
     >
       <h2>"Edit Impossibility {entry.number}"</h2>

@@ -1,10 +1,10 @@
 // One impossibility. The lead decides on it here, and its author can edit or withdraw it.
 import calls { Seen }
 import router
-import widgets/dialog
 import ../../share/board { Board, Impossibility }
 import ../../share/coverage
 import ../../share/plan { Terms }
+import ../../share/reliance
 import ../../share/wording { combination_count }
 import ../../src/boards
 import ../../src/impossibilities
@@ -14,6 +14,7 @@ import ./grid { Grid }
 import ./impossibility_forms { ArgumentEditor, VerdictButtons }
 import ./pattern_views { Assumptions }
 import ./plan_layout { PlanLayout }
+import ./reliance_warning { reliance_warning }
 
 view ImpossibilityScreen(
   plan_id: Text,
@@ -65,6 +66,7 @@ view Details(board: Board, entry: Impossibility) {
 
 view AuthorButtons(board: Board, terms: Seen<Terms>, entry: Impossibility) {
   live decision = calls.deciding_on(entry)
+  live warning = reliance_warning(reliance.stopped_by_losing(board, :impossibility(entry.number)))
   var is_editing = false
 
   fn withdraw() {
@@ -74,10 +76,10 @@ view AuthorButtons(board: Board, terms: Seen<Terms>, entry: Impossibility) {
       ""
     }
 
-    if await dialog.confirm(
+    if await @warning.confirm(
       "Withdraw Impossibility {entry.number}?",
+      "Withdraw it",
       detail: detail,
-      accept: "Withdraw it",
       is_destructive: true,
     ) {
       await Server.impossibilities.withdraw(board.id, @decision.seen)

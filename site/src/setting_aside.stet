@@ -1,31 +1,30 @@
 // The lead sets aside a former member's proved case, and the team sees why.
 import calls { Seen }
-import widgets/dialog
-import ../../share/blocks
 import ../../share/board { Board, Case }
 import ../../share/entries { Reason }
 import ../../share/narrowing
-import ../../share/patterns { Combination }
 import ../../share/plan { Terms }
-import ../../share/wording { combination_count, describe }
+import ../../share/reliance
 import ../../src/cases
 import ./case_editor { CaseButtons }
 import ./citation_views { Cites }
 import ./entry_views { Objection }
 import ./layout { LongField }
 import ./pattern_views { Assumptions }
-import ./what_if { WhatIf }
+import ./reliance_warning { reliance_warning }
+import ./what_if { WhatIf, in_words }
 
 pub view SetAsideForm(board: Board, terms: Seen<Terms>, seen: Seen<Case>, case: Case) {
   var is_objecting = false
+  live warning = reliance_warning(reliance.stopped_by_losing(board, :case(case.number)))
 
   // The plan may change while the question is open, so this sends just the gaps that it named.
   fn set_aside(objection: Reason) {
     uncovered = narrowing.uncovered_by(board, case.number, none)
-    if await dialog.confirm(
+    if await @warning.confirm(
       "Set Case {case.number} aside?",
+      "Set it aside",
       detail: "That will uncover {in_words(board, uncovered)}. You can't undo it.",
-      accept: "Set it aside",
       is_destructive: true,
     ) {
       await Server.cases.set_aside(board.id, terms, seen, uncovered, objection)
@@ -46,13 +45,6 @@ pub view SetAsideForm(board: Board, terms: Seen<Terms>, seen: Seen<Case>, case: 
     </p>
     <div class="row"><button on.click={@is_objecting = true}>"Set aside"</button></div>
   }
-}
-
-// As in "3 combinations (abelian; not abelian, simple)".
-fn in_words(board: Board, uncovered: [Combination]) -> Text {
-  if uncovered.is_empty() { return "nothing" }
-  gaps = blocks.merge(board.properties, uncovered).map(it => describe(board.properties, it))
-  "{combination_count(uncovered.size)} ({gaps.join("; ")})"
 }
 
 pub view SetAsideCase(board: Board, terms: Seen<Terms>, case: Case, objection: Str) {

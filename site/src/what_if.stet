@@ -5,7 +5,7 @@ import ../../share/blocks
 import ../../share/board { Board, Case }
 import ../../share/entries { Scope }
 import ../../share/narrowing { Narrowing }
-import ../../share/patterns { Pattern }
+import ../../share/patterns { Combination, Pattern }
 import ../../share/reliance
 import ../../share/wording { combination_count, describe }
 import ./citation_views { CitedBy }
@@ -33,6 +33,13 @@ pub view WhatIf(board: Board, case: Case, trial: Scope, on.pick: Pattern, childr
   if case.progress.counts() {
     <Narrowings board={board} case={case} on.pick={on.pick(value)}/>
   }
+}
+
+// As in "3 combinations (abelian; not abelian, simple)".
+pub fn in_words(board: Board, uncovered: [Combination]) -> Text {
+  if uncovered.is_empty() { return "nothing" }
+  gaps = blocks.merge(board.properties, uncovered).map(it => describe(board.properties, it))
+  "{combination_count(uncovered.size)} ({gaps.join("; ")})"
 }
 
 pub view TrialReport(board: Board, case: Case, trial: Pattern) {

@@ -103,7 +103,7 @@ test "an owner discards a change, and then withdraws the case" {
   play(() => {
     tab = under_way().ann.open("/cases/1")
     for button in ["odd: True", "Discard changes", "Withdraw"] { tab.click(button) }
-    expect tab.is_visible("That will uncover 2 combinations.")
+    expect tab.is_visible("That will uncover 2 combinations (abelian, not simple).")
     tab.click("Withdraw it")
     expect tab.is_visible("Still uncovered: 4 of the 8 combinations.")
     tab.back()
