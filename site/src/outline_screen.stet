@@ -1,8 +1,10 @@
 // The plan, set out as the skeleton of the paper's proof.
 import icons { Icon }
-import ../../share/board { Board }
+import ../../share/board { Board, Case }
 import ../../share/coverage
-import ../../share/wording { describe }
+import ../../share/outline
+import ../../share/reliance
+import ../../share/wording { describe, listed }
 import ../../src/boards
 import ./pattern_views { Blocks }
 import ./plan_layout { PlanLayout }
@@ -43,17 +45,27 @@ view Steps(board: Board) {
       "("<em>{describe(board.properties, entry.argument.pattern)}</em>"). {entry.argument.reason}"
     </p>
   }
-  for case in board.cases if case.progress.counts() {
+  for case in outline.cases_in_order(board) {
     <p class="step">
       <strong>"Case {case.number} "</strong>
       "("<em>{describe(board.properties, case.scope.pattern)}</em>"). {case.scope.note} "
       <span class="muted">
+        if not case.scope.citations.is_empty() { "Cites {citations_in_words(board, case)}. " }
         if case.progress is :proved {
           "Proved by {case.owner.name}."
+        } else if case.progress is :conditional {
+          "Conditional: marked proved by {case.owner.name}, but not all that it cites is in order."
         } else {
           "To be proved by {case.owner.name}."
         }
       </span>
     </p>
   }
+}
+
+fn citations_in_words(board: Board, case: Case) -> Text {
+  listed(case.scope.citations.map(citation => {
+    state = if reliance.is_broken(board, citation) { " (broken)" } else { "" }
+    "{citation.entry.title()}{state}"
+  }))
 }

@@ -67,3 +67,31 @@ test "beside the grid, only its owner sees that a case has a broken citation, ma
     expect ann.open().count(css(".broken")) == 0
   })
 }
+
+test "the outline puts a case after those that it cites, and says which are conditional" {
+  play(() => {
+    Lab { lea, ann, bo } = overlapping()
+    ann.cite(1, :case(3))
+    tab = lea.open("/outline")
+    expect tab.texts(css(".step")) == [
+      "Case 2 (simple). To be proved by Bo.",
+      "Case 3 (not abelian, not simple). Proved by Lea.",
+      "Case 1 (abelian). Cites Case 3. To be proved by Ann.",
+    ]
+
+    bo.add_impossibility("FT")
+    lea.accept(1)
+    for entry in [Entry.case(1), :impossibility(1)] { bo.cite(2, entry) }
+    ann.prove_case(1)
+    bo.prove_case(2)
+    ann.revise_case(1, "TF")
+    tab.reload()
+    expect tab.texts(css(".step")) == [
+      "Impossibility 1 (not abelian, simple). By Sylow.",
+      "Case 3 (not abelian, not simple). Proved by Lea.",
+      "Case 1 (abelian, not simple). Cites Case 3. Proved by Ann.",
+      "Case 2 (simple). Cites Case 1 (broken) and Impossibility 1. "
+        + "Conditional: marked proved by Bo, but not all that it cites is in order.",
+    ]
+  })
+}
