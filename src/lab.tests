@@ -102,8 +102,9 @@ pub fn Colleague.claiming(
   note: Str = "",
   cited: [Entry] = [],
 ) -> ExportCall<Int> {
-  scope = Scope { pattern: spelled(letters), note, citations: cited.map(it => @citation_of(it)) }
-  Server.cases.add(@plan_id, Seen.of(@board().terms()), scope)
+  shown = @board()
+  scope = Scope { pattern: spelled(letters), note, citations: cited.map(it => cited_on(shown, it)) }
+  Server.cases.add(@plan_id, Seen.of(shown.terms()), scope)
 }
 
 pub fn Colleague.editing(self, number: Int, scope: Scope) -> ExportCall<Scope> {
@@ -206,9 +207,11 @@ pub fn Colleague.reject(self, number: Int, objection: Str = "Consider A5.") {
 // ## Citations
 
 // An entry that isn't there is cited as if it had no marks.
-pub fn Colleague.citation_of(self, entry: Entry) -> Citation {
-  Citation { entry, pattern: @board().marks_of(entry) else spelled("") }
+fn cited_on(shown: Board, entry: Entry) -> Citation {
+  Citation { entry, pattern: shown.marks_of(entry) else spelled("") }
 }
+
+pub fn Colleague.citation_of(self, entry: Entry) -> Citation { cited_on(@board(), entry) }
 
 // This renews the citation if the case already has one of that entry.
 pub fn Colleague.citing(self, number: Int, entry: Entry) -> ExportCall<Scope> {

@@ -1,10 +1,11 @@
 #!/usr/bin/env python3
-"""Fills a plan with the longest texts, kills the built server, and restarts it with no settings."""
+"""Fills a plan with the longest texts and most citations, kills the server, and restarts it."""
 import json
 import os
 import re
 import subprocess
 import time
+import urllib.error
 import urllib.request
 
 lea, bo = (
@@ -60,6 +61,15 @@ def join(browser, name):
     call("account/join", browser, **account, code=code)
 
 
+def refusal(export, browser, **arguments):
+    try:
+        call(export, browser, **arguments)
+    except urllib.error.HTTPError as error:
+        assert error.code == 400
+        return error.read().decode()
+    raise AssertionError(f"{export} wasn't refused")
+
+
 def fill_plan():
     join(lea, "lea")
     join(bo, "bo")
@@ -73,18 +83,38 @@ def fill_plan():
     bo_id = call("teams/applicants", plan_id=plan_id)[0]["id"]
     call("teams/let_in", plan_id=plan_id, person_id=bo_id)
     terms = {"theorem": theorem, "properties": call("boards/one", plan_id=plan_id)["properties"]}
+    citable = []
     for cell in range(64):
         pattern = {"marks": ["yes" if cell >> slot & 1 else "no" for slot in range(6)]}
-        scope = {"pattern": pattern, "note": "𝔊" * 2000}
+        scope = {"pattern": pattern, "note": "𝔊" * 2000, "citations": citable[-20:]}
         argument = {"pattern": pattern, "reason": "𝔊" * 2000}
         call("cases/add", bo, plan_id=plan_id, terms=terms, scope=scope)
         call("impossibilities/add", plan_id=plan_id, terms=terms, argument=argument)
+        citable.append({"entry": {"case": cell + 1}, "pattern": pattern})
 
-    # Bo proves his cases and leaves, and Lea sets each of them aside.
-    for case in call("boards/one", bo, plan_id=plan_id)["cases"]:
+    def cases(browser=bo):
+        return call("boards/one", browser, plan_id=plan_id)["cases"]
+
+    def refusal_to_cite(case, citations):
+        change = {"was": case["scope"], "now": case["scope"] | {"citations": citations}}
+        edit = {"number": case["number"], "warned_of": [], "change": change}
+        return refusal("cases/revise", bo, plan_id=plan_id, terms=terms, **edit)
+
+    first, *_, last = cases()
+    assert "Cite up to 20" in refusal_to_cite(last, citable[42:63])
+    assert "each once" in refusal_to_cite(last, [citable[0]] * 2)
+    assert "a circle of Cases 1, 64, 44, 24 and 4," in refusal_to_cite(first, citable[-1:])
+
+    # Bo proves his cases, with the one that they all rest on last.
+    for case in reversed(cases()):
+        if case == first:
+            assert [it["progress"] for it in cases()] == ["working"] + ["conditional"] * 63
         call("cases/set_proved", bo, plan_id=plan_id, terms=terms, seen=case, is_proved=True)
+    assert all(case["progress"] == "proved" for case in cases())
+
+    # He leaves, and Lea sets each of them aside.
     call("teams/remove", bo, plan_id=plan_id, person_id=bo_id)
-    for cell, case in enumerate(call("boards/one", plan_id=plan_id)["cases"]):
+    for cell, case in enumerate(cases(lea)):
         verdict = {"seen": case, "warned_of": [cell], "objection": "𝔊" * 2000}
         call("cases/set_aside", plan_id=plan_id, terms=terms, **verdict)
     return call("boards/one", plan_id=plan_id)
