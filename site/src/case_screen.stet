@@ -48,7 +48,6 @@ view ColleaguesCase(board: Board, terms: Seen<Terms>, case: Case) {
 
   <WhatIf board={board} case={case} trial={Scope { ..case.scope, pattern: @trial }} on.pick={@trial = value}>
     if not case.scope.note.is_blank() { <p class="math">{case.scope.note}</p> }
-    <Cites board={board} citations={case.scope.citations}/>
     <PatternPicker
       properties={board.properties}
       pattern={@trial}
@@ -63,6 +62,7 @@ view ColleaguesCase(board: Board, terms: Seen<Terms>, case: Case) {
         "Try narrowing it, to see what would be uncovered. Nothing is saved, since only {case.owner.name} can alter this case."
       }
     </small>
+    <Cites board={board} citations={case.scope.citations}/>
     if board.may_set_aside(case) {
       <SetAsideForm board={board} terms={terms} seen={@decision.seen} case={case}/>
     }

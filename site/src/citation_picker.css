@@ -1,0 +1,1 @@
+label { margin-bottom: .4rem }
