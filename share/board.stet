@@ -61,7 +61,8 @@ pub fn Board.terms(self) -> Terms { Terms { theorem: @heading.theorem, propertie
 pub fn Board.marks_of(self, entry: Entry) -> Pattern? {
   match entry {
     :case(number) => @cases.first_where(it => it.number == number)?.scope.pattern
-    :impossibility(number) => @impossibilities.first_where(it => it.number == number)?.argument.pattern
+    :impossibility(number) =>
+      @impossibilities.first_where(it => it.number == number)?.argument.pattern
   }
 }
 

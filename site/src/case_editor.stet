@@ -86,7 +86,8 @@ pub view CaseButtons(board: Board, terms: Seen<Terms>, case: Case, ...div) {
 
   fn set_proved(is_marking: Bool) {
     is_harmless = is_marking or not @warning.is_needed
-    if is_harmless or await @warning.confirm("Mark Case {case.number} as not proved?", "Unmark it") {
+    if is_harmless
+        or await @warning.confirm("Mark Case {case.number} as not proved?", "Unmark it") {
       await Server.cases.set_proved(board.id, terms, @decision.seen, is_marking)
     }
   }

@@ -46,7 +46,12 @@ view ColleaguesCase(board: Board, terms: Seen<Terms>, case: Case) {
     @trial = case.scope.pattern
   }
 
-  <WhatIf board={board} case={case} trial={Scope { ..case.scope, pattern: @trial }} on.pick={@trial = value}>
+  <WhatIf
+    board={board}
+    case={case}
+    trial={Scope { ..case.scope, pattern: @trial }}
+    on.pick={@trial = value}
+  >
     if not case.scope.note.is_blank() { <p class="math">{case.scope.note}</p> }
     <PatternPicker
       properties={board.properties}

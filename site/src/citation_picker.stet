@@ -54,7 +54,9 @@ pub view CitationPicker(
       view row(option) { {label(board, option)} }
     </combobox.Combobox>
     if @is_full {
-      <small class="muted">"A case can cite up to {max_citations}. Drop one to cite another."</small>
+      <small class="muted">
+        "A case can cite up to {max_citations}. Drop one to cite another."
+      </small>
     }
     <ul class="citations">
       for citation in citations key citation.entry.title() {
@@ -88,9 +90,10 @@ pub view CitationPicker(
 // Every other entry, with its present marks.
 fn citable(board: Board, number: Int?) -> List<Citation> {
   others = board.cases.filter(it => it.number != number)
-  others.map(it => Citation { entry: :case(it.number), pattern: it.scope.pattern }) + board.impossibilities.map(it => {
-    Citation { entry: :impossibility(it.number), pattern: it.argument.pattern }
-  })
+  others.map(it => Citation { entry: :case(it.number), pattern: it.scope.pattern })
+    + board.impossibilities.map(it => {
+      Citation { entry: :impossibility(it.number), pattern: it.argument.pattern }
+    })
 }
 
 fn label(board: Board, option: Citation) -> Text {

@@ -35,8 +35,9 @@ pub view CitationSummary(board: Board, citation: Citation) {
     <Assumptions properties={board.properties} pattern={citation.pattern}/>
     match @marks_now {
       none => <small class="muted">"It has been withdrawn."</small>
-      some(marks) if marks != citation.pattern =>
-        <small class="muted">"It now has {describe(board.properties, marks)}."</small>
+      some(marks) if marks != citation.pattern => <small class="muted">
+        "It now has {describe(board.properties, marks)}."
+      </small>
       else => {}
     }
   </div>

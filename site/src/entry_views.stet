@@ -20,7 +20,11 @@ pub view EntryLink(plan_id: Str, entry: Entry) {
 }
 
 pub view ProgressBadge(progress: Progress) {
-  <span class="badge" class.primary={progress is :working | :conditional} class.success={progress is :proved}>
+  <span
+    class="badge"
+    class.primary={progress is :working | :conditional}
+    class.success={progress is :proved}
+  >
     {progress.label()}
   </span>
 }

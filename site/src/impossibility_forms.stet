@@ -18,7 +18,8 @@ pub view VerdictButtons(board: Board, terms: Seen<Terms>, entry: Impossibility) 
 
   fn reject(objection: Reason) {
     question = "Reject Impossibility {entry.number}?"
-    if not @warning.is_needed or await @warning.confirm(question, "Reject anyway", is_destructive: true) {
+    if not @warning.is_needed
+        or await @warning.confirm(question, "Reject anyway", is_destructive: true) {
       await Server.impossibilities.reject(board.id, terms, @decision.seen, objection)
       @is_objecting = false
     }

@@ -17,10 +17,20 @@ pub helper reliance_warning(stopped: List<Int>) {
 
   // Asks the question with the warning added. The server never refuses a change for this reason, so
   // if more cases come to rely on the entry while the question is open, it's asked again.
-  pub fn confirm(question: Str, accept: Str, detail: Str = "", is_destructive: Bool = false) -> Bool {
+  pub fn confirm(
+    question: Str,
+    accept: Str,
+    detail: Str = "",
+    is_destructive: Bool = false,
+  ) -> Bool {
     loop {
       told = copy @latest
-      warning = if told.is_empty() { "" } else { "{case_list(told)} would stop counting as proved." }
+      warning = if told.is_empty() {
+        ""
+      } else {
+        "{case_list(told)} would stop counting as proved."
+      }
+
       if not await dialog.confirm(
         question,
         detail: "{detail} {warning}".trim(),

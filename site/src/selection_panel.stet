@@ -73,6 +73,7 @@ pub view SelectionPanel(
     </tabs.Tabs>
     <tabs.Panel id="intent">
       // The tabs share one form, since the page takes a form that has gone for a canceled one.
+      // allow(unchecked-edit): it only adds an entry, and the saved values in it are those to cite
       <form
         on.submit={match @intent {
           :work_on => await add_case(form)
@@ -86,7 +87,12 @@ pub view SelectionPanel(
           placeholder={hint(@intent)}
         />
         if @intent is :work_on {
-          <CitationPicker board={board} number={none} citations={@citations} on.change={@citations = value}/>
+          <CitationPicker
+            board={board}
+            number={none}
+            citations={@citations}
+            on.change={@citations = value}
+          />
         }
         <button class="primary">{@intent.button}</button>
       </form>
