@@ -33,6 +33,10 @@ pub data Scope { pattern: Pattern, note: Note, citations: Citations = [] }
 
 // The numbers of the cases that it cites.
 pub fn Scope.cited_cases(self) -> List<Int> {
+  claim every number: Int {
+    result.has(number) == any citation in @citations { citation.entry == :case(number) }
+  }
+
   @citations.filter_map(it => if it.entry is :case(number) { some(number) } else { none })
 }
 
@@ -47,9 +51,13 @@ pub fn Scope.keeps(self, earlier: Citation) -> Bool {
   @citations.any(it => it.entry == earlier.entry and not earlier.pattern.widens(it.pattern))
 }
 
+pub fn Scope.cites_less_than(self, previous: Scope) -> Bool {
+  not previous.citations.all(it => @keeps(it))
+}
+
 // Whether a proof of `previous` would have to show more, or do with less, to be a proof of this.
 pub fn Scope.needs_new_proof(self, previous: Scope) -> Bool {
-  @pattern.widens(previous.pattern) or not previous.citations.all(it => @keeps(it))
+  @pattern.widens(previous.pattern) or @cites_less_than(previous)
 }
 
 // Why none of a pattern's combinations can occur.

@@ -1,5 +1,5 @@
 // Which citations are in order, and so which cases count as proved.
-import ./board { Board }
+import ./board { Board, Case }
 import ./entries { Citation, Entry, Scope }
 
 // A citation is broken while its entry is withdrawn, or lacks any combination that it remembers.
@@ -23,14 +23,14 @@ pub fn is_established(board: Board, entry: Entry) -> Bool {
 }
 
 // Works out afresh which of the marked cases are proved, and which are conditional.
-pub fn with_conditions(take board: Board) -> Board {
+pub fn with_conditions(board: Board) -> Board {
   proved = proved_numbers(board)
-  for edit case in board.cases {
-    if not case.progress.is_marked() { continue }
-    case.progress = if proved.has(case.number) { :proved } else { :conditional }
-  }
+  Board { ..board, cases: board.cases.map(it => with_condition(it, proved)) }
+}
 
-  board
+fn with_condition(case: Case, proved: Set<Int>) -> Case {
+  if not case.progress.is_marked() { return case }
+  Case { ..case, progress: if proved.has(case.number) { :proved } else { :conditional } }
 }
 
 // The plan as it would be if this edit were saved.
@@ -68,26 +68,68 @@ fn no_longer_proved(before: Board, after: Board, changed: Entry) -> List<Int> {
 }
 
 // This builds up from the cases that cite no others, so even a circle couldn't prove itself.
-fn proved_numbers(board: Board) -> Set<Int> {
-  candidates = board.cases.filter_map(case => {
-    if not case.progress.is_marked() { return none }
-    for citation in case.scope.citations {
-      if is_broken(board, citation) { return none }
-      if citation.entry is :impossibility(_) and not is_established(board, citation.entry) {
-        return none
-      }
-    }
+pub fn proved_numbers(board: Board) -> Set<Int> {
+  claim is_closed(board, result) and is_supported(board, result) and is_forced(board, result)
 
-    some((case.number, case.scope.cited_cases()))
-  })
-
+  candidates = board.cases.map(it => is_candidate(board, it))
   var proved = Set<Int>()
   loop {
-    known = proved.size
-    for (number, cited) in candidates {
-      if cited.all(it => proved.has(it)) { proved.add(number) }
+    invariant is_supported(board, proved) and is_forced(board, proved)
+
+    var has_grown = false
+    for at, case in board.cases {
+      invariant is_supported(board, proved) and is_forced(board, proved)
+      invariant has_grown or every i in 0..at {
+        if candidates[i] and cites_only(board.cases[i], proved) {
+          proved.has(board.cases[i].number)
+        }
+      }
+
+      if not candidates[at] or proved.has(case.number) or not cites_only(case, proved) { continue }
+      proved.add(case.number)
+      has_grown = true
     }
 
-    if proved.size == known { return proved }
+    if not has_grown { return proved }
+  }
+}
+
+// Whether the case counts as proved once the cases that it cites do.
+pub fn is_candidate(board: Board, case: Case) -> Bool {
+  case.progress.is_marked() and case.scope.citations.all(it => is_usable(board, it))
+}
+
+pub fn is_usable(board: Board, citation: Citation) -> Bool {
+  not is_broken(board, citation)
+    and (citation.entry is :case(_) or is_established(board, citation.entry))
+}
+
+// Whether each case that this one cites is among `numbers`.
+pub fn cites_only(case: Case, numbers: Set<Int>) -> Bool {
+  case.scope.citations.all(it => if it.entry is :case(number) { numbers.has(number) } else { true })
+}
+
+// No other case follows from these.
+pub spec fn is_closed(board: Board, numbers: Set<Int>) -> Bool {
+  every case in board.cases {
+    if is_candidate(board, case) and cites_only(case, numbers) { numbers.has(case.number) }
+  }
+}
+
+// Each of these follows from the rest.
+pub spec fn is_supported(board: Board, numbers: Set<Int>) -> Bool {
+  every number in numbers {
+    any case in board.cases {
+      case.number == number and is_candidate(board, case) and cites_only(case, numbers)
+    }
+  }
+}
+
+// Every closed set has these, so none of them is only there by way of a circle.
+pub spec fn is_forced(board: Board, numbers: Set<Int>) -> Bool {
+  every closed: Set<Int> {
+    if is_closed(board, closed) {
+      every number in numbers { closed.has(number) }
+    }
   }
 }

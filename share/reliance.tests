@@ -1,4 +1,4 @@
-import ./board { Case, Progress, board_of, case_of, citing, impossibility_of }
+import ./board { Progress, board_of, case_of, citing, impossibility_of }
 import ./entries { Verdict }
 import ./patterns { all_combinations, spelled }
 

@@ -115,11 +115,6 @@ pub fn Member.marks_of(self, db: State, entry: Entry) -> Pattern? {
   }
 }
 
-// A case that's been withdrawn cites nothing.
-pub fn Member.cases_cited_by(self, db: State, number: Int) -> List<Int> {
-  @open(db.cases.get((@plan_id, number)) else return []).scope.cited_cases()
-}
-
 // The newest come first, each with its id.
 pub fn Member.events(self, db: State, cursor: Str, count: Size) -> store.Page<(Text, Event)> {
   db.events.all().under(@plan_id).reversed().page(cursor, count, (key, row) => (key.1, @open(row)))

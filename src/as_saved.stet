@@ -4,6 +4,7 @@ import ../share/board { Board, Progress }
 import ../share/coverage
 import ../share/patterns { Combination }
 import ../share/status { status_of }
+import ./counting { counts_as_proved }
 import ./state { Case, State }
 
 pub spec fn is_as_saved(db: State, board: Board) -> Bool {
@@ -11,6 +12,7 @@ pub spec fn is_as_saved(db: State, board: Board) -> Bool {
     and shows_team(db, board)
     and shows_cases(db, board)
     and shows_impossibilities(db, board)
+    and shows_conditions(db, board)
 }
 
 pub spec fn shows_plan(db: State, board: Board) -> Bool {
@@ -56,6 +58,12 @@ pub spec fn shows_progress(saved: Case, is_owner_on_team: Bool, progress: Progre
   }
 }
 
+pub spec fn shows_conditions(db: State, board: Board) -> Bool {
+  counting.is_well_founded(db, board.id) and every case in board.cases {
+    (case.progress is :proved) == counts_as_proved(db, board.id, case.number)
+  }
+}
+
 pub spec fn shows_impossibilities(db: State, board: Board) -> Bool {
   none_missing = every number: Int {
     if db.saved_impossibility(board.id, number) is not none {
@@ -91,6 +99,14 @@ pub proof fn banner_tells_of_saved_rows(db: State, board: Board) {
     } else {
       "Not complete"
     }
+
+  prove every combination: Combination {
+    coverage.is_settled(board, combination) == is_saved_as_settled(db, board.id, combination)
+  }
+
+  prove every combination: Combination {
+    coverage.is_accounted_for(board, combination) == is_saved_as_covered(db, board.id, combination)
+  }
 }
 
 spec fn is_saved_as_covered(db: State, plan_id: Text, combination: Combination) -> Bool {
@@ -108,6 +124,7 @@ spec fn is_saved_as_settled(db: State, plan_id: Text, combination: Combination) 
       and case.scope.pattern.covers(combination)
       and case.objection is none
       and case.is_proved
+      and counts_as_proved(db, plan_id, number)
   }
 }
 

@@ -5,6 +5,7 @@ import ../share/reliance
 import ./access { Member }
 import ./account
 import ./as_saved { is_as_saved }
+import ./counting
 import ./state { State }
 
 export query one(user: User, db: State, plan_id: Text) -> Board {
@@ -13,7 +14,7 @@ export query one(user: User, db: State, plan_id: Text) -> Board {
     result.id == plan_id and result.me.id == user.id and is_as_saved(db, result)
   }
 
-  board_for(db, access.member(db, user, plan_id))
+  shown_board(db, access.member(db, user, plan_id))
 }
 
 export query mine(user: User, db: State) -> List<Board> {
@@ -27,9 +28,24 @@ export query mine(user: User, db: State) -> List<Board> {
     }
   }
 
-  access.plan_ids(db, user).map(id => board_for(db, access.member(db, user, id)))
+  access.plan_ids(db, user).map(id => shown_board(db, access.member(db, user, id)))
 }
 
+fn shown_board(db: State, member: Member) -> Board {
+  claim result.id == member.plan_id and result.me.id == member.id
+  claim as_saved.shows_plan(db, result)
+  claim as_saved.shows_team(db, result)
+  claim as_saved.shows_cases(db, result)
+  claim as_saved.shows_impossibilities(db, result)
+  claim as_saved.shows_conditions(db, result)
+
+  board = board_for(db, member)
+  proof counting.finds_what_counts(db, board, reliance.proved_numbers(board))
+  reliance.with_conditions(board)
+}
+
+// This has each case by itself, so every marked one is `:proved`. That's enough to tell what's
+// covered and what's fixed, but not what counts as proved.
 pub fn board_for(db: State, member: Member) -> Board {
   claim result.id == member.plan_id and result.me.id == member.id
   claim as_saved.shows_plan(db, result)
@@ -44,7 +60,7 @@ pub fn board_for(db: State, member: Member) -> Board {
     every j in 0..i { cases[j].0 != cases[i].0 }
   }
 
-  reliance.with_conditions(Board {
+  Board {
     id: member.plan_id,
     heading: plan.heading,
     properties: plan.properties,
@@ -56,7 +72,7 @@ pub fn board_for(db: State, member: Member) -> Board {
     cases: cases.map(((number, saved)) => shown_case(db, member, number, saved)),
     impossibilities: member.impossibilities(db)
       .map(((number, saved)) => shown_impossibility(db, member, number, saved)),
-  })
+  }
 }
 
 // This is the case by itself, so it's never conditional.

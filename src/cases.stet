@@ -38,6 +38,7 @@ export mutation add(
   number = db.next_case_number(plan_id)
   db.add_case(plan_id, number, Case { owner_id: user.id, scope })
   history.record(edit db, edit tx, plan_id, deeds.claiming(terms.value.properties, number, scope))
+  proof state.claiming_closes_no_circle(old db, db, plan_id, number)
   number
 }
 
@@ -65,6 +66,9 @@ export mutation revise(
   db.put_case(plan_id, number, with_scope(saved, scope))
   deed = deeds.revising(current.properties, number, saved, scope, uncovered)
   history.record(edit db, edit tx, plan_id, deed)
+  prove db.saved_case(plan_id, number) is some(case)
+    and not (case.is_proved and case.scope.pattern.widens(saved.scope.pattern))
+  proof state.revising_closes_no_circle(old db, db, plan_id, number, scope)
   scope
 }
 
@@ -181,18 +185,24 @@ fn case_to_change(db: State, member: Member, number: Int) -> Case {
 }
 
 fn with_scope(saved: Case, scope: Scope) -> Case {
-  // A proof of a case is also a proof of any part of it, and of nothing more. It may have used any
-  // part of what it cited.
-  spec cites_as_much = every earlier in saved.scope.citations {
+  claim result.is_proved == (saved.is_proved and is_also_proved(scope, saved.scope))
+  claim if result.is_proved {
+    not scope.pattern.widens(saved.scope.pattern) and not scope.cites_less_than(saved.scope)
+  }
+
+  Case { ..saved, scope, is_proved: saved.is_proved and not scope.needs_new_proof(saved.scope) }
+}
+
+// A proof of a case is also a proof of any part of it, and of nothing more. It may have used any
+// part of what it cited.
+spec fn is_also_proved(scope: Scope, proved: Scope) -> Bool {
+  opaque
+
+  is_part_of(scope.pattern, proved.pattern) and every earlier in proved.citations {
     any later in scope.citations {
       later.entry == earlier.entry and is_part_of(earlier.pattern, later.pattern)
     }
   }
-
-  claim result.is_proved
-    == (saved.is_proved and is_part_of(scope.pattern, saved.scope.pattern) and cites_as_much)
-
-  Case { ..saved, scope, is_proved: saved.is_proved and not scope.needs_new_proof(saved.scope) }
 }
 
 // Without this, two people could step back from an overlap at once, each leaving it to the other.

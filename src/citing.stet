@@ -29,23 +29,45 @@ pub fn check_marks(db: State, member: Member, saved: [Citation], wanted: [Citati
 // Refuses citations by which the case with this number would rely on itself. A new case needs no
 // such check, since nothing can have cited it yet.
 pub fn check_no_circle(db: State, member: Member, number: Int, wanted: Scope) {
+  claim if succeeds { db.never_leads_back(member.plan_id, number, wanted) }
+
   cited = wanted.cited_cases()
   if cited.has(number) { fail calls.invalid("Case {number} can't cite itself.") }
-  relied_on = graph.reachable(cited, other => member.cases_cited_by(db, other))
+  links = links_between_cases(db, member)
+  relied_on = graph.reachable(cited, other => links.get(other) else [])
   if relied_on.has(number) {
-    links = relied_on.keys().map(other => (other, member.cases_cited_by(db, other)))
-    fail calls.invalid(
-      "That would close a circle of {case_list(shortest_circle(number, cited, links))}, each citing the next."
-    )
+    circle = shortest_circle(number, cited, relied_on.keys(), links)
+    fail calls.invalid("That would close a circle of {case_list(circle)}, each citing the next.")
   }
+
+  prove db.is_all_relied_on(member.plan_id, wanted, relied_on)
 }
 
-// The circle begins with `number`. `links` has each case that `cited` leads to, nearest first, with
-// the cases that it cites.
-fn shortest_circle(number: Int, cited: [Int], links: [(Int, List<Int>)]) -> List<Int> {
+// The cases that each of the plan's cases cites, by its number.
+fn links_between_cases(db: State, member: Member) -> Map<Int, List<Int>> {
+  claim every number: Int {
+    every cited: Int {
+      if db.cites(member.plan_id, number, cited) {
+        result.get(number) is some(targets) and targets.has(cited)
+      }
+    }
+  }
+
+  cases = member.cases(db)
+  prove every entry in cases { db.saved_case(member.plan_id, entry.0) == entry.1 }
+  Map.of(cases, ((number, case)) => (number, case.scope.cited_cases()))
+}
+
+// The circle begins with `number`. `nearest_first` has each case that `cited` leads to.
+fn shortest_circle(
+  number: Int,
+  cited: [Int],
+  nearest_first: [Int],
+  links: Map<Int, List<Int>>,
+) -> List<Int> {
   var way_back = List<Int>(), reached = number
   while not cited.has(reached) {
-    reached = links.first_where(((_, targets)) => targets.has(reached))?.0
+    reached = nearest_first.first_where(it => links.get(it)?.has(reached) == true)
       else panic("each case was reached from a nearer one")
     way_back.push(reached)
   }

@@ -118,7 +118,12 @@ pub fn Colleague.revising(self, number: Int, letters: Str) -> ExportCall<Scope> 
 }
 
 pub fn Colleague.proving(self, number: Int, is_proved: Bool = true) -> ExportCall<()> {
-  Server.cases.set_proved(@plan_id, Seen.of(@board().terms()), Seen.of(@case(number).by_itself()), is_proved)
+  Server.cases.set_proved(
+    @plan_id,
+    Seen.of(@board().terms()),
+    Seen.of(@case(number).by_itself()),
+    is_proved,
+  )
 }
 
 pub fn Colleague.withdrawing(self, number: Int) -> ExportCall<()> {

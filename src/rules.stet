@@ -129,6 +129,8 @@ pub State is saved_state.Stored {
     if not tx.skips_proof {
       proved require withdrawn_stay_withdrawn(before, after)
       proved require history_tells_of_changes(before, after)
+      proof other_changes_close_no_circle(before, after)
+      proved require if before.is_free_of_circles() { after.is_free_of_circles() }
     }
   }
 
@@ -231,12 +233,8 @@ pub fn State.is_current(self, plan_id: Str, citation: Citation) -> Bool {
 fn citing_less_clears_proved(before: State, after: State) -> Bool {
   after.cases.all_changes(before.cases, (_, old_row, new_row) => {
     (previous, case) = (opened(old_row else return true), opened(new_row else return true))
-    not case.is_proved or previous.scope.citations.all(earlier => {
-      case.scope.citations.any(later => {
-        later == earlier
-          or (later.entry == earlier.entry and not earlier.pattern.widens(later.pattern))
-      })
-    })
+    case.scope == previous.scope
+      or not (case.is_proved and case.scope.cites_less_than(previous.scope))
   })
 }
 

@@ -1,4 +1,5 @@
 // What the server saves. rules.stet has the rules that every change has to follow.
+part circles
 part rules
 
 import graph

@@ -60,7 +60,7 @@ pub view CaseEditor(board: Board, terms: Seen<Terms>, case: Case) {
         on.change={@draft.citations.set(value)}
         form-part={edit @draft.citations}
       />
-      if case.progress.is_marked() and not case.scope.citations.all(it => @wanted.keeps(it)) {
+      if case.progress.is_marked() and @wanted.cites_less_than(case.scope) {
         <p class="alert warning">
           "The proof must now do with less, so saving will clear its proved mark."
         </p>
