@@ -1,6 +1,6 @@
 # Dividing Up the Cases
 
-A web app for planning a joint proof. A plan's lead names up to six yes-or-no properties. Researchers claim cases by marking each property as true, false or either, or record that some combinations are impossible, for the lead to accept. A grid shows which combinations nobody has taken and which two colleagues both have, and each case reports what narrowing it would uncover. If a colleague leaves a wrong proof behind, the lead can set it aside. A plan also has a history, and an outline of the proof to print.
+A web app for planning a joint proof. A plan's lead names up to six yes-or-no properties. Researchers claim cases by marking each property as true, false or either, or record that some combinations are impossible, for the lead to accept. A grid shows which combinations nobody has taken and which two colleagues both have, and each case reports what narrowing it would uncover. A case can cite other cases and impossibilities, which settles an overlap, and it then counts as proved only while they hold. If a colleague leaves a wrong proof behind, the lead can set it aside. A plan also has a history, and an outline of the proof to print.
 
     stet run --watch    # serves it at http://127.0.0.1:8081, and needs Node 22.15 or later
     stet prove
@@ -8,17 +8,19 @@ A web app for planning a joint proof. A plan's lead names up to six yes-or-no pr
 
 Create an account with the code that `stet run` prints in place of mailing it, and start a plan. You're its lead. Colleagues ask to join by the link under Team.
 
-NOTES.md has the rules. To read the code, begin with share/coverage.stet, which says when a plan is complete, and src/rules.stet. share/ is the mathematics, src/ is the server and site/ is the page.
+NOTES.md has the rules. To read the code, begin with share/coverage.stet, which says when a plan is complete, share/reliance.stet, which says what counts as proved, and src/rules.stet. share/ is the mathematics, src/ is the server and site/ is the page.
 
 ## What's proved
 
 **Saved data** (src/rules.stet). No call to the server can break these, and they're also checked on every save.
-- Only its owner can claim, alter or withdraw a case. The lead can still remove its owner from the team, and an unproved case then covers nothing.
-- Only the lead can set a case aside, and only a proved one whose owner is off the team. That leaves its owner, marks, note and proved mark alone.
+- Only its owner can claim, alter or withdraw a case, and that includes its citations. So nothing done to a cited entry changes the citing case as saved. The lead can still remove its owner from the team, and an unproved case then covers nothing.
+- Only the lead can set a case aside, and only one that's marked proved and whose owner is off the team. That leaves its owner, marks, note, citations and proved mark alone.
 - A case that's set aside stays just as it is, until its owner withdraws it or takes it up again unproved.
-- A case that takes in any new combination loses its proved mark.
+- A case that takes in any new combination loses its proved mark. So does one that drops a citation, or renews a broken one.
+- A new or renewed citation is of an entry in the same plan, and remembers just the marks that it has then.
+- No case relies on itself, directly or through others (src/circles.stet).
 - Only the lead can accept or reject an impossibility. Only its author can edit or withdraw one, and an edit takes away its verdict.
-- Only the lead can change the plan, and never a property that's in use, or a theorem under which something is proved or accepted. A case that's set aside doesn't count as proved.
+- Only the lead can change the plan, and never a property that's in use, even if only by a citation, or a theorem under which something is marked proved or accepted. The mark of a case that's set aside doesn't count.
 - A plan's properties start out with different names and slots, and stay that way. There are only six slots. Two names may still look alike.
 - Cases and impossibilities only mark properties that their plan has.
 - A withdrawn case's or impossibility's number is never used again.
@@ -29,11 +31,13 @@ It's also proved, though not checked on a save, that a call which leaves a plan 
 
 These are about changes. Of rows that another release saved, a start only checks that no number is past its plan's count.
 
-**From the saved rows to the banner** (src/as_saved.stet).
+**From the saved rows to the banner** (src/as_saved.stet and src/counting.stet).
 - Everyone on a team is sent its plan as it's saved: the title, theorem, properties and team, and each case and impossibility once. A case is sent as set aside, with its reason, exactly when it's saved so. Any other is sent as abandoned exactly when it's unproved and its owner isn't on the team. The cards are sent the same, for all of a person's plans and no others.
-- What's sent gives "Complete and proved" exactly when the saved proved cases and accepted impossibilities cover every combination. Failing that, it gives "Complete" exactly when the team's unproved cases cover the rest, and otherwise "Not complete". A case that's set aside counts toward neither.
+- A case is sent as proved exactly when it's marked, isn't set aside, and each of its citations is unbroken and is of an accepted impossibility or of a case that counts as proved. Any other marked case that isn't set aside is sent as conditional.
+- So all that a proved case relies on, through however many others, is proved or accepted, and still has all that it was cited for.
+- What's sent gives "Complete and proved" exactly when the cases that count as proved and the accepted impossibilities cover every combination. Failing that, it gives "Complete" exactly when the conditional cases and the team's unproved ones cover the rest, whatever they cite, and otherwise "Not complete". A case that's set aside counts toward neither.
 - A complete plan's grid has no gap. An incomplete one's has some, as long as only its own properties are marked.
-- The gaps, the combinations that count as overlaps, and what any given narrowing would uncover are exactly right, with none missing and none extra.
+- The gaps, the combinations that count as overlaps, and what any given narrowing would uncover are exactly right, with none missing and none extra. Two cases aren't an overlap while one has an unbroken citation of the other.
 - The list of ways to narrow a case has both answers for each property that it leaves open, each with what it would uncover, and is no longer than that.
 
 This stops at the words and lists that the page is to draw.
@@ -42,7 +46,7 @@ This stops at the words and lists that the page is to draw.
 - Nobody can add or edit a case or an impossibility, mark a case, set one aside, take one up or give a verdict, unless the theorem and properties that their page sent are the saved ones.
 - A proved mark, a setting aside or a taking up goes on the very case that the page sent, and a verdict on the very argument.
 - An edit of a case, an impossibility, a property, or the title and theorem is either refused or saved whole, as it was sent (src/edits.stet).
-- A new case or impossibility is saved as it was written, if it's from someone on the team whose screen is up to date, and marks only the plan's properties.
+- A new case or impossibility is saved as it was written, if it's from someone on the team whose screen is up to date, and marks only the plan's properties. A case's citations also have to have their entries' present marks.
 
 **Privacy** (src/privacy.stet and src/access.stet).
 - Asking for a plan, its history, its applicants, who is on its team or its link's page tells an outsider only that it exists, the lead's name, and whether they've asked to join. That includes the refusals, and a former member is an outsider.
@@ -54,13 +58,15 @@ The proofs take Stet's store and libraries on trust, and say nothing of a call t
 ## What's only checked as it runs
 
 - That only staff can set someone else's name.
-- The limits in the saved types, such as the lengths of texts, and that the lead is on the team.
+- The limits in the saved types, such as the lengths of texts, that a case cites at most 20 entries and each once, and that the lead is on the team.
 
 ## What's only tested
 
-- All that the page draws, including the banner and the cards, the counts in their sentences, the grid's layout, the pairing of colleagues who overlap, the table of ways to narrow a case, what the outline leaves out, and the words for a case or a gap.
+- All that the page draws, including the banner and the cards, the counts in their sentences, the grid's layout, the pairing of colleagues who overlap, the table of ways to narrow a case, which citations are shown as broken or waiting, the outline's order and what it leaves out, and the words for a case or a gap.
 - That a change which arrives while a screen is open stops the next press, and that what's written beside the grid stays until it's saved.
 - That a narrowing, a withdrawal or a setting aside is refused if it would uncover more than the person was told.
+- That a person is told of just the other cases that their change would stop counting as proved, and isn't refused for that.
+- That an edit which closes no circle isn't refused as one, and which cases a refusal names.
 - That the lead can uncover whatever a former member left, and then correct the theorem.
 - Which members are shown as "Account disabled".
 - That the server accepts the other requests that it should, and the names and the order of what it sends.
@@ -70,9 +76,10 @@ The proofs take Stet's store and libraries on trust, and say nothing of a call t
 
 ## Stet's parts
 
-The page uses the look, data_table, sortable, dialog, toasts, tabs, tooltips, list_keys, relative_time, avatar and icons. It leaves these:
+The page uses the look, data_table, sortable, dialog, combobox, toasts, tabs, tooltips, list_keys, relative_time, avatar and icons. It leaves these:
 - data_table for the grid, which has nested headings on both sides, and no records to sort or filter.
 - tabs for a plan's screens. Each has an address, and the current one has to lead from a case back to the table, so they're links.
+- combobox's MultiSelect for citations. Each needs a row with a link, its remembered marks, its state and Renew, which a chip has no room for, and a stray Backspace would drop one.
 - panes, since the grid and its panel scroll with the page, and stack on a phone.
 
 ## Accounts

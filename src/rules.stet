@@ -77,6 +77,7 @@ pub State is saved_state.Stored {
     )
     proved require kept_reliance
 
+    // This is proved below, in the terms of circles.stet.
     tx.guard_rule("no case relies on itself", closes_no_circle(before, after))
 
     kept_author = tx.keeps_rule(
