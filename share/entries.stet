@@ -42,6 +42,10 @@ pub fn Scope.cited_cases(self) -> List<Int> {
 
 // Whether the case marks this property as true or false, or one of its citations does.
 pub fn Scope.mentions(self, slot: Slot) -> Bool {
+  claim result
+    == (@pattern.marks[slot] != :either
+      or any citation in @citations { citation.pattern.marks[slot] != :either })
+
   @pattern.mentions(slot) or @citations.any(it => it.pattern.mentions(slot))
 }
 
