@@ -12,7 +12,7 @@ There are none.
 |-|-|
 | A visitor | Sign in, or create an account |
 | Anyone who is signed in | Start a plan, and so lead it. Given a plan's link, see who leads it and ask to join, but see nothing else of it |
-| A researcher on a plan's team | See the whole plan. Claim cases, and edit, mark, take up again or withdraw their own. Add, renew and drop their own cases' citations. Record impossibilities, and edit or withdraw their own. Try out a narrowing of anyone's case. Leave the team |
+| A researcher on a plan's team | See the whole plan. Claim cases, and edit, split, mark, take up again or withdraw their own. Add, renew and drop their own cases' citations. Record impossibilities, and edit or withdraw their own. Try out a narrowing of anyone's case. Leave the team |
 | The plan's lead | All that a researcher may. Edit the title, the theorem and the properties. Accept or reject impossibilities. Set aside a former member's case that's marked proved. Let people in, remove them, and hand on the lead. Archive the plan |
 | Staff and admins | Invite and disable accounts. They see only the plans whose teams they're on, and have no other say in a plan |
 
@@ -20,8 +20,8 @@ There are none.
 
 1. A plan has at most six properties, and no two share a slot or a name. A start needn't check that of the saved plans.
 2. A plan is complete exactly when every combination falls under a claimed case, or under an impossibility that the lead has accepted. It needn't be proved, and the app says separately when it is.
-3. Only its owner can alter or withdraw a case. The lead can't, and nobody can claim one in someone else's name. Its citations are part of it, and nothing done to a cited entry changes the citing case as saved.
-4. Widening a case always clears its proved mark. Any change that takes in a new combination is widening, such as from true to false, even if the case ends up smaller.
+3. Only its owner can alter, split or withdraw a case. The lead can't, and nobody can claim one in someone else's name. Its citations are part of it, and nothing done to a cited entry changes the citing case as saved.
+4. Widening a case always clears its proved mark. Any change that takes in a new combination is widening, such as from true to false, even if the case ends up smaller. A new case starts unproved, unless it's split off a marked one.
 5. Only the lead can accept or reject an impossibility.
 6. Only its author can edit or withdraw an impossibility, and an edit sends it back to the lead.
 7. Only the lead can change the title, the theorem or the properties.
@@ -32,7 +32,7 @@ There are none.
 12. Nobody outside the team can read a plan.
 13. A plan's history is never rewritten. Only its team can add to it, each in their own name and at the present time. A call that changes nothing adds nothing to it.
 14. Cases and impossibilities are numbered within their plan, and a number is never used again.
-15. Claiming, editing, marking a case as proved, setting one aside, taking one up again and giving a verdict are refused if the theorem or the properties have changed since the person saw them.
+15. Claiming, editing, splitting, marking a case as proved, setting one aside, taking one up again and giving a verdict are refused if the theorem or the properties have changed since the person saw them.
 16. The cases of someone who leaves the team stay. Those that are marked proved still count as they did, unless they're set aside. The unmarked ones show as abandoned and cover nothing, until their owner rejoins.
 17. Only the lead can set a case aside, with a reason, and only if it's marked proved and its owner is off the team. Its owner, marks, note, citations and proved mark stay as saved.
 18. A case that's set aside covers nothing, and never counts as proved again until its owner marks it afresh. The lead can't undo that, and its owner's rejoining doesn't. Its owner can only withdraw it, or take it up again, which leaves it in progress and unproved.
@@ -40,26 +40,30 @@ There are none.
 20. An edit is saved whole, as it was sent.
 21. A case's report lists every way to narrow it by one more assumption.
 22. A case cites up to 20 of its plan's other cases and impossibilities, in any state, each once. Impossibilities cite nothing.
-23. A citation remembers the marks that its entry had when it was cited or renewed. Either is refused if they've changed since the person saw them. It's broken while its entry is withdrawn, or lacks any combination of those marks.
+23. A citation remembers the marks that its entry had when it was cited or renewed. Either is refused if they've changed since the person saw them. A split copies citations as they are, even broken ones. It's broken while its entry is withdrawn, or lacks any combination of those marks.
 24. No case relies on itself, directly or through others. A citation that would close a circle is refused, naming the circle's cases. Every saved citation counts for this, even a broken one, or an abandoned or set-aside case's.
 25. Dropping a citation, or renewing a broken one, clears the case's proved mark. Adding one, or renewing an unbroken one, keeps it.
 26. A case counts as proved exactly when it's marked proved, isn't set aside, and each of its citations is unbroken and is of an accepted impossibility or of a case that counts as proved. So it never does unless everything that it relies on, directly or through others, is proved or accepted and still has all that it was cited for.
 27. Citations never change what a case covers, or whether the plan is complete.
+28. A case can be split by any of its plan's properties that it leaves as "either", unless it has changed since its owner saw it. In one step, it takes the half where that's true, and a new case with the plan's next number takes the half where it's false. Both have its owner, note, citations and proved mark.
+29. The two halves share no combination, and together have just those that the case had. A split never changes which combinations are covered, even for a moment.
 
 ## Other rules that a user would notice
 
 - Two people may claim the same combination. It shows as an overlap, unless it has been accepted as impossible. Two cases of the same person aren't an overlap, and nor are two of which one has an unbroken citation of the other, directly. The combination is still an overlap if any other pair of colleagues' cases shares it.
 - A marked case that isn't set aside and doesn't count as proved shows as "Conditional". The grid, "Yours to prove", the banner, the cards and the Team screen count it as in progress. It counts as proved again by itself once its citations are in order.
 - A case's screen links to what it cites, and says which citations are broken and which it's waiting on. Each case's and impossibility's screen links to the cases that cite it. Beside the grid, an owner sees which of their cases have a broken citation.
-- Before an edit, unmarking, withdrawal, rejection or setting aside that would stop other cases counting as proved, the person is told all of them, and confirms. If more come while the question is open, it's asked again. It's never refused for that reason, so a case that came too late to reach their screen goes unmentioned.
+- Before an edit, split, unmarking, withdrawal, rejection or setting aside that would stop other cases counting as proved, the person is told all of them, and confirms. If more come while the question is open, it's asked again. It's never refused for that reason, so a case that came too late to reach their screen goes unmentioned.
 - Dropping a citation and citing the same entry again in one edit is renewing it. If several circles would be closed, the refusal names a shortest one.
 - The outline says what each case cites, and which cases are conditional. Impossibilities come first. The next case is always the lowest-numbered one whose cited cases are all either listed already or left out of the outline.
 - The history records each citation that's added, renewed or dropped, and any mark that this clears. One save makes one entry.
 - An impossibility is marked as a case is, so one reason can rule out many combinations. The lead's own have to be accepted too. A rejection needs a note, and the lead can change a decision later.
 - Narrowing a case, or editing its note, keeps its proved mark.
+- A split is offered on the owner's screen of a case, but not while that has unsaved changes, or for a single combination. They're shown both halves, and confirm. They stay on that screen, which links to the new half until they leave it or split again. The history has one entry, with both halves' numbers and marks. Impossibilities aren't split, and cases aren't joined.
+- To the cases that cite it, a split is a narrowing to the true half (rules 3 and 23). A citation of the whole case breaks, and isn't passed on to the new half. So a split can make a colleague's case conditional, and bring back an overlap that the citation had settled.
 - Narrowing, withdrawing or setting aside a case is refused if it would uncover a combination that the person wasn't warned of. So two people can't both step back from an overlap, each thinking that the other has it.
 - Whoever withdraws a case is first told which combinations that uncovers.
-- For rule 15, a new definition or a new order counts as a change to the properties. A new title stops nothing. A change that arrives while a screen is open stops the next press there once, since it may not have been noticed. So does a change to the case or the impossibility that's being marked, decided, set aside, taken up or withdrawn, but not its turning from proved to conditional or back. The server goes by how things stand, so a change that's been undone again isn't refused.
+- For rule 15, a new definition or a new order counts as a change to the properties. A new title stops nothing. A change that arrives while a screen is open stops the next press there once, since it may not have been noticed. So does a change to the case or the impossibility that's being marked, split, decided, set aside, taken up or withdrawn, but not its turning from proved to conditional or back. The server goes by how things stand, so a change that's been undone again isn't refused.
 - A case that's set aside shows as "Set aside", with the lead's reason, and is left out of the outline. The lead is told beforehand which combinations that uncovers, and that it can't be undone. The history has the setting aside, with its reason, and the taking up.
 - A note or a reason that's being written beside the grid stays until it's saved, as do the citations chosen there, through a change of tab or of selection, or closing the panel. Once the panel is closed, leaving the screen drops it.
 - A new property starts as "either" in every case and impossibility, so nothing is uncovered and no mark is cleared.
