@@ -72,6 +72,21 @@ pub fn Pattern.marking(self, slot: Slot, mark: Mark) -> Pattern {
   Pattern { marks }
 }
 
+// Whether the two share no combination, and together have just those that this has.
+pub fn Pattern.is_divided_into(self, one: Pattern, other: Pattern) -> Bool {
+  claim result == every combination: Combination {
+    not (one.covers(combination) and other.covers(combination))
+      and @covers(combination) == (one.covers(combination) or other.covers(combination))
+  }
+
+  for combination in 0..64 {
+    (in_one, in_other) = (one.covers(combination), other.covers(combination))
+    if (in_one and in_other) or @covers(combination) != (in_one or in_other) { return false }
+  }
+
+  true
+}
+
 // A proof may lean on any of its case's assumptions, so giving up even one has to count as
 // widening.
 pub proof fn losing_a_mark_widens(previous: Pattern, next: Pattern, slot: Slot) {

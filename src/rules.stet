@@ -202,21 +202,39 @@ fn cases_stay_set_aside(before: State, after: State) -> Bool {
   })
 }
 
-// A new case is wider than none, so it starts unproved.
+// A new case is wider than none, so it starts unproved, unless it's half of a proved one.
 fn widening_clears_proved(before: State, after: State) -> Bool {
-  after.cases.all_changes(before.cases, (_, old_row, new_row) => {
+  after.cases.all_changes(before.cases, (key, old_row, new_row) => {
     case = opened(new_row else return true)
-    previous = opened(old_row else return not case.is_proved)
+    previous =
+      opened(old_row else return not case.is_proved or is_split_off(before, after, key.0, case))
     not (case.is_proved and case.scope.pattern.widens(previous.scope.pattern))
   })
 }
 
+// Whether this change divides one of the plan's cases between itself and `added`.
+fn is_split_off(before: State, after: State, plan_id: Str, added: Case) -> Bool {
+  not after.cases.all_changes(before.cases, (key, old_row, new_row) => {
+    (whole, kept) = (opened(old_row else return true), opened(new_row else return true))
+    not (key.0 == plan_id and are_halves(whole, kept, added))
+  })
+}
+
+fn are_halves(whole: Case, one: Case, other: Case) -> Bool {
+  one == whole.with_pattern(one.scope.pattern)
+    and other == whole.with_pattern(other.scope.pattern)
+    and whole.scope.pattern.is_divided_into(one.scope.pattern, other.scope.pattern)
+}
+
 fn citations_remember_marks(before: State, after: State) -> Bool {
   after.cases.all_changes(before.cases, (key, old_row, new_row) => {
-    opened(new_row else return true).scope.citations.all(citation => {
+    case = opened(new_row else return true)
+    are_old_or_current = case.scope.citations.all(citation => {
       (old_row is some(row) and opened(row).scope.citations.has(citation))
         or before.is_current(key.0, citation)
     })
+
+    are_old_or_current or (old_row is none and is_split_off(before, after, key.0, case))
   })
 }
 

@@ -266,6 +266,47 @@ test "dropping a citation or renewing a broken one clears the proved mark" {
   expect is_allowed_on(before, "ann", db => db.put_case("p", 1, dropped)) != is_proved
 }
 
+// Neither could be claimed afresh: one is proved, and the other cites a withdrawn case.
+const inheritances: List<Case> = [proved_case, case_citing(:case(2), "FT")]
+
+// Whether Ann may turn her Case 1 from `whole` into `kept`, and add a case in the same change.
+fn is_split_allowed(whole: Case, kept: Case, added: Case) -> Bool {
+  is_allowed_on(sample_with(whole, has_ann: true), "ann", db => {
+    db.put_case("p", 1, kept)
+    add_case(edit db, added)
+  })
+}
+
+test "a new case only inherits a proved mark or an old citation as the other half of a case" {
+  whole = inheritances[each(0, 1)]
+  (kept, added) = (each("TFT", "TFTT", "TF"), each("TFF", "TFFT", "TFT", "TF", "T-F", "FFF"))
+  expect is_split_allowed(
+    whole,
+    whole.with_pattern(spelled(kept)),
+    whole.with_pattern(spelled(added)),
+  ) == (kept == "TFT" and added == "TFF")
+}
+
+test "a half has no proved mark or old citation that the whole lacked, and sheds no citation" {
+  whole = each(case_of("ann", "TF"), case_citing(:impossibility(2), "FF", is_proved: true))
+  added = inheritances[each(0, 1)].with_pattern(spelled("TFF"))
+  expect not is_split_allowed(whole, whole.with_pattern(spelled("TFT")), added)
+}
+
+test "a case isn't split into another plan" {
+  var before = sample_state()
+  before.teams.put("q", Team { lead_id: "ann", member_ids: ["ann"] })
+  before.put_plan("q", sample_plan)
+  plan_id = each("p", "q")
+  is_saved = is_allowed_on(before, "ann", db => {
+    db.put_case("p", 1, case_of("ann", "TFT", is_proved: true))
+    number = db.next_case_number(plan_id)
+    db.add_case(plan_id, number, case_of("ann", "TFF", is_proved: true))
+  })
+
+  expect is_saved == (plan_id == "p")
+}
+
 test "no case relies on itself, directly or through others" {
   var before = sample_state()
   for cited in [1, 3] { add_case(edit before, case_citing(:case(cited), "TF")) }

@@ -41,6 +41,10 @@ pub data Case { owner_id: Text, scope: Scope, is_proved: Bool = false, objection
 // Such a case counts as proved if its citations are in order.
 pub fn Case.is_marked(self) -> Bool { @is_proved and @objection is none }
 
+pub fn Case.with_pattern(self, pattern: Pattern) -> Case {
+  Case { ..self, scope: Scope { ..@scope, pattern } }
+}
+
 pub data Impossibility { author_id: Text, argument: Argument, verdict: Verdict = :pending }
 
 pub data Event { at: Moment, actor_id: Text, deed: Text }
