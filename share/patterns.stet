@@ -72,6 +72,13 @@ pub fn Pattern.marking(self, slot: Slot, mark: Mark) -> Pattern {
   Pattern { marks }
 }
 
+// The half in which the property in this slot is true, and then the half in which it's false.
+pub fn Pattern.halves(self, slot: Slot) -> (Pattern, Pattern) {
+  claim @mentions(slot) or @is_divided_into(result.0, result.1)
+
+  (@marking(slot, :yes), @marking(slot, :no))
+}
+
 // Whether the two share no combination, and together have just those that this has.
 pub fn Pattern.is_divided_into(self, one: Pattern, other: Pattern) -> Bool {
   claim result == every combination: Combination {

@@ -112,6 +112,7 @@ fn every_write(sender: TestClient, member: Colleague, person_id: Str) -> List<Ca
     sender.new_call(member.claiming("TTT")),
     sender.new_call(member.revising(1, "TT-")),
     sender.new_call(member.citing(1, :impossibility(1))),
+    sender.new_call(member.splitting(1, removed.slot)),
     sender.new_call(member.proving(1)),
     sender.new_call(member.withdrawing(1)),
     sender.new_call(member.setting_aside(1)),
@@ -201,6 +202,7 @@ fn use_every_route(lead: Colleague, researcher: Colleague, name: Str) {
 
   researcher.add_case("-F", "{name}'s corollary", cited: [:case(1), :impossibility(2)])
   researcher.cite(2, :case(4))
+  researcher.split_case(4, 0)
 
   lead.outsider("asks-{name}").client.send(Server.teams.ask_to_join(plan_id))
   lead.client.send(Server.teams.hand_on_lead(plan_id, researcher.id()))

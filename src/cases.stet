@@ -4,7 +4,7 @@ import server/backend { Tx, User }
 import ../share/board { Board }
 import ../share/entries { Reason, Scope }
 import ../share/narrowing
-import ../share/patterns { Combination, Pattern, is_part_of }
+import ../share/patterns { Combination, Pattern, Slot, is_part_of }
 import ../share/plan { Terms, marks_only }
 import ./access { Member }
 import ./boards
@@ -70,6 +70,34 @@ export mutation revise(
     and not (case.is_proved and case.scope.pattern.widens(saved.scope.pattern))
   proof state.revising_closes_no_circle(old db, db, plan_id, number, scope)
   scope
+}
+
+// The case keeps the half where the property in `slot` is true. Returns the other half's number.
+export mutation split(
+  user: User,
+  edit db: State,
+  edit tx: Tx,
+  plan_id: Text,
+  terms: Seen<Terms>,
+  seen: Seen<board.Case>,
+  slot: Slot,
+) -> Int {
+  member = access.member(db, user, plan_id)
+  number = seen.value.number
+  saved = case_to_change(db, member, number)
+  seen.check_unchanged(boards.shown_case(db, member, number, saved))
+  (kept, other) = saved.scope.pattern.halves(slot)
+  plans.check_terms(member.plan(db), terms, kept)
+  if saved.scope.pattern.mentions(slot) {
+    fail calls.invalid("Case {number} already marks that property.")
+  }
+
+  new_number = db.next_case_number(plan_id)
+  db.put_case(plan_id, number, saved.with_pattern(kept))
+  db.add_case(plan_id, new_number, saved.with_pattern(other))
+  deed = deeds.splitting(terms.value.properties, number, kept, new_number, other)
+  history.record(edit db, edit tx, plan_id, deed)
+  new_number
 }
 
 // This takes the case as it was seen, so that an old screen can't mark a wider one as proved.

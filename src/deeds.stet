@@ -1,5 +1,6 @@
 // The history's words for what's done to a case.
 import ../share/entries { Citation, Scope }
+import ../share/patterns { Pattern }
 import ../share/plan { Property }
 import ../share/wording { combination_count, describe, listed }
 import ./state { Case }
@@ -7,6 +8,17 @@ import ./state { Case }
 pub fn claiming(properties: [Property], number: Int, scope: Scope) -> Text {
   cited = if scope.citations.is_empty() { "" } else { ", citing {titles(scope.citations)}" }
   "claimed Case {number} ({describe(properties, scope.pattern)}){cited}"
+}
+
+pub fn splitting(
+  properties: [Property],
+  number: Int,
+  kept: Pattern,
+  new_number: Int,
+  other: Pattern,
+) -> Text {
+  "split Case {number} into Case {number} ({describe(properties, kept)}) "
+    + "and Case {new_number} ({describe(properties, other)})"
 }
 
 // `uncovered` is how many combinations the edit uncovered.

@@ -5,7 +5,7 @@ import server/scenarios { TestClient }
 import ../share/board { Board, Case, Impossibility }
 import ../share/entries { Argument, Citation, Entry, Scope }
 import ../share/narrowing
-import ../share/patterns { spelled }
+import ../share/patterns { Slot, spelled }
 import ../share/plan { Heading, Meaning }
 import ./account { joined, signed_in }
 import ./boards
@@ -117,6 +117,10 @@ pub fn Colleague.revising(self, number: Int, letters: Str) -> ExportCall<Scope> 
   @editing(number, Scope { ..@case(number).scope, pattern: spelled(letters) })
 }
 
+pub fn Colleague.splitting(self, number: Int, slot: Slot) -> ExportCall<Int> {
+  Server.cases.split(@plan_id, Seen.of(@board().terms()), Seen.of(@case(number).by_itself()), slot)
+}
+
 pub fn Colleague.proving(self, number: Int, is_proved: Bool = true) -> ExportCall<()> {
   Server.cases.set_proved(
     @plan_id,
@@ -150,6 +154,10 @@ pub fn Colleague.add_case(self, letters: Str, note: Str = "", cited: [Entry] = [
 
 pub fn Colleague.revise_case(self, number: Int, letters: Str) {
   _ = @client.send(@revising(number, letters))
+}
+
+pub fn Colleague.split_case(self, number: Int, slot: Slot) {
+  _ = @client.send(@splitting(number, slot))
 }
 
 pub fn Colleague.prove_case(self, number: Int) { @client.send(@proving(number)) }
@@ -269,6 +277,21 @@ pub fn under_way() -> Lab {
   bo.add_impossibility("FFF")
   bo.add_impossibility("FFT")
   lea.reject(3, "There's one of order 21.")
+  Lab { lea, ann, bo }
+}
+
+// The slots of the properties that a plan has by default.
+pub const abelian: Slot = 0
+pub const simple: Slot = 1
+pub const odd: Slot = 2
+
+// Ann's Case 1 (abelian) is in progress, and Lea's Case 2 (not abelian) is proved.
+pub fn half_proved() -> Lab {
+  lea = lead_of()
+  (ann, bo) = (lea.let_in("Ann"), lea.let_in("Bo"))
+  ann.add_case("T--", "By induction.")
+  lea.add_case("F--")
+  lea.prove_case(2)
   Lab { lea, ann, bo }
 }
 
