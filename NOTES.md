@@ -59,7 +59,7 @@ There are none.
 - The history records each citation that's added, renewed or dropped, and any mark that this clears. One save makes one entry.
 - An impossibility is marked as a case is, so one reason can rule out many combinations. The lead's own have to be accepted too. A rejection needs a note, and the lead can change a decision later.
 - Narrowing a case, or editing its note, keeps its proved mark.
-- A split is offered on the owner's screen of a case, but not while that has unsaved changes, or for a single combination. They're shown both halves, and confirm. They stay on that screen, which links to the new half until they leave it or split again. The history has one entry, with both halves' numbers and marks. Impossibilities aren't split, and cases aren't joined.
+- A split is offered on the owner's screen of a case, but not while that has unsaved changes, or for a single combination. They're shown both halves, and confirm. They stay on that screen, which links to the new half until they leave it or begin another split. The history has one entry, with both halves' numbers and marks. Impossibilities aren't split, and cases aren't joined.
 - To the cases that cite it, a split is a narrowing to the true half (rules 3 and 23). A citation of the whole case breaks, and isn't passed on to the new half. So a split can make a colleague's case conditional, and bring back an overlap that the citation had settled.
 - Narrowing, withdrawing or setting aside a case is refused if it would uncover a combination that the person wasn't warned of. So two people can't both step back from an overlap, each thinking that the other has it.
 - Whoever withdraws a case is first told which combinations that uncovers.

@@ -13,6 +13,7 @@ import ./citation_picker { CitationPicker }
 import ./layout { LongField }
 import ./pattern_views { PatternPicker }
 import ./reliance_warning { reliance_warning }
+import ./splitting { SplitForm }
 import ./what_if { TrialReport, WhatIf, in_words }
 
 pub view CaseEditor(board: Board, terms: Seen<Terms>, case: Case) {
@@ -73,13 +74,13 @@ pub view CaseEditor(board: Board, terms: Seen<Terms>, case: Case) {
       }
     </form>
 
-    // With unsaved changes on show, it wouldn't be plain which version was being marked as proved.
+    // With unsaved changes on show, it wouldn't be plain which version was being marked or split.
     // They're only hidden, since an `if` would make them forget which version was first shown.
-    <CaseButtons board={board} terms={terms} case={case} hidden={@draft.value() != case.scope}/>
+    <CaseButtons board={board} terms={terms} case={case} is_hidden={@draft.value() != case.scope}/>
   </WhatIf>
 }
 
-pub view CaseButtons(board: Board, terms: Seen<Terms>, case: Case, ...div) {
+pub view CaseButtons(board: Board, terms: Seen<Terms>, case: Case, is_hidden: Bool = false) {
   live decision = calls.deciding_on(case.by_itself())
   live is_proved = case.progress.is_marked()
   live warning = reliance_warning(reliance.stopped_by_losing(board, :case(case.number)))
@@ -106,7 +107,7 @@ pub view CaseButtons(board: Board, terms: Seen<Terms>, case: Case, ...div) {
     }
   }
 
-  <div class="row" ...>
+  <div class="row" hidden={is_hidden}>
     <button class="ghost" on.click={await withdraw()}>"Withdraw"</button>
     if case.progress is :set_aside(_) {
       // Not at the end, where a double click could land on "Mark as proved".
@@ -126,4 +127,9 @@ pub view CaseButtons(board: Board, terms: Seen<Terms>, case: Case, ...div) {
       </button>
     }
   </div>
+
+  // This comes last, so that no button moves under the pointer when it closes.
+  if case.progress.counts() {
+    <SplitForm board={board} terms={terms} seen={@decision.seen} case={case} hidden={is_hidden}/>
+  }
 }

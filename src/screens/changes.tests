@@ -42,6 +42,11 @@ const proving: List<Errand> = [
   Errand { screen: "/cases/1", steps: ["Try odd", "Discard changes", "Mark as proved"] },
 ]
 
+const splitting: List<Errand> = [
+  Errand { screen: "/cases/1", steps: ["Split by odd", "Split it"] },
+  Errand { screen: "/cases/1", steps: ["Try odd", "Discard changes", "Split by odd", "Split it"] },
+]
+
 const withdrawing: List<Errand> = [
   Errand { screen: "/cases/1", steps: ["Try odd", "Discard changes", "Withdraw", "Withdraw it"] },
   Errand { screen: "/impossibilities/1", steps: ["Edit", "Cancel", "Withdraw", "Withdraw it"] },
@@ -89,16 +94,16 @@ fn is_saved_after(user: Colleague, errand: Errand, change: fn()) -> Bool {
   user.board() != changed
 }
 
-test "nothing is claimed, edited, marked or decided past a new theorem, whenever that came" {
+test "nothing is claimed, edited, marked, split or decided past a new theorem, whenever that came" {
   play(() => {
-    errands = writing + proving + deciding
+    errands = writing + proving + splitting + deciding
     expect not gets_past(errands, lea => lea.set_heading("Odd order", "G is cyclic."))
   })
 }
 
-test "nothing is marked, withdrawn or decided after it's been widened, whenever that was" {
+test "nothing is marked, split, withdrawn or decided after it's been widened, whenever that was" {
   play(() => {
-    expect not gets_past(proving + withdrawing + deciding, lea => {
+    expect not gets_past(proving + splitting + withdrawing + deciding, lea => {
       lea.revise_case(1, "T--")
       lea.revise_impossibility(1, "F--")
     })
@@ -107,7 +112,7 @@ test "nothing is marked, withdrawn or decided after it's been widened, whenever 
 
 test "a colleague's new case, or a new title, stops none of those" {
   play(() => {
-    expect gets_past(writing + proving + withdrawing + deciding, lea => {
+    expect gets_past(writing + proving + splitting + withdrawing + deciding, lea => {
       lea.let_in("Ann").add_case("FT-")
       lea.set_heading("Burnside", "G is solvable.")
     })
