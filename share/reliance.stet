@@ -1,6 +1,7 @@
 // Which citations are in order, and so which cases count as proved.
 import ./board { Board, Case }
 import ./entries { Citation, Entry, Scope }
+import ./patterns { Slot }
 
 // A citation is broken while its entry is withdrawn, or lacks any combination that it remembers.
 pub fn is_broken(board: Board, citation: Citation) -> Bool {
@@ -47,6 +48,13 @@ pub fn as_revised(take board: Board, number: Int, scope: Scope) -> Board {
 // The other cases that would stop counting as proved if this edit were saved.
 pub fn stopped_by_revising(board: Board, number: Int, scope: Scope) -> List<Int> {
   no_longer_proved(board, as_revised(board, number, scope), :case(number))
+}
+
+// The other cases that would stop counting as proved if this one were split. Nothing will cite the
+// new half, so to them it's a narrowing.
+pub fn stopped_by_splitting(board: Board, case: Case, slot: Slot) -> List<Int> {
+  (kept, _) = case.scope.pattern.halves(slot)
+  stopped_by_revising(board, case.number, Scope { ..case.scope, pattern: kept })
 }
 
 // The other cases that would stop counting as proved if this entry were withdrawn. To them that's

@@ -3,9 +3,11 @@ import calls { Seen }
 import ../../share/board { Board, Case }
 import ../../share/patterns { Slot }
 import ../../share/plan { Property, Terms }
+import ../../share/reliance
 import ../../src/cases
 import ./entry_views { CaseLink }
 import ./pattern_views { Assumptions }
+import ./reliance_warning { reliance_warning }
 
 pub view SplitForm(board: Board, terms: Seen<Terms>, seen: Seen<Case>, case: Case, ...section) {
   // This isn't just a slot, since the lead could give that to another property.
@@ -13,8 +15,15 @@ pub view SplitForm(board: Board, terms: Seen<Terms>, seen: Seen<Case>, case: Cas
   var new_number: Int? = none
   live open = board.properties.filter(it => not case.scope.pattern.mentions(it.slot))
   live slot = @open.first_where(it => it == @chosen)?.slot
+  live warning = reliance_warning(
+    if @slot is some(slot) { reliance.stopped_by_splitting(board, case, slot) } else { [] }
+  )
 
   fn split(by_slot: Slot) {
+    if @warning.is_needed and not await @warning.confirm("Split Case {case.number}?", "Split anyway") {
+      return
+    }
+
     @new_number = await Server.cases.split(board.id, terms, seen, by_slot)
     @chosen = none
   }

@@ -1,7 +1,7 @@
 // An open screen follows other people's changes, but its user may not have noticed one.
 import test_tabs { BrowserTab }
 import server/scenarios { wait }
-import ../lab { Colleague, lead_of, left_behind }
+import ../lab { Colleague, lead_of, leaning, left_behind }
 import ../main { play }
 import ./citing { choose }
 
@@ -149,6 +149,20 @@ test "a case isn't set aside at the first try if its owner has been back and nar
     wait(5s)
     for step in setting_aside.steps { take_step(tab, step) }
     expect people.lea.case(1).progress is :proved
+  })
+}
+
+test "a split that asks first is stopped by a change to the properties or the case, but no other" {
+  play(() => {
+    (people, change) = (leaning(), each("property", "citation", "title"))
+    errand = Errand { screen: "/cases/1", steps: ["Split by simple", "Split it", "Split anyway"] }
+    is_saved = is_saved_after(people.ann, errand, () => match change {
+      "property" => people.lea.add_property("odd")
+      "citation" => people.ann.cite(1, :case(3))
+      else => people.lea.set_heading("Burnside", "G is solvable.")
+    })
+
+    expect is_saved == (change == "title")
   })
 }
 

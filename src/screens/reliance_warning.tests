@@ -136,6 +136,41 @@ test "an edit that stops no other case asks nothing" {
   })
 }
 
+test "a split that breaks a citation asks first, and goes by the answer" {
+  play(() => {
+    (Lab { lea, ann, bo: _ }, goes_on) = (leaning(), each(true, false))
+    lea.cite(3, :case(2))
+    tab = ann.open("/cases/1")
+    for button in ["Split by simple", "Split it"] { tab.click(button) }
+    expect question(tab) == ["Split Case 1?", "Cases 2 and 3 would stop counting as proved."]
+    if goes_on { tab.click("Split anyway") } else { tab.press("escape") }
+    expect tab.is_visible("The other half is now Case 4.") == goes_on
+    expect lea.open("/cases").texts(css("tbody .badge"))
+      == if goes_on {
+        ["Proved", "Conditional", "Conditional", "Proved"]
+      } else {
+        ["Proved", "Proved", "Proved"]
+      }
+
+    expect lea.open().is_visible("Taken twice") == goes_on
+  })
+}
+
+test "a split asks nothing if the case keeps all that it was cited for" {
+  play(() => {
+    Lab { lea, ann, bo } = overlapping()
+    cited_for = each("TT", "TF")
+    ann.revise_case(1, cited_for)
+    lea.cite(3, :case(1))
+    ann.revise_case(1, "T-")
+    ann.prove_case(1)
+    tab = ann.open("/cases/1")
+    for button in ["Split by simple", "Split it"] { tab.click(button) }
+    expect question(tab).is_empty() == (cited_for == "TT")
+    expect bo.case(3).progress is :proved
+  })
+}
+
 test "the lead is told of every case that rests on the one that she sets aside" {
   play(() => {
     Lab { lea, ann, bo } = leaning()
