@@ -1,5 +1,5 @@
 #!/usr/bin/env python3
-"""Fills a plan with the longest texts and most citations, kills the server, and restarts it."""
+"""Fills two plans with the longest texts and most citations, kills the server, and restarts it."""
 import json
 import os
 import re
@@ -70,19 +70,23 @@ def refusal(export, browser, **arguments):
     raise AssertionError(f"{export} wasn't refused")
 
 
-def fill_plan():
-    join(lea, "lea")
-    join(bo, "bo")
+def start_plan():
     theorem = "𝔊" * 2000
     plan_id = call("plans/start", heading={"title": "𝔊" * 120, "theorem": theorem})
     for letter in "abcdef":
         meaning = {"name": letter * 20, "definition": "𝔊" * 500}
         call("properties/add", plan_id=plan_id, meaning=meaning)
+    properties = call("boards/one", plan_id=plan_id)["properties"]
+    return plan_id, {"theorem": theorem, "properties": properties}
 
+
+def fill_plan():
+    join(lea, "lea")
+    join(bo, "bo")
+    plan_id, terms = start_plan()
     call("teams/ask_to_join", bo, plan_id=plan_id)
     bo_id = call("teams/applicants", plan_id=plan_id)[0]["id"]
     call("teams/let_in", plan_id=plan_id, person_id=bo_id)
-    terms = {"theorem": theorem, "properties": call("boards/one", plan_id=plan_id)["properties"]}
     citable = []
     for cell in range(64):
         pattern = {"marks": ["yes" if cell >> slot & 1 else "no" for slot in range(6)]}
@@ -120,7 +124,34 @@ def fill_plan():
     return call("boards/one", plan_id=plan_id)
 
 
-board = serve(fill_plan, SMTP="log")
+def split_one_case_into_64():
+    plan_id, terms = start_plan()
+    everything = {"marks": ["either"] * 6}
+    argument = {"pattern": everything, "reason": "𝔊" * 2000}
+    citations = []
+    for _ in range(20):
+        number = call("impossibilities/add", plan_id=plan_id, terms=terms, argument=argument)
+        citations.append({"entry": {"impossibility": number}, "pattern": everything})
+    scope = {"pattern": everything, "note": "𝔊" * 2000, "citations": citations}
+    call("cases/add", plan_id=plan_id, terms=terms, scope=scope)
+
+    def cases_by_themselves():
+        shown = call("boards/one", plan_id=plan_id)["cases"]
+        return [it | {"progress": "proved"} if it["progress"] == "conditional" else it for it in shown]
+
+    [whole] = cases_by_themselves()
+    call("cases/set_proved", plan_id=plan_id, terms=terms, seen=whole, is_proved=True)
+    for slot in range(6):
+        for case in cases_by_themselves():
+            call("cases/split", plan_id=plan_id, terms=terms, seen=case, slot=slot)
+
+    for cell, case in zip(range(64), cases_by_themselves(), strict=True):
+        pattern = {"marks": ["no" if cell >> slot & 1 else "yes" for slot in range(6)]}
+        assert case["scope"] == scope | {"pattern": pattern} and case["progress"] == "proved"
+    return call("boards/one", plan_id=plan_id)
+
+
+board, split_board = serve(lambda: (fill_plan(), split_one_case_into_64()), SMTP="log")
 assert len(board["cases"]) == len(board["impossibilities"]) == 64
 assert all(case["progress"] == {"set_aside": "𝔊" * 2000} for case in board["cases"])
-assert serve(lambda: call("boards/mine")) == [board]
+assert serve(lambda: call("boards/mine")) == [split_board, board]
