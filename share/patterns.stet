@@ -74,9 +74,12 @@ pub fn Pattern.marking(self, slot: Slot, mark: Mark) -> Pattern {
 
 // The half in which the property in this slot is true, and then the half in which it's false.
 pub fn Pattern.halves(self, slot: Slot) -> (Pattern, Pattern) {
-  claim @mentions(slot) or @is_divided_into(result.0, result.1)
-
   (@marking(slot, :yes), @marking(slot, :no))
+}
+
+pub proof fn halves_divide(whole: Pattern, slot: Slot) {
+  require not whole.mentions(slot)
+  claim whole.is_divided_into(whole.halves(slot).0, whole.halves(slot).1)
 }
 
 // Whether the two share no combination, and together have just those that this has.

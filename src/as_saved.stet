@@ -109,7 +109,7 @@ pub proof fn banner_tells_of_saved_rows(db: State, board: Board) {
   }
 }
 
-spec fn is_saved_as_covered(db: State, plan_id: Text, combination: Combination) -> Bool {
+pub spec fn is_saved_as_covered(db: State, plan_id: Text, combination: Combination) -> Bool {
   is_saved_as_impossible(db, plan_id, combination) or any number: Int {
     db.saved_case(plan_id, number) is some(case)
       and case.scope.pattern.covers(combination)

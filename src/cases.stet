@@ -82,6 +82,8 @@ export mutation split(
   seen: Seen<board.Case>,
   slot: Slot,
 ) -> Int {
+  claim if succeeds { plans.saw_current_terms(old db, plan_id, terms) }
+
   member = access.member(db, user, plan_id)
   number = seen.value.number
   saved = case_to_change(db, member, number)
@@ -97,6 +99,20 @@ export mutation split(
   db.add_case(plan_id, new_number, saved.with_pattern(other))
   deed = deeds.splitting(terms.value.properties, number, kept, new_number, other)
   history.record(edit db, edit tx, plan_id, deed)
+
+  // What the rules need to know. Each lemma is inside a `by`, so that it doesn't slow the others.
+  prove db.saved_case(plan_id, number) is some(case)
+    and db.has_properties_for(plan_id, case.scope.pattern)
+  prove db.saved_case(plan_id, new_number) is some(case)
+      and db.has_properties_for(plan_id, case.scope.pattern)
+      and state.is_split_from(old db, db, plan_id, number, case) by {
+    patterns.halves_divide(saved.scope.pattern, slot)
+  }
+
+  prove if (old db).is_free_of_circles() { db.is_free_of_circles() } by {
+    state.splitting_closes_no_circle(old db, db, plan_id, number, new_number)
+  }
+
   new_number
 }
 

@@ -137,3 +137,46 @@ pub proof fn claiming_closes_no_circle(before: State, after: State, plan_id: Tex
     }
   }
 }
+
+pub proof fn splitting_closes_no_circle(
+  before: State,
+  after: State,
+  plan_id: Text,
+  number: Int,
+  new_number: Int,
+) {
+  require after.numbers.differs_only_at(before.numbers, plan_id)
+    and before.last_numbers(plan_id).case < new_number <= after.last_numbers(plan_id).case
+  require every id: Text {
+    every other: Int {
+      if after.saved_case(id, other) is some(case) {
+        source = if id == plan_id and other == new_number { number } else { other }
+        before.saved_case(id, source)?.scope.citations == case.scope.citations
+      }
+    }
+  }
+
+  claim if before.is_free_of_circles() { after.is_free_of_circles() }
+
+  if not before.is_free_of_circles() { return }
+  prove every other: Int { not before.cites(plan_id, other, new_number) }
+  prove every other: Int {
+    every cited: Int {
+      if after.cites(plan_id, other, cited) {
+        before.cites(plan_id, if other == new_number { number } else { other }, cited)
+      }
+    }
+  }
+
+  prove every other: Int { not after.cites(plan_id, other, new_number) }
+
+  // Nothing cites the new half, so a circle would still be one without it.
+  prove every id: Text {
+    every numbers: List<Int> {
+      if after.is_circular(id, numbers) {
+        before.is_circular(id, numbers)
+          or before.is_circular(id, numbers.filter(it => it != new_number))
+      }
+    }
+  }
+}

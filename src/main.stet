@@ -17,6 +17,7 @@ import ./edits  // so that it's proved
 import ./people
 import ./privacy  // so that it's proved
 import ./routes
+import ./splits  // so that it's proved
 import ./state { database }
 
 // Only a member of its team, and the rules, can look inside a plan's rows.

@@ -213,11 +213,26 @@ fn widening_clears_proved(before: State, after: State) -> Bool {
 }
 
 // Whether this change divides one of the plan's cases between itself and `added`.
-fn is_split_off(before: State, after: State, plan_id: Str, added: Case) -> Bool {
-  not after.cases.all_changes(before.cases, (key, old_row, new_row) => {
-    (whole, kept) = (opened(old_row else return true), opened(new_row else return true))
-    not (key.0 == plan_id and are_halves(whole, kept, added))
+fn is_split_off(before: State, after: State, plan_id: Text, added: Case) -> Bool {
+  claim result == any number: Int { is_split_from(before, after, plan_id, number, added) }
+
+  before.cases.all().under(plan_id).to_list().any(((key, whole)) => {
+    after.cases.get(key) is some(kept) and are_halves(opened(whole), opened(kept), added)
   })
+}
+
+pub spec fn is_split_from(
+  before: State,
+  after: State,
+  plan_id: Text,
+  number: Int,
+  added: Case,
+) -> Bool {
+  opaque
+
+  before.saved_case(plan_id, number) is some(whole)
+    and after.saved_case(plan_id, number) is some(kept)
+    and are_halves(whole, kept, added)
 }
 
 fn are_halves(whole: Case, one: Case, other: Case) -> Bool {
@@ -300,7 +315,7 @@ fn marks_fit_plans(before: State, after: State) -> Bool {
   })
 }
 
-fn State.has_properties_for(self, plan_id: Str, pattern: Pattern) -> Bool {
+pub fn State.has_properties_for(self, plan_id: Str, pattern: Pattern) -> Bool {
   @plans.get(plan_id) is some(row) and marks_only(pattern, opened(row).properties)
 }
 

@@ -20,7 +20,8 @@ pub view SplitForm(board: Board, terms: Seen<Terms>, seen: Seen<Case>, case: Cas
   )
 
   fn split(by_slot: Slot) {
-    if @warning.is_needed and not await @warning.confirm("Split Case {case.number}?", "Split anyway") {
+    if @warning.is_needed
+        and not await @warning.confirm("Split Case {case.number}?", "Split anyway") {
       return
     }
 
@@ -51,7 +52,9 @@ pub view SplitForm(board: Board, terms: Seen<Terms>, seen: Seen<Case>, case: Cas
           <dt>"A new case"</dt>
           <dd><Assumptions properties={board.properties} pattern={other}/></dd>
         </dl>
-        <small class="muted">"Both will have this case's note, citations and any proved mark."</small>
+        <small class="muted">
+          "Both will have this case's note, citations and any proved mark."
+        </small>
         <div class="row">
           <button class="end" on.click={@chosen = none}>"Cancel"</button>
           <button class="primary" on.click={await split(slot)}>"Split it"</button>
