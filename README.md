@@ -1,6 +1,6 @@
 # Dividing Up the Cases
 
-A web app for planning a joint proof. A plan's lead names up to six yes-or-no properties. Researchers claim cases by marking each property as true, false or either, or record that some combinations are impossible, for the lead to accept. A grid shows which combinations nobody has taken and which two colleagues both have, and each case reports what narrowing it would uncover. A case can cite other cases and impossibilities, which settles an overlap, and it then counts as proved only while they hold. If a colleague leaves a wrong proof behind, the lead can set it aside. A plan also has a history, and an outline of the proof to print.
+A web app for planning a joint proof. A plan's lead names up to six yes-or-no properties. Researchers claim cases by marking each property as true, false or either, or record that some combinations are impossible, for the lead to accept. A grid shows which combinations nobody has taken and which two colleagues both have, and each case reports what narrowing it would uncover. Its owner can split a case in two by a property, without leaving a gap. A case can cite other cases and impossibilities, which settles an overlap, and it then counts as proved only while they hold. If a colleague leaves a wrong proof behind, the lead can set it aside. A plan also has a history, and an outline of the proof to print.
 
     stet run --watch    # serves it at http://127.0.0.1:8081, and needs Node 22.15 or later
     stet prove
@@ -16,8 +16,8 @@ NOTES.md has the rules. To read the code, begin with share/coverage.stet, which 
 - Only its owner can claim, alter or withdraw a case, and that includes its citations. So nothing done to a cited entry changes the citing case as saved. The lead can still remove its owner from the team, and an unproved case then covers nothing.
 - Only the lead can set a case aside, and only one that's marked proved and whose owner is off the team. That leaves its owner, marks, note, citations and proved mark alone.
 - A case that's set aside stays just as it is, until its owner withdraws it or takes it up again unproved.
-- A case that takes in any new combination loses its proved mark. So does one that drops a citation, or renews a broken one.
-- A new or renewed citation is of an entry in the same plan, and remembers just the marks that it has then.
+- A case that takes in any new combination loses its proved mark. So does one that drops a citation, or renews a broken one. A new case starts unproved, unless it's split off a marked one.
+- A new or renewed citation is of an entry in the same plan, and remembers just the marks that it has then. The only other way for a case to get one is to be split off a case that has it.
 - No case relies on itself, directly or through others (src/circles.stet).
 - Only the lead can accept or reject an impossibility. Only its author can edit or withdraw one, and an edit takes away its verdict.
 - Only the lead can change the plan, and never a property that's in use, even if only by a citation, or a theorem under which something is marked proved or accepted. The mark of a case that's set aside doesn't count.
@@ -31,6 +31,11 @@ It's also proved, though not checked on a save, that a call which leaves a plan 
 
 These are about changes. Of rows that another release saved, a start only checks that no number is past its plan's count.
 
+**Splitting a case** (src/splits.stet). These are about a split that succeeds.
+- It's by one of the plan's properties that the case leaves as "either". The case takes the true half, and a new case the false half. Both have its owner, note, citations and proved mark, and the plan's other cases stay as they're saved.
+- The two halves share no combination, and together have just those that the case had.
+- The same combinations are covered afterward as before. There's no moment in between, since Stet's store saves a call in one step. A split can still break a citation of the case, and so stop other cases counting as proved.
+
 **From the saved rows to the banner** (src/as_saved.stet and src/counting.stet).
 - Everyone on a team is sent its plan as it's saved: the title, theorem, properties and team, and each case and impossibility once. A case is sent as set aside, with its reason, exactly when it's saved so. Any other is sent as abandoned exactly when it's unproved and its owner isn't on the team. The cards are sent the same, for all of a person's plans and no others.
 - A case is sent as proved exactly when it's marked, isn't set aside, and each of its citations is unbroken and is of an accepted impossibility or of a case that counts as proved. Any other marked case that isn't set aside is sent as conditional.
@@ -43,8 +48,8 @@ These are about changes. Of rows that another release saved, a start only checks
 This stops at the words and lists that the page is to draw.
 
 **Screens that are out of date.** These are proved of each of today's mutations, so a new one needs its own claims. They judge what the page sends. That it sends what its user saw is only tested.
-- Nobody can add or edit a case or an impossibility, mark a case, set one aside, take one up or give a verdict, unless the theorem and properties that their page sent are the saved ones.
-- A proved mark, a setting aside or a taking up goes on the very case that the page sent, and a verdict on the very argument.
+- Nobody can add or edit a case or an impossibility, mark a case, split one, set one aside, take one up or give a verdict, unless the theorem and properties that their page sent are the saved ones.
+- A proved mark, a split, a setting aside or a taking up goes on the very case that the page sent, and a verdict on the very argument.
 - An edit of a case, an impossibility, a property, or the title and theorem is either refused or saved whole, as it was sent (src/edits.stet).
 - A new case or impossibility is saved as it was written, if it's from someone on the team whose screen is up to date, and marks only the plan's properties. A case's citations also have to have their entries' present marks.
 
@@ -66,6 +71,7 @@ The proofs take Stet's store and libraries on trust, and say nothing of a call t
 - That a change which arrives while a screen is open stops the next press, and that what's written beside the grid stays until it's saved.
 - That a narrowing, a withdrawal or a setting aside is refused if it would uncover more than the person was told.
 - That a person is told of just the other cases that their change would stop counting as proved, and isn't refused for that.
+- That a split which should succeed does, and takes the very next number. Also when the page offers one, the halves that it shows, and its link to the new one.
 - That an edit which closes no circle isn't refused as one, and which cases a refusal names.
 - That the lead can uncover whatever a former member left, and then correct the theorem.
 - Which members are shown as "Account disabled".
@@ -80,6 +86,7 @@ The page uses the look, data_table, sortable, dialog, combobox, toasts, tabs, to
 - data_table for the grid, which has nested headings on both sides, and no records to sort or filter.
 - tabs for a plan's screens. Each has an address, and the current one has to lead from a case back to the table, so they're links.
 - combobox's MultiSelect for citations. Each needs a row with a link, its remembered marks, its state and Renew, which a chip has no room for, and a stray Backspace would drop one.
+- dialog for showing a split's halves. They're in the case's panel, where the grid stays in sight and another property can be tried. A dialog only asks if other cases would stop counting as proved.
 - panes, since the grid and its panel scroll with the page, and stack on a phone.
 
 ## Accounts
