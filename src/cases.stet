@@ -101,6 +101,7 @@ export mutation split(
   history.record(edit db, edit tx, plan_id, deed)
 
   // What the rules need to know. Each lemma is inside a `by`, so that it doesn't slow the others.
+  prove (old db).is_on_team(plan_id, user.id) and db.is_on_team(plan_id, user.id)
   prove db.saved_case(plan_id, number) is some(case)
     and db.has_properties_for(plan_id, case.scope.pattern)
   prove db.saved_case(plan_id, new_number) is some(case)
