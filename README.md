@@ -12,16 +12,20 @@ NOTES.md has the rules. To read the code, begin with share/coverage.stet, which 
 
 ## What's proved
 
+A case's *marks* say which properties it takes as true or false. Its *proved mark* is its owner's word that it's done, since the app doesn't check anyone's mathematics. A citation remembers the marks of the case or impossibility that it cites, and is *broken* while that's withdrawn or lacks any of those combinations.
+
 **Saved data** (src/rules.stet). No call to the server can break these, and they're also checked on every save.
-- Only its owner can claim, alter or withdraw a case, and that includes its citations. So nothing done to a cited entry changes the citing case as saved. The lead can still remove its owner from the team, and an unproved case then covers nothing.
+- Only its owner can claim, alter or withdraw a case, and that includes its citations. So nothing done to what it cites changes the case as it's saved. The lead can still remove its owner from the team, and an unproved case then covers nothing.
 - Only the lead can set a case aside, and only one that's marked proved and whose owner is off the team. That leaves its owner, marks, note, citations and proved mark alone.
 - A case that's set aside stays just as it is, until its owner withdraws it or takes it up again unproved.
 - A case that takes in any new combination loses its proved mark. So does one that drops a citation, or renews a broken one. A new case starts unproved, unless it's split off a marked one.
-- A new or renewed citation is of an entry in the same plan, and remembers just the marks that it has then. The only other way for a case to get one is to be split off a case that has it.
+- A new or renewed citation is of a case or an impossibility in the same plan, and remembers the marks that it has at that moment. Only a split copies an older citation.
 - No case relies on itself, directly or through others (src/circles.stet).
 - Only the lead can accept or reject an impossibility. Only its author can edit or withdraw one, and an edit takes away its verdict.
-- Only the lead can change the plan, and never a property that's in use, even if only by a citation, or a theorem under which something is marked proved or accepted. The mark of a case that's set aside doesn't count.
-- A plan's properties start out with different names and slots, and stay that way. There are only six slots. Two names may still look alike.
+- Only the lead can change the title, the theorem or the properties, or archive the plan.
+- A property can't be reworded or removed while a case, a citation or an impossibility marks it.
+- The theorem can't be reworded while an impossibility is accepted, or while a case is marked proved and isn't set aside.
+- A plan has at most six properties, each with its own name and its own mark in every case. Two names may still look alike.
 - Cases and impossibilities only mark properties that their plan has.
 - A withdrawn case's or impossibility's number is never used again.
 - Only the lead can let someone in, who has to have asked, or remove someone else, or hand on the lead. The lead is never handed to a disabled account.
@@ -29,25 +33,27 @@ NOTES.md has the rules. To read the code, begin with share/coverage.stet, which 
 
 It's also proved, though not checked on a save, that a call which leaves a plan as it was adds nothing to its history.
 
-These are about changes. Of rows that another release saved, a start only checks that no number is past its plan's count.
+These rules judge each change as it's made. When a new release starts, it doesn't check older data against them, except that every case and impossibility has a number that its plan has given out.
 
 **Splitting a case** (src/splits.stet). These are about a split that succeeds.
 - It's by one of the plan's properties that the case leaves as "either". The case takes the true half, and a new case the false half. Both have its owner, note, citations and proved mark, and the plan's other cases stay as they're saved.
 - The two halves share no combination, and together have just those that the case had.
 - The same combinations are covered afterward as before. There's no moment in between, since Stet's store saves a call in one step. A split can still break a citation of the case, and so stop other cases counting as proved.
 
-**From the saved rows to the banner** (src/as_saved.stet and src/counting.stet).
-- Everyone on a team is sent its plan as it's saved: the title, theorem, properties and team, and each case and impossibility once. A case is sent as set aside, with its reason, exactly when it's saved so. Any other is sent as abandoned exactly when it's unproved and its owner isn't on the team. The cards are sent the same, for all of a person's plans and no others.
-- A case is sent as proved exactly when it's marked, isn't set aside, and each of its citations is unbroken and is of an accepted impossibility or of a case that counts as proved. Any other marked case that isn't set aside is sent as conditional.
+**What's covered, and what counts as proved** (src/as_saved.stet, src/counting.stet and share/).
+- Everyone on a team is sent its plan as it's saved: the title, theorem, properties and team, and each case and impossibility once. "Your plans" is sent the same, for all of a person's plans and no others.
+- A case is sent as set aside, with its reason, exactly when it's saved so. Any other is sent as abandoned exactly when it isn't marked proved and its owner isn't on the team.
+- A case is sent as proved exactly when it's marked proved, isn't set aside, and each of its citations is unbroken and is of an accepted impossibility or of a case that counts as proved. Any other marked case that isn't set aside is sent as conditional.
 - So all that a proved case relies on, through however many others, is proved or accepted, and still has all that it was cited for.
-- What's sent gives "Complete and proved" exactly when the cases that count as proved and the accepted impossibilities cover every combination. Failing that, it gives "Complete" exactly when the conditional cases and the team's unproved ones cover the rest, whatever they cite, and otherwise "Not complete". A case that's set aside counts toward neither.
-- A complete plan's grid has no gap. An incomplete one's has some, as long as only its own properties are marked.
-- The gaps, the combinations that count as overlaps, and what any given narrowing would uncover are exactly right, with none missing and none extra. Two cases aren't an overlap while one has an unbroken citation of the other.
+- A plan's status is "Complete and proved" exactly when the cases that count as proved and the accepted impossibilities cover every combination. Failing that, it's "Complete" exactly when the conditional cases and the team's unproved ones cover the rest, whatever they cite, and otherwise "Not complete". A case that's set aside counts toward neither.
+- The list of gaps has just the combinations that nothing covers, and is empty exactly when the plan is complete.
+- A combination is an overlap exactly when two different people's cases cover it, neither of them has an unbroken citation of the other, and it hasn't been accepted as impossible.
+- What a narrowing or a case's withdrawal would uncover is worked out with no combination missing, and none extra.
 - The list of ways to narrow a case has both answers for each property that it leaves open, each with what it would uncover, and is no longer than that.
 
-This stops at the words and lists that the page is to draw.
+These are about the answers that the page starts from. Coloring the grid with them, and grouping combinations into lines such as those under "Nobody has taken", are only tested.
 
-**Screens that are out of date.** These are proved of each of today's mutations, so a new one needs its own claims. They judge what the page sends. That it sends what its user saw is only tested.
+**Screens that are out of date.** These judge what the page sends. That it sends what its user saw is only tested. They don't cover withdrawing a case or an impossibility, or removing a property, and any new way of saving needs its own claims.
 - Nobody can add or edit a case or an impossibility, mark a case, split one, set one aside, take one up or give a verdict, unless the theorem and properties that their page sent are the saved ones.
 - A proved mark, a split, a setting aside or a taking up goes on the very case that the page sent, and a verdict on the very argument.
 - An edit of a case, an impossibility, a property, or the title and theorem is either refused or saved whole, as it was sent (src/edits.stet).
@@ -56,9 +62,9 @@ This stops at the words and lists that the page is to draw.
 **Privacy** (src/privacy.stet and src/access.stet).
 - Asking for a plan, its history, its applicants, who is on its team or its link's page tells an outsider only that it exists, the lead's name, and whether they've asked to join. That includes the refusals, and a former member is an outsider.
 - Only the lead is sent the list of people who are asking to join.
-- Only someone on its team is given the key that opens a plan's rows. The compiler checks that nothing else opens them, apart from the rules.
+- The server can only read a plan's title, theorem, properties, cases, impossibilities, history and applicants on behalf of someone on its team, or to check the rules on saved data. Who is on the team is only proved private for the requests listed above.
 
-The proofs take Stet's store and libraries on trust, and say nothing of a call that panics. The app doesn't check anyone's mathematics, so "proved" on a case is its owner's word.
+The proofs take Stet's store and libraries on trust, and say nothing of a call that panics.
 
 ## What's only checked as it runs
 
@@ -68,7 +74,7 @@ The proofs take Stet's store and libraries on trust, and say nothing of a call t
 ## What's only tested
 
 - All that the page draws, including the banner and the cards, the counts in their sentences, the grid's layout, the pairing of colleagues who overlap, the table of ways to narrow a case, which citations are shown as broken or waiting, the outline's order and what it leaves out, and the words for a case or a gap.
-- That a change which arrives while a screen is open stops the next press, and that what's written beside the grid stays until it's saved.
+- That a change which arrives while a screen is open stops the next press, and that what's written beside the grid stays until it's saved. REVIEWS.md has exceptions to both.
 - That a narrowing, a withdrawal or a setting aside is refused if it would uncover more than the person was told.
 - That a person is told of just the other cases that their change would stop counting as proved, and isn't refused for that.
 - That a split which should succeed does, and takes the very next number. Also when the page offers one, the halves that it shows, and its link to the new one.
