@@ -43,3 +43,51 @@ NOTES.md or README.md allows each of these. All but the last were tried.
 - 1,000 cases with 20 citations each. The grid, table, outline and a case's screen each open within a second.
 
 Mail, resetting a password and deploying weren't tried.
+
+## 2027-01-08, at 5b22ead
+
+A second review of the same code, which looked where the first didn't. Three more bugs: one in putting the app online, and two in the page. None gives a wrong gap, overlap or banner. The first review's three are still open.
+
+### Bugs, worst first
+
+The last two start from a plan that Lea leads, with Ann on the team and the properties "abelian", "simple" and "odd".
+
+**1. The release can't be made once the app is closed to strangers, as README.md advises.**
+- Input: In a fresh clone, follow "Putting it online". Set `anyone_may_join` to `false` in share/joining.stet, and run `stet release --verify --target x86_64-linux-gnu`.
+- Right answer: A release that admits only invited people. It's the one remedy that README.md gives for "A stranger could fill the server's memory".
+- What it did: "The release wasn't built", with "FAILED at src/access.tests:44". `stet test src share` then has 167 failures, so the gate can't pass with that setting either. With the setting left alone, the same command makes a release. The closed server itself works, when it's made with `stet release --no-tests`.
+
+**2. An untouched screen shows a case with marks that nobody chose, as its owner's unsaved changes.**
+- Input: Ann has Case 1 (abelian, odd) open in a background tab, and has changed nothing there. In another tab she makes it (abelian, simple), and saves. Lea removes "odd", which is no longer in use. Ann goes back to the first tab.
+- Right answer: It shows (abelian, simple), with nothing to save. It does so if Lea removes nothing.
+- What it did: It shows (abelian), which the case has never been, with "Save changes" in place of the buttons to mark and split it. If Ann edits just the note and saves, she's refused, and offered "Keep mine" or "Use theirs" for marks that she didn't touch. "Keep mine" and a second save then widen the case, and clear any proved mark. The screen does warn of that, and "Discard changes" is there. An open "Edit" of an impossibility gets the same wrong marks. Seen in Chromium, with a hidden tab and with a dropped connection.
+
+**3. Searching a table for a case or an impossibility by its name finds nothing.**
+- Input: Ann claims two cases. On the Cases screen, she types "Case 2" in Search.
+- Right answer: The row that reads "Case 2". That's what every screen calls it, and the search for a citation finds it so.
+- What it did: No rows. On the Impossibilities screen, "Impossibility 1" likewise gives "No results". A bare "2" finds the case, along with every row that has 2 combinations. Seen in Chromium. This is mild.
+
+**More on the first review's bug 3.** A new theorem gets past in the same way. Lea has the screen of an accepted impossibility open, and her connection drops. Ann edits its reason, and the theorem is reworded from another device. Once the screen has caught up with both, Lea's first "Accept" isn't stopped. So an exception in NOTES.md would have to cover the theorem too.
+
+### For the owner to decide
+
+NOTES.md and README.md rule out none of these. Each was seen in Chromium.
+
+- **Following a citation's link drops the unsaved citations, with no message.** Ann chooses Case 1 to cite, presses its link to read it, and goes Back. The list is empty, both beside the grid and on her case's screen. A typed note is at least quoted back to her.
+- **Escape, or a click outside a dialog, drops what's typed in it,** with no message. Escape lost an impossibility's edited reason, and a click lost a new plan's theorem. Each can be 2,000 characters.
+- **A table's search takes each word by itself.** So "not simple" also lists a case that's (not abelian, simple), and putting it in quotes finds nothing.
+- **Two members with the same name can't be told apart on the Team screen,** except by their order and their counts of cases. The lead could remove the wrong one, or hand them the lead.
+- **An unsaved mark can pass to another property.** Ann has "odd" as true in a new case. While her connection is down, Lea removes "odd" and adds "perfect". Ann's panel then has "perfect" as true. Her next press is stopped once.
+
+### What was tried, and held
+
+- Accounts: inviting, joining and resetting a password, for an address that's new, invited, taken or disabled. Staff acting on an admin's invitation, and ADMIN_EMAIL set to an address that's taken.
+- Mail through a relay that refuses or defers some addresses. The rest went at once, and deferred mail went five minutes later, through a restart.
+- The release build, with its data cut short or missing. It refused to start, and said why.
+- Signing out and then Back, a session that ends during an edit, and a visitor joining from a plan's link. Nothing of a plan reached an outsider's open page as it changed.
+- 16 kinds of write from the page, each with a lost request, a lost reply, a delay, a repeat and a restart. Each was saved once. Also 28 runs of random steps by two people in Chromium.
+- Edits of one case's note, marks and citations from two windows, and a new theorem during a save. Double clicks on "Let in" and "Drop".
+- The history's pages after three people claimed 120 cases at once. The grid and the order of properties by keyboard, a plan with no properties left, a phone's width, and printing the outline in dark mode.
+- Large teams, with cases that overlap at random. The grid opens in under a second for 20 people with 100 cases, and in 1.4 seconds for 40 with 120. For 40 with 400 it takes 8 to 14 seconds, which seemed beyond any real lab.
+
+`stet deploy docker`, out/backup and the verifying step of a release need tools that weren't installed, so they weren't tried. Nor was a mail relay with TLS or a login.
