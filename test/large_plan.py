@@ -2,18 +2,22 @@
 """Fills two plans with the longest texts and most citations, kills the server, and restarts it."""
 import json
 import os
+import pathlib
 import re
 import subprocess
 import time
 import urllib.error
 import urllib.request
 
-lea, bo = (
+admin, lea, bo = (
     urllib.request.build_opener(
         urllib.request.ProxyHandler({}), urllib.request.HTTPCookieProcessor()
     )
-    for _ in range(2)
+    for _ in range(3)
 )
+password = "a-long-password"
+joining = (pathlib.Path(__file__).parent / "../share/joining.stet").read_text()
+anyone_may_join = "anyone_may_join = true" in joining
 
 
 def call(export, browser=lea, **arguments):
@@ -50,22 +54,39 @@ def serve(scene, **settings):
 
 
 def mailed_codes():
-    return re.findall(r"mail: +(\w+-\w+-\w+)", open("server.log").read())
+    found = re.findall(r"mail: +(?:(\w+-\w+-\w+)|\S+/reset#(\w+))", open("server.log").read())
+    return [to_join or in_link for to_join, in_link in found]
+
+
+def code_mailed_by(export, browser, **arguments):
+    earlier = len(mailed_codes())
+    call(export, browser, **arguments)
+    return eventually(lambda: mailed_codes()[earlier:])[0]
+
+
+def invite(browser, name):
+    email = f"{name}@example.com"
+    call("account/sign_in", admin, email="admin@example.com", password=password)
+    code = code_mailed_by("people/invite", admin, name=name, email=email, role="member")
+    call("reset/set_password", browser, code=code, password=password)
+    call("account/sign_in", browser, email=email, password=password)
 
 
 def join(browser, name):
-    account = {"name": name, "email": f"{name}@example.com", "password": "a-long-password"}
-    earlier = len(mailed_codes())
-    call("account/join", browser, **account, code=None)
-    code = eventually(lambda: mailed_codes()[earlier:])[0]
-    call("account/join", browser, **account, code=code)
+    account = {"name": name, "email": f"{name}@example.com", "password": password}
+    if anyone_may_join:
+        code = code_mailed_by("account/join", browser, **account, code=None)
+        call("account/join", browser, **account, code=code)
+    else:
+        assert "need an invitation" in refusal("account/join", browser, 403, **account, code=None)
+        invite(browser, name)
 
 
-def refusal(export, browser, **arguments):
+def refusal(export, browser, status=400, **arguments):
     try:
         call(export, browser, **arguments)
     except urllib.error.HTTPError as error:
-        assert error.code == 400
+        assert error.code == status
         return error.read().decode()
     raise AssertionError(f"{export} wasn't refused")
 
@@ -81,7 +102,7 @@ def start_plan():
 
 
 def fill_plan():
-    join(lea, "lea")
+    invite(lea, "lea")
     join(bo, "bo")
     plan_id, terms = start_plan()
     call("teams/ask_to_join", bo, plan_id=plan_id)
@@ -151,7 +172,8 @@ def split_one_case_into_64():
     return call("boards/one", plan_id=plan_id)
 
 
-board, split_board = serve(lambda: (fill_plan(), split_one_case_into_64()), SMTP="log")
+settings = {"SMTP": "log", "ADMIN_EMAIL": "admin@example.com", "ADMIN_PASSWORD": password}
+board, split_board = serve(lambda: (fill_plan(), split_one_case_into_64()), **settings)
 assert len(board["cases"]) == len(board["impossibilities"]) == 64
 assert all(case["progress"] == {"set_aside": "𝔊" * 2000} for case in board["cases"])
 assert serve(lambda: call("boards/mine")) == [split_board, board]
