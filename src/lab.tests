@@ -50,6 +50,10 @@ pub fn Colleague.admit(self, newcomer: Colleague) {
 
 pub fn Colleague.leave(self) { @client.send(Server.teams.remove(@plan_id, @id())) }
 
+pub fn Colleague.hand_lead_to(self, other: Colleague) {
+  @client.send(Server.teams.hand_on_lead(@plan_id, other.id()))
+}
+
 // An admin disables someone's account, or enables it again.
 pub fn set_disabled(person_id: Str, is_disabled: Bool) {
   signed_in("admin").send(Server.people.set_disabled(person_id, is_disabled))

@@ -1,7 +1,7 @@
 // An open screen follows other people's changes, but its user may not have noticed one.
 import test_tabs { BrowserTab }
 import server/scenarios { wait }
-import ../lab { Colleague, lead_of, leaning, left_behind }
+import ../lab { Colleague, Lab, lead_of, leaning, left_behind }
 import ../main { play }
 import ./citing { choose }
 
@@ -187,5 +187,138 @@ test "someone's own change on the screen doesn't stop their next" {
     expect not tab.is_visible("Mark as proved")
     for button in ["Save changes", "Mark as proved"] { tab.click(button) }
     expect lea.case(1).progress is :proved
+  })
+}
+
+// ## Whichever buttons were showing before
+
+// All of `change` reaches the screen at once, so it may bring the errand's buttons with it.
+fn expect_one_stop(user: Colleague, errand: Errand, change: fn()) {
+  tab = user.open(errand.screen)
+  tab.set_network(:offline)
+  change()
+  tab.set_network(:ok)
+  wait(5s)
+  changed = user.board()
+  for step in errand.steps { take_step(tab, step) }
+  expect user.board() == changed and tab.screen().contains("this has changed")
+
+  // A dialog has closed by now, and has to be opened again.
+  last_steps = if errand.steps.last() is some("Withdraw it" | "Set it aside") { 2 } else { 1 }
+  for step in errand.steps[errand.steps.size - last_steps..] { take_step(tab, step) }
+  expect user.board() != changed
+}
+
+fn lab_of_three() -> Lab {
+  lea = lead_of()
+  (ann, bo) = (lea.let_in("Ann"), lea.let_in("Bo"))
+  Lab { lea, ann, bo }
+}
+
+type Ruling = unrecorded | pending | accepted | rejected
+
+// Ann records or rewrites Impossibility 1, and Lea rules on it.
+fn argue(people: Lab, letters: Str, ruling: Ruling) {
+  if ruling is :unrecorded { return }
+  if people.ann.board().impossibilities.is_empty() {
+    people.ann.add_impossibility(letters)
+  } else {
+    people.ann.revise_impossibility(1, letters)
+  }
+
+  if ruling is :accepted { people.lea.accept(1) }
+  if ruling is :rejected { people.lea.reject(1) }
+}
+
+test "a verdict is stopped once, whatever the verdict was and whoever led the plan before" {
+  play(() => {
+    (people, before) = (lab_of_three(), each(Ruling.all))
+    (after, steps): (Ruling, List<Text>) = each(
+      (:pending, ["Accept"]),
+      (:rejected, ["Accept"]),
+      (:accepted, ["Reject", "Your objection", "Reject it"]),
+    )
+    decider = if each(true, false) { people.lea } else { people.bo }
+    argue(people, "TT-", before)
+    expect_one_stop(decider, Errand { screen: "/impossibilities/1", steps }, () => {
+      if before is :unrecorded or each(true, false) { people.lea.add_property("perfect") }
+      argue(people, "T--", after)
+      people.lea.hand_lead_to(decider)
+    })
+  })
+}
+
+type Stage = unclaimed | working | proved | set_aside
+
+// Bo claims or rewrites Case 1, and it gets this far. He ends up on the team.
+fn work(people: Lab, letters: Str, stage: Stage) {
+  if stage is :unclaimed { return }
+  Lab { lea, bo, .. } = people
+  if bo.board().cases.is_empty() { bo.add_case(letters) }
+  if bo.case(1).progress is :set_aside(_) { bo.take_up(1) }
+  bo.revise_case(1, letters)
+  if stage is :working { return }
+  bo.prove_case(1)
+  if stage is :proved { return }
+  bo.leave()
+  lea.set_aside(1)
+  lea.admit(bo)
+}
+
+test "an owner is stopped once, whatever had become of their case before" {
+  play(() => {
+    (people, before, alters_terms) = (lab_of_three(), each(Stage.all), each(true, false))
+    (after, steps): (Stage, List<Text>) = each(
+      (:working, ["Mark as proved"]),
+      (:working, ["Split by odd", "Split it"]),
+      (:working, ["Note", "Save changes"]),
+      (:working, ["Withdraw", "Withdraw it"]),
+      (:proved, ["Mark as not proved"]),
+      (:set_aside, ["Take it up again"]),
+      (:set_aside, ["Withdraw", "Withdraw it"]),
+    )
+
+    // A withdrawal only depends on the case, and an edit begun after the change only on the terms.
+    is_case_changed = before is not :unclaimed and steps[0] != "Note"
+    if not (is_case_changed or (alters_terms and steps[0] != "Withdraw")) { return }
+
+    work(people, "TTT", before)
+    expect_one_stop(people.bo, Errand { screen: "/cases/1", steps }, () => {
+      if alters_terms { people.lea.add_property("perfect") }
+      work(people, "T--", after)
+    })
+  })
+}
+
+test "setting aside is stopped once, whatever had become of the case before" {
+  play(() => {
+    (people, before) = (lab_of_three(), each(Stage.all))
+    work(people, "TTT", before)
+    expect_one_stop(people.lea, setting_aside, () => {
+      if before is :unclaimed or each(true, false) { people.lea.add_property("perfect") }
+      work(people, "T--", :proved)
+      people.bo.leave()
+    })
+  })
+}
+
+test "a claim is stopped once if the grid itself came with the change" {
+  play(() => {
+    lea = lead_of([])
+    errand = Errand { screen: "", steps: ["Claim a case", "Claim this case"] }
+    expect_one_stop(lea.let_in("Ann"), errand, () => lea.add_property("odd"))
+  })
+}
+
+test "removing a reworded property is stopped once, even if it couldn't be removed before" {
+  play(() => {
+    (people, name) = (lab_of_three(), each("odd", "even"))
+    remover = if each(true, false) { people.lea } else { people.bo }
+    people.ann.add_case(each("--T", "---"))
+    expect_one_stop(remover, Errand { screen: "/setup", steps: ["Remove {name}"] }, () => {
+      people.ann.withdraw_case(1)
+      people.lea.rename_property(2, name, definition: "Of its order.")
+      people.lea.hand_lead_to(remover)
+    })
   })
 }
