@@ -10,13 +10,14 @@ import ../../share/reliance
 import ../../share/wording { combination_count }
 import ../../src/cases
 import ./citation_picker { CitationPicker }
+import ./known_buttons { SavingButton }
 import ./layout { LongField }
 import ./pattern_views { PatternPicker }
 import ./reliance_warning { reliance_warning }
 import ./splitting { SplitForm }
 import ./what_if { TrialReport, WhatIf, in_words }
 
-pub view CaseEditor(board: Board, terms: Seen<Terms>, case: Case) {
+pub view CaseEditor(board: Board, terms: Seen<Terms>, seen: Seen<Case>, case: Case) {
   var draft = Draft.of(case.scope)
   live trial = @draft.pattern.value() else case.scope.pattern
   live citations = @draft.citations.value() else case.scope.citations
@@ -69,19 +70,30 @@ pub view CaseEditor(board: Board, terms: Seen<Terms>, case: Case) {
       if @draft.value() != case.scope {
         <footer>
           <button type="button" on.click={@draft.set(case.scope)}>"Discard changes"</button>
-          <button class="primary">"Save changes"</button>
+          <button class="primary">{SavingButton.save.label}</button>
         </footer>
       }
     </form>
 
     // With unsaved changes on show, it wouldn't be plain which version was being marked or split.
-    // They're only hidden, since an `if` would make them forget which version was first shown.
-    <CaseButtons board={board} terms={terms} case={case} is_hidden={@draft.value() != case.scope}/>
+    // They're only hidden, since an `if` would drop the link to a split's new half.
+    <CaseButtons
+      board={board}
+      terms={terms}
+      seen={seen}
+      case={case}
+      is_hidden={@draft.value() != case.scope}
+    />
   </WhatIf>
 }
 
-pub view CaseButtons(board: Board, terms: Seen<Terms>, case: Case, is_hidden: Bool = false) {
-  live decision = calls.deciding_on(case.by_itself())
+pub view CaseButtons(
+  board: Board,
+  terms: Seen<Terms>,
+  seen: Seen<Case>,
+  case: Case,
+  is_hidden: Bool = false,
+) {
   live is_proved = case.progress.is_marked()
   live warning = reliance_warning(reliance.stopped_by_losing(board, :case(case.number)))
 
@@ -89,7 +101,7 @@ pub view CaseButtons(board: Board, terms: Seen<Terms>, case: Case, is_hidden: Bo
     is_harmless = is_marking or not @warning.is_needed
     if is_harmless
         or await @warning.confirm("Mark Case {case.number} as not proved?", "Unmark it") {
-      await Server.cases.set_proved(board.id, terms, @decision.seen, is_marking)
+      await Server.cases.set_proved(board.id, terms, seen, is_marking)
     }
   }
 
@@ -102,20 +114,17 @@ pub view CaseButtons(board: Board, terms: Seen<Terms>, case: Case, is_hidden: Bo
       detail: detail,
       is_destructive: true,
     ) {
-      await Server.cases.withdraw(board.id, @decision.seen, uncovered)
+      await Server.cases.withdraw(board.id, seen, uncovered)
       router.push("/plans/{board.id}")
     }
   }
 
   <div class="row" hidden={is_hidden}>
-    <button class="ghost" on.click={await withdraw()}>"Withdraw"</button>
+    <button class="ghost" on.click={await withdraw()}>{SavingButton.withdraw.label}</button>
     if case.progress is :set_aside(_) {
       // Not at the end, where a double click could land on "Mark as proved".
-      <button
-        class="primary"
-        on.click={await Server.cases.take_up(board.id, terms, @decision.seen)}
-      >
-        "Take it up again"
+      <button class="primary" on.click={await Server.cases.take_up(board.id, terms, seen)}>
+        {SavingButton.take_up.label}
       </button>
     } else {
       <button
@@ -123,13 +132,13 @@ pub view CaseButtons(board: Board, terms: Seen<Terms>, case: Case, is_hidden: Bo
         class.primary={not @is_proved}
         on.click={await set_proved(not @is_proved)}
       >
-        if @is_proved { "Mark as not proved" } else { "Mark as proved" }
+        if @is_proved { {SavingButton.unmark.label} } else { {SavingButton.mark.label} }
       </button>
     }
   </div>
 
   // This comes last, so that no button moves under the pointer when it closes.
   if case.progress.counts() {
-    <SplitForm board={board} terms={terms} seen={@decision.seen} case={case} hidden={is_hidden}/>
+    <SplitForm board={board} terms={terms} seen={seen} case={case} hidden={is_hidden}/>
   }
 }

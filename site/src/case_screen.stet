@@ -7,6 +7,7 @@ import ../../src/boards
 import ./case_editor { CaseEditor }
 import ./citation_views { Cites }
 import ./entry_views { Missing }
+import ./known_buttons { KnownButtons }
 import ./pattern_views { PatternPicker }
 import ./plan_layout { PlanLayout }
 import ./setting_aside { SetAsideCase, SetAsideForm }
@@ -17,27 +18,34 @@ view CaseScreen(plan_id: Text, number: Int) at "/plans/{plan_id}/cases/{number}"
   live terms = calls.deciding_on(@board.terms())
 
   <title>"Case {number} · {@board.heading.title}"</title>
-  match @board.cases.first_where(it => it.number == number) {
-    some(case) if case.progress is :set_aside(objection) => <SetAsideCase
-      board={@board}
-      terms={@terms.seen}
-      case={case}
-      objection={objection}
-      key={number}
-    />
-    some(case) if case.is_mine => <CaseEditor
-      board={@board}
-      terms={@terms.seen}
-      case={case}
-      key={number}
-    />
-    some(case) => <ColleaguesCase board={@board} terms={@terms.seen} case={case} key={number}/>
-    none => <Missing name="Case {number}" plan_id={plan_id}/>
+  if @board.cases.first_where(it => it.number == number) is some(case) {
+    <ShownCase board={@board} terms={@terms.seen} case={case} key={number}/>
+  } else {
+    <Missing name="Case {number}" plan_id={plan_id}/>
   }
+  <KnownButtons/>
 }
 
-view ColleaguesCase(board: Board, terms: Seen<Terms>, case: Case) {
+view ShownCase(board: Board, terms: Seen<Terms>, case: Case) {
   live decision = calls.deciding_on(case.by_itself())
+
+  if case.progress is :set_aside(objection) {
+    <SetAsideCase
+      board={board}
+      terms={terms}
+      seen={@decision.seen}
+      case={case}
+      objection={objection}
+    />
+  } else if case.is_mine {
+    <CaseEditor board={board} terms={terms} seen={@decision.seen} case={case}/>
+  } else {
+    <ColleaguesCase board={board} terms={terms} seen={@decision.seen} case={case}/>
+  }
+  <KnownButtons/>
+}
+
+view ColleaguesCase(board: Board, terms: Seen<Terms>, seen: Seen<Case>, case: Case) {
   var trial = case.scope.pattern
 
   task follow_owner {
@@ -69,7 +77,7 @@ view ColleaguesCase(board: Board, terms: Seen<Terms>, case: Case) {
     </small>
     <Cites board={board} citations={case.scope.citations}/>
     if board.may_set_aside(case) {
-      <SetAsideForm board={board} terms={terms} seen={@decision.seen} case={case}/>
+      <SetAsideForm board={board} terms={terms} seen={seen} case={case}/>
     }
   </WhatIf>
 }

@@ -7,12 +7,17 @@ import ../../share/entries { Reason }
 import ../../share/plan { Terms }
 import ../../share/reliance
 import ../../src/impossibilities
+import ./known_buttons { SavingButton }
 import ./layout { LongField }
 import ./pattern_views { PatternPicker }
 import ./reliance_warning { reliance_warning }
 
-pub view VerdictButtons(board: Board, terms: Seen<Terms>, entry: Impossibility) {
-  live decision = calls.deciding_on(entry)
+pub view VerdictButtons(
+  board: Board,
+  terms: Seen<Terms>,
+  seen: Seen<Impossibility>,
+  entry: Impossibility,
+) {
   live warning = reliance_warning(reliance.stopped_by_losing(board, :impossibility(entry.number)))
   var is_objecting = false
 
@@ -20,7 +25,7 @@ pub view VerdictButtons(board: Board, terms: Seen<Terms>, entry: Impossibility) 
     question = "Reject Impossibility {entry.number}?"
     if not @warning.is_needed
         or await @warning.confirm(question, "Reject anyway", is_destructive: true) {
-      await Server.impossibilities.reject(board.id, terms, @decision.seen, objection)
+      await Server.impossibilities.reject(board.id, terms, seen, objection)
       @is_objecting = false
     }
   }
@@ -38,9 +43,9 @@ pub view VerdictButtons(board: Board, terms: Seen<Terms>, entry: Impossibility) 
       if entry.verdict is not :accepted {
         <button
           class="primary"
-          on.click={await Server.impossibilities.accept(board.id, terms, @decision.seen)}
+          on.click={await Server.impossibilities.accept(board.id, terms, seen)}
         >
-          "Accept"
+          {SavingButton.accept.label}
         </button>
       }
       if entry.verdict is not :rejected(_) {

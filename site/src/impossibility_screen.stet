@@ -12,6 +12,7 @@ import ./citation_views { CitedBy }
 import ./entry_views { EntryHeader, Missing, Objection, VerdictBadge }
 import ./grid { Grid }
 import ./impossibility_forms { ArgumentEditor, VerdictButtons }
+import ./known_buttons { KnownButtons, SavingButton }
 import ./pattern_views { Assumptions }
 import ./plan_layout { PlanLayout }
 import ./reliance_warning { reliance_warning }
@@ -25,22 +26,30 @@ view ImpossibilityScreen(
 
   <title>"Impossibility {number} · {@board.heading.title}"</title>
   if @board.impossibilities.first_where(it => it.number == number) is some(entry) {
-    <div class="two-panes">
-      <Grid board={@board} selected={entry.argument.pattern}/>
-      <aside class="card stack">
-        <Details board={@board} entry={entry}/>
-        if @board.is_led_by_me {
-          <VerdictButtons board={@board} terms={@terms.seen} entry={entry}/>
-        }
-        if entry.is_mine {
-          <AuthorButtons board={@board} terms={@terms.seen} entry={entry}/>
-        }
-        <CitedBy board={@board} entry={:impossibility(number)}/>
-      </aside>
-    </div>
+    <ShownImpossibility board={@board} terms={@terms.seen} entry={entry}/>
   } else {
     <Missing name="Impossibility {number}" plan_id={plan_id}/>
   }
+  <KnownButtons/>
+}
+
+view ShownImpossibility(board: Board, terms: Seen<Terms>, entry: Impossibility) {
+  live decision = calls.deciding_on(entry)
+
+  <div class="two-panes">
+    <Grid board={board} selected={entry.argument.pattern}/>
+    <aside class="card stack">
+      <Details board={board} entry={entry}/>
+      if board.is_led_by_me {
+        <VerdictButtons board={board} terms={terms} seen={@decision.seen} entry={entry}/>
+      }
+      if entry.is_mine {
+        <AuthorButtons board={board} terms={terms} seen={@decision.seen} entry={entry}/>
+      }
+      <CitedBy board={board} entry={:impossibility(entry.number)}/>
+    </aside>
+  </div>
+  <KnownButtons/>
 }
 
 view Details(board: Board, entry: Impossibility) {
@@ -64,8 +73,12 @@ view Details(board: Board, entry: Impossibility) {
   }
 }
 
-view AuthorButtons(board: Board, terms: Seen<Terms>, entry: Impossibility) {
-  live decision = calls.deciding_on(entry)
+view AuthorButtons(
+  board: Board,
+  terms: Seen<Terms>,
+  seen: Seen<Impossibility>,
+  entry: Impossibility,
+) {
   live warning = reliance_warning(reliance.stopped_by_losing(board, :impossibility(entry.number)))
   var is_editing = false
 
@@ -82,14 +95,14 @@ view AuthorButtons(board: Board, terms: Seen<Terms>, entry: Impossibility) {
       detail: detail,
       is_destructive: true,
     ) {
-      await Server.impossibilities.withdraw(board.id, @decision.seen)
+      await Server.impossibilities.withdraw(board.id, seen)
       router.push("/plans/{board.id}")
     }
   }
 
   <div class="row">
     <button on.click={@is_editing = true}>"Edit"</button>
-    <button class="ghost" on.click={await withdraw()}>"Withdraw"</button>
+    <button class="ghost" on.click={await withdraw()}>{SavingButton.withdraw.label}</button>
   </div>
   if @is_editing {
     <ArgumentEditor board={board} terms={terms} entry={entry} on.close={@is_editing = false}/>

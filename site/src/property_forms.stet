@@ -14,7 +14,7 @@ pub view PropertyText(property: Property) {
   </div>
 }
 
-pub view PropertyRow(plan_id: Text, property: Property, is_in_use: Bool) {
+pub view PropertyRow(plan_id: Text, property: Property, is_in_use: Bool, is_lead: Bool) {
   live decision = calls.deciding_on(property)
   live name = property.meaning.name
   var is_editing = false
@@ -32,16 +32,19 @@ pub view PropertyRow(plan_id: Text, property: Property, is_in_use: Bool) {
       <button class="ghost small" aria-label="Edit {@name}" on.click={@is_editing = true}>
         "Edit"
       </button>
-      <button
-        class="ghost small"
-        aria-label="Remove {@name}"
-        on.click={await Server.properties.remove(plan_id, @decision.seen)}
-      >
-        "Remove"
-      </button>
     }
+
+    // It's only hidden, since the decision wouldn't stop a button that came with the change.
+    <button
+      class="ghost small"
+      hidden={is_in_use}
+      aria-label="Remove {@name}"
+      on.click={await Server.properties.remove(plan_id, @decision.seen)}
+    >
+      "Remove"
+    </button>
   </div>
-  if @is_editing {
+  if @is_editing and is_lead {
     <PropertyEditor plan_id={plan_id} property={property} on.close={@is_editing = false}/>
   }
 }

@@ -47,7 +47,13 @@ pub view SetAsideForm(board: Board, terms: Seen<Terms>, seen: Seen<Case>, case: 
   }
 }
 
-pub view SetAsideCase(board: Board, terms: Seen<Terms>, case: Case, objection: Str) {
+pub view SetAsideCase(
+  board: Board,
+  terms: Seen<Terms>,
+  seen: Seen<Case>,
+  case: Case,
+  objection: Str,
+) {
   <WhatIf board={board} case={case} trial={case.scope}>
     <p><Assumptions properties={board.properties} pattern={case.scope.pattern}/></p>
     if not case.scope.note.is_blank() { <p class="math">{case.scope.note}</p> }
@@ -56,6 +62,8 @@ pub view SetAsideCase(board: Board, terms: Seen<Terms>, case: Case, objection: S
     <small class="muted">
       "The lead set this proof aside, so the case covers nothing. Only its owner can take it up again, and it would then be unproved."
     </small>
-    if case.is_mine { <CaseButtons board={board} terms={terms} case={case}/> }
+    if case.is_mine {
+      <CaseButtons board={board} terms={terms} seen={seen} case={case}/>
+    }
   </WhatIf>
 }

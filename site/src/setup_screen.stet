@@ -23,8 +23,10 @@ view SetupScreen(plan_id: Text) at "/plans/{plan_id}/setup" in PlanLayout {
           "{@board.properties.size} of at most {max_properties}. Each is either true or false of a group."
         </p>
       </hgroup>
+
+      // It's only hidden, so that a new lead's rows know which wording was first shown.
+      <div class="stack" hidden={not @board.is_led_by_me}><PropertyList board={@board}/></div>
       if @board.is_led_by_me {
-        <PropertyList board={@board}/>
         if @board.properties.size < max_properties { <NewPropertyForm plan_id={plan_id}/> }
       } else {
         <ul class="list">
@@ -62,6 +64,7 @@ view PropertyList(board: Board) {
         plan_id={board.id}
         property={property}
         is_in_use={board.is_in_use(property.slot)}
+        is_lead={board.is_led_by_me}
       />
     }
   </Sortable>

@@ -310,6 +310,19 @@ test "a claim is stopped once if the grid itself came with the change" {
   })
 }
 
+test "a property's editor closes when its user is no longer the lead" {
+  play(() => {
+    Lab { lea, bo, .. } = lab_of_three()
+    tab = lea.open("/setup")
+    tab.click("Edit odd")
+    lea.hand_lead_to(bo)
+    wait(5s)
+    expect not tab.is_visible("Save property") and not tab.is_visible("Remove odd")
+    tab.click("Team")
+    expect tab.is_visible("On the team")
+  })
+}
+
 test "removing a reworded property is stopped once, even if it couldn't be removed before" {
   play(() => {
     (people, name) = (lab_of_three(), each("odd", "even"))
