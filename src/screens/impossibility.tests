@@ -80,3 +80,21 @@ test "nor is one that comes back to the lead together with a new theorem" {
     expect lea.impossibility(1).verdict is :accepted
   })
 }
+
+test "nor is one that was widened while the reply to accepting it was on its way" {
+  play(() => {
+    lea = lead_of()
+    ann = lea.let_in("Ann")
+    ann.add_impossibility("TT-")
+    tab = lea.open("/impossibilities/1")
+    tab.set_network(:late_reply(8s))
+    tab.click("Accept")
+    wait(2s)
+    ann.revise_impossibility(1, "---")
+    wait(15s)
+    tab.click("Accept")
+    expect lea.impossibility(1).verdict is :pending
+    tab.click("Accept")
+    expect lea.impossibility(1).verdict is :accepted
+  })
+}
