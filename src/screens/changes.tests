@@ -199,13 +199,17 @@ fn expect_one_stop(user: Colleague, errand: Errand, change: fn()) {
   change()
   tab.set_network(:ok)
   wait(5s)
+  expect_second_try_saves(user, tab, errand.steps)
+}
+
+fn expect_second_try_saves(user: Colleague, tab: BrowserTab, steps: [Text]) {
   changed = user.board()
-  for step in errand.steps { take_step(tab, step) }
+  for step in steps { take_step(tab, step) }
   expect user.board() == changed and tab.screen().contains("this has changed")
 
   // A dialog has closed by now, and has to be opened again.
-  last_steps = if errand.steps.last() is some("Withdraw it" | "Set it aside") { 2 } else { 1 }
-  for step in errand.steps[errand.steps.size - last_steps..] { take_step(tab, step) }
+  last_steps = if steps.last() is some("Withdraw it" | "Set it aside") { 2 } else { 1 }
+  for step in steps[steps.size - last_steps..] { take_step(tab, step) }
   expect user.board() != changed
 }
 
@@ -333,5 +337,70 @@ test "removing a reworded property is stopped once, even if it couldn't be remov
       people.lea.rename_property(2, name, definition: "Of its order.")
       people.lea.hand_lead_to(remover)
     })
+  })
+}
+
+// ## While a save is on its way
+
+// A screen, a save there, and then another.
+const one_after_another: List<(Text, List<Text>, List<Text>)> = [
+  ("", ["odd", "Claim this case"], ["Claim a case", "Claim this case"]),
+  (
+    "",
+    ["odd", "It's impossible", "Reason", "Record as impossible"],
+    ["odd", "Reason", "Record as impossible"],
+  ),
+  ("/cases/1", ["Note", "simple: Either", "Save changes"], ["Mark as proved"]),
+  ("/cases/1", ["Mark as proved"], ["Split by odd", "Split it"]),
+  ("/cases/1", ["Split by odd", "Split it"], ["Mark as proved"]),
+  ("/impossibilities/1", ["Accept"], ["Reject", "Your objection", "Reject it"]),
+  ("/impossibilities/1", ["Reject", "Your objection", "Reject it"], ["Accept"]),
+  ("/impossibilities/1", ["Edit", "Reason", "Save changes"], ["Accept"]),
+]
+
+type Meanwhile = new_title | new_property | widening
+
+test "a change that comes with a slow reply stops one press, and the save itself stops none" {
+  play(() => {
+    ((screen, first, second), meanwhile) = (each(one_after_another), each(Meanwhile.all))
+    lea = lead_of()
+    lea.add_case("TT-")
+    lea.add_impossibility("FF-")
+    tab = lea.open(screen)
+    tab.set_network(:late_reply(8s))
+    for step in first { take_step(tab, step) }
+    wait(2s)
+    match meanwhile {
+      :new_title => lea.set_heading("Burnside", "G is solvable.")
+      :new_property => lea.add_property("perfect")
+      :widening => {
+        lea.revise_case(1, "---")
+        lea.revise_impossibility(1, "---")
+      }
+    }
+
+    wait(15s)
+    if meanwhile is :new_property or (meanwhile is :widening and screen != "") {
+      expect_second_try_saves(lea, tab, second)
+    } else {
+      changed = lea.board()
+      for step in second { take_step(tab, step) }
+      expect lea.board() != changed
+    }
+  })
+}
+
+test "a change that gets a slow save refused doesn't stop the next press as well" {
+  play(() => {
+    lea = lead_of()
+    lea.add_impossibility("FF-")
+    tab = lea.open("/impossibilities/1")
+    tab.set_network(:late_request(8s))
+    tab.click("Accept")
+    if each(true, false) { lea.add_property("perfect") } else { lea.revise_impossibility(1, "F--") }
+    wait(15s)
+    expect lea.impossibility(1).verdict is :pending
+    tab.click("Accept")
+    expect lea.impossibility(1).verdict is :accepted
   })
 }
