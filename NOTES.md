@@ -63,7 +63,7 @@ There are none.
 - To the cases that cite it, a split is a narrowing to the true half (rules 3 and 23). A citation of the whole case breaks, and isn't passed on to the new half. So a split can make a colleague's case conditional, and bring back an overlap that the citation had settled.
 - Narrowing, withdrawing or setting aside a case is refused if it would uncover a combination that the person wasn't warned of. So two people can't both step back from an overlap, each thinking that the other has it.
 - Whoever withdraws a case is first told which combinations that uncovers.
-- For rule 15, a new definition or a new order counts as a change to the properties. A new title stops nothing. A change that arrives while a screen is open stops the next press there once, since it may not have been noticed, even if that button only came with the change. So does a change to the case or the impossibility that's being marked, split, decided, set aside, taken up or withdrawn, but not its turning from proved to conditional or back. The server goes by how things stand, so a change that's been undone again isn't refused.
+- For rule 15, a new definition or a new order counts as a change to the properties. A new title stops nothing. A change that arrives while a screen is open stops the next press there once, since it may not have been noticed, even if that button only came with the change, or the change with the reply to a save. So does a change to the case or the impossibility that's being marked, split, decided, set aside, taken up or withdrawn, but not its turning from proved to conditional or back. The server goes by how things stand, so a change that's been undone again isn't refused.
 - A case that's set aside shows as "Set aside", with the lead's reason, and is left out of the outline. The lead is told beforehand which combinations that uncovers, and that it can't be undone. The history has the setting aside, with its reason, and the taking up.
 - A note or a reason that's being written beside the grid stays until it's saved, as do the citations chosen there, through a change of tab or of selection, or closing the panel. Once the panel is closed, leaving the screen drops it.
 - A new property starts as "either" in every case and impossibility, so nothing is uncovered and no mark is cleared.

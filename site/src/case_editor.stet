@@ -1,11 +1,11 @@
 // What its owner can do to a case.
-import calls { Seen }
+import calls { Edit, Seen }
 import editing { Draft }
 import router
 import ../../share/board { Board, Case }
 import ../../share/entries { Scope }
 import ../../share/narrowing
-import ../../share/plan { Terms }
+import ../../share/patterns { Combination }
 import ../../share/reliance
 import ../../share/wording { combination_count }
 import ../../src/cases
@@ -14,10 +14,11 @@ import ./known_buttons { SavingButton }
 import ./layout { LongField }
 import ./pattern_views { PatternPicker }
 import ./reliance_warning { reliance_warning }
+import ./saving { saver }
 import ./splitting { SplitForm }
 import ./what_if { TrialReport, WhatIf, in_words }
 
-pub view CaseEditor(board: Board, terms: Seen<Terms>, seen: Seen<Case>, case: Case) {
+pub view CaseEditor(board: Board, saving: saver, seen: Seen<Case>, case: Case) {
   var draft = Draft.of(case.scope)
   live trial = @draft.pattern.value() else case.scope.pattern
   live citations = @draft.citations.value() else case.scope.citations
@@ -25,6 +26,13 @@ pub view CaseEditor(board: Board, terms: Seen<Terms>, seen: Seen<Case>, case: Ca
   // The note is left out, so that typing doesn't redraw the grid.
   live wanted = Scope { ..case.scope, pattern: @trial, citations: @citations }
   live warning = reliance_warning(reliance.stopped_by_revising(board, case.number, @wanted))
+
+  fn revise(warned_of: List<Combination>, change: Edit<Scope>) {
+    await saving.send(
+      terms => await Server.cases.revise(board.id, case.number, terms, warned_of, change),
+      scope: @draft.value(),
+    )
+  }
 
   <WhatIf board={board} case={case} trial={@wanted} on.pick={@draft.pattern.set(value)}>
     <form
@@ -40,7 +48,7 @@ pub view CaseEditor(board: Board, terms: Seen<Terms>, seen: Seen<Case>, case: Ca
 
         is_harmless = uncovered.is_empty() and not @warning.is_needed
         if is_harmless or await @warning.confirm(question, "Save anyway") {
-          await Server.cases.revise(board.id, case.number, terms, uncovered, form)
+          await revise(uncovered, form)
         }
       }
     >
@@ -79,7 +87,7 @@ pub view CaseEditor(board: Board, terms: Seen<Terms>, seen: Seen<Case>, case: Ca
     // They're only hidden, since an `if` would drop the link to a split's new half.
     <CaseButtons
       board={board}
-      terms={terms}
+      saving={saving}
       seen={seen}
       case={case}
       is_hidden={@draft.value() != case.scope}
@@ -89,7 +97,7 @@ pub view CaseEditor(board: Board, terms: Seen<Terms>, seen: Seen<Case>, case: Ca
 
 pub view CaseButtons(
   board: Board,
-  terms: Seen<Terms>,
+  saving: saver,
   seen: Seen<Case>,
   case: Case,
   is_hidden: Bool = false,
@@ -101,7 +109,7 @@ pub view CaseButtons(
     is_harmless = is_marking or not @warning.is_needed
     if is_harmless
         or await @warning.confirm("Mark Case {case.number} as not proved?", "Unmark it") {
-      await Server.cases.set_proved(board.id, terms, seen, is_marking)
+      await saving.send(terms => await Server.cases.set_proved(board.id, terms, seen, is_marking))
     }
   }
 
@@ -114,7 +122,7 @@ pub view CaseButtons(
       detail: detail,
       is_destructive: true,
     ) {
-      await Server.cases.withdraw(board.id, seen, uncovered)
+      await saving.send(_ => await Server.cases.withdraw(board.id, seen, uncovered))
       router.push("/plans/{board.id}")
     }
   }
@@ -123,7 +131,10 @@ pub view CaseButtons(
     <button class="ghost" on.click={await withdraw()}>{SavingButton.withdraw.label}</button>
     if case.progress is :set_aside(_) {
       // Not at the end, where a double click could land on "Mark as proved".
-      <button class="primary" on.click={await Server.cases.take_up(board.id, terms, seen)}>
+      <button
+        class="primary"
+        on.click={await saving.send(terms => await Server.cases.take_up(board.id, terms, seen))}
+      >
         {SavingButton.take_up.label}
       </button>
     } else {
@@ -139,6 +150,6 @@ pub view CaseButtons(
 
   // This comes last, so that no button moves under the pointer when it closes.
   if case.progress.counts() {
-    <SplitForm board={board} terms={terms} seen={seen} case={case} hidden={is_hidden}/>
+    <SplitForm board={board} saving={saving} seen={seen} case={case} hidden={is_hidden}/>
   }
 }

@@ -2,7 +2,6 @@
 import calls { Seen }
 import ../../share/board { Board, Case }
 import ../../share/entries { Scope }
-import ../../share/plan { Terms }
 import ../../src/boards
 import ./case_editor { CaseEditor }
 import ./citation_views { Cites }
@@ -10,42 +9,43 @@ import ./entry_views { Missing }
 import ./known_buttons { KnownButtons }
 import ./pattern_views { PatternPicker }
 import ./plan_layout { PlanLayout }
+import ./saving { saver }
 import ./setting_aside { SetAsideCase, SetAsideForm }
 import ./what_if { TrialReport, WhatIf }
 
 view CaseScreen(plan_id: Text, number: Int) at "/plans/{plan_id}/cases/{number}" in PlanLayout {
   live board = await Server.boards.one(plan_id)
-  live terms = calls.deciding_on(@board.terms())
+  live saving = saver(@board, :case(number))
 
   <title>"Case {number} · {@board.heading.title}"</title>
   if @board.cases.first_where(it => it.number == number) is some(case) {
-    <ShownCase board={@board} terms={@terms.seen} case={case} key={number}/>
+    <ShownCase board={@board} saving={@saving} case={case} key={number}/>
   } else {
     <Missing name="Case {number}" plan_id={plan_id}/>
   }
   <KnownButtons/>
 }
 
-view ShownCase(board: Board, terms: Seen<Terms>, case: Case) {
+view ShownCase(board: Board, saving: saver, case: Case) {
   live decision = calls.deciding_on(case.by_itself())
 
   if case.progress is :set_aside(objection) {
     <SetAsideCase
       board={board}
-      terms={terms}
+      saving={saving}
       seen={@decision.seen}
       case={case}
       objection={objection}
     />
   } else if case.is_mine {
-    <CaseEditor board={board} terms={terms} seen={@decision.seen} case={case}/>
+    <CaseEditor board={board} saving={saving} seen={@decision.seen} case={case}/>
   } else {
-    <ColleaguesCase board={board} terms={terms} seen={@decision.seen} case={case}/>
+    <ColleaguesCase board={board} saving={saving} seen={@decision.seen} case={case}/>
   }
   <KnownButtons/>
 }
 
-view ColleaguesCase(board: Board, terms: Seen<Terms>, seen: Seen<Case>, case: Case) {
+view ColleaguesCase(board: Board, saving: saver, seen: Seen<Case>, case: Case) {
   var trial = case.scope.pattern
 
   task follow_owner {
@@ -77,7 +77,7 @@ view ColleaguesCase(board: Board, terms: Seen<Terms>, seen: Seen<Case>, case: Ca
     </small>
     <Cites board={board} citations={case.scope.citations}/>
     if board.may_set_aside(case) {
-      <SetAsideForm board={board} terms={terms} seen={seen} case={case}/>
+      <SetAsideForm board={board} saving={saving} seen={seen} case={case}/>
     }
   </WhatIf>
 }

@@ -1,5 +1,4 @@
 // A plan's first screen: how it stands, its grid, and what's left to settle.
-import calls
 import ../../share/entries { Citations }
 import ../../share/patterns { Pattern, everything }
 import ../../src/boards
@@ -7,11 +6,12 @@ import ./agenda { Agenda }
 import ./grid { Grid }
 import ./plan_layout { PlanLayout }
 import ./plan_status { StatusBanner }
+import ./saving { saver }
 import ./selection_panel { Intent, SelectionPanel }
 
 view GridScreen(plan_id: Text) at "/plans/{plan_id}" in PlanLayout {
   live board = await Server.boards.one(plan_id)
-  live terms = calls.deciding_on(@board.terms())
+  live saving = saver(@board, none)
   var selected: Pattern? = none
   var intent = Intent.work_on
 
@@ -41,7 +41,7 @@ view GridScreen(plan_id: Text) at "/plans/{plan_id}" in PlanLayout {
         if @selected is some(pattern) {
           <SelectionPanel
             board={@board}
-            terms={@terms.seen}
+            saving={@saving}
             pattern={pattern}
             intent={edit @intent}
             remark={edit @remark}

@@ -1,20 +1,20 @@
 // Deciding on an impossibility, and editing one.
-import calls { Seen }
+import calls { Edit, Seen }
 import editing { Draft }
 import widgets/dialog
 import ../../share/board { Board, Impossibility }
-import ../../share/entries { Reason }
-import ../../share/plan { Terms }
+import ../../share/entries { Argument, Reason }
 import ../../share/reliance
 import ../../src/impossibilities
 import ./known_buttons { SavingButton }
 import ./layout { LongField }
 import ./pattern_views { PatternPicker }
 import ./reliance_warning { reliance_warning }
+import ./saving { saver }
 
 pub view VerdictButtons(
   board: Board,
-  terms: Seen<Terms>,
+  saving: saver,
   seen: Seen<Impossibility>,
   entry: Impossibility,
 ) {
@@ -25,7 +25,9 @@ pub view VerdictButtons(
     question = "Reject Impossibility {entry.number}?"
     if not @warning.is_needed
         or await @warning.confirm(question, "Reject anyway", is_destructive: true) {
-      await Server.impossibilities.reject(board.id, terms, seen, objection)
+      await saving.send(
+        terms => await Server.impossibilities.reject(board.id, terms, seen, objection)
+      )
       @is_objecting = false
     }
   }
@@ -43,7 +45,9 @@ pub view VerdictButtons(
       if entry.verdict is not :accepted {
         <button
           class="primary"
-          on.click={await Server.impossibilities.accept(board.id, terms, seen)}
+          on.click={
+            await saving.send(terms => await Server.impossibilities.accept(board.id, terms, seen))
+          }
         >
           {SavingButton.accept.label}
         </button>
@@ -55,9 +59,16 @@ pub view VerdictButtons(
   }
 }
 
-pub view ArgumentEditor(board: Board, terms: Seen<Terms>, entry: Impossibility, on.close) {
+pub view ArgumentEditor(board: Board, saving: saver, entry: Impossibility, on.close) {
   var draft = Draft.of(entry.argument)
   live warning = reliance_warning(reliance.stopped_by_losing(board, :impossibility(entry.number)))
+
+  fn revise(change: Edit<Argument>) {
+    await saving.send(
+      terms => await Server.impossibilities.revise(board.id, entry.number, terms, change),
+      argument: @draft.value(),
+    )
+  }
 
   <dialog.Dialog aria-label="Edit an impossibility" on.close={on.close()}>
     <form
@@ -67,7 +78,7 @@ pub view ArgumentEditor(board: Board, terms: Seen<Terms>, entry: Impossibility, 
         is_changed = @draft.value() is some(argument) and argument != entry.argument
         is_harmless = not is_changed or not @warning.is_needed
         if is_harmless or await @warning.confirm("Send it back to the lead?", "Save anyway") {
-          await Server.impossibilities.revise(board.id, entry.number, terms, form)
+          await revise(form)
           on.close()
         }
       }

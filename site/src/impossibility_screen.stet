@@ -3,7 +3,6 @@ import calls { Seen }
 import router
 import ../../share/board { Board, Impossibility }
 import ../../share/coverage
-import ../../share/plan { Terms }
 import ../../share/reliance
 import ../../share/wording { combination_count }
 import ../../src/boards
@@ -16,24 +15,25 @@ import ./known_buttons { KnownButtons, SavingButton }
 import ./pattern_views { Assumptions }
 import ./plan_layout { PlanLayout }
 import ./reliance_warning { reliance_warning }
+import ./saving { saver }
 
 view ImpossibilityScreen(
   plan_id: Text,
   number: Int,
 ) at "/plans/{plan_id}/impossibilities/{number}" in PlanLayout {
   live board = await Server.boards.one(plan_id)
-  live terms = calls.deciding_on(@board.terms())
+  live saving = saver(@board, :impossibility(number))
 
   <title>"Impossibility {number} · {@board.heading.title}"</title>
   if @board.impossibilities.first_where(it => it.number == number) is some(entry) {
-    <ShownImpossibility board={@board} terms={@terms.seen} entry={entry}/>
+    <ShownImpossibility board={@board} saving={@saving} entry={entry}/>
   } else {
     <Missing name="Impossibility {number}" plan_id={plan_id}/>
   }
   <KnownButtons/>
 }
 
-view ShownImpossibility(board: Board, terms: Seen<Terms>, entry: Impossibility) {
+view ShownImpossibility(board: Board, saving: saver, entry: Impossibility) {
   live decision = calls.deciding_on(entry)
 
   <div class="two-panes">
@@ -41,10 +41,10 @@ view ShownImpossibility(board: Board, terms: Seen<Terms>, entry: Impossibility) 
     <aside class="card stack">
       <Details board={board} entry={entry}/>
       if board.is_led_by_me {
-        <VerdictButtons board={board} terms={terms} seen={@decision.seen} entry={entry}/>
+        <VerdictButtons board={board} saving={saving} seen={@decision.seen} entry={entry}/>
       }
       if entry.is_mine {
-        <AuthorButtons board={board} terms={terms} seen={@decision.seen} entry={entry}/>
+        <AuthorButtons board={board} saving={saving} seen={@decision.seen} entry={entry}/>
       }
       <CitedBy board={board} entry={:impossibility(entry.number)}/>
     </aside>
@@ -73,12 +73,7 @@ view Details(board: Board, entry: Impossibility) {
   }
 }
 
-view AuthorButtons(
-  board: Board,
-  terms: Seen<Terms>,
-  seen: Seen<Impossibility>,
-  entry: Impossibility,
-) {
+view AuthorButtons(board: Board, saving: saver, seen: Seen<Impossibility>, entry: Impossibility) {
   live warning = reliance_warning(reliance.stopped_by_losing(board, :impossibility(entry.number)))
   var is_editing = false
 
@@ -95,7 +90,7 @@ view AuthorButtons(
       detail: detail,
       is_destructive: true,
     ) {
-      await Server.impossibilities.withdraw(board.id, seen)
+      await saving.send(_ => await Server.impossibilities.withdraw(board.id, seen))
       router.push("/plans/{board.id}")
     }
   }
@@ -105,6 +100,6 @@ view AuthorButtons(
     <button class="ghost" on.click={await withdraw()}>{SavingButton.withdraw.label}</button>
   </div>
   if @is_editing {
-    <ArgumentEditor board={board} terms={terms} entry={entry} on.close={@is_editing = false}/>
+    <ArgumentEditor board={board} saving={saving} entry={entry} on.close={@is_editing = false}/>
   }
 }

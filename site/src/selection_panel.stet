@@ -1,5 +1,4 @@
 // What's already in the part of the grid that's selected, and the forms to claim it or rule it out.
-import calls { Seen }
 import icons { Icon }
 import widgets/tabs
 import widgets/toasts
@@ -7,7 +6,6 @@ import ../../share/board { Board }
 import ../../share/coverage
 import ../../share/entries { Argument, Citations, Note, Reason, Scope }
 import ../../share/patterns { Combination, Pattern }
-import ../../share/plan { Terms }
 import ../../share/wording { combination_count }
 import ../../src/cases
 import ../../src/impossibilities
@@ -15,6 +13,7 @@ import ./citation_picker { CitationPicker }
 import ./entry_views { CaseLink, ImpossibilityLink, ProgressBadge, VerdictBadge }
 import ./layout { LongField }
 import ./pattern_views { PatternPicker }
+import ./saving { saver }
 
 pub table Intent | label: Str        | field: Str | button: Str {
   work_on        | "I'll take it"    | "Note"     | "Claim this case"
@@ -28,7 +27,7 @@ table hint(intent: Intent) -> Literal {
 
 pub view SelectionPanel(
   board: Board,
-  terms: Seen<Terms>,
+  saving: saver,
   pattern: Pattern,
   edit intent: Intent,
   edit remark: Text,
@@ -42,13 +41,14 @@ pub view SelectionPanel(
 
   fn add_case(text: Note) {
     scope = Scope { pattern, note: text, citations: @citations }
-    number = await Server.cases.add(board.id, terms, scope)
+    number = await saving.send(terms => await Server.cases.add(board.id, terms, scope))
     toasts.show("Case {number} is yours.", kind: :success)
     await on.saved()
   }
 
   fn add_impossibility(text: Reason) {
-    number = await Server.impossibilities.add(board.id, terms, Argument { pattern, reason: text })
+    argument = Argument { pattern, reason: text }
+    number = await saving.send(terms => await Server.impossibilities.add(board.id, terms, argument))
     toasts.show("Impossibility {number} is recorded. It counts once the lead accepts it.")
     await on.saved()
   }

@@ -3,7 +3,6 @@ import calls { Seen }
 import ../../share/board { Board, Case }
 import ../../share/entries { Reason }
 import ../../share/narrowing
-import ../../share/plan { Terms }
 import ../../share/reliance
 import ../../src/cases
 import ./case_editor { CaseButtons }
@@ -12,9 +11,10 @@ import ./entry_views { Objection }
 import ./layout { LongField }
 import ./pattern_views { Assumptions }
 import ./reliance_warning { reliance_warning }
+import ./saving { saver }
 import ./what_if { WhatIf, in_words }
 
-pub view SetAsideForm(board: Board, terms: Seen<Terms>, seen: Seen<Case>, case: Case) {
+pub view SetAsideForm(board: Board, saving: saver, seen: Seen<Case>, case: Case) {
   var is_objecting = false
   live warning = reliance_warning(reliance.stopped_by_losing(board, :case(case.number)))
 
@@ -27,7 +27,9 @@ pub view SetAsideForm(board: Board, terms: Seen<Terms>, seen: Seen<Case>, case: 
       detail: "That will uncover {in_words(board, uncovered)}. You can't undo it.",
       is_destructive: true,
     ) {
-      await Server.cases.set_aside(board.id, terms, seen, uncovered, objection)
+      await saving.send(
+        terms => await Server.cases.set_aside(board.id, terms, seen, uncovered, objection)
+      )
     }
   }
 
@@ -47,13 +49,7 @@ pub view SetAsideForm(board: Board, terms: Seen<Terms>, seen: Seen<Case>, case: 
   }
 }
 
-pub view SetAsideCase(
-  board: Board,
-  terms: Seen<Terms>,
-  seen: Seen<Case>,
-  case: Case,
-  objection: Str,
-) {
+pub view SetAsideCase(board: Board, saving: saver, seen: Seen<Case>, case: Case, objection: Str) {
   <WhatIf board={board} case={case} trial={case.scope}>
     <p><Assumptions properties={board.properties} pattern={case.scope.pattern}/></p>
     if not case.scope.note.is_blank() { <p class="math">{case.scope.note}</p> }
@@ -63,7 +59,7 @@ pub view SetAsideCase(
       "The lead set this proof aside, so the case covers nothing. Only its owner can take it up again, and it would then be unproved."
     </small>
     if case.is_mine {
-      <CaseButtons board={board} terms={terms} seen={seen} case={case}/>
+      <CaseButtons board={board} saving={saving} seen={seen} case={case}/>
     }
   </WhatIf>
 }

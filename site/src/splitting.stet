@@ -1,15 +1,17 @@
 // An owner splits their case in two.
 import calls { Seen }
 import ../../share/board { Board, Case }
+import ../../share/entries { Scope }
 import ../../share/patterns { Slot }
-import ../../share/plan { Property, Terms }
+import ../../share/plan { Property }
 import ../../share/reliance
 import ../../src/cases
 import ./entry_views { CaseLink }
 import ./pattern_views { Assumptions }
 import ./reliance_warning { reliance_warning }
+import ./saving { saver }
 
-pub view SplitForm(board: Board, terms: Seen<Terms>, seen: Seen<Case>, case: Case, ...section) {
+pub view SplitForm(board: Board, saving: saver, seen: Seen<Case>, case: Case, ...section) {
   // This isn't just a slot, since the lead could give that to another property.
   var chosen: Property? = none
   var new_number: Int? = none
@@ -25,7 +27,11 @@ pub view SplitForm(board: Board, terms: Seen<Terms>, seen: Seen<Case>, case: Cas
       return
     }
 
-    @new_number = await Server.cases.split(board.id, terms, seen, by_slot)
+    kept = Scope { ..case.scope, pattern: case.scope.pattern.halves(by_slot).0 }
+    @new_number = await saving.send(
+      terms => await Server.cases.split(board.id, terms, seen, by_slot),
+      scope: kept,
+    )
     @chosen = none
   }
 

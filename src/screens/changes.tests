@@ -404,3 +404,34 @@ test "a change that gets a slow save refused doesn't stop the next press as well
     expect lea.impossibility(1).verdict is :accepted
   })
 }
+
+test "a claim that waits behind a slow one is stopped just once by a change in between" {
+  play(() => {
+    lea = lead_of()
+    tab = lea.open()
+    tab.set_network(:late_reply(8s))
+    for step in ["Claim a case", "Claim this case", "Clear the selection"] { tab.click(step) }
+    lea.add_property("perfect")
+    for step in ["odd", "Claim this case"] { tab.click(step) }
+    wait(15s)
+    expect lea.board().cases.size == 1
+    if not tab.is_visible("Claim this case") { tab.click("odd") }
+    tab.click("Claim this case")
+    expect lea.board().cases.size == 2
+  })
+}
+
+test "a save whose reply comes while its tab is hidden doesn't stop the next" {
+  play(() => {
+    lea = lead_of()
+    lea.add_case("TT-")
+    tab = lea.open("/cases/1")
+    tab.set_network(:late_reply(8s))
+    for step in ["Note", "Save changes"] { take_step(tab, step) }
+    tab.hide()
+    wait(15s)
+    tab.show()
+    tab.click("Mark as proved")
+    expect lea.case(1).progress is :proved
+  })
+}
