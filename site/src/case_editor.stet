@@ -55,6 +55,7 @@ pub view CaseEditor(board: Board, saving: saver, seen: Seen<Case>, case: Case) {
       <PatternPicker
         properties={board.properties}
         pattern={@trial}
+        saved={case.scope.pattern}
         on.pick={@draft.pattern.set(value)}
         form-part={edit @draft.pattern}
       />

@@ -87,6 +87,7 @@ pub view ArgumentEditor(board: Board, saving: saver, entry: Impossibility, on.cl
       <PatternPicker
         properties={board.properties}
         pattern={@draft.pattern.value() else entry.argument.pattern}
+        saved={entry.argument.pattern}
         on.pick={@draft.pattern.set(value)}
         form-part={edit @draft.pattern}
       />

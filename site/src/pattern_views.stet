@@ -29,16 +29,25 @@ pub view Blocks(properties: [Property], combinations: [Combination]) {
 }
 
 // A row of True, False and Either for each property. The marks that `fixed` has can't be changed.
+// If `pattern` is a form's draft, `saved` is the value that the form follows.
 pub view PatternPicker(
   properties: List<Property>,
   pattern: Pattern,
   fixed: Pattern = everything,
+  saved: Pattern? = none,
   on.pick: Pattern,
   ...div,
 ) {
+  var last_saved = saved
+
   // If the lead removes a property, there's no row left by which to take its mark off.
   task drop_stray_marks {
-    restart on properties
+    restart on properties, saved
+
+    // The form is about to bring an untouched draft up to date, but wouldn't once it was edited.
+    is_untouched = pattern == @last_saved
+    @last_saved = saved
+    if is_untouched { return }
 
     var kept = everything
     for property in properties { kept.marks[property.slot] = pattern.marks[property.slot] }
