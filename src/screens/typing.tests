@@ -1,8 +1,12 @@
 // What someone has written beside the grid stays until it's saved.
 import test_tabs { BrowserTab, css }
 import server/scenarios { wait }
+import ../../share/entries { Scope }
+import ../../share/patterns { spelled }
 import ../lab { Colleague, lead_of }
 import ../main { play }
+import ./catching_up { marks_shown }
+import ./citing { choose }
 
 with scenarios, test_tabs
 
@@ -91,5 +95,42 @@ test "a note that's saved after its panel was closed isn't offered again" {
     wait(10s)
     tab.click("Claim a case")
     expect lea.case(1).scope.note == "By induction." and tab.value("Note") == ""
+  })
+}
+
+test "a slow reply to one claim leaves the next as it's being written" {
+  play(() => {
+    ann = lead_of().let_in("Ann")
+    tab = ann.open()
+    tab.click("Claim a case")
+    tab.type("Note", "first")
+    tab.set_network(each(:late_reply(8s), :late_request(8s)))
+    for button in ["Claim this case", "Clear the selection", "Claim a case", "odd: True"] {
+      tab.click(button)
+    }
+
+    tab.type("Note", "second")
+    wait(15s)
+    expect ann.case(1).scope == Scope { pattern: spelled("---"), note: "first" }
+    expect marks_shown(tab) == ["Either", "Either", "True"] and tab.value("Note") == "second"
+    tab.click("Claim this case")
+    expect ann.case(2).scope == Scope { pattern: spelled("--T"), note: "second" }
+    tab.click("Claim a case")
+    expect tab.value("Note") == ""
+  })
+}
+
+test "recording an impossibility leaves the citations that were chosen for a case" {
+  play(() => {
+    lea = lead_of()
+    lea.add_case("T--")
+    tab = lea.open()
+    tab.click("Claim a case")
+    choose(tab, "Case 1")
+    tab.click("It's impossible")
+    tab.type("Reason", "By Sylow.")
+    for button in ["Record as impossible", "Claim a case", "Claim this case"] { tab.click(button) }
+    expect lea.case(2).scope
+      == Scope { pattern: spelled("---"), note: "", citations: [lea.citation_of(:case(1))] }
   })
 }
