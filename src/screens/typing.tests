@@ -1,7 +1,7 @@
 // What someone has written beside the grid stays until it's saved.
 import test_tabs { BrowserTab, css }
 import server/scenarios { wait }
-import ../../share/entries { Scope }
+import ../../share/entries { Citation, Scope }
 import ../../share/patterns { spelled }
 import ../lab { Colleague, lead_of }
 import ../main { play }
@@ -132,5 +132,141 @@ test "recording an impossibility leaves the citations that were chosen for a cas
     for button in ["Record as impossible", "Claim a case", "Claim this case"] { tab.click(button) }
     expect lea.case(2).scope
       == Scope { pattern: spelled("---"), note: "", citations: [lea.citation_of(:case(1))] }
+  })
+}
+
+// ## While a save is on its way
+
+// What the panel holds. `cited` has the numbers of cases.
+data Panel { is_open: Bool, form: Form, is_odd: Bool, text: Text, cited: List<Int> }
+
+type Step = close | open | other_tab | toggle_odd | write | erase | toggle_citation(Bool)
+type Steps = List<Step> where it.size <= 4
+
+// Takes the step if it can be taken, and makes the same change to the model.
+fn take_step(tab: BrowserTab, edit panel: Panel, step: Step) {
+  if panel.is_open == (step is :open) { return }
+  match step {
+    :close => {
+      tab.click("Clear the selection")
+      (panel.is_open, panel.is_odd) = (false, false)
+    }
+    :open => {
+      tab.click(panel.form.opener)
+      panel.is_open = true
+    }
+    :other_tab => {
+      panel.form = if panel.form is :note { :reason } else { :note }
+      tab.click(panel.form.tab)
+    }
+    :toggle_odd => {
+      panel.is_odd = not panel.is_odd
+      tab.click(if panel.is_odd { "odd: True" } else { "odd: Either" })
+    }
+    :write | :erase => {
+      panel.text = if step is :write { "second" } else { "" }
+      tab.type(panel.form.field, panel.text)
+    }
+    :toggle_citation(is_first) => if panel.form is :note {
+      number = if is_first { 1 } else { 2 }
+      if panel.cited.has(number) {
+        tab.click("Drop Case {number}")
+        panel.cited.retain(it => it != number)
+      } else {
+        choose(tab, "Case {number}")
+        panel.cited = (panel.cited + [number]).sorted()
+      }
+    }
+  }
+}
+
+// Presses the form's button with the text "first" and Case 1 chosen, and then takes the steps.
+fn expect_only_saved_is_cleared(form: Form, steps: [Step]) {
+  lea = lead_of()
+  for letters in ["T--", "F--"] { lea.add_case(letters) }
+  tab = lea.open()
+  tab.click("Claim a case")
+  choose(tab, "Case 1")
+  tab.click(form.tab)
+  tab.type(form.field, "first")
+  tab.set_network(:late_reply(20s))
+  tab.click(form.save)
+
+  pressed = Panel { is_open: true, form, is_odd: false, text: "first", cited: [1] }
+  var panel = copy pressed
+  for step in steps { take_step(tab, edit panel, step) }
+  wait(30s)
+
+  board = lea.board()
+  notes = board.cases[2..].map(it => Text(it.scope.note))
+  expect notes + board.impossibilities.map(it => Text(it.argument.reason)) == ["first"]
+  stays_open = panel.is_open and panel != pressed
+  expect tab.is_visible(panel.form.save) == stays_open
+  tab.click(if stays_open { "I'll take it" } else { "Claim a case" })
+  expect marks_shown(tab) == ["Either", "Either", if panel.is_odd { "True" } else { "Either" }]
+  expect tab.value("Note") == if panel.text == "first" { "" } else { panel.text }
+  expect [1, 2].filter(it => tab.is_visible("Drop Case {it}"))
+    == panel.cited.filter(it => form is :reason or it != 1)
+}
+
+test "a reply clears just what was saved, after any one step" {
+  play(() => {
+    step: Step = each(
+      :close,
+      :open,
+      :other_tab,
+      :toggle_odd,
+      :write,
+      :erase,
+      :toggle_citation(true),
+      :toggle_citation(false),
+    )
+    expect_only_saved_is_cleared(each(Form.all), [step])
+  })
+}
+
+test "a reply clears just what was saved, after any steps" (form: Form, steps: Steps) {
+  play(() => expect_only_saved_is_cleared(form, steps))
+}
+
+test "two claims that are on their way at once are each saved, and the panel then closes" {
+  play(() => {
+    lea = lead_of()
+    lea.add_case("T--")
+    tab = lea.open()
+    tab.click("Claim a case")
+    choose(tab, "Case 1")
+    tab.type("Note", "first")
+    tab.set_network(:late_reply(8s))
+    for button in ["Claim this case", "odd: True"] { tab.click(button) }
+    note = each("first", "second")
+    tab.type("Note", note)
+    wait(1s)
+    tab.click("Claim this case")
+    wait(15s)
+    citations: List<Citation> = [lea.citation_of(:case(1))]
+    expect lea.board().cases[1..].map(it => it.scope) == [
+      Scope { pattern: spelled("---"), note: "first", citations },
+      Scope { pattern: spelled("--T"), note, citations },
+    ]
+    tab.click("Claim a case")
+    expect tab.value("Note") == "" and not tab.is_visible("Drop Case 1")
+  })
+}
+
+test "pressing again while the reply is awaited saves nothing more" {
+  play(() => {
+    (lea, form) = (lead_of(), each(Form.all))
+    tab = lea.open()
+    tab.click(form.opener)
+    tab.type(form.field, "first")
+    tab.set_network(:late_reply(8s))
+    tab.double_click(form.save)
+    wait(2s)
+    tab.click(form.save)
+    wait(15s)
+    expect lea.board().cases.size + lea.board().impossibilities.size == 1
+    tab.reload()
+    expect not tab.screen().contains("You had typed")
   })
 }
