@@ -7,7 +7,7 @@ import ./grid { Grid }
 import ./plan_layout { PlanLayout }
 import ./plan_status { StatusBanner }
 import ./saving { saver }
-import ./selection_panel { Intent, SelectionPanel }
+import ./selection_panel { Intent, SelectionPanel, Writing }
 
 view GridScreen(plan_id: Text) at "/plans/{plan_id}" in PlanLayout {
   live board = await Server.boards.one(plan_id)
@@ -19,10 +19,26 @@ view GridScreen(plan_id: Text) at "/plans/{plan_id}" in PlanLayout {
   // that they outlast the panel.
   var remark = ""
   var citations: Citations = []
+  var last_saved: Writing? = none
 
   fn begin(pattern: Pattern, wanted: Intent) {
     (@selected, @intent) = (some(pattern), wanted)
     Window.focus("selection")
+  }
+
+  // The reply may be slow, so the next entry may have been begun by now.
+  fn clear_saved(sent: Writing) {
+    now = Writing {
+      pattern: @selected else sent.pattern,
+      intent: @intent,
+      remark: @remark,
+      citations: @citations,
+    }
+
+    // If two saves overlap, what the first one's reply cleared isn't the person's change.
+    if now == sent or now == @last_saved.map(it => sent.without(it)) { @selected = none }
+    left = now.without(sent)
+    (@remark, @citations, @last_saved) = (left.remark, left.citations, some(sent))
   }
 
   if @board.properties.is_empty() {
@@ -47,7 +63,7 @@ view GridScreen(plan_id: Text) at "/plans/{plan_id}" in PlanLayout {
             remark={edit @remark}
             citations={edit @citations}
             on.pick={@selected = value}
-            on.saved={(@selected, @remark, @citations) = (none, "", [])}
+            on.saved={clear_saved(value)}
             on.close={@selected = none}
           />
         } else {

@@ -25,6 +25,18 @@ table hint(intent: Intent) -> Literal {
   :rule_out => "Why no such group exists"
 }
 
+// All that the panel holds.
+pub data Writing { pattern: Pattern, intent: Intent, remark: Text, citations: Citations }
+
+// What's left of this once `saved` has been saved. An impossibility saves no citations.
+pub fn Writing.without(self, saved: Writing) -> Writing {
+  Writing {
+    ..self,
+    remark: if @remark == saved.remark { "" } else { @remark },
+    citations: @citations.filter(it => saved.intent is :rule_out or not saved.citations.has(it)),
+  }
+}
+
 pub view SelectionPanel(
   board: Board,
   saving: saver,
@@ -33,24 +45,43 @@ pub view SelectionPanel(
   edit remark: Text,
   edit citations: Citations,
   on.pick: Pattern,
-  on.saved,
+  on.saved: Writing,
   on.close,
 ) {
   live cells = coverage.combinations_in(board.properties, pattern)
   live gap_count = @cells.count(it => coverage.is_gap(board, it))
+  live written = Writing { pattern, intent: @intent, remark: @remark, citations: @citations }
+  var refusal: Text? = none
 
-  fn add_case(text: Note) {
-    scope = Scope { pattern, note: text, citations: @citations }
-    number = await saving.send(terms => await Server.cases.add(board.id, terms, scope))
-    toasts.show("Case {number} is yours.", kind: :success)
-    await on.saved()
+  // These only have the form check its text. A form that waited would take no typing meanwhile.
+  fn add_case(text: Note) { save(Writing { ..@written, remark: text }) }
+  fn add_impossibility(text: Reason) { save(Writing { ..@written, remark: text }) }
+
+  action save(sent: Writing) {
+    skip if running for sent
+
+    await add(sent) catch error {
+      @refusal = error.message
+      return
+    }
+
+    await on.saved(sent)
   }
 
-  fn add_impossibility(text: Reason) {
-    argument = Argument { pattern, reason: text }
-    number = await saving.send(terms => await Server.impossibilities.add(board.id, terms, argument))
-    toasts.show("Impossibility {number} is recorded. It counts once the lead accepts it.")
-    await on.saved()
+  fn add(sent: Writing) {
+    match sent.intent {
+      :work_on => {
+        scope = Scope { pattern: sent.pattern, note: sent.remark, citations: sent.citations }
+        number = await saving.send(terms => await Server.cases.add(board.id, terms, scope))
+        toasts.show("Case {number} is yours.", kind: :success)
+      }
+      :rule_out => {
+        argument = Argument { pattern: sent.pattern, reason: sent.remark }
+        number =
+          await saving.send(terms => await Server.impossibilities.add(board.id, terms, argument))
+        toasts.show("Impossibility {number} is recorded. It counts once the lead accepts it.")
+      }
+    }
   }
 
   <section class="card stack" aria-label="Selection" id="selection" tabindex="-1">
@@ -75,10 +106,13 @@ pub view SelectionPanel(
       // The tabs share one form, since the page takes a form that has gone for a canceled one.
       // allow(unchecked-edit): it only adds an entry, and the saved values in it are those to cite
       <form
-        on.submit={match @intent {
-          :work_on => await add_case(form)
-          :rule_out => await add_impossibility(form)
-        }}
+        on.submit={
+          @refusal = none
+          match @intent {
+            :work_on => add_case(form)
+            :rule_out => add_impossibility(form)
+          }
+        }
       >
         <LongField
           label={@intent.field}
@@ -94,7 +128,8 @@ pub view SelectionPanel(
             on.change={@citations = value}
           />
         }
-        <button class="primary">{@intent.button}</button>
+        <button class="primary" aria-busy={save.running_for(@written)}>{@intent.button}</button>
+        if @refusal is some(why) { <p class="form-error" role="alert">{why}</p> }
       </form>
     </tabs.Panel>
   </section>

@@ -415,7 +415,6 @@ test "a claim that waits behind a slow one is stopped just once by a change in b
     for step in ["odd", "Claim this case"] { tab.click(step) }
     wait(15s)
     expect lea.board().cases.size == 1
-    if not tab.is_visible("Claim this case") { tab.click("odd") }
     tab.click("Claim this case")
     expect lea.board().cases.size == 2
   })

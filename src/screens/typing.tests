@@ -270,3 +270,23 @@ test "pressing again while the reply is awaited saves nothing more" {
     expect not tab.screen().contains("You had typed")
   })
 }
+
+test "a slow refusal is shown once and clears nothing, even if the panel has been closed" {
+  play(() => {
+    (lea, form) = (lead_of(), each(Form.all))
+    tab = lea.open()
+    tab.click(form.opener)
+    tab.type(form.field, "first")
+    tab.set_network(:late_request(8s))
+    tab.click(form.save)
+    if each(true, false) {
+      for button in ["Clear the selection", form.opener] { tab.click(button) }
+    }
+
+    lea.add_property("perfect")
+    wait(15s)
+    expect tab.screen().split_text("changed").size == 2 and tab.value(form.field) == "first"
+    tab.click(form.save)
+    expect lea.board().cases.size + lea.board().impossibilities.size == 1
+  })
+}
