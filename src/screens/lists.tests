@@ -1,5 +1,5 @@
-import test_tabs { css }
-import server/scenarios
+import test_tabs { BrowserTab, css }
+import server/scenarios { wait }
 import ../lab { lead_of, under_way }
 import ../main { play }
 
@@ -56,5 +56,24 @@ test "the outline has only what counts, and owns up to the gaps" {
     ]
     expect tab.texts(css(".conclusion :is(p, li)"))
       == ["Conclusion. Still uncovered: 2 of the 8 combinations.", "not abelian, not simple"]
+  })
+}
+
+// The names of the entries that a search lists.
+fn found(tab: BrowserTab, search: Str) -> List<Text> {
+  tab.type("Search", search)
+  wait(1s)
+  tab.texts(css("tbody .row-link"))
+}
+
+test "a search for an entry's name lists just that entry" {
+  play(() => {
+    ann = lead_of().let_in("Ann")
+    for _ in 0..12 { ann.add_case("TT-") }
+    for _ in 0..2 { ann.add_impossibility("FF-") }
+    tab = ann.open("/cases")
+    expect found(tab, "Case 2") == ["Case 2"] and found(tab, "case 2") == ["Case 2"]
+    expect found(tab, "Case 1") == ["Case 1"] and found(tab, "Case 13").is_empty()
+    expect found(ann.open("/impossibilities"), "Impossibility 1") == ["Impossibility 1"]
   })
 }
