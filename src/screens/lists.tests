@@ -77,3 +77,63 @@ test "a search for an entry's name lists just that entry" {
     expect found(ann.open("/impossibilities"), "Impossibility 1") == ["Impossibility 1"]
   })
 }
+
+table Listing     | screen: Str        | noun: Str       | filter: Str {
+  cases           | "/cases"           | "Case"          | "Filter by Owner"
+  impossibilities | "/impossibilities" | "Impossibility" | "Filter by Author"
+}
+
+// Twelve entries of eight combinations. The fifth is Ann's, and its remark names the tenth.
+fn open_twelve(listing: Listing) -> BrowserTab {
+  lea = lead_of()
+  ann = lea.let_in("Ann")
+  for number in 1..=12 {
+    (writer, remark) = if number == 5 {
+      (ann, "See {listing.noun} 10.")
+    } else {
+      (lea, "By Sylow.")
+    }
+
+    if listing is :cases {
+      writer.add_case("---", remark)
+    } else {
+      writer.add_impossibility("---", remark)
+    }
+  }
+
+  lea.open(listing.screen)
+}
+
+test "a name finds its entry in any capitals, and otherwise only the rows that have its words" {
+  play(() => {
+    listing = each(Listing.all)
+    tab = open_twelve(listing)
+    for number in 1..=13 {
+      // The fifth row has the noun, and a 1, a 5, an 8 and a 10.
+      numbers = List
+        .filled_by(12, at => at + 1)
+        .filter(it => it == number or (it == 5 and number is 1 | 8 | 10))
+      name = "{listing.noun} {number}"
+      for search in [name.lower_ascii(), name.upper_ascii(), " {listing.noun}  {number} "] {
+        expect found(tab, search) == numbers.map(it => "{listing.noun} {it}")
+      }
+    }
+  })
+}
+
+test "a search that's more or less than a name doesn't read the names, and filters still apply" {
+  play(() => {
+    listing = each(Listing.all)
+    (tab, noun) = (open_twelve(listing), listing.noun)
+    expect found(tab, noun) == ["{noun} 5"] and found(tab, "2") == ["{noun} 2", "{noun} 12"]
+    for search in ["2 {noun}", "{noun} 2 Sylow", "{noun} 02"] {
+      expect found(tab, search).is_empty()
+    }
+
+    expect found(tab, "{noun} 10") == ["{noun} 5", "{noun} 10"]
+    for _ in 0..2 { tab.click(css("th button", text: noun)) }
+    expect tab.texts(css("tbody .row-link")) == ["{noun} 10", "{noun} 5"]
+    for button in [listing.filter, "Ann"] { tab.click(button) }
+    expect tab.texts(css("tbody .row-link")) == ["{noun} 5"]
+  })
+}
