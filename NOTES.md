@@ -71,6 +71,7 @@ There are none.
 - A new property starts as "either" in every case and impossibility, so nothing is uncovered and no mark is cleared.
 - A property's name has up to 20 characters. Names are compared as they're typed, so capitals count, but spaces at either end don't. Names that only look alike are different, such as "p group" with one space and with two.
 - Wherever a case is put in words, a name that has a comma, "and", "or" or "not" is bracketed, as in "not (p = 2, q odd)". A comma that's already inside brackets doesn't count.
+- A table's search lists the rows that have each of its words. One that's just an entry's name, such as "Case 2" in any capitals, also lists that entry, unless a filter leaves it out.
 - Archiving a plan only moves it to the foot of everyone's list.
 - The lead has to hand on the lead before leaving the team. Handing it to oneself changes nothing, and adds no history.
 - A disabled account stays on its teams, and its cases count as before until the lead removes it. The whole team sees "Account disabled" beside it on the Team screen. A plan whose lead is disabled waits until that account is enabled.

@@ -1,6 +1,7 @@
 // A plan's cases and its impossibilities, as tables to search, sort and filter.
 import fields
-import extra/data_table { DataTable }
+import text_search
+import extra/data_table { DataTable, Query }
 import ../../share/board { Board, Case, Impossibility }
 import ../../share/coverage
 import ../../share/narrowing
@@ -11,6 +12,7 @@ import ./plan_layout { PlanLayout }
 
 // `remark` is a case's note, or an impossibility's reason.
 data Row {
+  noun: Text = "",
   number: Int,
   assumes: Text,
   remark: Text,
@@ -24,16 +26,20 @@ Row is fields.Fields
 
 view CasesScreen(plan_id: Text) at "/plans/{plan_id}/cases" in PlanLayout {
   live board = await Server.boards.one(plan_id)
-  live rows = @board.cases.map(it => case_row(@board, it))
+  var query = Query {}
+  live listed = @board.cases.map(it => case_row(@board, it))
+  live sought = number_named(@query.search, "Case")
+  live rows = with_noun(@listed, @sought, "Case")
   live columns = [
-    data_table.column("number", "Case", width: 96),
+    data_table.column("number", "Case", width: 96, also_shows: ["noun"]),
     data_table.column("assumes", "Assumes", cell_class: "wrap", also_shows: ["remark"]),
     data_table.column("person", "Owner", filter: true),
     data_table.column("size", "Combinations"),
     data_table.column("only_here", "Covered only here"),
     data_table.column("status", "Progress", filter: true),
   ]
-  live table = data_table.table(@rows, row => "{row.number}", @columns)
+  live table =
+    data_table.table(@rows, row => "{row.number}", @columns, @query, on.query: @query = value)
 
   <DataTable
     table={@table}
@@ -55,15 +61,19 @@ view CasesScreen(plan_id: Text) at "/plans/{plan_id}/cases" in PlanLayout {
 
 view ImpossibilitiesScreen(plan_id: Text) at "/plans/{plan_id}/impossibilities" in PlanLayout {
   live board = await Server.boards.one(plan_id)
-  live rows = @board.impossibilities.map(it => impossibility_row(@board, it))
+  var query = Query {}
+  live listed = @board.impossibilities.map(it => impossibility_row(@board, it))
+  live sought = number_named(@query.search, "Impossibility")
+  live rows = with_noun(@listed, @sought, "Impossibility")
   live columns = [
-    data_table.column("number", "Impossibility", width: 140),
+    data_table.column("number", "Impossibility", width: 140, also_shows: ["noun"]),
     data_table.column("assumes", "Said not to occur", cell_class: "wrap", also_shows: ["remark"]),
     data_table.column("person", "Author", filter: true),
     data_table.column("size", "Combinations"),
     data_table.column("status", "Verdict", filter: true),
   ]
-  live table = data_table.table(@rows, row => "{row.number}", @columns)
+  live table =
+    data_table.table(@rows, row => "{row.number}", @columns, @query, on.query: @query = value)
 
   <DataTable table={@table} label="Impossibilities" empty="Nothing has been called impossible yet.">
     view cell(row, field) {
@@ -81,6 +91,19 @@ view ImpossibilitiesScreen(plan_id: Text) at "/plans/{plan_id}/impossibilities" 
 
 view Summary(row: Row) {
   <div><div class="math">{row.assumes}</div><small class="muted">{row.remark}</small></div>
+}
+
+// The entry's number, if the search is just a name such as "Case 2".
+fn number_named(search: Str, noun: Str) -> Int? {
+  [word, digits] = search.words().list() else return none
+  number = try digits.to_int()
+  if text_search.equals_no_case("{word} {digits}", "{noun} {number}") { number } else { none }
+}
+
+// Only the row that's named gets its noun. The table finds each word anywhere in a row, so if they
+// all had it, "Case 2" would also find Case 12, and any case of 2 combinations.
+fn with_noun(rows: [Row], sought: Int?, noun: Str) -> List<Row> {
+  rows.map(row => Row { ..row, noun: if row.number == sought { noun } else { "" } })
 }
 
 fn case_row(board: Board, case: Case) -> Row {
