@@ -62,6 +62,7 @@ pub view SelectionPanel(
 
     await add(sent) catch error {
       @refusal = error.message
+      Window.scroll_into_view("refusal")
       return
     }
 
@@ -129,7 +130,7 @@ pub view SelectionPanel(
           />
         }
         <button class="primary" aria-busy={save.running_for(@written)}>{@intent.button}</button>
-        if @refusal is some(why) { <p class="form-error" role="alert">{why}</p> }
+        if @refusal is some(why) { <p id="refusal" class="form-error" role="alert">{why}</p> }
       </form>
     </tabs.Panel>
   </section>

@@ -81,3 +81,18 @@ test "a claim is stopped once if the lead has changed the properties under it" {
     expect lea.case(1).scope.pattern == spelled("T-T")
   })
 }
+
+test "a refusal is in sight, even if the button was at the foot of the window" {
+  play(() => {
+    lea = under_way().lea
+    tab = lea.open()
+    tab.resize(1280, 500)
+    tab.click("Claim a case")
+    lea.add_property("perfect")
+    wait(5s)
+    tab.click("Claim this case")
+    wait(2s)
+    refusal = tab.bounding_box(css(".form-error"))
+    expect 0.0 < refusal.y and refusal.y + refusal.height / 2.0 < 500.0
+  })
+}
