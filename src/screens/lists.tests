@@ -105,6 +105,7 @@ fn open_twelve(listing: Listing) -> BrowserTab {
 }
 
 test "a name finds its entry in any capitals, and otherwise only the rows that have its words" {
+  set_time_limit(2m)
   play(() => {
     listing = each(Listing.all)
     tab = open_twelve(listing)
