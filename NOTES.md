@@ -2,7 +2,7 @@
 
 ## Open questions for the owner
 
-There are none.
+- Should a new theorem, or a change to the properties, also stop "Withdraw" and the buttons on Setup once? Today it stops the presses in rule 15. A withdrawal is stopped by a change to its own entry, and "Remove" by a change to its own property.
 
 ## Rules that always hold
 
@@ -63,10 +63,10 @@ There are none.
 - To the cases that cite it, a split is a narrowing to the true half (rules 3 and 23). A citation of the whole case breaks, and isn't passed on to the new half. So a split can make a colleague's case conditional, and bring back an overlap that the citation had settled.
 - Narrowing, withdrawing or setting aside a case is refused if it would uncover a combination that the person wasn't warned of. So two people can't both step back from an overlap, each thinking that the other has it.
 - Whoever withdraws a case is first told which combinations that uncovers.
-- For rule 15, a new definition or a new order counts as a change to the properties. A new title stops nothing. A change that arrives while a screen is open stops the next press there once, since it may not have been noticed, even if that button only came with the change, or the change with the reply to a save. So does a change to the case or the impossibility that's being marked, split, decided, set aside, taken up or withdrawn, but not its turning from proved to conditional or back. The server goes by how things stand, so a change that's been undone again isn't refused.
+- For rule 15, a new definition or a new order counts as a change to the properties. A new title stops nothing. A change that arrives while a screen is open stops the next press there once, since it may not have been noticed, even if that button only came with the change, or the change with the reply to a save. So does a change to the case or the impossibility that's being marked, split, decided, set aside, taken up or withdrawn, but not its turning from proved to conditional or back, nor a new verdict or proved mark that comes by itself with the reply to a save. The server goes by how things stand, so a change that's been undone again isn't refused.
 - A case that's set aside shows as "Set aside", with the lead's reason, and is left out of the outline. The lead is told beforehand which combinations that uncovers, and that it can't be undone. The history has the setting aside, with its reason, and the taking up.
 - A note or a reason that's being written beside the grid stays until it's saved, as do the citations chosen there, through a change of tab or of selection, or closing the panel. Once the panel is closed, leaving the screen drops it.
-- The next entry can be written and saved beside the grid while a reply is on its way. A reply clears just the text and the citations that it saved, so recording an impossibility clears no citations. It closes the panel only if that holds just what it did at the press. Pressing again with nothing changed saves nothing more.
+- The next entry can be written and saved beside the grid while a reply is on its way. A reply clears just the text and the citations that it saved, so recording an impossibility clears no citations. It closes the panel only if that holds just what it did at the press. Pressing again in the same panel, with nothing changed, saves nothing more.
 - A screen where someone has changed nothing shows the entry as it's saved, and has nothing to save, whatever it missed while it was hidden or offline. What they did change is kept, apart from a mark on a property that's been removed.
 - A new property starts as "either" in every case and impossibility, so nothing is uncovered and no mark is cleared.
 - A property's name has up to 20 characters. Names are compared as they're typed, so capitals count, but spaces at either end don't. Names that only look alike are different, such as "p group" with one space and with two.

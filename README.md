@@ -5,6 +5,7 @@ A web app for planning a joint proof. A plan's lead names up to six yes-or-no pr
     stet run --watch    # serves it at http://127.0.0.1:8081, and needs Node 22.15 or later
     stet prove
     stet test --scripts
+    slow/closed_release.sh    # makes and tries a release that admits only invited people
 
 Create an account with the code that `stet run` prints in place of mailing it, and start a plan. You're its lead. Colleagues ask to join by the link under Team.
 
@@ -74,7 +75,8 @@ The proofs take Stet's store and libraries on trust, and say nothing of a call t
 ## What's only tested
 
 - All that the page draws, including the banner and the cards, the counts in their sentences, the grid's layout, the pairing of colleagues who overlap, the table of ways to narrow a case, which citations are shown as broken or waiting, the outline's order and what it leaves out, and the words for a case or a gap.
-- That a change which arrives while a screen is open stops the next press, and that what's written beside the grid stays until it's saved. REVIEWS.md has exceptions to both.
+- That a change which arrives while a screen is open stops the next press, and that what's written beside the grid stays until it's saved.
+- That a screen where nothing's been changed shows the entry as it's saved, and what the tables' search finds.
 - That a narrowing, a withdrawal or a setting aside is refused if it would uncover more than the person was told.
 - That a person is told of just the other cases that their change would stop counting as proved, and isn't refused for that.
 - That a split which should succeed does, and takes the very next number. Also when the page offers one, the halves that it shows, and its link to the new one.
