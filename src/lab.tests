@@ -264,6 +264,12 @@ pub fn expect_refusal<T: Copy + Owned>(
 
 pub data Lab { lea: Colleague, ann: Colleague, bo: Colleague }
 
+// Lea leads, Ann and Bo are on the team, and nothing has been claimed.
+pub fn lab_of_three(names: [Str] = ["abelian", "simple", "odd"]) -> Lab {
+  lea = lead_of(names)
+  Lab { lea, ann: lea.let_in("Ann"), bo: lea.let_in("Bo") }
+}
+
 // The page's tests work their answers out from this grid:
 //
 //                     abelian                  not abelian
@@ -271,8 +277,7 @@ pub data Lab { lea: Colleague, ann: Colleague, bo: Colleague }
 //   odd        Ann and Bo    Ann           accepted      rejected
 //   not odd    Ann and Bo    Ann           Bo, proved    pending
 pub fn under_way() -> Lab {
-  lea = lead_of()
-  (ann, bo) = (lea.let_in("Ann"), lea.let_in("Bo"))
+  Lab { lea, ann, bo } = lab_of_three()
   ann.add_case("T--", "By the structure theorem.")
   bo.add_case("-T-")
   bo.prove_case(2)
@@ -291,8 +296,7 @@ pub const odd: Slot = 2
 
 // Ann's Case 1 (abelian) is in progress, and Lea's Case 2 (not abelian) is proved.
 pub fn half_proved() -> Lab {
-  lea = lead_of()
-  (ann, bo) = (lea.let_in("Ann"), lea.let_in("Bo"))
+  Lab { lea, ann, bo } = lab_of_three()
   ann.add_case("T--", "By induction.")
   lea.add_case("F--")
   lea.prove_case(2)
@@ -301,8 +305,7 @@ pub fn half_proved() -> Lab {
 
 // Bo's Case 1 (abelian) and Ann's Case 2 (not abelian) are both proved, and Bo has left the team.
 pub fn left_behind() -> Lab {
-  lea = lead_of(["abelian", "simple"])
-  (ann, bo) = (lea.let_in("Ann"), lea.let_in("Bo"))
+  Lab { lea, ann, bo } = lab_of_three(["abelian", "simple"])
   bo.add_case("T-", "By Lemma 3.")
   bo.prove_case(1)
   ann.add_case("F-")
@@ -314,8 +317,7 @@ pub fn left_behind() -> Lab {
 // Ann's Case 1 (abelian) and Bo's Case 2 (simple) are in progress, and overlap. Lea's Case 3 (not
 // abelian, not simple) is proved.
 pub fn overlapping() -> Lab {
-  lea = lead_of(["abelian", "simple"])
-  (ann, bo) = (lea.let_in("Ann"), lea.let_in("Bo"))
+  Lab { lea, ann, bo } = lab_of_three(["abelian", "simple"])
   ann.add_case("T-")
   bo.add_case("-T")
   lea.add_case("FF")

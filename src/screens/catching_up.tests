@@ -5,19 +5,9 @@ import ../../share/entries { Argument, Scope }
 import ../../share/patterns { spelled }
 import ../lab { Colleague, lead_of, odd }
 import ../main { play }
-import ./citing { progress }
+import ./helpers { marks_shown, progress, while_offline }
 
 with scenarios, test_tabs
-
-fn while_offline(tab: BrowserTab, change: fn()) {
-  tab.set_network(:offline)
-  change()
-  tab.set_network(:ok)
-  wait(5s)
-}
-
-// As in ["True", "Either"], for each property in turn.
-pub fn marks_shown(tab: BrowserTab) -> List<Text> { tab.texts(css(".picker [aria-pressed=true]")) }
 
 test "an untouched case follows an edit that comes with the removal of a property it had marked" {
   play(() => {

@@ -1,9 +1,9 @@
 // An open screen follows other people's changes, but its user may not have noticed one.
 import test_tabs { BrowserTab }
 import server/scenarios { wait }
-import ../lab { Colleague, Lab, lead_of, leaning, left_behind }
+import ../lab { Colleague, Lab, lab_of_three, lead_of, leaning, left_behind }
 import ../main { play }
-import ./citing { choose }
+import ./helpers { choose, while_offline }
 
 with scenarios, test_tabs
 
@@ -195,10 +195,7 @@ test "someone's own change on the screen doesn't stop their next" {
 // All of `change` reaches the screen at once, so it may bring the errand's buttons with it.
 fn expect_one_stop(user: Colleague, errand: Errand, change: fn()) {
   tab = user.open(errand.screen)
-  tab.set_network(:offline)
-  change()
-  tab.set_network(:ok)
-  wait(5s)
+  while_offline(tab, change)
   expect_second_try_saves(user, tab, errand.steps)
 }
 
@@ -211,12 +208,6 @@ fn expect_second_try_saves(user: Colleague, tab: BrowserTab, steps: [Text]) {
   last_steps = if steps.last() is some("Withdraw it" | "Set it aside") { 2 } else { 1 }
   for step in steps[steps.size - last_steps..] { take_step(tab, step) }
   expect user.board() != changed
-}
-
-fn lab_of_three() -> Lab {
-  lea = lead_of()
-  (ann, bo) = (lea.let_in("Ann"), lea.let_in("Bo"))
-  Lab { lea, ann, bo }
 }
 
 type Ruling = unrecorded | pending | accepted | rejected

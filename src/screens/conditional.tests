@@ -1,8 +1,9 @@
 // What counts as proved, once cases rely on each other.
-import test_tabs { BrowserTab, css }
+import test_tabs { css }
 import server/scenarios { wait }
 import ../lab { Lab, expect_refusal, leaning, overlapping }
 import ../main { play }
+import ./helpers { banner, begin_setting_aside }
 
 with scenarios, test_tabs
 
@@ -13,7 +14,7 @@ test "the grid, the banner, the card and the Team screen count a conditional cas
     bo.prove_case(2)
     tab = bo.open()
     three_left = "Everything is covered, with 3 combinations still to prove."
-    expect tab.texts(css(".plan-status :is(h2, p)")) == ["Complete", three_left]
+    expect banner(tab) == ["Complete", three_left]
     expect tab.texts(css("#cell-0-1.tone-claimed")) == ["2 Bo"]
     expect tab.texts(css(".my-cases li")) == ["simple Conditional Case 2"]
     tab.click("Cases")
@@ -42,9 +43,8 @@ test "a conditional case fixes the theorem, outlasts its owner, and can then be 
       and e.message.starts_with("The theorem can't be reworded")
 
     tab = lea.open("/cases/2")
-    tab.click("Set aside")
-    tab.type("Your reason", "Case 1 has gone.")
-    for button in ["Continue", "Set it aside"] { tab.click(button) }
+    begin_setting_aside(tab, "Case 1 has gone.")
+    tab.click("Set it aside")
     lea.set_heading("Odd order", "G is cyclic.")
   })
 }

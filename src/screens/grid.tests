@@ -2,6 +2,7 @@ import test_tabs { css }
 import server/scenarios { becomes_true }
 import ../lab { lead_of, under_way }
 import ../main { play }
+import ./helpers { banner }
 import ../teams
 
 with scenarios, test_tabs
@@ -60,22 +61,21 @@ test "an open grid follows the plan to complete, to proved, and back" {
   play(() => {
     people = under_way()
     tab = people.bo.open()
-    status = css(".plan-status :is(h2, p)")
-    expect tab.texts(status) == ["Not complete", "Still uncovered: 2 of the 8 combinations."]
+    expect banner(tab) == ["Not complete", "Still uncovered: 2 of the 8 combinations."]
     people.lea.add_case("FFT")
     people.lea.accept(2)
     expect becomes_true(
       5s,
-      () => tab.texts(status)
+      () => banner(tab)
         == ["Complete", "Everything is covered, with 3 combinations still to prove."],
     )
     people.ann.prove_case(1)
     people.lea.prove_case(3)
-    expect becomes_true(5s, () => tab.texts(status)[0] == "Complete and proved")
+    expect becomes_true(5s, () => banner(tab)[0] == "Complete and proved")
     people.lea.reject(2)
     expect becomes_true(
       5s,
-      () => tab.texts(status) == ["Not complete", "Still uncovered: 1 of the 8 combinations."],
+      () => banner(tab) == ["Not complete", "Still uncovered: 1 of the 8 combinations."],
     )
   })
 }

@@ -2,7 +2,7 @@ import test_tabs { css }
 import server/scenarios { becomes_true, wait }
 import ../lab { Colleague, lead_of, under_way }
 import ../main { play }
-import ./citing { banner, progress }
+import ./helpers { banner, progress, while_offline }
 
 with scenarios, test_tabs
 
@@ -68,11 +68,11 @@ test "nor is one that comes back to the lead together with a new theorem" {
   play(() => {
     (lea, ann) = accepted()
     tab = lea.open("/impossibilities/1")
-    tab.set_network(:offline)
-    ann.revise_impossibility(1, "TT-", "By Burnside.")
-    lea.set_heading("Odd order", "G is cyclic.")
-    tab.set_network(:ok)
-    wait(5s)
+    while_offline(tab, () => {
+      ann.revise_impossibility(1, "TT-", "By Burnside.")
+      lea.set_heading("Odd order", "G is cyclic.")
+    })
+
     expect tab.is_visible("By Burnside.") and tab.is_visible("G is cyclic.")
     tab.click("Accept")
     expect lea.impossibility(1).verdict is :pending

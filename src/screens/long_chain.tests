@@ -5,8 +5,7 @@ import ../../share/entries { Entry }
 import ../../share/wording { case_list }
 import ../lab { Colleague, lead_of }
 import ../main { play }
-import ./citing { banner, choose }
-import ./reliance_warning { question }
+import ./helpers { banner, choose, question }
 
 with scenarios, test_tabs
 

@@ -4,11 +4,9 @@ import server/scenarios { wait }
 import ../../share/coverage
 import ../lab { Lab, leaning, overlapping }
 import ../main { play }
-import ./citing { banner, choose, progress }
+import ./helpers { banner, begin_setting_aside, choose, progress, question }
 
 with scenarios, test_tabs
-
-pub fn question(tab: BrowserTab) -> List<Text> { tab.texts(css("dialog.confirm :is(h2, p)")) }
 
 fn narrow_case_1(anns: BrowserTab) {
   for button in ["simple: False", "Save changes"] { anns.click(button) }
@@ -178,9 +176,7 @@ test "the lead is told of every case that rests on the one that she sets aside" 
     ann.leave()
     expect banner(lea.open())[0] == "Complete and proved"
     tab = lea.open("/cases/1")
-    tab.click("Set aside")
-    tab.type("Your reason", "Lemma 3 is false.")
-    tab.click("Continue")
+    begin_setting_aside(tab)
     expect question(tab)[1]
       == "That will uncover 1 combination (abelian, not simple). You can't undo it. "
         + "Cases 2 and 3 would stop counting as proved."

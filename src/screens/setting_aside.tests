@@ -1,18 +1,12 @@
-import test_tabs { BrowserTab, css }
+import test_tabs { css }
 import server/scenarios { becomes_true, kill, start, wait }
 import ../../share/coverage
 import ../lab { Lab, lead_of, left_behind, set_disabled }
 import ../main { play }
+import ./helpers { banner, begin_setting_aside }
 import ../teams
 
 with scenarios, test_tabs
-
-// Goes as far as the question that the lead has to confirm.
-fn begin_setting_aside(tab: BrowserTab) {
-  tab.click("Set aside")
-  tab.type("Your reason", "Lemma 3 is false.")
-  tab.click("Continue")
-}
 
 test "the lead can stop a former member's wrong proof from counting" {
   play(() => {
@@ -20,7 +14,7 @@ test "the lead can stop a former member's wrong proof from counting" {
     begin_setting_aside(tab)
     tab.click("Set it aside")
     tab.click("Grid")
-    expect tab.texts(css(".plan-status h2")) == ["Not complete"]
+    expect banner(tab).first() == "Not complete"
   })
 }
 
@@ -41,7 +35,7 @@ test "the lead is told the cost first, and the whole team then sees the case set
 
     two_gaps = "Still uncovered: 2 of the 4 combinations."
     anns = ann.open()
-    expect anns.texts(css(".plan-status :is(h2, p)")) == ["Not complete", two_gaps]
+    expect banner(anns) == ["Not complete", two_gaps]
     expect anns.texts(css(".cell")) == ["gap", "2 Ann ✓", "gap", "2 Ann ✓"]
     anns.click("Cases")
     expect anns.texts(css("tbody tr"))
@@ -77,9 +71,7 @@ test "a blank reason is refused" {
   play(() => {
     lea = left_behind().lea
     tab = lea.open("/cases/1")
-    tab.click("Set aside")
-    tab.type("Your reason", each("", " \n"))
-    tab.click("Continue")
+    begin_setting_aside(tab, each("", " \n"))
     expect not tab.is_visible("Set it aside") and tab.has_text(css("form"), "Give a reason")
     expect lea.case(1).progress is :proved
   })
@@ -124,7 +116,7 @@ test "an owner who rejoins takes the case up again, and has to prove it afresh" 
     lea.set_aside(1)
     lea.admit(bo)
     (grid, team, bos) = (ann.open(), ann.open("/team"), bo.open("/cases/1"))
-    expect grid.texts(css(".plan-status h2")) == ["Not complete"]
+    expect banner(grid).first() == "Not complete"
     expect team.texts(css(".team li:last-child small")) == ["1 case, 0 proved"]
     expect bos.texts(css("aside button")) == ["Withdraw", "Take it up again"]
     for other in [lea, ann] {
@@ -134,13 +126,13 @@ test "an owner who rejoins takes the case up again, and has to prove it afresh" 
     bos.click("Take it up again")
     expect bos.texts(css("aside .badge")) == ["In progress"]
     wait(5s)
-    expect grid.texts(css(".plan-status :is(h2, p)"))
+    expect banner(grid)
       == ["Complete", "Everything is covered, with 2 combinations still to prove."]
     expect lea.deeds().last() == "Bo took Case 1 up again"
 
     bos.click("Mark as proved")
     wait(5s)
-    expect grid.texts(css(".plan-status h2")) == ["Complete and proved"]
+    expect banner(grid).first() == "Complete and proved"
   })
 }
 

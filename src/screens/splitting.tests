@@ -4,7 +4,7 @@ import server/scenarios { becomes_true, kill, start, wait }
 import ../../share/wording { describe }
 import ../lab { Colleague, Lab, half_proved, left_behind, simple }
 import ../main { play }
-import ./citing { banner, choose, progress }
+import ./helpers { banner, choose, progress }
 
 with scenarios, test_tabs
 

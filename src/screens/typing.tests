@@ -5,8 +5,7 @@ import ../../share/entries { Citation, Scope }
 import ../../share/patterns { spelled }
 import ../lab { Colleague, lead_of }
 import ../main { play }
-import ./catching_up { marks_shown }
-import ./citing { choose }
+import ./helpers { choose, marks_shown }
 
 with scenarios, test_tabs
 
@@ -140,11 +139,11 @@ test "recording an impossibility leaves the citations that were chosen for a cas
 // What the panel holds. `cited` has the numbers of cases.
 data Panel { is_open: Bool, form: Form, is_odd: Bool, text: Text, cited: List<Int> }
 
-type Step = close | open | other_tab | toggle_odd | write | erase | toggle_citation(Bool)
-type Steps = List<Step> where it.size <= 4
+type PanelChange = close | open | other_tab | toggle_odd | write | erase | toggle_citation(Bool)
+type PanelChanges = List<PanelChange> where it.size <= 4
 
 // Takes the step if it can be taken, and makes the same change to the model.
-fn take_step(tab: BrowserTab, edit panel: Panel, step: Step) {
+fn change_panel(tab: BrowserTab, edit panel: Panel, step: PanelChange) {
   if panel.is_open == (step is :open) { return }
   match step {
     :close => {
@@ -181,7 +180,7 @@ fn take_step(tab: BrowserTab, edit panel: Panel, step: Step) {
 }
 
 // Presses the form's button with the text "first" and Case 1 chosen, and then takes the steps.
-fn expect_only_saved_is_cleared(form: Form, steps: [Step]) {
+fn expect_only_saved_is_cleared(form: Form, steps: [PanelChange]) {
   lea = lead_of()
   for letters in ["T--", "F--"] { lea.add_case(letters) }
   tab = lea.open()
@@ -194,7 +193,7 @@ fn expect_only_saved_is_cleared(form: Form, steps: [Step]) {
 
   pressed = Panel { is_open: true, form, is_odd: false, text: "first", cited: [1] }
   var panel = copy pressed
-  for step in steps { take_step(tab, edit panel, step) }
+  for step in steps { change_panel(tab, edit panel, step) }
   wait(30s)
 
   board = lea.board()
@@ -211,7 +210,7 @@ fn expect_only_saved_is_cleared(form: Form, steps: [Step]) {
 
 test "a reply clears just what was saved, after any one step" {
   play(() => {
-    step: Step = each(
+    step: PanelChange = each(
       :close,
       :open,
       :other_tab,
@@ -225,7 +224,7 @@ test "a reply clears just what was saved, after any one step" {
   })
 }
 
-test "a reply clears just what was saved, after any steps" (form: Form, steps: Steps) {
+test "a reply clears just what was saved, after any steps" (form: Form, steps: PanelChanges) {
   play(() => expect_only_saved_is_cleared(form, steps))
 }
 

@@ -1,25 +1,13 @@
 // Adding, renewing and dropping citations from the page.
-import test_tabs { BrowserTab, css }
+import test_tabs { css }
 import server/scenarios { kill, start, wait }
 import ../../share/entries { Citation }
 import ../../share/patterns { spelled }
 import ../lab { Lab, leaning, overlapping }
 import ../main { play }
+import ./helpers { banner, choose, citation_search, progress }
 
 with scenarios, test_tabs
-
-const search = "Cite a case or an impossibility"
-
-// Chooses the first entry that the search finds. Nothing is saved yet.
-pub fn choose(tab: BrowserTab, title: Str) {
-  tab.type(search, title)
-  tab.press_in(search, "enter")
-}
-
-pub fn banner(tab: BrowserTab) -> List<Text> { tab.texts(css(".plan-status :is(h2, p)")) }
-
-// The badge beside the title on a case's screen.
-pub fn progress(tab: BrowserTab) -> List<Text> { tab.texts(css("#entry-title + .badge")) }
 
 test "a citation settles an overlap, and its case counts as proved once the cited one does" {
   play(() => {
@@ -63,7 +51,7 @@ test "a case is claimed with its citations, which outlast the panel and are used
     tab.click("Claim a case")
     for title in ["impossibility", "Case 3", "Case 1"] { choose(tab, title) }
     for button in ["Drop Case 3", "It's impossible"] { tab.click(button) }
-    expect not tab.is_visible(search)
+    expect not tab.is_visible(citation_search)
     for button in ["Clear the selection", "Claim a case", "Claim this case"] { tab.click(button) }
     expect lea.case(4).scope.citations
       == [lea.citation_of(:case(1)), lea.citation_of(:impossibility(1))]
@@ -76,7 +64,7 @@ test "neither the case itself nor what it already cites is offered, and a miss s
   play(() => {
     bo = leaning().bo
     tab = bo.open("/cases/2")
-    tab.type(search, "Case")
+    tab.type(citation_search, "Case")
     expect tab.texts(css("[role=option]")) == ["Case 3 (not abelian, not simple)"]
     tab.type("Note", "By induction.")
     choose(tab, "Case 9")
