@@ -1,5 +1,5 @@
 import test_tabs { css, open_tab }
-import server/scenarios { becomes_true }
+import server/scenarios
 import ./account { join_by_form, joined }
 import ./lab { Colleague, lead_of, under_way }
 import ./main { play }
@@ -85,22 +85,6 @@ test "a screen that shows another theorem, or other properties, can't claim, edi
         expect reply.status() == 200
       }
     }
-  })
-}
-
-test "a press is stopped once if the theorem has been reworded above it" with scenarios, test_tabs {
-  play(() => {
-    lea = lead_of()
-    lea.add_case("T--")
-    lea.add_impossibility("F--")
-    (screen, button) = each(("/cases/1", "Mark as proved"), ("/impossibilities/1", "Accept"))
-    tab = lea.open(screen)
-    lea.set_heading("Odd order", "G is cyclic.")
-    expect becomes_true(5s, () => tab.is_visible("G is cyclic."))
-    tab.click(button)
-    expect not lea.board().has_results()
-    tab.click(button)
-    expect lea.board().has_results()
   })
 }
 

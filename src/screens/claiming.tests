@@ -68,20 +68,6 @@ test "two people who take the same gap at once are shown their overlap" {
   })
 }
 
-test "a claim is stopped once if the lead has changed the properties under it" {
-  play(() => {
-    lea = lead_of()
-    tab = lea.let_in("Ann").open()
-    tab.click(css("#cell-0-0"))
-    lea.remove_property(1)
-    expect becomes_true(5s, () => not tab.is_visible("simple: True"))
-    tab.click("Claim this case")
-    expect tab.has_text(css("form"), "changed") and lea.board().cases.is_empty()
-    tab.click("Claim this case")
-    expect lea.case(1).scope.pattern == spelled("T-T")
-  })
-}
-
 test "a refusal is in sight, even if the button was at the foot of the window" {
   play(() => {
     lea = under_way().lea

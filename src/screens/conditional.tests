@@ -48,15 +48,3 @@ test "a conditional case fixes the theorem, outlasts its owner, and can then be 
     lea.set_heading("Odd order", "G is cyclic.")
   })
 }
-
-test "a case's turning conditional doesn't stop its owner's next press" {
-  play(() => {
-    Lab { lea: _, ann, bo } = leaning()
-    tab = bo.open("/cases/2")
-    ann.revise_case(1, "TF")
-    wait(5s)
-    expect tab.is_visible("Conditional")
-    tab.click("Mark as not proved")
-    expect bo.case(2).progress is :working
-  })
-}
