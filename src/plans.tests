@@ -1,5 +1,5 @@
 import test_tabs { css, open_tab }
-import server/scenarios
+import server/scenarios { becomes_true }
 import ./account { join_by_form, joined }
 import ./lab { Colleague, lead_of, under_way }
 import ./main { play }
@@ -168,5 +168,23 @@ test "the lead renames a plan, and archives it" with scenarios, test_tabs {
     expect not tab.is_visible("Burnside")
     tab.click("Archived (1)")
     expect tab.is_visible("Burnside")
+  })
+}
+
+test "an archived plan can still be worked on, and the lead restores it" with scenarios, test_tabs {
+  play(() => {
+    lea = lead_of()
+    ann = lea.let_in("Ann")
+    (setup, anns) = (lea.open("/setup"), ann.open())
+    setup.click("Archive plan")
+    for button in ["Claim a case", "abelian: True", "Claim this case"] { anns.click(button) }
+    anns.visit("/")
+    expect anns.is_visible("Archived (1)") and not anns.is_visible("Odd order")
+    setup.click("Restore from archive")
+    expect becomes_true(5s, () => anns.is_visible("Odd order"))
+    expect not anns.is_visible("Archived (1)")
+    told = lea.deeds()
+    expect told[told.size - 3..]
+      == ["Lea archived the plan", "Ann claimed Case 1 (abelian)", "Lea restored the plan"]
   })
 }

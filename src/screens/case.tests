@@ -1,8 +1,10 @@
 import test_tabs { css }
 import server/scenarios { becomes_true, wait }
+import ../../share/entries { Scope }
 import ../../share/patterns { spelled }
 import ../lab { lead_of, under_way }
 import ../main { play }
+import ./helpers { marks_shown, question }
 
 with scenarios, test_tabs
 
@@ -65,6 +67,26 @@ test "an owner is warned before a narrowing leaves a gap, and before a widening 
     expect tab.is_visible("This widens the case, so saving will clear its proved mark.")
     tab.click("Save changes")
     expect tab.texts(css("aside .badge")) == ["In progress"]
+  })
+}
+
+test "an owner who cancels a narrowing keeps her edit, and can still save it" {
+  play(() => {
+    ann = lead_of().let_in("Ann")
+    ann.add_case("T--", "By induction.")
+    (tab, saved) = (ann.open("/cases/1"), ann.board())
+    tab.click("simple: True")
+    tab.type("Note", "By Sylow.")
+    tab.click("Save changes")
+    expect question(tab).first() == "Leave 2 combinations uncovered?"
+    tab.click("Cancel")
+    expect ann.board() == saved
+    expect marks_shown(tab) == ["True", "True", "Either"] and tab.value("Note") == "By Sylow."
+
+    for button in ["Save changes", "Save anyway"] { tab.click(button) }
+    expect ann.case(1).scope == Scope { pattern: spelled("TT-"), note: "By Sylow." }
+    expect ann.deeds().last()
+      == "Ann narrowed Case 1 (now abelian, simple), uncovering 2 combinations"
   })
 }
 

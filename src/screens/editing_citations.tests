@@ -3,7 +3,7 @@ import test_tabs { css }
 import server/scenarios { kill, start, wait }
 import ../../share/entries { Citation }
 import ../../share/patterns { spelled }
-import ../lab { Lab, leaning, overlapping }
+import ../lab { Lab, lead_of, leaning, overlapping }
 import ../main { play }
 import ./helpers { banner, choose, citation_search, progress }
 
@@ -69,6 +69,20 @@ test "neither the case itself nor what it already cites is offered, and a miss s
     tab.type("Note", "By induction.")
     choose(tab, "Case 9")
     expect bo.case(2).scope.note == "" and tab.count(css(".citations li")) == 1
+  })
+}
+
+test "the search offers the first 100 entries that match, and finds a later one by its number" {
+  set_time_limit(2m)
+  play(() => {
+    lea = lead_of()
+    for _ in 0..101 { lea.add_case("T--") }
+    tab = lea.open()
+    tab.click("Claim a case")
+    tab.type(citation_search, "Case")
+    expect tab.texts(css("[role=option]")) == List.filled_by(100, at => "Case {at + 1} (abelian)")
+    tab.type(citation_search, "Case 101")
+    expect tab.texts(css("[role=option]")) == ["Case 101 (abelian)"]
   })
 }
 

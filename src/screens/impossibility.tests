@@ -1,7 +1,8 @@
 import test_tabs { css }
 import server/scenarios { becomes_true }
-import ../lab { under_way }
+import ../lab { lead_of, under_way }
 import ../main { play }
+import ./helpers { progress, question }
 
 with scenarios, test_tabs
 
@@ -37,5 +38,28 @@ test "withdrawing an accepted impossibility opens its gap again" {
     tab = people.bo.open("/impossibilities/2")
     for button in ["Withdraw", "Withdraw it"] { tab.click(button) }
     expect tab.is_visible("Still uncovered: 2 of the 8 combinations.")
+  })
+}
+
+test "an author is asked before a withdrawal, which can leave both tables empty" {
+  play(() => {
+    lea = lead_of()
+    ann = lea.let_in("Ann")
+    ann.add_impossibility("F--")
+    lea.accept(1)
+    tab = ann.open("/impossibilities/1")
+    tab.click("Withdraw")
+    expect question(tab)
+      == ["Withdraw Impossibility 1?", "Whatever only it covers will be a gap again."]
+    tab.press("escape")
+    expect progress(tab) == ["Accepted"] and lea.impossibility(1).verdict is :accepted
+
+    for button in ["Withdraw", "Withdraw it"] { tab.click(button) }
+    tab.visit("/plans/{ann.plan_id}/impossibilities/1")
+    expect tab.is_visible("There's no Impossibility 1")
+    tab.click("Impossibilities")
+    expect tab.is_visible("Nothing has been called impossible yet.")
+    tab.click("Cases")
+    expect tab.is_visible("Nobody has claimed a case yet. Pick one on the grid.")
   })
 }

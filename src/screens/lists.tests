@@ -1,4 +1,4 @@
-import test_tabs { BrowserTab, css }
+import test_tabs { BrowserTab, css, role }
 import server/scenarios { wait }
 import ../lab { lead_of, under_way }
 import ../main { play }
@@ -17,6 +17,25 @@ test "the table of cases says how much rests on each" {
     expect tab.is_visible("If Case 2 were narrowed")
     tab.click("Cases")
     expect tab.is_visible("Covered only here")
+  })
+}
+
+test "the table of cases is sorted by what only each covers, and filtered by progress" {
+  play(() => {
+    lea = lead_of()
+    ann = lea.let_in("Ann")
+    ann.add_case("T--")
+    lea.add_case("-TT")
+    ann.add_case("FF-")
+    lea.prove_case(2)
+    ann.prove_case(3)
+    tab = lea.open("/cases")
+    expect tab.texts(css("tbody td:nth-child(5)")) == ["3", "1", "2"]
+    tab.click(css("th button", text: "Covered only here"))
+    expect tab.texts(css("tbody .row-link")) == ["Case 2", "Case 3", "Case 1"]
+    tab.click("Filter by Progress")
+    tab.click(role(:checkbox, "Proved"))
+    expect tab.texts(css("tbody .row-link")) == ["Case 2", "Case 3"]
   })
 }
 

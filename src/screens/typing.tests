@@ -30,6 +30,28 @@ test "Escape doesn't erase a note" {
   })
 }
 
+test "a note that's too long stays to be shortened, and one that ends in a space is cleared" {
+  play(() => {
+    lea = lead_of()
+    tab = lea.open()
+    tab.click("Claim a case")
+    tab.type("Note", "a".repeat(2_001))
+    tab.click("Claim this case")
+    expect tab.is_visible("Keep the note to 2,000 characters.") and lea.board().cases.is_empty()
+    expect tab.value("Note") == "a".repeat(2_001)
+    tab.type("Note", "a".repeat(2_000))
+    tab.click("Claim this case")
+    expect lea.case(1).scope.note == "a".repeat(2_000)
+
+    tab.click("Claim a case")
+    tab.type("Note", "By induction. ")
+    tab.click("Claim this case")
+    expect lea.case(2).scope.note == "By induction. " and not tab.is_visible("Claim this case")
+    tab.click("Claim a case")
+    expect tab.value("Note") == ""
+  })
+}
+
 // What someone may do between writing and saving, short of leaving the screen.
 type Detour = other_tab | escape | close | pick_cell | pick_mark | refused_save
 type Detours = List<Detour> where it.size <= 4

@@ -77,6 +77,26 @@ test "a case's turning conditional doesn't stop its owner's next press" {
   })
 }
 
+test "a new theorem stops neither a withdrawal nor the removal of a property" {
+  play(() => {
+    lea = lead_of()
+    ann = lea.let_in("Ann")
+    ann.add_case("T--")
+    ann.add_impossibility("F--")
+    (anns, setup) = ([ann.open("/cases/1"), ann.open("/impossibilities/1")], lea.open("/setup"))
+    lea.set_heading("Odd order", "G is cyclic.")
+    wait(5s)
+    for tab in anns {
+      expect tab.is_visible("G is cyclic.")
+      for button in ["Withdraw", "Withdraw it"] { tab.click(button) }
+    }
+
+    expect lea.board().cases.is_empty() and lea.board().impossibilities.is_empty()
+    setup.click("Remove odd")
+    expect lea.board().properties.map(it => Text(it.meaning.name)) == ["abelian", "simple"]
+  })
+}
+
 // ## Each way of saving, with the change before each of its steps
 
 const proving: List<Errand> = [

@@ -1,8 +1,9 @@
 // A change that's made while a save is on its way stops the next press, and the save stops none.
-import test_tabs
+import test_tabs { css }
 import server/scenarios { wait }
 import ../../lab { lead_of }
 import ../../main { play }
+import ../helpers { progress }
 import ./errands { take_step, try_saving }
 
 with scenarios, test_tabs
@@ -110,5 +111,22 @@ test "a save whose reply comes while its tab is hidden doesn't stop the next" {
     tab.show()
     tab.click("Mark as proved")
     expect lea.case(1).progress is :proved
+  })
+}
+
+test "a save whose reply comes on another case's screen doesn't stop a press there" {
+  play(() => {
+    lea = lead_of()
+    lea.add_case("T--")
+    lea.add_case("F--", cited: [:case(1)])
+    tab = lea.open("/cases/2")
+    tab.set_network(:late_reply(3s))
+    for step in ["Mark as proved", "Case 1"] { tab.click(step) }
+    wait(10s)
+    expect tab.texts(css("#entry-title")) == ["Case 1"]
+    tab.set_network(:late_reply(3s))
+    tab.click("Mark as proved")
+    wait(10s)
+    expect progress(tab) == ["Proved"] and progress(lea.open("/cases/2")) == ["Proved"]
   })
 }
