@@ -27,6 +27,14 @@ pub view CaseEditor(board: Board, saving: saver, seen: Seen<Case>, case: Case) {
   live wanted = Scope { ..case.scope, pattern: @trial, citations: @citations }
   live warning = reliance_warning(reliance.stopped_by_revising(board, case.number, @wanted))
 
+  fn confirm_revising(uncovered: [Combination]) -> Bool {
+    if uncovered.is_empty() {
+      await @warning.confirm_if_needed("Save these changes?", "Save anyway")
+    } else {
+      await @warning.confirm("Leave {combination_count(uncovered.size)} uncovered?", "Save anyway")
+    }
+  }
+
   fn revise(warned_of: List<Combination>, change: Edit<Scope>) {
     await saving.send(
       terms => await Server.cases.revise(board.id, case.number, terms, warned_of, change),
@@ -40,16 +48,7 @@ pub view CaseEditor(board: Board, saving: saver, seen: Seen<Case>, case: Case) {
       key={case.number}
       on.submit={
         uncovered = narrowing.uncovered_by(board, case.number, @trial)
-        question = if uncovered.is_empty() {
-          "Save these changes?"
-        } else {
-          "Leave {combination_count(uncovered.size)} uncovered?"
-        }
-
-        is_harmless = uncovered.is_empty() and not @warning.is_needed
-        if is_harmless or await @warning.confirm(question, "Save anyway") {
-          await revise(uncovered, form)
-        }
+        if await confirm_revising(uncovered) { await revise(uncovered, form) }
       }
     >
       <PatternPicker
@@ -107,9 +106,8 @@ pub view CaseButtons(
   live warning = reliance_warning(reliance.stopped_by_losing(board, :case(case.number)))
 
   fn set_proved(is_marking: Bool) {
-    is_harmless = is_marking or not @warning.is_needed
-    if is_harmless
-        or await @warning.confirm("Mark Case {case.number} as not proved?", "Unmark it") {
+    question = "Mark Case {case.number} as not proved?"
+    if is_marking or await @warning.confirm_if_needed(question, "Unmark it") {
       await saving.send(terms => await Server.cases.set_proved(board.id, terms, seen, is_marking))
     }
   }

@@ -23,8 +23,7 @@ pub view VerdictButtons(
 
   fn reject(objection: Reason) {
     question = "Reject Impossibility {entry.number}?"
-    if not @warning.is_needed
-        or await @warning.confirm(question, "Reject anyway", is_destructive: true) {
+    if await @warning.confirm_if_needed(question, "Reject anyway", is_destructive: true) {
       await saving.send(
         terms => await Server.impossibilities.reject(board.id, terms, seen, objection)
       )
@@ -76,8 +75,8 @@ pub view ArgumentEditor(board: Board, saving: saver, entry: Impossibility, on.cl
       key={entry.number}
       on.submit={
         is_changed = @draft.value() is some(argument) and argument != entry.argument
-        is_harmless = not is_changed or not @warning.is_needed
-        if is_harmless or await @warning.confirm("Send it back to the lead?", "Save anyway") {
+        question = "Send it back to the lead?"
+        if not is_changed or await @warning.confirm_if_needed(question, "Save anyway") {
           await revise(form)
           on.close()
         }

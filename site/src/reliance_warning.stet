@@ -4,8 +4,6 @@ import ../../share/wording { case_list }
 
 // `stopped` has the numbers of those cases, and follows the plan.
 pub helper reliance_warning(stopped: List<Int>) {
-  pub live is_needed = not stopped.is_empty()
-
   // Unlike the parameter, this is up to date after a wait.
   var latest = stopped
 
@@ -13,6 +11,11 @@ pub helper reliance_warning(stopped: List<Int>) {
     restart on stopped
 
     @latest = stopped
+  }
+
+  // For a change that's only worth a question if it would stop other cases.
+  pub fn confirm_if_needed(question: Str, accept: Str, is_destructive: Bool = false) -> Bool {
+    stopped.is_empty() or await confirm(question, accept, is_destructive: is_destructive)
   }
 
   // Asks the question with the warning added. The server never refuses a change for this reason, so

@@ -22,11 +22,7 @@ pub view SplitForm(board: Board, saving: saver, seen: Seen<Case>, case: Case, ..
   )
 
   fn split(by_slot: Slot) {
-    if @warning.is_needed
-        and not await @warning.confirm("Split Case {case.number}?", "Split anyway") {
-      return
-    }
-
+    if not await @warning.confirm_if_needed("Split Case {case.number}?", "Split anyway") { return }
     kept = Scope { ..case.scope, pattern: case.scope.pattern.halves(by_slot).0 }
     @new_number = await saving.send(
       terms => await Server.cases.split(board.id, terms, seen, by_slot),
