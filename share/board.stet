@@ -57,12 +57,17 @@ pub data Board {
 
 pub fn Board.terms(self) -> Terms { Terms { theorem: @heading.theorem, properties: @properties } }
 
-// The marks that an entry has now, or none if it's been withdrawn.
+// These three give none if the entry has been withdrawn.
+pub fn Board.case(self, number: Int) -> read Case? { @cases.first_where(it => it.number == number) }
+
+pub fn Board.impossibility(self, number: Int) -> read Impossibility? {
+  @impossibilities.first_where(it => it.number == number)
+}
+
 pub fn Board.marks_of(self, entry: Entry) -> Pattern? {
   match entry {
-    :case(number) => @cases.first_where(it => it.number == number)?.scope.pattern
-    :impossibility(number) =>
-      @impossibilities.first_where(it => it.number == number)?.argument.pattern
+    :case(number) => @case(number)?.scope.pattern
+    :impossibility(number) => @impossibility(number)?.argument.pattern
   }
 }
 

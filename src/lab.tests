@@ -96,7 +96,7 @@ pub fn Colleague.remove_property(self, at: Size) {
 // ## Cases
 
 pub fn Colleague.case(self, number: Int) -> Case {
-  copy (@board().cases.first_where(it => it.number == number) else panic("no such case"))
+  copy (@board().case(number) else panic("no such case"))
 }
 
 // A name that ends in "ing" gives the call that their page would make if it were drawn now.
@@ -172,7 +172,7 @@ pub fn Colleague.take_up(self, number: Int) { @client.send(@taking_up(number)) }
 // ## Impossibilities
 
 pub fn Colleague.impossibility(self, number: Int) -> Impossibility {
-  copy (@board().impossibilities.first_where(it => it.number == number) else panic("no such entry"))
+  copy (@board().impossibility(number) else panic("no such entry"))
 }
 
 pub fn Colleague.arguing(self, letters: Str, reason: Str = "By Sylow.") -> ExportCall<Int> {

@@ -14,7 +14,7 @@ import ./known_buttons { SavingButton }
 import ./layout { LongField }
 import ./pattern_views { PatternPicker }
 import ./reliance_warning { reliance_warning }
-import ./saving { saver }
+import ./saving { Content, saver }
 import ./splitting { SplitForm }
 import ./what_if { TrialReport, WhatIf, in_words }
 
@@ -38,7 +38,7 @@ pub view CaseEditor(board: Board, saving: saver, seen: Seen<Case>, case: Case) {
   fn revise(warned_of: List<Combination>, change: Edit<Scope>) {
     await saving.send(
       terms => await Server.cases.revise(board.id, case.number, terms, warned_of, change),
-      scope: @draft.value(),
+      becomes: @draft.value().map(it => Content.scope(it)),
     )
   }
 

@@ -18,7 +18,7 @@ view CaseScreen(plan_id: Text, number: Int) at "/plans/{plan_id}/cases/{number}"
   live saving = saver(@board, :case(number))
 
   <title>"Case {number} · {@board.heading.title}"</title>
-  if @board.cases.first_where(it => it.number == number) is some(case) {
+  if @board.case(number) is some(case) {
     <ShownCase board={@board} saving={@saving} case={case} key={number}/>
   } else {
     <Missing name="Case {number}" plan_id={plan_id}/>

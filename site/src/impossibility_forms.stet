@@ -10,7 +10,7 @@ import ./known_buttons { SavingButton }
 import ./layout { LongField }
 import ./pattern_views { PatternPicker }
 import ./reliance_warning { reliance_warning }
-import ./saving { saver }
+import ./saving { Content, saver }
 
 pub view VerdictButtons(
   board: Board,
@@ -65,7 +65,7 @@ pub view ArgumentEditor(board: Board, saving: saver, entry: Impossibility, on.cl
   fn revise(change: Edit<Argument>) {
     await saving.send(
       terms => await Server.impossibilities.revise(board.id, entry.number, terms, change),
-      argument: @draft.value(),
+      becomes: @draft.value().map(it => Content.argument(it)),
     )
   }
 

@@ -25,7 +25,7 @@ view ImpossibilityScreen(
   live saving = saver(@board, :impossibility(number))
 
   <title>"Impossibility {number} · {@board.heading.title}"</title>
-  if @board.impossibilities.first_where(it => it.number == number) is some(entry) {
+  if @board.impossibility(number) is some(entry) {
     <ShownImpossibility board={@board} saving={@saving} entry={entry}/>
   } else {
     <Missing name="Impossibility {number}" plan_id={plan_id}/>

@@ -8,7 +8,7 @@ import ../../share/plan { Terms }
 // also stops the next press if the reply brought any other terms, or any other version of `entry`.
 pub helper saver(board: Board, entry: Entry?) {
   live decision = calls.deciding_on(board.terms())
-  live shown = basis(board, entry)
+  live shown = Basis { terms: board.terms(), content: content_of(board, entry) }
   var is_overtaken = false
 
   // Unlike `shown`, this is up to date after a wait.
@@ -21,11 +21,7 @@ pub helper saver(board: Board, entry: Entry?) {
   }
 
   // Makes a call with the terms that were shown. One that rewrites the entry says what it will be.
-  pub fn send<R: Owned>(
-    call: fn(Seen<Terms>) -> R fails CallError,
-    scope: Scope? = none,
-    argument: Argument? = none,
-  ) -> R {
+  pub fn send<R: Owned>(call: fn(Seen<Terms>) -> R fails CallError, becomes: Content? = none) -> R {
     if @is_overtaken {
       @is_overtaken = false
       fail calls.invalid(
@@ -33,12 +29,7 @@ pub helper saver(board: Board, entry: Entry?) {
       )
     }
 
-    expected = Basis {
-      ..@shown,
-      scope: scope else @shown.scope,
-      argument: argument else @shown.argument,
-    }
-
+    expected = Basis { ..@shown, content: becomes else @shown.content }
     answer = await call(@decision.seen) catch error {
       @is_overtaken = false  // If this was waiting behind a slow save, its refusal is the one stop.
       fail error
@@ -50,14 +41,14 @@ pub helper saver(board: Board, entry: Entry?) {
   }
 }
 
-data Basis { terms: Terms, scope: Scope?, argument: Argument? }
+// What an entry says.
+pub type Content = scope(Scope) | argument(Argument)
 
-fn basis(board: Board, entry: Entry?) -> Basis {
-  Basis {
-    terms: board.terms(),
-    scope: board.cases.first_where(it => entry == Entry.case(it.number))?.scope,
-    argument: board.impossibilities.first_where(
-      it => entry == Entry.impossibility(it.number)
-    )?.argument,
+data Basis { terms: Terms, content: Content? }
+
+fn content_of(board: Board, entry: Entry?) -> Content? {
+  match try entry {
+    :case(number) => :scope((try board.case(number)).scope)
+    :impossibility(number) => :argument((try board.impossibility(number)).argument)
   }
 }

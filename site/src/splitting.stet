@@ -26,7 +26,7 @@ pub view SplitForm(board: Board, saving: saver, seen: Seen<Case>, case: Case, ..
     kept = Scope { ..case.scope, pattern: case.scope.pattern.halves(by_slot).0 }
     @new_number = await saving.send(
       terms => await Server.cases.split(board.id, terms, seen, by_slot),
-      scope: kept,
+      becomes: :scope(kept),
     )
     @chosen = none
   }
