@@ -1,8 +1,8 @@
 // What its owner can do to a case.
-import calls { Edit, Seen }
+import calls { Edit }
 import editing { Draft }
 import router
-import ../../share/board { Board, Case }
+import ../../share/board { Case }
 import ../../share/entries { Scope }
 import ../../share/narrowing
 import ../../share/patterns { Combination }
@@ -10,22 +10,23 @@ import ../../share/reliance
 import ../../share/wording { combination_count }
 import ../../src/cases
 import ./citation_picker { CitationPicker }
-import ./known_buttons { SavingButton }
 import ./layout { LongField }
 import ./pattern_views { PatternPicker }
 import ./reliance_warning { reliance_warning }
-import ./saving { Content, saver }
+import ./saving { Content, SavingButton, open_entry }
 import ./splitting { SplitForm }
 import ./what_if { TrialReport, WhatIf, in_words }
 
-pub view CaseEditor(board: Board, saving: saver, seen: Seen<Case>, case: Case) {
-  var draft = Draft.of(case.scope)
-  live trial = @draft.pattern.value() else case.scope.pattern
-  live citations = @draft.citations.value() else case.scope.citations
+pub view CaseEditor(open: open_entry<Case>) {
+  live board = open.board
+  live case = open.entry
+  var draft = Draft.of(@case.scope)
+  live trial = @draft.pattern.value() else @case.scope.pattern
+  live citations = @draft.citations.value() else @case.scope.citations
 
   // The note is left out, so that typing doesn't redraw the grid.
-  live wanted = Scope { ..case.scope, pattern: @trial, citations: @citations }
-  live warning = reliance_warning(reliance.stopped_by_revising(board, case.number, @wanted))
+  live wanted = Scope { ..@case.scope, pattern: @trial, citations: @citations }
+  live warning = reliance_warning(reliance.stopped_by_revising(@board, @case.number, @wanted))
 
   fn confirm_revising(uncovered: [Combination]) -> Bool {
     if uncovered.is_empty() {
@@ -36,48 +37,48 @@ pub view CaseEditor(board: Board, saving: saver, seen: Seen<Case>, case: Case) {
   }
 
   fn revise(warned_of: List<Combination>, change: Edit<Scope>) {
-    await saving.send(
-      terms => await Server.cases.revise(board.id, case.number, terms, warned_of, change),
+    await open.send(
+      (terms, _) => await Server.cases.revise(@board.id, @case.number, terms, warned_of, change),
       becomes: @draft.value().map(it => Content.scope(it)),
     )
   }
 
-  <WhatIf board={board} case={case} trial={@wanted} on.pick={@draft.pattern.set(value)}>
+  <WhatIf board={@board} case={@case} trial={@wanted} on.pick={@draft.pattern.set(value)}>
     <form
       edits={edit @draft}
-      key={case.number}
+      key={@case.number}
       on.submit={
-        uncovered = narrowing.uncovered_by(board, case.number, @trial)
+        uncovered = narrowing.uncovered_by(@board, @case.number, @trial)
         if await confirm_revising(uncovered) { await revise(uncovered, form) }
       }
     >
       <PatternPicker
-        properties={board.properties}
+        properties={@board.properties}
         pattern={@trial}
-        saved={case.scope.pattern}
+        saved={@case.scope.pattern}
         on.pick={@draft.pattern.set(value)}
         form-part={edit @draft.pattern}
       />
-      <TrialReport board={board} case={case} trial={@trial}/>
-      if case.progress.is_marked() and @trial.widens(case.scope.pattern) {
+      <TrialReport board={@board} case={@case} trial={@trial}/>
+      if @case.progress.is_marked() and @trial.widens(@case.scope.pattern) {
         <p class="alert warning">"This widens the case, so saving will clear its proved mark."</p>
       }
       <LongField label="Note" value={edit @draft.note}/>
       <CitationPicker
-        board={board}
-        number={case.number}
+        board={@board}
+        number={@case.number}
         citations={@citations}
         on.change={@draft.citations.set(value)}
         form-part={edit @draft.citations}
       />
-      if case.progress.is_marked() and @wanted.cites_less_than(case.scope) {
+      if @case.progress.is_marked() and @wanted.cites_less_than(@case.scope) {
         <p class="alert warning">
           "The proof must now do with less, so saving will clear its proved mark."
         </p>
       }
-      if @draft.value() != case.scope {
+      if @draft.value() != @case.scope {
         <footer>
-          <button type="button" on.click={@draft.set(case.scope)}>"Discard changes"</button>
+          <button type="button" on.click={@draft.set(@case.scope)}>"Discard changes"</button>
           <button class="primary">{SavingButton.save.label}</button>
         </footer>
       }
@@ -85,54 +86,48 @@ pub view CaseEditor(board: Board, saving: saver, seen: Seen<Case>, case: Case) {
 
     // With unsaved changes on show, it wouldn't be plain which version was being marked or split.
     // They're only hidden, since an `if` would drop the link to a split's new half.
-    <CaseButtons
-      board={board}
-      saving={saving}
-      seen={seen}
-      case={case}
-      is_hidden={@draft.value() != case.scope}
-    />
+    <CaseButtons open={open} is_hidden={@draft.value() != @case.scope}/>
   </WhatIf>
 }
 
-pub view CaseButtons(
-  board: Board,
-  saving: saver,
-  seen: Seen<Case>,
-  case: Case,
-  is_hidden: Bool = false,
-) {
-  live is_proved = case.progress.is_marked()
-  live warning = reliance_warning(reliance.stopped_by_losing(board, :case(case.number)))
+pub view CaseButtons(open: open_entry<Case>, is_hidden: Bool = false) {
+  live board = open.board
+  live case = open.entry
+  live is_proved = @case.progress.is_marked()
+  live warning = reliance_warning(reliance.stopped_by_losing(@board, :case(@case.number)))
 
   fn set_proved(is_marking: Bool) {
-    question = "Mark Case {case.number} as not proved?"
+    question = "Mark Case {@case.number} as not proved?"
     if is_marking or await @warning.confirm_if_needed(question, "Unmark it") {
-      await saving.send(terms => await Server.cases.set_proved(board.id, terms, seen, is_marking))
+      await open.send(
+        (terms, seen) => await Server.cases.set_proved(@board.id, terms, seen, is_marking)
+      )
     }
   }
 
   fn withdraw() {
-    uncovered = narrowing.uncovered_by(board, case.number, none)
-    detail = "That will uncover {in_words(board, uncovered)}."
+    uncovered = narrowing.uncovered_by(@board, @case.number, none)
+    detail = "That will uncover {in_words(@board, uncovered)}."
     if await @warning.confirm(
-      "Withdraw Case {case.number}?",
+      "Withdraw Case {@case.number}?",
       "Withdraw it",
       detail: detail,
       is_destructive: true,
     ) {
-      await saving.send(_ => await Server.cases.withdraw(board.id, seen, uncovered))
-      router.push("/plans/{board.id}")
+      await open.send((_, seen) => await Server.cases.withdraw(@board.id, seen, uncovered))
+      router.push("/plans/{@board.id}")
     }
   }
 
   <div class="row" hidden={is_hidden}>
     <button class="ghost" on.click={await withdraw()}>{SavingButton.withdraw.label}</button>
-    if case.progress is :set_aside(_) {
+    if @case.progress is :set_aside(_) {
       // Not at the end, where a double click could land on "Mark as proved".
       <button
         class="primary"
-        on.click={await saving.send(terms => await Server.cases.take_up(board.id, terms, seen))}
+        on.click={
+          await open.send((terms, seen) => await Server.cases.take_up(@board.id, terms, seen))
+        }
       >
         {SavingButton.take_up.label}
       </button>
@@ -148,7 +143,7 @@ pub view CaseButtons(
   </div>
 
   // This comes last, so that no button moves under the pointer when it closes.
-  if case.progress.counts() {
-    <SplitForm board={board} saving={saving} seen={seen} case={case} hidden={is_hidden}/>
+  if @case.progress.counts() {
+    <SplitForm open={open} hidden={is_hidden}/>
   }
 }

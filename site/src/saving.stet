@@ -1,11 +1,95 @@
-// Saving from a screen on which the theorem, the properties or its entry may change.
+// A change that arrives while a screen is open stops the next press there once (NOTES.md, rule 19).
+//
+// The stopping is done by `calls.deciding_on`, which watches one value for as long as its view
+// lasts. It leaves three holes, and this file closes them:
+// - It knows nothing from before its view appeared. So `saver` watches the theorem and properties
+//   from the top of a screen, and `open_entry` watches the entry from when that's first shown. They
+//   stay apart, since a withdrawal only depends on the second.
+// - It lets through a button that the change itself has brought. `KnownButtons` sees to that.
+// - It takes all that comes with a save's reply for the person's own doing. `saver` checks that.
 import calls { CallError, Seen }
 import ../../share/board { Board }
 import ../../share/entries { Argument, Entry, Scope }
 import ../../share/plan { Terms }
+import ./entry_views { Missing }
 
-// `calls.deciding_on` takes all that comes with a save's reply for the person's own doing. So this
-// also stops the next press if the reply brought any other terms, or any other version of `entry`.
+// ## An entry's screen
+
+// `found` is the case or the impossibility, unless it has been withdrawn. `watched` gives the part
+// of it whose change stops a press.
+pub view EntryScreen<T: Copy + Owned + Equal>(
+  board: Board,
+  entry: Entry,
+  found: T?,
+  watched: fn(T) -> T,
+  content: view(open_entry<T>),
+) {
+  live saving = saver(board, entry)
+
+  <title>"{entry.title()} · {board.heading.title}"</title>
+  if found is some(shown) {
+    <FoundEntry
+      board={board}
+      saving={@saving}
+      shown={shown}
+      watched={watched(shown)}
+      content={content}
+    />
+  } else {
+    <Missing name={entry.title()} plan_id={board.id}/>
+    <KnownButtons/>  // The entry may yet come, together with new properties.
+  }
+}
+
+view FoundEntry<T: Copy + Owned + Equal>(
+  board: Board,
+  saving: saver,
+  shown: T,
+  watched: T,
+  content: view(open_entry<T>),
+) {
+  live open = open_entry(board, saving, shown, watched)
+
+  content(@open)
+  <KnownButtons/>
+}
+
+// All that a view needs to show an entry, and to save from its screen.
+pub helper open_entry<T: Copy + Owned + Equal>(plan: Board, saving: saver, shown: T, watched: T) {
+  pub live board = plan
+  pub live entry = shown
+  live decision = calls.deciding_on(watched)
+
+  // A change only stops the call if it passes on the Seen of what has changed.
+  pub fn send<R: Owned>(
+    call: fn(Seen<Terms>, Seen<T>) -> R fails CallError,
+    becomes: Content? = none,
+  ) -> R {
+    await saving.send(terms => await call(terms, @decision.seen), becomes)
+  }
+}
+
+// ## The buttons that a change can bring
+
+pub table SavingButton | label: Str {
+  accept               | "Accept"
+  mark                 | "Mark as proved"
+  unmark               | "Mark as not proved"
+  take_up              | "Take it up again"
+  withdraw             | "Withdraw"
+  save                 | "Save changes"
+}
+
+// A button isn't taken for new if the view has had one with its label, even a hidden one.
+view KnownButtons() {
+  <div hidden>
+    for button in SavingButton.all { <button type="button">{button.label}</button> }
+  </div>
+}
+
+// ## Any screen that saves under the theorem and the properties
+
+// Also stops the next press if a reply brought any other terms, or any other version of `entry`.
 pub helper saver(board: Board, entry: Entry?) {
   live decision = calls.deciding_on(board.terms())
   live shown = Basis { terms: board.terms(), content: content_of(board, entry) }
