@@ -1,11 +1,11 @@
 // Adding, rewording and removing a property.
-import calls
 import editing { Draft }
 import icons { Icon }
 import widgets/dialog
 import ../../share/plan { Property }
 import ../../src/properties
 import ./layout { Field }
+import ./saving { SavingButton, WatchedProperty }
 
 pub view PropertyText(property: Property) {
   <div class="property">
@@ -15,35 +15,35 @@ pub view PropertyText(property: Property) {
 }
 
 pub view PropertyRow(plan_id: Text, property: Property, is_in_use: Bool, is_lead: Bool) {
-  live decision = calls.deciding_on(property)
   live name = property.meaning.name
   var is_editing = false
 
-  <div class="row property-row">
-    <PropertyText property={property}/>
-    if is_in_use {
-      <span
-        class="badge"
-        data-tip="Changing it would alter the cases, citations or impossibilities that mark it."
-      >
-        <Icon name={icons.lock}/>"In use"
-      </span>
-    } else {
-      <button class="ghost small" aria-label="Edit {@name}" on.click={@is_editing = true}>
-        "Edit"
-      </button>
+  <WatchedProperty property={property}>
+    view content(seen) {
+      <div class="row property-row">
+        <PropertyText property={property}/>
+        if is_in_use {
+          <span
+            class="badge"
+            data-tip="Changing it would alter the cases, citations or impossibilities that mark it."
+          >
+            <Icon name={icons.lock}/>"In use"
+          </span>
+        } else {
+          <button class="ghost small" aria-label="Edit {@name}" on.click={@is_editing = true}>
+            "Edit"
+          </button>
+          <button
+            class="ghost small"
+            aria-label="Remove {@name}"
+            on.click={await Server.properties.remove(plan_id, seen)}
+          >
+            {SavingButton.remove.label}
+          </button>
+        }
+      </div>
     }
-
-    // It's only hidden, since the decision wouldn't stop a button that came with the change.
-    <button
-      class="ghost small"
-      hidden={is_in_use}
-      aria-label="Remove {@name}"
-      on.click={await Server.properties.remove(plan_id, @decision.seen)}
-    >
-      "Remove"
-    </button>
-  </div>
+  </WatchedProperty>
   if @is_editing and is_lead {
     <PropertyEditor plan_id={plan_id} property={property} on.close={@is_editing = false}/>
   }

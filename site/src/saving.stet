@@ -3,14 +3,14 @@
 // The stopping is done by `calls.deciding_on`, which watches one value for as long as its view
 // lasts. It leaves three holes, and this file closes them:
 // - It knows nothing from before its view appeared. So `saver` watches the theorem and properties
-//   from the top of a screen, and `open_entry` watches the entry from when that's first shown. They
-//   stay apart, since a withdrawal only depends on the second.
+//   from the top of a screen, and an entry or a property is watched from when it's first shown.
+//   They're watched apart, since withdrawing or removing one doesn't depend on the rest.
 // - It lets through a button that the change itself has brought. `KnownButtons` sees to that.
 // - It takes all that comes with a save's reply for the person's own doing. `saver` checks that.
 import calls { CallError, Seen }
 import ../../share/board { Board }
 import ../../share/entries { Argument, Entry, Scope }
-import ../../share/plan { Terms }
+import ../../share/plan { Property, Terms }
 import ./entry_views { Missing }
 
 // ## An entry's screen
@@ -69,6 +69,17 @@ pub helper open_entry<T: Copy + Owned + Equal>(plan: Board, saving: saver, shown
   }
 }
 
+// ## A property on Setup
+
+// Draw this from when the screen opens, even if it has to be hidden, or a change from before its
+// user became the lead would be missed.
+pub view WatchedProperty(property: Property, content: view(Seen<Property>)) {
+  live decision = calls.deciding_on(property)
+
+  content(@decision.seen)
+  <KnownButtons/>
+}
+
 // ## The buttons that a change can bring
 
 pub table SavingButton | label: Str {
@@ -78,6 +89,7 @@ pub table SavingButton | label: Str {
   take_up              | "Take it up again"
   withdraw             | "Withdraw"
   save                 | "Save changes"
+  remove               | "Remove"
 }
 
 // A button isn't taken for new if the view has had one with its label, even a hidden one.

@@ -24,7 +24,7 @@ view SetupScreen(plan_id: Text) at "/plans/{plan_id}/setup" in PlanLayout {
         </p>
       </hgroup>
 
-      // It's only hidden, so that a new lead's rows know which wording was first shown.
+      // It's only hidden, since `WatchedProperty` in saving.stet has to last as long as the screen.
       <div class="stack" hidden={not @board.is_led_by_me}><PropertyList board={@board}/></div>
       if @board.is_led_by_me {
         if @board.properties.size < max_properties { <NewPropertyForm plan_id={plan_id}/> }
