@@ -1,44 +1,24 @@
 // A plan's first screen: how it stands, its grid, and what's left to settle.
-import ../../share/entries { Citations }
 import ../../share/patterns { Pattern, everything }
 import ../../src/boards
 import ./agenda { Agenda }
 import ./grid { Grid }
+import ./panel { Intent, Panel }
 import ./plan_layout { PlanLayout }
 import ./plan_status { StatusBanner }
 import ./saving { saver }
-import ./selection_panel { Intent, SelectionPanel, Writing }
+import ./selection_panel { SelectionPanel }
 
 view GridScreen(plan_id: Text) at "/plans/{plan_id}" in PlanLayout {
   live board = await Server.boards.one(plan_id)
   live saving = saver(@board, none)
-  var selected: Pattern? = none
-  var intent = Intent.work_on
+  var panel = Panel()
+  live selected = @panel.selected()
 
-  // The note or the reason that's being written, and what a new case is to cite. They're here so
-  // that they outlast the panel.
-  var remark = ""
-  var citations: Citations = []
-  var last_saved: Writing? = none
-
-  fn begin(pattern: Pattern, wanted: Intent) {
-    (@selected, @intent) = (some(pattern), wanted)
+  fn begin(pattern: Pattern, intent: Intent) {
+    @panel.select(pattern)
+    @panel.writing.intent = intent
     Window.focus("selection")
-  }
-
-  // The reply may be slow, so the next entry may have been begun by now.
-  fn clear_saved(sent: Writing) {
-    now = Writing {
-      pattern: @selected else sent.pattern,
-      intent: @intent,
-      remark: @remark,
-      citations: @citations,
-    }
-
-    // If two saves overlap, what the first one's reply cleared isn't the person's change.
-    if now == sent or now == @last_saved.map(it => sent.without(it)) { @selected = none }
-    left = now.without(sent)
-    (@remark, @citations, @last_saved) = (left.remark, left.citations, some(sent))
   }
 
   if @board.properties.is_empty() {
@@ -51,20 +31,16 @@ view GridScreen(plan_id: Text) at "/plans/{plan_id}" in PlanLayout {
       }
     </div>
   } else {
-    <div class="two-panes" on.keydown.escape={@selected = none}>
-      <Grid board={@board} selected={@selected} is_selectable on.select={@selected = value}/>
+    <div class="two-panes" on.keydown.escape={@panel.close()}>
+      <Grid board={@board} selected={@selected} is_selectable on.select={@panel.select(value)}/>
       <aside class="stack" tabindex="-1">
-        if @selected is some(pattern) {
+        if @selected is not none {
           <SelectionPanel
             board={@board}
             saving={@saving}
-            pattern={pattern}
-            intent={edit @intent}
-            remark={edit @remark}
-            citations={edit @citations}
-            on.pick={@selected = value}
-            on.saved={clear_saved(value)}
-            on.close={@selected = none}
+            writing={edit @panel.writing}
+            on.saved={@panel.clear_saved(value)}
+            on.close={@panel.close()}
           />
         } else {
           <StatusBanner board={@board}/>

@@ -4,85 +4,67 @@ import widgets/tabs
 import widgets/toasts
 import ../../share/board { Board }
 import ../../share/coverage
-import ../../share/entries { Argument, Citations, Note, Reason, Scope }
-import ../../share/patterns { Combination, Pattern }
+import ../../share/entries { Argument, Note, Reason, Scope }
+import ../../share/patterns { Combination }
 import ../../share/wording { combination_count }
 import ../../src/cases
 import ../../src/impossibilities
 import ./citation_picker { CitationPicker }
 import ./entry_views { CaseLink, ImpossibilityLink, ProgressBadge, VerdictBadge }
 import ./layout { LongField }
+import ./panel { Intent, Writing }
 import ./pattern_views { PatternPicker }
-import ./saving { saver }
-
-pub table Intent | label: Str        | field: Str | button: Str {
-  work_on        | "I'll take it"    | "Note"     | "Claim this case"
-  rule_out       | "It's impossible" | "Reason"   | "Record as impossible"
-}
+import ./saving { Content, saver }
 
 table hint(intent: Intent) -> Literal {
   :work_on  => "How you mean to go about it (optional)"
   :rule_out => "Why no such group exists"
 }
 
-// All that the panel holds.
-pub data Writing { pattern: Pattern, intent: Intent, remark: Text, citations: Citations }
-
-// What's left of this once `saved` has been saved. An impossibility saves no citations.
-pub fn Writing.without(self, saved: Writing) -> Writing {
-  Writing {
-    ..self,
-    remark: if @remark == saved.remark { "" } else { @remark },
-    citations: @citations.filter(it => saved.intent is :rule_out or not saved.citations.has(it)),
-  }
-}
-
 pub view SelectionPanel(
   board: Board,
   saving: saver,
-  pattern: Pattern,
-  edit intent: Intent,
-  edit remark: Text,
-  edit citations: Citations,
-  on.pick: Pattern,
+  edit writing: Writing,
   on.saved: Writing,
   on.close,
 ) {
-  live cells = coverage.combinations_in(board.properties, pattern)
+  // These are apart from the text, so that typing doesn't redraw what depends on them.
+  live pattern = @writing.pattern
+  live citations = @writing.citations
+  live cells = coverage.combinations_in(board.properties, @pattern)
   live gap_count = @cells.count(it => coverage.is_gap(board, it))
-  live written = Writing { pattern, intent: @intent, remark: @remark, citations: @citations }
   var refusal: Text? = none
 
-  // These only have the form check its text. A form that waited would take no typing meanwhile.
-  fn add_case(text: Note) { save(Writing { ..@written, remark: text }) }
-  fn add_impossibility(text: Reason) { save(Writing { ..@written, remark: text }) }
+  // A form checks its text by the type of the parameter that it's passed for, so each kind of entry
+  // has a function. They don't wait, since the form would take no typing meanwhile.
+  fn claim_case(text: Note) {
+    save(@writing, :scope(Scope { pattern: @pattern, note: text, citations: @citations }))
+  }
 
-  action save(sent: Writing) {
+  fn record_impossibility(text: Reason) {
+    save(@writing, :argument(Argument { pattern: @pattern, reason: text }))
+  }
+
+  action save(sent: Writing, content: Content) {
     skip if running for sent
 
-    await add(sent) catch error {
+    match content {
+      :scope(scope) => {
+        number = await saving.send(terms => await Server.cases.add(board.id, terms, scope))
+        toasts.show("Case {number} is yours.", kind: :success)
+      }
+      :argument(argument) => {
+        number =
+          await saving.send(terms => await Server.impossibilities.add(board.id, terms, argument))
+        toasts.show("Impossibility {number} is recorded. It counts once the lead accepts it.")
+      }
+    } catch error {
       @refusal = error.message
       Window.scroll_into_view("refusal")
       return
     }
 
     await on.saved(sent)
-  }
-
-  fn add(sent: Writing) {
-    match sent.intent {
-      :work_on => {
-        scope = Scope { pattern: sent.pattern, note: sent.remark, citations: sent.citations }
-        number = await saving.send(terms => await Server.cases.add(board.id, terms, scope))
-        toasts.show("Case {number} is yours.", kind: :success)
-      }
-      :rule_out => {
-        argument = Argument { pattern: sent.pattern, reason: sent.remark }
-        number =
-          await saving.send(terms => await Server.impossibilities.add(board.id, terms, argument))
-        toasts.show("Impossibility {number} is recorded. It counts once the lead accepts it.")
-      }
-    }
   }
 
   <section class="card stack" aria-label="Selection" id="selection" tabindex="-1">
@@ -92,14 +74,18 @@ pub view SelectionPanel(
         <Icon name={icons.x}/>
       </button>
     </div>
-    <PatternPicker properties={board.properties} pattern={pattern} on.pick={on.pick(value)}/>
+    <PatternPicker
+      properties={board.properties}
+      pattern={@pattern}
+      on.pick={@writing.pattern = value}
+    />
     <AlreadyHere board={board} cells={@cells}/>
     <tabs.Tabs
       id="intent"
       aria-label="What to do with it"
       items={Intent.all}
-      selected={@intent}
-      on.select={@intent = value}
+      selected={@writing.intent}
+      on.select={@writing.intent = value}
     >
       view label(tab) { {tab.label} }
     </tabs.Tabs>
@@ -109,27 +95,29 @@ pub view SelectionPanel(
       <form
         on.submit={
           @refusal = none
-          match @intent {
-            :work_on => add_case(form)
-            :rule_out => add_impossibility(form)
+          match @writing.intent {
+            :work_on => claim_case(form)
+            :rule_out => record_impossibility(form)
           }
         }
       >
         <LongField
-          label={@intent.field}
+          label={@writing.intent.field}
           name="text"
-          value={edit @remark}
-          placeholder={hint(@intent)}
+          value={edit @writing.remark}
+          placeholder={hint(@writing.intent)}
         />
-        if @intent is :work_on {
+        if @writing.intent is :work_on {
           <CitationPicker
             board={board}
             number={none}
             citations={@citations}
-            on.change={@citations = value}
+            on.change={@writing.citations = value}
           />
         }
-        <button class="primary" aria-busy={save.running_for(@written)}>{@intent.button}</button>
+        <button class="primary" aria-busy={save.running_for(@writing)}>
+          {@writing.intent.button}
+        </button>
         if @refusal is some(why) { <p id="refusal" class="form-error" role="alert">{why}</p> }
       </form>
     </tabs.Panel>
