@@ -19,20 +19,30 @@ pub view EntryLink(plan_id: Str, entry: Entry) {
   }
 }
 
+pub type BadgeColor = plain | primary | success | warning
+
+pub table progress_color(progress: Progress) -> BadgeColor {
+  :working or :conditional    => :primary
+  :proved                     => :success
+  :abandoned or :set_aside(_) => :plain
+}
+
+pub table verdict_color(verdict: Verdict) -> BadgeColor {
+  :pending     => :warning
+  :accepted    => :success
+  :rejected(_) => :plain
+}
+
+pub view Badge(label: Str, color: BadgeColor) {
+  <span class="badge {if color is :plain { "" } else { color.name }}">{label}</span>
+}
+
 pub view ProgressBadge(progress: Progress) {
-  <span
-    class="badge"
-    class.primary={progress is :working | :conditional}
-    class.success={progress is :proved}
-  >
-    {progress.label()}
-  </span>
+  <Badge label={progress.label()} color={progress_color(progress)}/>
 }
 
 pub view VerdictBadge(verdict: Verdict) {
-  <span class="badge" class.warning={verdict is :pending} class.success={verdict is :accepted}>
-    {verdict.label()}
-  </span>
+  <Badge label={verdict.label()} color={verdict_color(verdict)}/>
 }
 
 // Why the lead rejected an impossibility, or set a case aside.

@@ -1,16 +1,18 @@
 // A plan's cases and its impossibilities, as tables to search, sort and filter.
 import fields
 import text_search
-import extra/data_table { DataTable, Query }
+import extra/data_table { Column, DataTable, Query, Width }
 import ../../share/board { Board, Case, Impossibility }
 import ../../share/coverage
 import ../../share/narrowing
 import ../../share/wording { describe }
 import ../../src/boards
-import ./entry_views { CaseLink, ImpossibilityLink, ProgressBadge, VerdictBadge }
+import ./entry_views {
+  Badge, BadgeColor, CaseLink, ImpossibilityLink, progress_color, verdict_color,
+}
 import ./plan_layout { PlanLayout }
 
-// `remark` is a case's note, or an impossibility's reason.
+// `remark` is a case's note, or an impossibility's reason. Only the search reads `noun`.
 data Row {
   noun: Text = "",
   number: Int,
@@ -20,77 +22,91 @@ data Row {
   size: Int,
   only_here: Int = 0,
   status: Text,
+  color: BadgeColor,
 }
 
 Row is fields.Fields
 
+// `width` is that of the first column, which has the entries' names.
+table Listing     | noun: Str       | label: Str        | width: Width {
+  cases           | "Case"          | "Cases"           | 96
+  impossibilities | "Impossibility" | "Impossibilities" | 140
+}
+
 view CasesScreen(plan_id: Text) at "/plans/{plan_id}/cases" in PlanLayout {
   live board = await Server.boards.one(plan_id)
-  var query = Query {}
-  live listed = @board.cases.map(it => case_row(@board, it))
-  live sought = number_named(@query.search, "Case")
-  live rows = with_noun(@listed, @sought, "Case")
-  live columns = [
-    data_table.column("number", "Case", width: 96, also_shows: ["noun"]),
-    data_table.column("assumes", "Assumes", cell_class: "wrap", also_shows: ["remark"]),
-    data_table.column("person", "Owner", filter: true),
-    data_table.column("size", "Combinations"),
-    data_table.column("only_here", "Covered only here"),
-    data_table.column("status", "Progress", filter: true),
-  ]
-  live table =
-    data_table.table(@rows, row => "{row.number}", @columns, @query, on.query: @query = value)
 
-  <DataTable
-    table={@table}
-    label="Cases"
+  <EntryTable
+    plan_id={plan_id}
+    listing={:cases}
+    rows={@board.cases.map(it => case_row(@board, it))}
     empty="Nobody has claimed a case yet. Pick one on the grid."
-  >
-    view cell(row, field) {
-      match field {
-        "number" => <CaseLink class="row-link" plan_id={plan_id} number={row.number}/>
-        "assumes" => <Summary row={row}/>
-        "status" => for case in @board.cases if case.number == row.number {
-          <ProgressBadge progress={case.progress}/>
-        }
-        else => "{@table.cell_text(row, field)}"
-      }
-    }
-  </DataTable>
+    columns={[
+      data_table.column("assumes", "Assumes", cell_class: "wrap", also_shows: ["remark"]),
+      data_table.column("person", "Owner", filter: true),
+      data_table.column("size", "Combinations"),
+      data_table.column("only_here", "Covered only here"),
+      data_table.column("status", "Progress", filter: true),
+    ]}
+  />
 }
 
 view ImpossibilitiesScreen(plan_id: Text) at "/plans/{plan_id}/impossibilities" in PlanLayout {
   live board = await Server.boards.one(plan_id)
-  var query = Query {}
-  live listed = @board.impossibilities.map(it => impossibility_row(@board, it))
-  live sought = number_named(@query.search, "Impossibility")
-  live rows = with_noun(@listed, @sought, "Impossibility")
-  live columns = [
-    data_table.column("number", "Impossibility", width: 140, also_shows: ["noun"]),
-    data_table.column("assumes", "Said not to occur", cell_class: "wrap", also_shows: ["remark"]),
-    data_table.column("person", "Author", filter: true),
-    data_table.column("size", "Combinations"),
-    data_table.column("status", "Verdict", filter: true),
-  ]
-  live table =
-    data_table.table(@rows, row => "{row.number}", @columns, @query, on.query: @query = value)
 
-  <DataTable table={@table} label="Impossibilities" empty="Nothing has been called impossible yet.">
+  <EntryTable
+    plan_id={plan_id}
+    listing={:impossibilities}
+    rows={@board.impossibilities.map(it => impossibility_row(@board, it))}
+    empty="Nothing has been called impossible yet."
+    columns={[
+      data_table.column("assumes", "Said not to occur", cell_class: "wrap", also_shows: ["remark"]),
+      data_table.column("person", "Author", filter: true),
+      data_table.column("size", "Combinations"),
+      data_table.column("status", "Verdict", filter: true),
+    ]}
+  />
+}
+
+// `columns` follow the one that has the entries' names.
+view EntryTable(plan_id: Text, listing: Listing, rows: [Row], empty: Str, columns: List<Column>) {
+  var query = Query {}
+  live sought = number_named(@query.search, listing.noun)
+
+  // The table finds each word anywhere in a row. So only the row that's named gets its noun, or
+  // "Case 2" would also find Case 12, and any case of 2 combinations.
+  live searched =
+    rows.map(row => Row { ..row, noun: if row.number == @sought { listing.noun } else { "" } })
+  live all_columns = [
+    data_table.column("number", listing.noun, width: listing.width, also_shows: ["noun"]),
+  ] + columns
+  live table = data_table.table(
+    @searched,
+    row => "{row.number}",
+    @all_columns,
+    @query,
+    on.query: @query = value,
+  )
+
+  <DataTable table={@table} label={listing.label} empty={empty}>
     view cell(row, field) {
       match field {
-        "number" => <ImpossibilityLink class="row-link" plan_id={plan_id} number={row.number}/>
-        "assumes" => <Summary row={row}/>
-        "status" => for entry in @board.impossibilities if entry.number == row.number {
-          <VerdictBadge verdict={entry.verdict}/>
+        "number" => match listing {
+          :cases => <CaseLink class="row-link" plan_id={plan_id} number={row.number}/>
+          :impossibilities => <ImpossibilityLink
+            class="row-link"
+            plan_id={plan_id}
+            number={row.number}
+          />
         }
+        "assumes" => <div>
+          <div class="math">{row.assumes}</div><small class="muted">{row.remark}</small>
+        </div>
+        "status" => <Badge label={row.status} color={row.color}/>
         else => "{@table.cell_text(row, field)}"
       }
     }
   </DataTable>
-}
-
-view Summary(row: Row) {
-  <div><div class="math">{row.assumes}</div><small class="muted">{row.remark}</small></div>
 }
 
 // The entry's number, if the search is just a name such as "Case 2".
@@ -98,12 +114,6 @@ fn number_named(search: Str, noun: Str) -> Int? {
   [word, digits] = search.words().list() else return none
   number = try digits.to_int()
   if text_search.equals_no_case("{word} {digits}", "{noun} {number}") { number } else { none }
-}
-
-// Only the row that's named gets its noun. The table finds each word anywhere in a row, so if they
-// all had it, "Case 2" would also find Case 12, and any case of 2 combinations.
-fn with_noun(rows: [Row], sought: Int?, noun: Str) -> List<Row> {
-  rows.map(row => Row { ..row, noun: if row.number == sought { noun } else { "" } })
 }
 
 fn case_row(board: Board, case: Case) -> Row {
@@ -115,6 +125,7 @@ fn case_row(board: Board, case: Case) -> Row {
     size: coverage.combinations_in(board.properties, case.scope.pattern).size,
     only_here: narrowing.uncovered_by(board, case.number, none).size,
     status: case.progress.label(),
+    color: progress_color(case.progress),
   }
 }
 
@@ -126,5 +137,6 @@ fn impossibility_row(board: Board, entry: Impossibility) -> Row {
     person: entry.author.name,
     size: coverage.combinations_in(board.properties, entry.argument.pattern).size,
     status: entry.verdict.label(),
+    color: verdict_color(entry.verdict),
   }
 }

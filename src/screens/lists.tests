@@ -13,6 +13,8 @@ test "the table of cases says how much rests on each" {
       "Case 1 abelian By the structure theorem. Ann 4 2 In progress",
       "Case 2 simple Bo 4 1 Proved",
     ]
+    expect tab.texts(css("tbody .badge.primary")) == ["In progress"]
+    expect tab.texts(css("tbody .badge.success")) == ["Proved"]
     tab.click("Case 2")
     expect tab.is_visible("If Case 2 were narrowed")
     tab.click("Cases")
@@ -48,6 +50,8 @@ test "the table of impossibilities gives each one's reason and verdict" {
       "Impossibility 2 not abelian, not simple, not odd By Sylow. Bo 1 Awaiting the lead",
       "Impossibility 3 not abelian, not simple, odd By Sylow. Bo 1 Rejected",
     ]
+    expect tab.texts(css("tbody .badge.success")) == ["Accepted"]
+    expect tab.texts(css("tbody .badge.warning")) == ["Awaiting the lead"]
   })
 }
 
