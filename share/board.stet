@@ -26,9 +26,10 @@ pub fn Progress.is_marked(self) -> Bool { self is :conditional | :proved }
 
 pub data Case { key number: Int, owner: Person, scope: Scope, progress: Progress, is_mine: Bool }
 
-// What a decision on a case depends on. A mark is the same mark whether or not it's conditional, so
-// nothing that's done to a cited entry stops the decision.
-pub fn Case.by_itself(self) -> Case {
+// The page is sent each case "as counted", where `:proved` means that it counts as proved. This
+// gives it "as marked", which takes its citations on trust, so any marked case is `:proved`. A
+// decision depends on this form, so that nothing that's done to a cited entry stops it.
+pub fn Case.as_marked(self) -> Case {
   Case { ..self, progress: if @progress is :conditional { :proved } else { @progress } }
 }
 

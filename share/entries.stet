@@ -19,6 +19,9 @@ pub fn Entry.title(self) -> Text {
 // `pattern` has the marks that the entry had when it was cited, or when that was last renewed.
 pub data Citation { entry: Entry, pattern: Pattern }
 
+// Whether the citation is unbroken, given the marks that its entry has now.
+pub fn Citation.holds_for(self, marks: Pattern) -> Bool { not @pattern.widens(marks) }
+
 pub const max_citations = 20
 
 pub type Citations = List<Citation>

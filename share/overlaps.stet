@@ -30,19 +30,21 @@ fn has_rivals(cases: [Case], combination: Combination) -> Bool {
   cases.any(it => it.owner.id != first.owner.id and has_rival(cases, it, combination))
 }
 
-// Whether this case shares the combination with a colleague's, and neither relies on the other.
+// Whether this case shares the combination with a colleague's, with no unbroken citation between
+// the two.
 fn has_rival(cases: [Case], case: Case, combination: Combination) -> Bool {
   takes(case, combination) and cases.any(other => {
     other.owner.id != case.owner.id
       and takes(other, combination)
-      and not relies_on(case, other)
-      and not relies_on(other, case)
+      and not cites_unbroken(case, other)
+      and not cites_unbroken(other, case)
   })
 }
 
-fn relies_on(case: Case, other: Case) -> Bool {
+// Only a direct citation counts.
+fn cites_unbroken(case: Case, other: Case) -> Bool {
   case.scope.citations.any(
-    it => it.entry == :case(other.number) and not it.pattern.widens(other.scope.pattern)
+    it => it.entry == :case(other.number) and it.holds_for(other.scope.pattern)
   )
 }
 

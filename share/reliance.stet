@@ -7,10 +7,10 @@ import ./patterns { Slot }
 pub fn is_broken(board: Board, citation: Citation) -> Bool {
   not match citation.entry {
     :case(number) =>
-      board.cases.any(it => it.number == number and not citation.pattern.widens(it.scope.pattern))
-    :impossibility(number) => board.impossibilities.any(it => {
-      it.number == number and not citation.pattern.widens(it.argument.pattern)
-    })
+      board.cases.any(it => it.number == number and citation.holds_for(it.scope.pattern))
+    :impossibility(number) => board.impossibilities.any(
+      it => it.number == number and citation.holds_for(it.argument.pattern)
+    )
   }
 }
 
@@ -23,13 +23,13 @@ pub fn is_established(board: Board, entry: Entry) -> Bool {
   }
 }
 
-// Works out afresh which of the marked cases are proved, and which are conditional.
-pub fn with_conditions(board: Board) -> Board {
+// Works out afresh which of the marked cases count as proved, and which are conditional.
+pub fn as_counted(board: Board) -> Board {
   proved = proved_numbers(board)
-  Board { ..board, cases: board.cases.map(it => with_condition(it, proved)) }
+  Board { ..board, cases: board.cases.map(it => case_as_counted(it, proved)) }
 }
 
-fn with_condition(case: Case, proved: Set<Int>) -> Case {
+fn case_as_counted(case: Case, proved: Set<Int>) -> Case {
   if not case.progress.is_marked() { return case }
   Case { ..case, progress: if proved.has(case.number) { :proved } else { :conditional } }
 }
@@ -42,7 +42,7 @@ pub fn as_revised(take board: Board, number: Int, scope: Scope) -> Board {
     case.scope = scope
   }
 
-  with_conditions(board)
+  as_counted(board)
 }
 
 // The other cases that would stop counting as proved if this edit were saved.

@@ -18,7 +18,7 @@ test "a citation is broken just if its entry is gone, or has lost a remembered c
 
 test "a chain is proved just if its far end is, whichever way the numbers run" {
   far_end: Progress = each(:working, :proved, :abandoned, :set_aside("No."))
-  shown = with_conditions(board_of(1, [
+  shown = as_counted(board_of(1, [
     citing(case_of(1, "Ann", "T", :proved), :case(4), "T"),
     citing(case_of(2, "Bo", "T", :conditional), :case(1), "T"),
     case_of(3, "Cy", "T", far_end),
@@ -29,7 +29,7 @@ test "a chain is proved just if its far end is, whichever way the numbers run" {
 }
 
 test "cases in a circle wouldn't prove each other" {
-  shown = with_conditions(board_of(1, [
+  shown = as_counted(board_of(1, [
     citing(case_of(1, "Ann", "T", :proved), :case(2), "F"),
     citing(case_of(2, "Bo", "F", :proved), :case(1), "T"),
   ]))
@@ -91,17 +91,17 @@ fn counts_as_proved(board: Board, case: Case, above: List<Int> = []) -> Bool {
 
 test "what counts as proved matches the model" (drawn: List<DrawnCase>, verdicts: List<Verdict>) {
   saved = drawn_board(drawn, verdicts)
-  shown = with_conditions(saved)
+  shown = as_counted(saved)
   expect shown.cases.map(it => it.progress is :proved)
     == saved.cases.map(it => counts_as_proved(saved, it))
-  expect shown.cases.map(it => it.by_itself()) == saved.cases.map(it => it.by_itself())
+  expect shown.cases.map(it => it.as_marked()) == saved.cases.map(it => it.as_marked())
 }
 
 test "the warning has just the other cases that each way of losing an entry stops" (
   drawn: List<DrawnCase>,
   verdicts: List<Verdict>,
 ) {
-  before = with_conditions(drawn_board(drawn, verdicts))
+  before = as_counted(drawn_board(drawn, verdicts))
   for at, case in before.cases {
     for progress in [Progress.working, :set_aside("No.")] {
       var after = copy before

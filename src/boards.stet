@@ -14,7 +14,7 @@ export query one(user: User, db: State, plan_id: Text) -> Board {
     result.id == plan_id and result.me.id == user.id and is_as_saved(db, result)
   }
 
-  shown_board(db, access.member(db, user, plan_id))
+  board_as_counted(db, access.member(db, user, plan_id))
 }
 
 export query mine(user: User, db: State) -> List<Board> {
@@ -28,10 +28,11 @@ export query mine(user: User, db: State) -> List<Board> {
     }
   }
 
-  access.plan_ids(db, user).map(id => shown_board(db, access.member(db, user, id)))
+  access.plan_ids(db, user).map(id => board_as_counted(db, access.member(db, user, id)))
 }
 
-fn shown_board(db: State, member: Member) -> Board {
+// A case is only `:proved` here if it counts as proved.
+fn board_as_counted(db: State, member: Member) -> Board {
   claim result.id == member.plan_id and result.me.id == member.id
   claim as_saved.shows_plan(db, result)
   claim as_saved.shows_team(db, result)
@@ -39,14 +40,14 @@ fn shown_board(db: State, member: Member) -> Board {
   claim as_saved.shows_impossibilities(db, result)
   claim as_saved.shows_conditions(db, result)
 
-  board = board_for(db, member)
+  board = board_as_marked(db, member)
   proof counting.finds_what_counts(db, board, reliance.proved_numbers(board))
-  reliance.with_conditions(board)
+  reliance.as_counted(board)
 }
 
-// This has each case by itself, so every marked one is `:proved`. That's enough to tell what's
-// covered and what's fixed, but not what counts as proved.
-pub fn board_for(db: State, member: Member) -> Board {
+// This takes every citation on trust, as `Case.as_marked` does. That's enough to tell what's
+// covered and what's fixed, and spares each save the work of following the citations.
+pub fn board_as_marked(db: State, member: Member) -> Board {
   claim result.id == member.plan_id and result.me.id == member.id
   claim as_saved.shows_plan(db, result)
   claim as_saved.shows_team(db, result)
@@ -69,24 +70,23 @@ pub fn board_for(db: State, member: Member) -> Board {
     lead: person(db, team.lead_id),
     me: person(db, member.id),
     is_led_by_me: member.is_lead(db),
-    cases: cases.map(((number, saved)) => shown_case(db, member, number, saved)),
+    cases: cases.map(((number, saved)) => case_as_marked(db, member, number, saved)),
     impossibilities: member.impossibilities(db)
       .map(((number, saved)) => shown_impossibility(db, member, number, saved)),
   }
 }
 
-// This is the case by itself, so it's never conditional.
-pub fn shown_case(db: State, member: Member, number: Int, saved: state.Case) -> Case {
+pub fn case_as_marked(db: State, member: Member, number: Int, saved: state.Case) -> Case {
   Case {
     number,
     owner: person(db, saved.owner_id),
     scope: saved.scope,
-    progress: progress(saved, db.is_on_team(member.plan_id, saved.owner_id)),
+    progress: progress_as_marked(saved, db.is_on_team(member.plan_id, saved.owner_id)),
     is_mine: member.owns(saved),
   }
 }
 
-fn progress(saved: state.Case, is_owner_on_team: Bool) -> Progress {
+fn progress_as_marked(saved: state.Case, is_owner_on_team: Bool) -> Progress {
   claim as_saved.shows_progress(saved, is_owner_on_team, result)
 
   if saved.objection is some(reason) { return :set_aside(reason) }

@@ -61,7 +61,7 @@ export mutation revise(
   plans.check_terms(member.plan(db), terms, scope.pattern)
   citing.check_marks(db, member, saved.scope.citations, scope.citations)
   citing.check_no_circle(db, member, number, scope)
-  current = boards.board_for(db, member)
+  current = boards.board_as_marked(db, member)
   uncovered = check_warned(current, number, scope.pattern, warned_of)
   db.put_case(plan_id, number, with_scope(saved, scope))
   deed = deeds.revising(current.properties, number, saved, scope, uncovered)
@@ -87,7 +87,7 @@ export mutation split(
   member = access.member(db, user, plan_id)
   number = seen.value.number
   saved = case_to_change(db, member, number)
-  seen.check_unchanged(boards.shown_case(db, member, number, saved))
+  seen.check_unchanged(boards.case_as_marked(db, member, number, saved))
   (kept, other) = saved.scope.pattern.halves(slot)
   plans.check_terms(member.plan(db), terms, kept)
   if saved.scope.pattern.mentions(slot) {
@@ -136,7 +136,7 @@ export mutation set_proved(
   member = access.member(db, user, plan_id)
   number = seen.value.number
   saved = case_to_change(db, member, number)
-  seen.check_unchanged(boards.shown_case(db, member, number, saved))
+  seen.check_unchanged(boards.case_as_marked(db, member, number, saved))
   plans.check_terms(member.plan(db), terms, saved.scope.pattern)
   if is_proved == saved.is_proved { return }
   db.put_case(plan_id, number, Case { ..saved, is_proved })
@@ -155,8 +155,8 @@ export mutation withdraw(
   member = access.member(db, user, plan_id)
   number = seen.value.number
   saved = member.own_case(db, number)
-  seen.check_unchanged(boards.shown_case(db, member, number, saved))
-  uncovered = check_warned(boards.board_for(db, member), number, none, warned_of)
+  seen.check_unchanged(boards.case_as_marked(db, member, number, saved))
+  uncovered = check_warned(boards.board_as_marked(db, member), number, none, warned_of)
   db.cases.remove((plan_id, number))
   history.record(edit db, edit tx, plan_id, "withdrew Case {number}{cost(uncovered)}")
 }
@@ -183,14 +183,14 @@ export mutation set_aside(
   lead = access.lead(db, user, plan_id)
   number = seen.value.number
   saved = lead.case(db, number)
-  seen.check_unchanged(boards.shown_case(db, lead, number, saved))
+  seen.check_unchanged(boards.case_as_marked(db, lead, number, saved))
   plans.check_terms(lead.plan(db), terms, saved.scope.pattern)
   if db.is_on_team(plan_id, saved.owner_id) {
     fail calls.invalid("A case can't be set aside while its owner is on the team.")
   }
 
   if not saved.is_marked() { fail calls.invalid("Only a proved case can be set aside.") }
-  uncovered = check_warned(boards.board_for(db, lead), number, none, warned_of)
+  uncovered = check_warned(boards.board_as_marked(db, lead), number, none, warned_of)
   db.put_case(plan_id, number, Case { ..saved, objection })
   deed = "set Case {number} aside{cost(uncovered)}: “{objection}”"
   history.record(edit db, edit tx, plan_id, deed)
@@ -213,7 +213,7 @@ export mutation take_up(
   member = access.member(db, user, plan_id)
   number = seen.value.number
   saved = member.own_case(db, number)
-  seen.check_unchanged(boards.shown_case(db, member, number, saved))
+  seen.check_unchanged(boards.case_as_marked(db, member, number, saved))
   plans.check_terms(member.plan(db), terms, saved.scope.pattern)
   if saved.objection is none { fail calls.invalid("This case hasn't been set aside.") }
   db.put_case(plan_id, number, Case { ..saved, is_proved: false, objection: none })

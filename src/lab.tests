@@ -122,14 +122,14 @@ pub fn Colleague.revising(self, number: Int, letters: Str) -> ExportCall<Scope> 
 }
 
 pub fn Colleague.splitting(self, number: Int, slot: Slot) -> ExportCall<Int> {
-  Server.cases.split(@plan_id, Seen.of(@board().terms()), Seen.of(@case(number).by_itself()), slot)
+  Server.cases.split(@plan_id, Seen.of(@board().terms()), Seen.of(@case(number).as_marked()), slot)
 }
 
 pub fn Colleague.proving(self, number: Int, is_proved: Bool = true) -> ExportCall<()> {
   Server.cases.set_proved(
     @plan_id,
     Seen.of(@board().terms()),
-    Seen.of(@case(number).by_itself()),
+    Seen.of(@case(number).as_marked()),
     is_proved,
   )
 }
@@ -137,19 +137,19 @@ pub fn Colleague.proving(self, number: Int, is_proved: Bool = true) -> ExportCal
 pub fn Colleague.withdrawing(self, number: Int) -> ExportCall<()> {
   Server.cases.withdraw(
     @plan_id,
-    Seen.of(@case(number).by_itself()),
+    Seen.of(@case(number).as_marked()),
     narrowing.uncovered_by(@board(), number, none),
   )
 }
 
 pub fn Colleague.setting_aside(self, number: Int) -> ExportCall<()> {
-  (shown, seen) = (@board(), Seen.of(@case(number).by_itself()))
+  (shown, seen) = (@board(), Seen.of(@case(number).as_marked()))
   warned_of = narrowing.uncovered_by(shown, number, none)
   Server.cases.set_aside(@plan_id, Seen.of(shown.terms()), seen, warned_of, "Lemma 3 is false.")
 }
 
 pub fn Colleague.taking_up(self, number: Int) -> ExportCall<()> {
-  Server.cases.take_up(@plan_id, Seen.of(@board().terms()), Seen.of(@case(number).by_itself()))
+  Server.cases.take_up(@plan_id, Seen.of(@board().terms()), Seen.of(@case(number).as_marked()))
 }
 
 pub fn Colleague.add_case(self, letters: Str, note: Str = "", cited: [Entry] = []) {

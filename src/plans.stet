@@ -82,7 +82,7 @@ pub fn check_terms(saved: Plan, terms: Seen<Terms>, pattern: Pattern) {
 fn check_no_results(db: State, lead: Member) {
   claim fails == db.has_results(lead.plan_id)
 
-  if boards.board_for(db, lead).has_results() {
+  if boards.board_as_marked(db, lead).has_results() {
     fail calls.invalid(
       "The theorem can't be reworded while a case is marked proved or an impossibility is accepted."
     )

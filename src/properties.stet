@@ -94,7 +94,7 @@ fn position(saved: Plan, slot: Slot) -> Size {
 fn check_unused(db: State, lead: Member, property: Property) {
   claim fails == db.is_in_use(lead.plan_id, property.slot)
 
-  if boards.board_for(db, lead).is_in_use(property.slot) {
+  if boards.board_as_marked(db, lead).is_in_use(property.slot) {
     fail calls.invalid(
       "“{property.meaning.name}” can't be changed while a case, a citation or an impossibility marks it."
     )

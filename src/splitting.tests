@@ -112,7 +112,7 @@ test "a citation of the case stays as it's saved, and only holds if it's of the 
     ann.prove_case(1)
     citing = lea.case(2)
     ann.split_case(1, simple)
-    expect citing.progress is :proved and lea.case(2).by_itself() == citing
+    expect citing.progress is :proved and lea.case(2).as_marked() == citing
     expect (lea.case(2).progress is :proved) == (cited_for == "TT-")
   })
 }

@@ -156,17 +156,17 @@ def split_one_case_into_64():
     scope = {"pattern": everything, "note": "𝔊" * 2000, "citations": citations}
     call("cases/add", plan_id=plan_id, terms=terms, scope=scope)
 
-    def cases_by_themselves():
+    def cases_as_marked():
         shown = call("boards/one", plan_id=plan_id)["cases"]
         return [it | {"progress": "proved"} if it["progress"] == "conditional" else it for it in shown]
 
-    [whole] = cases_by_themselves()
+    [whole] = cases_as_marked()
     call("cases/set_proved", plan_id=plan_id, terms=terms, seen=whole, is_proved=True)
     for slot in range(6):
-        for case in cases_by_themselves():
+        for case in cases_as_marked():
             call("cases/split", plan_id=plan_id, terms=terms, seen=case, slot=slot)
 
-    for cell, case in zip(range(64), cases_by_themselves(), strict=True):
+    for cell, case in zip(range(64), cases_as_marked(), strict=True):
         pattern = {"marks": ["no" if cell >> slot & 1 else "yes" for slot in range(6)]}
         assert case["scope"] == scope | {"pattern": pattern} and case["progress"] == "proved"
     return call("boards/one", plan_id=plan_id)

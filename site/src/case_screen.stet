@@ -17,7 +17,7 @@ view CaseScreen(plan_id: Text, number: Int) at "/plans/{plan_id}/cases/{number}"
     board={@board}
     entry={:case(number)}
     found={copy @board.case(number)}
-    watched={case => case.by_itself()}
+    watched={case => case.as_marked()}
   >
     view content(open) {
       if open.entry.progress is :set_aside(objection) {
