@@ -36,7 +36,7 @@ test "cases in a circle wouldn't prove each other" {
   expect labels(shown) == ["Conditional", "Conditional"]
 }
 
-// ## A slow model, in the ticket's words
+// ## A slow model of what counts as proved, from rule 18 of NOTES.md
 
 type Few = Int where 0 <= it < 6
 type Letters = Int where 0 <= it < 3

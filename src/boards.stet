@@ -4,8 +4,8 @@ import ../share/board { Board, Case, Impossibility, Person, Progress }
 import ../share/reliance
 import ./access { Member }
 import ./account
-import ./as_saved { is_as_saved }
-import ./counting
+import ./claims/as_saved { is_as_saved }
+import ./claims/counting
 import ./state { State }
 
 export query one(user: User, db: State, plan_id: Text) -> Board {

@@ -13,11 +13,10 @@ import server/http
 import server/private_rows
 import server/saved_state
 import ./access
-import ./edits  // so that it's proved
+import ./claims/mutations  // so that it's proved
+import ./claims/privacy    // so that it's proved
 import ./people
-import ./privacy  // so that it's proved
 import ./routes
-import ./splits  // so that it's proved
 import ./state { database }
 
 // Only a member of its team, and the rules, can look inside a plan's rows.

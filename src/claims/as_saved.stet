@@ -1,11 +1,11 @@
 // What it means for a Board to show a plan as it's saved. Only claims use this, and it calls none
 // of the code that builds a Board, so that one slip can't change both.
-import ../share/board { Board, Progress }
-import ../share/coverage
-import ../share/patterns { Combination }
-import ../share/status { status_of }
+import ../../share/board { Board, Progress }
+import ../../share/coverage
+import ../../share/patterns { Combination }
+import ../../share/status { status_of }
 import ./counting { counts_as_proved }
-import ./state { Case, State }
+import ../state { Case, State }
 
 pub spec fn is_as_saved(db: State, board: Board) -> Bool {
   shows_plan(db, board)

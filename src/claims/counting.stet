@@ -1,12 +1,12 @@
 // Which saved cases count as proved. Only claims use this.
-import ../share/board { Board, Case }
-import ../share/entries { Citation }
-import ../share/patterns { is_part_of }
-import ../share/reliance
+import ../../share/board { Board, Case }
+import ../../share/entries { Citation }
+import ../../share/patterns { is_part_of }
+import ../../share/reliance
 import ./as_saved
-import ./state { State }
+import ../state { State }
 
-// The ticket's rule, given the cases that are already known to count as proved.
+// Whether a case counts as proved (NOTES.md, rule 18), given those that are already known to.
 spec fn follows(db: State, plan_id: Text, number: Int, known: Set<Int>) -> Bool {
   db.saved_case(plan_id, number) is some(case)
     and case.is_proved

@@ -2,11 +2,11 @@
 import calls { CallError }
 import error
 import server/backend { User }
-import ../share/board { Board }
-import ./boards
-import ./history { HistoryPage }
-import ./state { State }
-import ./teams { Applicant, Door }
+import ../../share/board { Board }
+import ../boards
+import ../history { HistoryPage }
+import ../state { State }
+import ../teams { Applicant, Door }
 
 // Every query that takes a plan's id. Add a case for each new one. `member_ids` is all that
 // teams.disabled_members reads of the plan, and it refuses an outsider before any account is read.
