@@ -66,6 +66,9 @@ export mutation revise(
   db.put_case(plan_id, number, with_scope(saved, scope))
   deed = deeds.revising(current.properties, number, saved, scope, uncovered)
   history.record(edit db, edit tx, plan_id, deed)
+
+  // Only a hint, which repeats `with_scope`'s claim of the saved row. Without it, the prover can't
+  // show that this mutation keeps the rule that widening clears the mark.
   prove db.saved_case(plan_id, number) is some(case)
     and not (case.is_proved and case.scope.pattern.widens(saved.scope.pattern))
   proof state.revising_closes_no_circle(old db, db, plan_id, number, scope)
@@ -230,7 +233,12 @@ fn case_to_change(db: State, member: Member, number: Int) -> Case {
 }
 
 fn with_scope(saved: Case, scope: Scope) -> Case {
+  // Just when the mark is kept, in words that share no helper with the code. Unlike the rules, this
+  // also says that no other edit clears it.
   claim result.is_proved == (saved.is_proved and is_also_proved(scope, saved.scope))
+
+  // The harm: a mark that stays on a case which its proof doesn't fit. This is in the words of
+  // rules.stet, so it's still ruled out if `is_also_proved` is worded too loosely.
   claim if result.is_proved {
     not scope.pattern.widens(saved.scope.pattern) and not scope.cites_less_than(saved.scope)
   }

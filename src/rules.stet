@@ -253,16 +253,6 @@ fn citations_remember_marks(before: State, after: State) -> Bool {
   })
 }
 
-// Whether the plan has the cited entry, with just the marks that the citation remembers.
-pub fn State.is_current(self, plan_id: Str, citation: Citation) -> Bool {
-  match citation.entry {
-    :case(number) =>
-      @cases.get((plan_id, number)) is some(row) and opened(row).scope.pattern == citation.pattern
-    :impossibility(number) => @impossibilities.get((plan_id, number)) is some(row)
-      and opened(row).argument.pattern == citation.pattern
-  }
-}
-
 // A renewed citation has its entry's present marks, so it cites less just if it was broken.
 fn citing_less_clears_proved(before: State, after: State) -> Bool {
   after.cases.all_changes(before.cases, (_, old_row, new_row) => {
@@ -278,10 +268,6 @@ fn closes_no_circle(before: State, after: State) -> Bool {
     cited = after.cases_cited_by(key.0, key.1)
     not graph.reachable(cited, number => after.cases_cited_by(key.0, number)).has(key.1)
   })
-}
-
-fn State.cases_cited_by(self, plan_id: Str, number: Int) -> List<Int> {
-  opened(@cases.get((plan_id, number)) else return []).scope.cited_cases()
 }
 
 fn authors_alter_arguments(before: State, after: State, user_id: Str) -> Bool {
@@ -315,10 +301,6 @@ fn marks_fit_plans(before: State, after: State) -> Bool {
   })
 }
 
-pub fn State.has_properties_for(self, plan_id: Str, pattern: Pattern) -> Bool {
-  @plans.get(plan_id) is some(row) and marks_only(pattern, opened(row).properties)
-}
-
 // A proof starts from any rows at all, so this lets off a plan that was already wrong. A new plan
 // isn't let off, so none can get that way.
 fn properties_stay_distinct(before: State, after: State) -> Bool {
@@ -336,28 +318,12 @@ fn used_properties_stay(before: State, after: State) -> Bool {
   })
 }
 
-pub fn State.is_in_use(self, plan_id: Str, slot: Slot) -> Bool {
-  @cases.all().under(plan_id).to_list().any(((_, row)) => opened(row).scope.mentions(slot))
-    or @impossibilities.all()
-      .under(plan_id)
-      .to_list()
-      .any(((_, row)) => opened(row).argument.pattern.mentions(slot))
-}
-
 fn theorems_with_results_stay(before: State, after: State) -> Bool {
   after.plans.all_changes(before.plans, (plan_id, old_row, new_row) => {
     previous = opened(old_row else return true)
     next = opened(new_row else return false)
     next.heading.theorem == previous.heading.theorem or not before.has_results(plan_id)
   })
-}
-
-pub fn State.has_results(self, plan_id: Str) -> Bool {
-  @cases.all().under(plan_id).to_list().any(((_, row)) => opened(row).is_marked())
-    or @impossibilities.all()
-      .under(plan_id)
-      .to_list()
-      .any(((_, row)) => opened(row).verdict is :accepted)
 }
 
 // Someone who starts a plan is only on its team afterward, and someone who leaves only beforehand.
@@ -434,21 +400,4 @@ spec fn State.is_withdrawn_case(self, key: (Text, Int)) -> Bool {
 
 spec fn State.is_withdrawn_impossibility(self, key: (Text, Int)) -> Bool {
   key.1 <= @last_numbers(key.0).impossibility and @impossibilities.row(key) is none
-}
-
-fn State.last_numbers(self, plan_id: Str) -> Numbers { @numbers.get(plan_id) else Numbers {} }
-
-pub spec fn State.saved_plan(self, plan_id: Text) -> Plan? { opened(try @plans.row(plan_id)) }
-
-pub spec fn State.saved_case(self, plan_id: Text, number: Int) -> Case? {
-  opened(try @cases.row((plan_id, number)))
-}
-
-pub spec fn State.saved_impossibility(self, plan_id: Text, number: Int) -> Impossibility? {
-  opened(try @impossibilities.row((plan_id, number)))
-}
-
-// The rules look inside every plan's rows. main.stet claims that nothing else gets here.
-fn opened<T: Copy + Owned>(row: Private<T>) -> T {
-  row.read(private_rows.read_as(row.owner)) else never
 }

@@ -1,5 +1,6 @@
 // What the server saves. rules.stet has the rules that every change has to follow.
 part circles
+part lookups
 part rules
 
 import graph
