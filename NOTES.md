@@ -53,7 +53,6 @@ README.md explains the terms that these rules use.
 
 ### Coverage
 
-- Two people may claim the same combination. It shows as an overlap, unless it has been accepted as impossible. Two cases of the same person aren't an overlap, and nor are two of which one has an unbroken citation of the other, directly. The combination is still an overlap if any other pair of colleagues' cases shares it.
 - Whoever narrows, withdraws or sets aside a case is first told which combinations that uncovers, and the lead that setting aside can't be undone. The change is refused if it would uncover any more. So two people can't both step back from an overlap, each thinking that the other has it.
 - Before an edit, split, unmarking, withdrawal, rejection or setting aside that would stop other cases counting as proved, the person is told all of them, and confirms. If more come while the question is open, it's asked again. It's never refused for that reason, so a case that came too late to reach their screen goes unmentioned.
 - The grid, "Yours to prove", the banner, the cards and the Team screen count a conditional case as in progress.

@@ -1,101 +1,131 @@
 # Dividing Up the Cases
 
-A web app for planning a joint proof. A plan's lead names up to six yes-or-no properties. Researchers claim cases by marking each property as true, false or either, or record that some combinations are impossible, for the lead to accept. A grid shows which combinations nobody has taken and which two colleagues both have, and each case reports what narrowing it would uncover. Its owner can split a case in two by a property, without leaving a gap. A case can cite other cases and impossibilities, which settles an overlap, and it then counts as proved only while they hold. If a colleague leaves a wrong proof behind, the lead can set it aside. A plan also has a history, and an outline of the proof to print.
+This web app helps a team of mathematicians share out a long proof. The team splits the proof by a few yes-or-no questions, and each person takes some of the answers. The app shows which answers nobody has taken, which ones two colleagues are both working on, and when the whole proof is covered. It keeps the books, and doesn't check anyone's mathematics.
 
-    stet run --watch    # serves it at http://127.0.0.1:8081, and needs Node 22.15 or later
+## Try it
+
+A *plan* is the record of one proof, and whoever starts it is its *lead*. The lead names up to six *properties*, such as "abelian", each of which is true or false of a group. A *combination* is one answer for every property, so two properties make four combinations. A *case* is the part of the proof that one person, its *owner*, takes on. Its *marks* give each property as true, false or either. A combination that nothing covers is a *gap*.
+
+You need Stet, and Node 22.15 or later. Start the app from this folder:
+
+    stet run --watch
+
+1. Open http://127.0.0.1:8081, and press "Create an account". Enter an email address, your name and a password, and press "Join". No mail is sent from your own machine, so the terminal prints the code instead. Enter it under "Code", and press "Join" again.
+2. Press "Start a plan", enter the title "Odd order", and press "Start".
+3. You're now on the Setup screen. Enter "abelian" under "Short name", and press "Add property". Add "simple" in the same way.
+4. Go to Grid, which has a cell for each combination. The *banner* beside it says:
+
+   > **Not complete.** Still uncovered: 4 of the 4 combinations.
+
+5. Press "Claim a case", choose "True" for abelian, and press "Claim this case". That's Case 1. Two cells still say "gap", and "Nobody has taken" lists them as "not abelian".
+
+   > **Not complete.** Still uncovered: 2 of the 4 combinations.
+
+6. Press "Take" beside "not abelian", and then "Claim this case". That's Case 2, and the plan is complete.
+
+   > **Complete.** Everything is covered, with 4 combinations still to prove.
+
+7. Under "Yours to prove", follow the link to Case 1, press "Mark as proved", and go back to Grid. Do the same for Case 2.
+
+   > **Complete and proved.** Every combination is proved or ruled out. ∎
+
+To bring in a colleague, send them the link on the Team screen. They ask to join, and you let them in. The History screen says who did what, and Outline sets the plan out as a proof to print.
+
+## The other terms
+
+- An *impossibility* says that some combinations can't occur, and gives a reason. It has marks, as a case does. It covers nothing until the lead gives the *verdict* that it's accepted. Cases and impossibilities are both called *entries*.
+- An *overlap* is a combination that two colleagues have both taken.
+- A *proved mark* is an owner's word that their case is done.
+- An owner *narrows* a case by giving up some of its combinations, and *widens* it by taking in any new one. A case's screen reports what each narrowing would uncover. An owner can also *split* a case in two by a property, or *withdraw* it.
+- A case can *cite* other entries that its proof uses. A citation remembers the marks that its entry had, and is *broken* while that entry is withdrawn or lacks any of those combinations. A case *relies on* all that it cites, and on all that those rely on.
+- A case that's marked proved *counts as proved* while its citations are unbroken, and are of accepted impossibilities or of cases that count as proved. Otherwise it's *conditional*.
+- If an owner leaves the team, their unproved cases are *abandoned*. If they leave a wrong proof behind, the lead can *set it aside*. Such cases cover nothing, and one that's set aside doesn't count as proved.
+
+NOTES.md has the exact rules.
+
+## What's proved, and what's only tested
+
+Stet's prover shows that a claim in the code holds for every input, where a test only tries some. In short:
+
+- **The answers are proved.** Whether a plan is complete, where its gaps and overlaps are, what a narrowing would uncover and which cases count as proved are all worked out rightly from what's saved.
+- **The rules on saved data are proved.** No call to the server can edit or withdraw someone else's case, keep a proved mark on a widened one, or accept an impossibility without the lead.
+- **Privacy is mostly proved.** Someone outside the team who asks for a plan learns only that it exists, and who leads it. That no other reply gives it away is only tested.
+- **The page is only tested.** That covers all that it draws from those answers, its warnings, and that it sends what its user saw. Accounts, crashes and two people acting at once are only tested too.
+
+The proofs take Stet's store and libraries on trust, and say nothing of a call that panics. The rest of this section has the details, for whoever needs to rely on one.
+
+### Proved: the answers
+
+These claims are in share/, src/claims/as_saved.stet and src/claims/counting.stet.
+
+- Everyone on a team is sent its plan as it's saved, with each entry once. "Your plans" is sent the same, for all of a person's plans and no others.
+- A case is sent as proved exactly when it counts as proved, and likewise as conditional, abandoned, or set aside with its reason. So all that a proved case relies on is proved or accepted, and still has all that it was cited for.
+- A plan's status is "Complete and proved" exactly when the cases that count as proved and the accepted impossibilities cover every combination. Failing that, it's "Complete" exactly when the conditional cases and the team's unproved ones cover the rest, and otherwise "Not complete".
+- The list of gaps has just the combinations that nothing covers, and is empty exactly when the plan is complete.
+- A combination is an overlap exactly when two different people's cases cover it, neither has an unbroken citation of the other, and it hasn't been accepted as impossible.
+- What a narrowing or a case's withdrawal would uncover has no combination missing, and none extra. The list of ways to narrow a case has just the two answers for each property that it leaves open, each with what it would uncover.
+
+### Proved: the rules on saved data
+
+These are in src/rules.stet, and are also checked on every save.
+
+- **Cases.** Only its owner can claim, alter or withdraw a case, and that includes its citations. A case that's widened loses its proved mark, and so does one that drops a citation or renews a broken one. A new case starts unproved, unless it's split off a marked one.
+- **Setting aside.** Only the lead can set a case aside, and only one that's marked proved and whose owner is off the team. That changes nothing else of it, and it stays so until its owner withdraws it or takes it up again unproved.
+- **Citations.** A new or renewed citation is of an entry in the same plan, and remembers the marks that it has at that moment. Only a split copies an older one. No case relies on itself (src/circles.stet).
+- **Impossibilities.** Only the lead can accept or reject one. Only its author can edit or withdraw it, and an edit takes away its verdict.
+- **The plan.** Only the lead can change the title, the theorem or the properties, or archive the plan. The theorem is fixed while an impossibility is accepted, or a case is marked proved and isn't set aside. A withdrawn entry's number is never used again.
+- **Properties.** A plan has at most six, each with its own name and its own mark in every case, though two names may look alike. Entries only mark properties that their plan has, and a property is fixed while an entry or a citation marks it.
+- **The team.** Only the lead can let someone in, who has to have asked, or remove someone else, or hand on the lead. The lead is never handed to a disabled account.
+- **The history.** It's never rewritten. Each addition has its writer's name and the present time, and its writer is on the team or is just leaving it. A call that changes nothing adds nothing, which is proved but isn't checked on a save.
+
+These rules judge each change as it's made. When a new release starts, it only checks that every older entry has a number that its plan has given out.
+
+### Proved: what a save does
+
+These claims are on the mutations themselves, and in src/claims/mutations.stet. They judge what the page sends. They don't cover withdrawing an entry or removing a property.
+
+- Nobody can add or edit an entry, mark a case, split one, set one aside, take one up or give a verdict, unless the theorem and properties that their page sent are the saved ones. The last five go on the very case or argument that the page sent.
+- An edit of an entry, a property, or the title and theorem is either refused or saved whole, as it was sent.
+- A new entry is saved as it was written, if it's from someone on the team whose screen is up to date, and marks only the plan's properties. A case's citations also have to have their entries' present marks.
+- A split that succeeds is by one of the plan's properties that the case leaves as "either". The case takes the true half, and a new case the false half. Both have its owner, note, citations and proved mark, and the plan's other cases stay as they're saved. The halves share no combination, and the same combinations are covered afterward as before. A split can still break a citation of the case.
+
+### Proved: privacy
+
+These claims are in src/claims/privacy.stet, src/access.stet, src/teams.stet and src/main.stet.
+
+- Asking for a plan, its history, its applicants, who is on its team or its link's page tells an outsider only that it exists, the lead's name, and whether they've asked to join. That includes the refusals, and a former member is an outsider.
+- Only the lead is sent the list of people who are asking to join.
+- The server can only read a plan's title, theorem, properties, entries, history and applicants on behalf of someone on its team, or to check the rules on saved data. Who is on the team is only proved private for the requests above.
+
+### Only checked as it runs
+
+- Only staff can set someone else's name.
+- The saved types keep to their limits, such as the lengths of texts, that a case cites at most 20 entries and each once, and that the lead is on the team.
+
+### Only tested
+
+- **All that the page draws is only tested.** That includes the banner and the cards, the counts in their sentences, the grid's layout and colors, the grouping of gaps into lines, the pairing of colleagues who overlap, which citations are shown as broken or waiting, the outline, the tables and their search, and who is shown as "Account disabled".
+- **So is how an open screen behaves.** It sends what its user saw, a change stops the next press, and what's written beside the grid stays until it's saved. An untouched screen shows the entry as it's saved, and a split is offered and shown when it should be.
+- **So are the warnings.** A narrowing, a withdrawal or a setting aside is refused if it would uncover more than the person was told. They're told of just the other cases that would stop counting as proved, and aren't refused for that.
+- **So is that the server accepts what it should,** apart from a new entry. A split succeeds and takes the very next number. An edit that closes no circle of citations isn't refused as one, and a refusal names the right cases. The lead can uncover whatever a former member left, and then correct the theorem.
+- **So is the rest of privacy.** No other reply, and no refusal of a write, tells a former lead, an applicant, an admin or a visitor about a plan's contents or applicants. Nothing checks how long a reply takes.
+- **So are accounts,** the names and the order of what the server sends, that deeds get into the history at all and their wording, two people acting at once, lost replies, crashes and restarts.
+
+## Working on it
+
+The mathematics is in share/, the server is in src/ and the page is in site/. Begin with share/coverage.stet, which says when a plan is complete, and share/reliance.stet, which says what counts as proved. AGENTS.md says what a change has to look out for. These commands check one:
+
     stet prove
     stet test --scripts
     slow/closed_release.sh    # makes and tries a release that admits only invited people
 
-Create an account with the code that `stet run` prints in place of mailing it, and start a plan. You're its lead. Colleagues ask to join by the link under Team.
+The page uses Stet's look, data_table, sortable, dialog, combobox, toasts, tabs, tooltips, list_keys, relative_time, avatar and icons. It leaves these parts of Stet's:
 
-NOTES.md has the rules. To read the code, begin with share/coverage.stet, which says when a plan is complete, share/reliance.stet, which says what counts as proved, and src/rules.stet. share/ is the mathematics, src/ is the server and site/ is the page.
-
-## What's proved
-
-A case's *marks* say which properties it takes as true or false. Its *proved mark* is its owner's word that it's done, since the app doesn't check anyone's mathematics. A citation remembers the marks of the case or impossibility that it cites, and is *broken* while that's withdrawn or lacks any of those combinations.
-
-**Saved data** (src/rules.stet). No call to the server can break these, and they're also checked on every save.
-- Only its owner can claim, alter or withdraw a case, and that includes its citations. So nothing done to what it cites changes the case as it's saved. The lead can still remove its owner from the team, and an unproved case then covers nothing.
-- Only the lead can set a case aside, and only one that's marked proved and whose owner is off the team. That leaves its owner, marks, note, citations and proved mark alone.
-- A case that's set aside stays just as it is, until its owner withdraws it or takes it up again unproved.
-- A case that takes in any new combination loses its proved mark. So does one that drops a citation, or renews a broken one. A new case starts unproved, unless it's split off a marked one.
-- A new or renewed citation is of a case or an impossibility in the same plan, and remembers the marks that it has at that moment. Only a split copies an older citation.
-- No case relies on itself, directly or through others (src/circles.stet).
-- Only the lead can accept or reject an impossibility. Only its author can edit or withdraw one, and an edit takes away its verdict.
-- Only the lead can change the title, the theorem or the properties, or archive the plan.
-- A property can't be reworded or removed while a case, a citation or an impossibility marks it.
-- The theorem can't be reworded while an impossibility is accepted, or while a case is marked proved and isn't set aside.
-- A plan has at most six properties, each with its own name and its own mark in every case. Two names may still look alike.
-- Cases and impossibilities only mark properties that their plan has.
-- A withdrawn case's or impossibility's number is never used again.
-- Only the lead can let someone in, who has to have asked, or remove someone else, or hand on the lead. The lead is never handed to a disabled account.
-- The history is never rewritten. A new entry has its writer's name and the present time, and its writer is on that plan's team, or is just leaving it.
-
-It's also proved, though not checked on a save, that a call which leaves a plan as it was adds nothing to its history.
-
-These rules judge each change as it's made. When a new release starts, it doesn't check older data against them, except that every case and impossibility has a number that its plan has given out.
-
-**Splitting a case** (src/splits.stet). These are about a split that succeeds.
-- It's by one of the plan's properties that the case leaves as "either". The case takes the true half, and a new case the false half. Both have its owner, note, citations and proved mark, and the plan's other cases stay as they're saved.
-- The two halves share no combination, and together have just those that the case had.
-- The same combinations are covered afterward as before. There's no moment in between, since Stet's store saves a call in one step. A split can still break a citation of the case, and so stop other cases counting as proved.
-
-**What's covered, and what counts as proved** (src/as_saved.stet, src/counting.stet and share/).
-- Everyone on a team is sent its plan as it's saved: the title, theorem, properties and team, and each case and impossibility once. "Your plans" is sent the same, for all of a person's plans and no others.
-- A case is sent as set aside, with its reason, exactly when it's saved so. Any other is sent as abandoned exactly when it isn't marked proved and its owner isn't on the team.
-- A case is sent as proved exactly when it's marked proved, isn't set aside, and each of its citations is unbroken and is of an accepted impossibility or of a case that counts as proved. Any other marked case that isn't set aside is sent as conditional.
-- So all that a proved case relies on, through however many others, is proved or accepted, and still has all that it was cited for.
-- A plan's status is "Complete and proved" exactly when the cases that count as proved and the accepted impossibilities cover every combination. Failing that, it's "Complete" exactly when the conditional cases and the team's unproved ones cover the rest, whatever they cite, and otherwise "Not complete". A case that's set aside counts toward neither.
-- The list of gaps has just the combinations that nothing covers, and is empty exactly when the plan is complete.
-- A combination is an overlap exactly when two different people's cases cover it, neither of them has an unbroken citation of the other, and it hasn't been accepted as impossible.
-- What a narrowing or a case's withdrawal would uncover is worked out with no combination missing, and none extra.
-- The list of ways to narrow a case has both answers for each property that it leaves open, each with what it would uncover, and is no longer than that.
-
-These are about the answers that the page starts from. Coloring the grid with them, and grouping combinations into lines such as those under "Nobody has taken", are only tested.
-
-**Screens that are out of date.** These judge what the page sends. That it sends what its user saw is only tested. They don't cover withdrawing a case or an impossibility, or removing a property, and any new way of saving needs its own claims.
-- Nobody can add or edit a case or an impossibility, mark a case, split one, set one aside, take one up or give a verdict, unless the theorem and properties that their page sent are the saved ones.
-- A proved mark, a split, a setting aside or a taking up goes on the very case that the page sent, and a verdict on the very argument.
-- An edit of a case, an impossibility, a property, or the title and theorem is either refused or saved whole, as it was sent (src/edits.stet).
-- A new case or impossibility is saved as it was written, if it's from someone on the team whose screen is up to date, and marks only the plan's properties. A case's citations also have to have their entries' present marks.
-
-**Privacy** (src/privacy.stet and src/access.stet).
-- Asking for a plan, its history, its applicants, who is on its team or its link's page tells an outsider only that it exists, the lead's name, and whether they've asked to join. That includes the refusals, and a former member is an outsider.
-- Only the lead is sent the list of people who are asking to join.
-- The server can only read a plan's title, theorem, properties, cases, impossibilities, history and applicants on behalf of someone on its team, or to check the rules on saved data. Who is on the team is only proved private for the requests listed above.
-
-The proofs take Stet's store and libraries on trust, and say nothing of a call that panics.
-
-## What's only checked as it runs
-
-- That only staff can set someone else's name.
-- The limits in the saved types, such as the lengths of texts, that a case cites at most 20 entries and each once, and that the lead is on the team.
-
-## What's only tested
-
-- All that the page draws, including the banner and the cards, the counts in their sentences, the grid's layout, the pairing of colleagues who overlap, the table of ways to narrow a case, which citations are shown as broken or waiting, the outline's order and what it leaves out, and the words for a case or a gap.
-- That a change which arrives while a screen is open stops the next press, and that what's written beside the grid stays until it's saved.
-- That a screen where nothing's been changed shows the entry as it's saved, and what the tables' search finds.
-- That a narrowing, a withdrawal or a setting aside is refused if it would uncover more than the person was told.
-- That a person is told of just the other cases that their change would stop counting as proved, and isn't refused for that.
-- That a split which should succeed does, and takes the very next number. Also when the page offers one, the halves that it shows, and its link to the new one.
-- That an edit which closes no circle isn't refused as one, and which cases a refusal names.
-- That the lead can uncover whatever a former member left, and then correct the theorem.
-- Which members are shown as "Account disabled".
-- That the server accepts the other requests that it should, and the names and the order of what it sends.
-- That no other reply, and no refusal of a write, tells an outsider about a plan's title, theorem, properties, cases, impossibilities or applicants. The outsiders are a former lead, an applicant, an admin and a visitor. Nothing checks how long a reply takes.
-- Two people acting at once, lost replies, crashes and restarts.
-- That deeds get into the history at all, their wording, and accounts.
-
-## Stet's parts
-
-The page uses the look, data_table, sortable, dialog, combobox, toasts, tabs, tooltips, list_keys, relative_time, avatar and icons. It leaves these:
-- data_table for the grid, which has nested headings on both sides, and no records to sort or filter.
-- tabs for a plan's screens. Each has an address, and the current one has to lead from a case back to the table, so they're links.
-- combobox's MultiSelect for citations. Each needs a row with a link, its remembered marks, its state and Renew, which a chip has no room for, and a stray Backspace would drop one.
-- dialog for showing a split's halves. They're in the case's panel, where the grid stays in sight and another property can be tried. A dialog only asks if other cases would stop counting as proved.
-- panes, since the grid and its panel scroll with the page, and stack on a phone.
+- The grid isn't a data_table, since it has nested headings on both sides, and no records to sort or filter.
+- A plan's screens are links and not tabs. Each has an address, and the current one has to lead from a case back to the table.
+- Citations don't use combobox's MultiSelect. Each needs a row with a link, its remembered marks, its state and Renew, which a chip has no room for, and a stray Backspace would drop one.
+- A split's halves are shown in the case's panel and not in a dialog, so that the grid stays in sight and another property can be tried.
+- There are no panes, since the grid and its panel scroll with the page, and stack on a phone.
 
 ## Accounts
 
