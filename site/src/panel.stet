@@ -15,6 +15,7 @@ pub data Writing {
   citations: Citations = [],
 }
 
+// `last_saved` is what the latest reply was for, by which `clear_saved` knows its own doing.
 pub type Panel { pub writing: Writing, is_open: Bool, last_saved: Writing? }
 
 pub fn Panel.new() -> Panel {
@@ -28,8 +29,7 @@ pub fn Panel.selected(self) -> Pattern? {
 pub fn Panel.select(edit self, pattern: Pattern) { (@writing.pattern, @is_open) = (pattern, true) }
 pub fn Panel.close(edit self) { @is_open = false }
 
-// The reply to saving `sent` has come. It may have been slow, so the next entry may have been
-// begun.
+// The reply to saving `sent` has come. If it was slow, the next entry may be under way.
 pub fn Panel.clear_saved(edit self, sent: Writing) {
   // If two saves overlap, what the first one's reply cleared isn't the person's change.
   is_untouched = @writing == sent or @writing == @last_saved.map(it => sent.without(it))

@@ -13,6 +13,7 @@ import ./saving { open_entry }
 pub view SplitForm(open: open_entry<Case>, ...section) {
   live board = open.board
   live case = open.entry
+
   // This isn't just a slot, since the lead could give that to another property.
   var chosen: Property? = none
   var new_number: Int? = none
