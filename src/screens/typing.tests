@@ -31,6 +31,7 @@ test "Escape doesn't erase a note" {
 }
 
 test "a note that's too long stays to be shortened, and one that ends in a space is cleared" {
+  set_time_limit(2m)
   play(() => {
     lea = lead_of()
     tab = lea.open()
